@@ -1,0 +1,86 @@
+// What identifies a laptop: its model, panel, board and firmware revision.
+import unicode
+
+// Stands for any value in a rule, so it can't be a name.
+pub const wildcard: Str = "*"
+
+// A name or an id that people type. It's kept in one spelling, so that a report of harm to
+// "Aster  14" can't be missed by a rule for "aster 14".
+pub type Name { spelling: Text }
+
+pub Name is Ordered
+
+Name is Shown {
+  fn text(self) -> Text { @spelling }
+}
+
+pub Name is FromText {
+  misfit = "must not be blank, be * or have control characters"
+
+  fn read(text: Str) -> Name? {
+    var spaced = ""
+    for char in text.chars {
+      if char.is_space() {
+        spaced.push(' ')
+      } else if char.is_unsafe_to_print() {
+        return none
+      } else if not is_invisible(char) {
+        spaced.push_char(char)
+      }
+    }
+
+    spelling = unicode.name_key(spaced.words().list().join(" "))
+    if spelling.is_empty() or spelling == wildcard { none } else { Name { spelling } }
+  }
+}
+
+// These come along when a name is copied from a web page or a chat.
+fn is_invisible(char: Char) -> Bool {
+  char is '\u{ad}' | '\u{200b}'..='\u{200d}' | '\u{2060}' | '\u{feff}'
+}
+
+// A firmware revision, in whatever form its vendor uses. Runs of digits are ordered as numbers, so
+// 1.9 comes before 1.10, and A9 before A10.
+pub type Revision { parts: List<Part>, name: Name }
+
+// Some text and the number after it. The number has no leading zeros, so a longer one is larger.
+type Part { prefix: Text = "", digit_count: Int = 0, digits: Text = "" }
+
+Part is Ordered
+pub Revision is Ordered
+
+Revision is Shown {
+  fn text(self) -> Text { @name.spelling }
+}
+
+pub Revision is FromText {
+  misfit = "must not be blank, be * or have control characters"
+
+  fn read(text: Str) -> Revision? {
+    name = try Name.read(text)
+    Revision { parts: split_parts(name.spelling), name }
+  }
+}
+
+const digit = ascii_set("0123456789")
+
+fn split_parts(text: Str) -> List<Part> {
+  var parts = List<Part>(), at = 0
+  while at < text.size {
+    start = at + (text[at..].find_in(digit) else text.size - at)
+    end = text.skip(start, digit)
+    digits = text[text.skip(start, "0")..end]
+    parts.push(Part { prefix: text[at..start], digit_count: digits.size, digits })
+    at = end
+  }
+
+  parts
+}
+
+pub data Config { model: Name, panel: Name, board: Name, firmware: Revision }
+
+pub Config is Ordered
+
+Config is Shown {
+  fn text(self) -> Text { "{@model} / {@panel} / {@board} / {@firmware}" }
+}
