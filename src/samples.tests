@@ -1,5 +1,6 @@
 // Short ways to write values in tests.
 import ./config { Config, Name, Revision }
+import ./evidence { Outcome, Report }
 
 pub fn name(text: Str) -> Name { Name.read(text) else panic("that's not a name") }
 
@@ -14,4 +15,9 @@ pub fn laptop(text: Str) -> Config {
     board: name(board),
     firmware: revision(firmware),
   }
+}
+
+// A report on the workaround "psr".
+pub fn report(outcome: Outcome, config: Str) -> Report {
+  Report { workaround: name("psr"), config: laptop(config), outcome }
 }
