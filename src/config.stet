@@ -1,4 +1,5 @@
 // What identifies a laptop: its model, panel, board and firmware revision.
+import json { Json }
 import unicode
 
 // Stands for any value in a rule, so it can't be a name.
@@ -80,6 +81,7 @@ fn split_parts(text: Str) -> List<Part> {
 pub data Config { model: Name, panel: Name, board: Name, firmware: Revision }
 
 pub Config is Ordered
+pub Config is Json
 
 Config is Shown {
   fn text(self) -> Text { "{@model} / {@panel} / {@board} / {@firmware}" }

@@ -1,4 +1,5 @@
 // Every report that has been loaded. Nothing here can remove or rewrite one.
+import json { Json }
 import ./config { Config, Name }
 
 pub table Outcome | words: Str {
@@ -17,10 +18,19 @@ pub type Evidence {
     every id, report in old @reports { @reports.get(id) == report }
   }
 
+pub Evidence is Json
+
 pub fn Evidence.new() -> Evidence { Evidence {} }
 
 // The id belongs to a report that says something else.
 pub data IdTaken { id: Name, earlier: Report }
+
+IdTaken is Shown {
+  fn text(self) -> Text {
+    claimed = "{@earlier.workaround} on {@earlier.config}: {@earlier.outcome.words}"
+    "report {@id} already says something else ({claimed}), so this one needs its own id"
+  }
+}
 
 // Returns false if the report was already known.
 pub fn Evidence.add(edit self, id: Name, report: Report) -> Bool {
