@@ -1,6 +1,7 @@
 // Short ways to write values in tests.
 import ./config { Config, Name, Revision }
-import ./evidence { Outcome, Report }
+import ./evidence { Evidence, Outcome, Report }
+import ./rule { Pattern, Rule, Span }
 
 pub fn name(text: Str) -> Name { Name.read(text) else panic("that's not a name") }
 
@@ -20,4 +21,21 @@ pub fn laptop(text: Str) -> Config {
 // A report on the workaround "psr".
 pub fn report(outcome: Outcome, config: Str) -> Report {
   Report { workaround: name("psr"), config: laptop(config), outcome }
+}
+
+// Reads "MODEL PANEL BOARD FIRMWARE", where any of them may be *, and the last may be FIRST..LAST.
+pub fn rule_of(text: Str) -> Rule {
+  [model, panel, board, firmware] = text.words().list() else panic("that's not four words")
+  (first, last) = firmware.cut_text("..")
+  Rule {
+    hardware: Pattern { model: Name.read(model), panel: Name.read(panel), board: Name.read(board) },
+    firmware: Span { first: Revision.read(first), last: Revision.read(last else first) },
+  }
+}
+
+// Gives the reports the ids r1, r2 and so on.
+pub fn evidence_of(reports: [Report]) -> Evidence {
+  var evidence = Evidence.new()
+  for index, each_report in reports { _ = evidence.add(name("r{index + 1}"), each_report) }
+  evidence
 }

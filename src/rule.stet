@@ -1,0 +1,64 @@
+// A matching rule, which says which configurations get a workaround.
+import ./config { Config, Name, Revision, wildcard }
+
+// The hardware that a rule applies to. A field that's none is open, and matches anything.
+pub data Pattern { model: Name?, panel: Name?, board: Name? }
+
+// The firmware from `first` to `last`, including both. An end that's none has no limit.
+pub data Span { first: Revision?, last: Revision? }
+
+pub data Rule { hardware: Pattern, firmware: Span }
+
+pub fn Rule.exactly(config: Config) -> Rule {
+  claim every other: Config { applies(result, other) == (other == config) }
+
+  Rule {
+    hardware: Pattern { model: config.model, panel: config.panel, board: config.board },
+    firmware: Span { first: config.firmware, last: config.firmware },
+  }
+}
+
+// What a rule means. The claims about proposals are stated with this, and not with `matches`.
+pub spec fn applies(rule: Rule, config: Config) -> Bool {
+  if rule.hardware.model is some(model) and config.model != model { return false }
+  if rule.hardware.panel is some(panel) and config.panel != panel { return false }
+  if rule.hardware.board is some(board) and config.board != board { return false }
+  if rule.firmware.first is some(first) and config.firmware < first { return false }
+  if rule.firmware.last is some(last) and config.firmware > last { return false }
+  true
+}
+
+pub fn Rule.matches(self, config: Config) -> Bool {
+  claim result == applies(self, config)
+
+  @hardware.matches(config) and @firmware.has(config.firmware)
+}
+
+pub fn Pattern.matches(self, config: Config) -> Bool {
+  admits(@model, config.model) and admits(@panel, config.panel) and admits(@board, config.board)
+}
+
+fn admits(wanted: Name?, name: Name) -> Bool { wanted is none or wanted == name }
+
+pub fn Span.has(self, revision: Revision) -> Bool {
+  (@first is not some(first) or first <= revision) and (@last is not some(last) or revision <= last)
+}
+
+// Returns the model, the panel, the board and the firmware, for a person to read.
+pub fn Rule.cells(self) -> List<Text> {
+  [cell(@hardware.model), cell(@hardware.panel), cell(@hardware.board), "{@firmware}"]
+}
+
+pub fn cell<T: Shown>(value: T?) -> Text {
+  if value is some(named) { "{named}" } else { wildcard }
+}
+
+Rule is Shown {
+  fn text(self) -> Text { @cells().join(" / ") }
+}
+
+Span is Shown {
+  fn text(self) -> Text {
+    if @first == @last { cell(@first) } else { "{cell(@first)}..{cell(@last)}" }
+  }
+}
