@@ -7,24 +7,27 @@ pub data Logbook { evidence: Evidence }
 
 Logbook is Json { is_saved = true }
 
+fn Logbook.new() -> Logbook { Logbook { evidence: Evidence.new() } }
+
 pub data Damaged { why: Text }
 
 Damaged is Shown {
   fn text(self) -> Text { "the logbook can't be read: {@why}" }
 }
 
-// Saves all of a change or none of it, while other runs wait. Starts the logbook if there's none.
-pub fn update<E>(path: Path, change: fn(edit Logbook) fails E) {
-  io.update(path, contents => {
-    var book = if contents is some(saved) {
-      decode(saved)
-    } else {
-      Logbook { evidence: Evidence() }
-    }
+pub fn load(path: Path) -> Logbook { decode(io.read(path)) }
 
+// Saves all of a change or none of it, while other runs wait. Starts the logbook if there's none.
+// Returns what was saved.
+pub fn update<E>(path: Path, change: fn(edit Logbook) fails E) -> Logbook {
+  var book = Logbook.new()
+  io.update(path, contents => {
+    book = if contents is some(saved) { decode(saved) } else { Logbook.new() }
     change(edit book)
     json.pretty(json.encode(book)).into_bytes()
   })
+
+  book
 }
 
 fn decode(saved: [u8]) -> Logbook {

@@ -2,8 +2,10 @@
 import cli
 import io
 import system
-import ./logbook
+import ./logbook { Logbook }
+import ./proposal
 import ./sheets
+import ./view
 
 // Works out which laptops need a workaround, from field reports.
 data Options {
@@ -12,7 +14,8 @@ data Options {
 }
 
 type Command =
-  | add(files: Files)  // remember the reports in these CSV files
+  | add(files: Files)  // remember the reports in these CSV files, and print the proposal
+  | propose            // print the proposal
 
 type Files = List<cli.File> where it.size > 0
 
@@ -32,20 +35,24 @@ fn read_sheet<T: Owned, E: Shown>(file: cli.File, parse: fn(Str) -> T fails E) -
 fn add(book_path: Path, files: [cli.File]) -> Text {
   reports = files.flat_map(file => read_sheet(file, text => sheets.read_reports(text)))
   var added = 0
-  logbook.update(book_path, (edit book) => {
+  saved = logbook.update(book_path, (edit book) => {
     added = 0  // This closure runs again if the file changes under it.
     for (id, report) in reports {
       if book.evidence.add(id, report) { added += 1 }
     }
   })
 
-  "Added {added.with_noun("report", "reports")} ({reports.size - added} already known).\n"
+  summary = "Added {added.with_noun("report", "reports")} ({reports.size - added} already known)."
+  "{summary}\n\n{propose(saved)}"
 }
+
+fn propose(book: Logbook) -> Text { view.proposal_text(book, proposal.propose(book.evidence)) }
 
 fn run(options: Options) -> Text {
   book_path: Path = if options.book is some(file) { file.path() } else { "quirks.json" }
   match options.command {
     :add(files) => add(book_path, files)
+    :propose => propose(logbook.load(book_path))
   }
 }
 

@@ -40,6 +40,31 @@ test "reports are remembered, and count once" with scenarios {
   })
 }
 
+test "the proposal has the rules, and both sides of each conflict" with scenarios {
+  with_tool(() => {
+    write_file("more.csv", reports(["r4,psr,a,p,b,2,helped", "r5,psr,a,p,b,2,helped"]))
+    added = output_of("add first.csv second.csv more.csv")
+    expect added == "Added 5 reports (0 already known).\n\n{output_of("propose")}"
+    expect output_of("propose") == """
+      == psr ==
+
+      Proposed rules: 2
+        MODEL  PANEL  BOARD  FIRMWARE  CONFIRMED
+        a      p      b      1         1
+        a      p      b      3         1
+
+      Conflicts for a person to decide: 1
+        MODEL  PANEL  BOARD  FIRMWARE  REPORTS
+        a      p      b      2         helped: r4, r5; harmed: r3
+
+      """
+  })
+}
+
+test "a missing logbook isn't taken for an empty one" with scenarios {
+  with_tool(() => expect_refusal("propose", "\"quirks.json\": no such file or folder"))
+}
+
 test "one bad report keeps all the files out" with scenarios {
   with_tool(() => {
     _ = output_of("add first.csv")
@@ -75,6 +100,7 @@ test "a wrong command line exits with 2" with scenarios {
 table Sample | arguments: Str {
   add_first  | "add first.csv"
   add_second | "add second.csv"
+  propose    | "propose"
 }
 
 test "two commands at once act as if one ran after the other" (first: Sample, second: Sample)

@@ -1,0 +1,63 @@
+// The text that a person reads.
+import unicode
+import ./config { Config, Name }
+import ./evidence { Evidence, Outcome }
+import ./logbook { Logbook }
+import ./proposal { Plan }
+
+pub fn proposal_text(book: Logbook, plans: Map<Name, Plan>) -> Text {
+  if plans.is_empty() { return "There are no workarounds yet.\n" }
+
+  plans
+    .map((workaround, plan) => {
+      sections = [
+        "== {workaround} ==\n",
+        rules_section(plan),
+        conflicts_section(book.evidence, workaround, plan),
+      ]
+      sections.join("\n")
+    })
+    .join("\n")
+}
+
+// A table whose rows each begin with a model, a panel, a board and firmware.
+fn section(title: Str, more_columns: [Text], rows: [List<Text>]) -> Text {
+  if rows.is_empty() { return "{title}: none\n" }
+
+  header: List<Text> = ["MODEL", "PANEL", "BOARD", "FIRMWARE"] + more_columns
+  var text = "{title}: {rows.size}\n"
+  for line in unicode.format_table([header] + rows, []).lines() { text.add("  {line}\n") }
+  text
+}
+
+fn config_cells(config: Config) -> List<Text> {
+  ["{config.model}", "{config.panel}", "{config.board}", "{config.firmware}"]
+}
+
+fn rules_section(plan: Plan) -> Text {
+  confirmed = plan.findings.confirmed()
+  rows = plan.rules.map(rule => {
+    rule.cells() + ["{confirmed.count(config => rule.matches(config))}"]
+  })
+
+  section("Proposed rules", ["CONFIRMED"], rows)
+}
+
+fn conflicts_section(evidence: Evidence, workaround: Name, plan: Plan) -> Text {
+  var ids = Map<(Config, Outcome), List<Text>>()
+  for id, report in evidence.reports {
+    if report.workaround == workaround and not evidence.withdrawals.has(id) {
+      ids.get_or_insert((report.config, report.outcome), []).push("{id}")
+    }
+  }
+
+  rows = plan.conflicts.map(config => {
+    sides = Outcome.all.filter_map(outcome => {
+      "{outcome.words}: {(try ids.get((config, outcome))).sorted().join(", ")}"
+    })
+
+    config_cells(config) + [sides.join("; ")]
+  })
+
+  section("Conflicts for a person to decide", ["REPORTS"], rows)
+}
