@@ -2,7 +2,8 @@
 import ./config { Config, Name }
 import ./evidence { Evidence }
 import ./findings { Findings, stands }
-import ./rule { Rule, applies }
+import ./rule { Rule, covers }
+import ./widen
 
 // The proposal for one workaround.
 pub data Plan { findings: Findings, rules: List<Rule>, conflicts: List<Config> }
@@ -26,7 +27,7 @@ spec fn respects(evidence: Evidence, workaround: Name, plan: Plan) -> Bool {
     helped = stands(evidence, workaround, config, :helped)
     harmed = stands(evidence, workaround, config, :harmed)
     no_effect = stands(evidence, workaround, config, :no_effect)
-    is_covered = any rule in plan.rules { applies(rule, config) }
+    is_covered = covers(plan.rules, config)
     is_listed = plan.conflicts.has(config)
 
     not (harmed and is_covered)
@@ -39,6 +40,7 @@ fn plan_for(evidence: Evidence, workaround: Name) -> Plan {
   claim respects(evidence, workaround, result)
 
   findings = Findings.of(evidence, workaround)
-  rules = findings.confirmed().map(config => Rule.exactly(config))
+  blocked = findings.harmed.keys() + findings.no_effect.keys()
+  rules = widen.cover([], findings.confirmed(), blocked).sorted_by(rule => rule.cells())
   Plan { findings, rules, conflicts: findings.conflicts() }
 }

@@ -28,6 +28,10 @@ pub spec fn applies(rule: Rule, config: Config) -> Bool {
   true
 }
 
+pub spec fn covers(rules: [Rule], config: Config) -> Bool {
+  any rule in rules { applies(rule, config) }
+}
+
 pub fn Rule.matches(self, config: Config) -> Bool {
   claim result == applies(self, config)
 
@@ -42,6 +46,51 @@ fn admits(wanted: Name?, name: Name) -> Bool { wanted is none or wanted == name 
 
 pub fn Span.has(self, revision: Revision) -> Bool {
   (@first is not some(first) or first <= revision) and (@last is not some(last) or revision <= last)
+}
+
+pub fn Rule.avoids(self, configs: [Config]) -> Bool {
+  claim result == every config in configs { not applies(self, config) }
+
+  not configs.any(config => @matches(config))
+}
+
+// Whether this matches all that the other rule does.
+pub fn Rule.includes(self, other: Rule) -> Bool {
+  claim if result {
+    every config: Config { not applies(other, config) or applies(self, config) }
+  }
+
+  (@hardware.model is none or @hardware.model == other.hardware.model)
+    and (@hardware.panel is none or @hardware.panel == other.hardware.panel)
+    and (@hardware.board is none or @hardware.board == other.hardware.board)
+    and (@firmware.first is not some(first)
+      or (other.firmware.first is some(inner) and first <= inner))
+    and (@firmware.last is not some(last) or (other.firmware.last is some(inner) and inner <= last))
+}
+
+pub fn Rule.open_field_count(self) -> Int {
+  Pattern { model, panel, board } = @hardware
+  [model is none, panel is none, board is none, @firmware.is_open()].count(is_open => is_open)
+}
+
+pub fn Span.is_open(self) -> Bool { @first is none or @last is none }
+
+// Revisions are numbered for one model or one board. Those of unrelated laptops have no useful
+// order, so a rule that names neither gets one revision or all of them.
+pub fn Pattern.has_own_firmware(self) -> Bool { @model is not none or @board is not none }
+
+// Every pattern that matches the configuration and names some of its hardware, narrowest first.
+pub fn Pattern.all_for(config: Config) -> List<Pattern> {
+  Config { model, panel, board, .. } = config
+  [
+    Pattern { model, panel, board },
+    Pattern { model, panel: none, board },
+    Pattern { model, panel, board: none },
+    Pattern { model: none, panel, board },
+    Pattern { model, panel: none, board: none },
+    Pattern { model: none, panel: none, board },
+    Pattern { model: none, panel, board: none },
+  ]
 }
 
 // Returns the model, the panel, the board and the firmware, for a person to read.

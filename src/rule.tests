@@ -17,3 +17,11 @@ test "a span of firmware may be open at either end" {
 expect "{rule_of("a * b 1..2")}" == "a / * / b / 1..2"
 expect "{rule_of("* p * *")}" == "* / p / * / *"
 expect "{Rule.exactly(laptop("a p b 1"))}" == "a / p / b / 1"
+
+test "a rule includes those that are no wider in any field" {
+  rule = rule_of("a * b 2..5")
+  expect rule.includes(rule_of(each("a * b 2..5", "a p b 3", "a * b 2..4")))
+  expect not rule.includes(
+    rule_of(each("* p b 3", "z p b 3", "a p * 3", "a p b 1..3", "a p b 3..*"))
+  )
+}

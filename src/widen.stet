@@ -1,0 +1,53 @@
+// Adds to a list of rules until it covers every confirmed configuration.
+import ./config { Config }
+import ./rule { Pattern, Rule, applies, covers }
+import ./support
+
+// The rules that are added match nothing that's `blocked`.
+pub fn cover(start: [Rule], confirmed: [Config], blocked: [Config]) -> List<Rule> {
+  proved require every config in confirmed { not blocked.has(config) }
+  claim every config in confirmed { covers(result, config) }
+  claim every rule in result {
+    start.has(rule) or every config in blocked { not applies(rule, config) }
+  }
+
+  candidates = support.candidates(confirmed, blocked)
+  var rules = copy start
+  var waiting = confirmed.filter(config => not start.any(rule => rule.matches(config)))
+  while waiting.first() is some(config) {
+    chosen = best_new_rule(config, candidates, rules, waiting, blocked)
+    rules.retain(rule => not chosen.includes(rule))
+    waiting.retain(other => not chosen.matches(other))
+    rules.push(chosen)
+  }
+
+  rules
+}
+
+// Prefers the rule that does the most to keep the table short, and then the narrower one.
+fn best_new_rule(
+  config: Config,
+  candidates: Map<Pattern, List<Rule>>,
+  rules: [Rule],
+  waiting: [Config],
+  blocked: [Config],
+) -> Rule {
+  proved require not blocked.has(config)
+  claim applies(result, config)
+  claim every other in blocked { not applies(result, other) }
+
+  var best = Rule.exactly(config), best_gain = 1
+  for pattern in Pattern.all_for(config) {
+    for candidate in candidates.get(pattern) else continue {
+      if candidate == best or not candidate.matches(config) { continue }
+      gain = waiting.count(other => candidate.matches(other))
+        + rules.count(rule => candidate.includes(rule))
+      if gain > best_gain and candidate.avoids(blocked) {
+        best = candidate
+        best_gain = gain
+      }
+    }
+  }
+
+  best
+}

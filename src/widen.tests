@@ -1,0 +1,54 @@
+import ./samples { laptop, rule_of }
+
+// Each argument is a list with commas between its items, and so is the result.
+fn covering(confirmed: Str, blocked: Str = "", start: Str = "") -> Text {
+  rules = cover(items(start).map(text => rule_of(text)), laptops(confirmed), laptops(blocked))
+  rules.map(rule => rule.cells().join(" ")).join(", ")
+}
+
+fn items(list: Str) -> List<Str> { list.split(',').filter(item => not item.is_blank()) }
+fn laptops(list: Str) -> List<Config> { items(list).map(text => laptop(text)) }
+
+test "firmware is filled in between confirmed revisions, and never past them" {
+  expect covering("a p b 1.2, a p b 1.9, a p b 1.10") == "a p b 1.2..1.10"
+}
+
+test "a span of firmware stops at a blocked revision of the same hardware" {
+  confirmed = "a p b 1, a p b 2, a p b 4, a p b 5"
+  expect covering(confirmed, blocked: "a p b 3") == "a p b 1..2, a p b 4..5"
+  expect covering(confirmed, blocked: "a q b 3") == "a p b 1..5"
+}
+
+test "a field opens at three values, and not at two" {
+  expect covering("a p b 1, c p b 1") == "a p b 1, c p b 1"
+  expect covering("a p b 1, a p b 2, c p b 1") == "a p b 1..2, c p b 1"
+  expect covering("a p b 1, c p b 1, d p b 2") == "* p b 1..2"
+  expect covering("a p b 1, a q b 1, a r b 1") == "a * b 1"
+  expect covering("a p x 1, a p y 1, a p z 1") == "a p * 1"
+}
+
+test "one blocked configuration keeps a field closed" {
+  expect covering("a p b 1, c p b 1, d p b 1", blocked: "e p b 1") == "a p b 1, c p b 1, d p b 1"
+}
+
+test "laptops that share only a panel get one rule when nine are confirmed" {
+  eight = "a p a 1, b p b 2, c p c 3, d p d 4, e p e 5, f p f 6, g p g 7, h p h 8"
+  expect covering(eight) == eight
+  expect covering("{eight}, i p i 9") == "* p * *"
+  expect covering("{eight}, i p i 9", blocked: "z p z 10") == "{eight}, i p i 9"
+}
+
+test "no rule is for all hardware" {
+  unrelated = List.filled_by(20, n => "m{n} p{n} b{n} 1").join(", ")
+  expect covering(unrelated) == unrelated
+}
+
+test "a wider rule replaces those that it includes" {
+  expect covering("a p b 1, c p b 1, d p b 1", start: "a p b 1, c p b 1, z z z 1")
+    == "z z z 1, * p b 1"
+}
+
+test "a wider rule that wouldn't shorten the table isn't used" {
+  expect covering("a p b 1, c p b 1, d p b 1", start: "a * * *, c * * *")
+    == "a * * *, c * * *, d p b 1"
+}
