@@ -57,10 +57,11 @@ Revision is Shown {
 pub Revision is FromText {
   misfit = "must not be blank, be * or have control characters"
 
-  fn read(text: Str) -> Revision? {
-    name = try Name.read(text)
-    Revision { parts: split_parts(name.spelling), name }
-  }
+  fn read(text: Str) -> Revision? { Revision.named(try Name.read(text)) }
+}
+
+pub fn Revision.named(name: Name) -> Revision {
+  Revision { parts: split_parts(name.spelling), name }
 }
 
 const digit = ascii_set("0123456789")

@@ -1,8 +1,9 @@
 // The command line. The rules themselves are in modules that use no files.
 import cli
+import error
 import io
 import system
-import ./logbook { Logbook }
+import ./logbook
 import ./proposal
 import ./sheets
 import ./view
@@ -15,7 +16,13 @@ data Options {
 
 type Command =
   | add(files: Files)  // remember the reports in these CSV files, and print the proposal
-  | propose            // print the proposal
+  | propose(Propose)   // print the proposal
+
+data Propose {
+  out: cli.File?,  // also save the proposed rule table, as CSV
+}
+
+Propose is cli.Cli { out as "-o --out FILE" }
 
 type Files = List<cli.File> where it.size > 0
 
@@ -43,16 +50,25 @@ fn add(book_path: Path, files: [cli.File]) -> Text {
   })
 
   summary = "Added {added.with_noun("report", "reports")} ({reports.size - added} already known)."
-  "{summary}\n\n{propose(saved)}"
+  "{summary}\n\n{view.proposal_text(saved, proposal.propose(saved.evidence))}"
 }
 
-fn propose(book: Logbook) -> Text { view.proposal_text(book, proposal.propose(book.evidence)) }
+fn propose(book_path: Path, out: Path?) -> Text {
+  book = logbook.load(book_path)
+  plans = proposal.propose(book.evidence)
+  if out is some(path) {
+    if io.is_same_file(path, book_path) { fail error.other("--out would replace the logbook") }
+    io.save(path, sheets.write_table(proposal.table_of(plans)))
+  }
+
+  view.proposal_text(book, plans)
+}
 
 fn run(options: Options) -> Text {
   book_path: Path = if options.book is some(file) { file.path() } else { "quirks.json" }
   match options.command {
     :add(files) => add(book_path, files)
-    :propose => propose(logbook.load(book_path))
+    :propose(flags) => propose(book_path, flags.out?.path())
   }
 }
 

@@ -7,6 +7,10 @@ fn reports(rows: [Str]) -> Text {
   "id,workaround,model,panel,board,firmware,outcome\n{rows.join("\n")}\n"
 }
 
+fn rule_table(rows: [Str]) -> Text {
+  "workaround,model,panel,board,firmware_from,firmware_to\n{rows.join("\n")}\n"
+}
+
 fn with_tool(scene: fn()) {
   scenarios.run(main, autostart: false, () => {
     write_file("first.csv", reports(["r1,psr,a,p,b,1,helped", "r2,psr,a,p,b,3,helped"]))
@@ -58,6 +62,15 @@ test "the proposal has the rules, and both sides of each conflict" with scenario
         a      p      b      2         helped: r4, r5; harmed: r3
 
       """
+  })
+}
+
+test "the proposed table is saved, but never over the logbook" with scenarios {
+  with_tool(() => {
+    _ = output_of("add first.csv")
+    expect output_of("propose --out table.csv") == output_of("propose")
+    expect read_file("table.csv") == rule_table(["psr,a,p,b,1,3"])
+    expect_refusal("propose --out ./quirks.json", "--out would replace the logbook")
   })
 }
 

@@ -2,7 +2,7 @@
 import ./config { Config, Name }
 import ./evidence { Evidence }
 import ./findings { Findings, stands }
-import ./rule { Rule, covers }
+import ./rule { Rule, Table, covers }
 import ./widen
 
 // The proposal for one workaround.
@@ -20,6 +20,14 @@ pub fn propose(evidence: Evidence) -> Map<Name, Plan> {
   }
 
   plans
+}
+
+pub fn table_of(plans: Map<Name, Plan>) -> Table {
+  claim every workaround: Name { result.get(workaround) == plans.get(workaround)?.rules }
+
+  var rule_table = Table()
+  for workaround, plan in plans { rule_table[workaround] = plan.rules }
+  rule_table
 }
 
 spec fn respects(evidence: Evidence, workaround: Name, plan: Plan) -> Bool {

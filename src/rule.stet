@@ -9,6 +9,9 @@ pub data Span { first: Revision?, last: Revision? }
 
 pub data Rule { hardware: Pattern, firmware: Span }
 
+// The rules of each workaround.
+pub type Table = Map<Name, List<Rule>>
+
 pub fn Rule.exactly(config: Config) -> Rule {
   claim every other: Config { applies(result, other) == (other == config) }
 

@@ -1,7 +1,8 @@
 // The CSV files that the command reads and writes. Columns are found by their names.
 import csv
-import ./config { Config, Name, Revision }
+import ./config { Config, Name, Revision, wildcard }
 import ./evidence { Outcome, Report }
+import ./rule { Pattern, Rule, Span, Table, cell }
 
 data ReportRow is csv.Csv {
   id: Name,
@@ -34,6 +35,74 @@ pub fn read_reports(text: Str) -> List<(Name, Report)> {
     config = Config { model: row.model, panel: row.panel, board: row.board, firmware: row.firmware }
     (row.id, Report { workaround: row.workaround, config, outcome: row.outcome.outcome })
   })
+}
+
+data RuleRow is csv.Csv {
+  workaround: Name,
+  model: RuleCell,
+  panel: RuleCell,
+  board: RuleCell,
+  firmware_from: RuleCell,
+  firmware_to: RuleCell,
+}
+
+// A blank cell is refused, so that a field is never open by accident.
+type RuleCell { name: Name? }
+
+RuleCell is Shown {
+  fn text(self) -> Text { cell(@name) }
+}
+
+RuleCell is FromText {
+  misfit = "must be a name or *"
+
+  fn read(text: Str) -> RuleCell? {
+    RuleCell { name: if text.trim() == wildcard { none } else { try Name.read(text) } }
+  }
+}
+
+pub data BackwardSpan { rule: Rule }
+
+BackwardSpan is Shown {
+  fn text(self) -> Text { "the firmware runs backward in {@rule}" }
+}
+
+// Neither the order of the rows nor a repeated row makes a difference.
+pub fn read_table(text: Str) -> Table {
+  var rules_by_workaround = Map<Name, Set<Rule>>()
+  for row in read_rows<RuleRow>(text) {
+    first = row.firmware_from.name.map(name => Revision.named(name))
+    last = row.firmware_to.name.map(name => Revision.named(name))
+    hardware = Pattern { model: row.model.name, panel: row.panel.name, board: row.board.name }
+    rule = Rule { hardware, firmware: Span { first, last } }
+    if first is some(low) and last is some(high) and low > high { fail BackwardSpan { rule } }
+    rules_by_workaround.get_or_insert(row.workaround, Set()).add(rule)
+  }
+
+  Map.of_pairs(rules_by_workaround.map((workaround, rules) => {
+    (workaround, rules.keys().sorted_by(rule => rule.cells()))
+  }))
+}
+
+pub fn write_table(rule_table: Table) -> Text {
+  var writer = csv.Writer.for_programs(',', line_ending: :lf)
+  writer.write_header<RuleRow>()
+  for workaround, rules in rule_table {
+    for rule in rules {
+      Pattern { model, panel, board } = rule.hardware
+      Span { first, last } = rule.firmware
+      writer.write_row([
+        "{workaround}",
+        cell(model),
+        cell(panel),
+        cell(board),
+        cell(first),
+        cell(last),
+      ])
+    }
+  }
+
+  writer.take_text()
 }
 
 pub data MissingColumn { name: Text }

@@ -1,4 +1,4 @@
-import ./samples { name, report }
+import ./samples { name, report, rule_of }
 
 const header = "id,workaround,model,panel,board,firmware,outcome\n"
 
@@ -28,4 +28,32 @@ test "a mistake in a report is named, with its line" {
     == "firmware: must not be blank, be * or have control characters, on line 2"
   expect refusal("{header}r1,psr,a,p\n")
     == "a row has a different number of cells than the header, on line 2"
+}
+
+const table_header = "workaround,model,panel,board,firmware_from,firmware_to\n"
+
+test "a table is read and written" {
+  text = "{table_header}psr,*,p,*,*,*\npsr,a,*,b,1.9,1.10\n"
+  var expected = Table()
+  expected[name("psr")] = [rule_of("* p * *"), rule_of("a * b 1.9..1.10")]
+  expect read_table(text) == expected
+  expect write_table(expected) == text
+  expect read_table("{table_header}PSR,a,*,b,1.9,1.10\npsr,*,p,*,*,*\npsr, * ,P,*,*,*\n")
+    == expected
+}
+
+test "a rule with a blank cell or backward firmware is refused" {
+  expect read_table("{table_header}psr,a,,b,1,2\n") fails csv.RecordError { column: "panel", .. }
+  expect read_table("{table_header}psr,a,p,b,1.10,1.9\n") fails BackwardSpan { .. }
+}
+
+test "any rule reads back as it was written" (cells: [Text; 5], is_open: [Bool; 5]) {
+  names = List.filled_by(5, i => if is_open[i] { none } else { Name.read(cells[i]) })
+  var first = names[3].map(end => Revision.named(end))
+  var last = names[4].map(end => Revision.named(end))
+  if first is some(low) and last is some(high) and low > high { swap(edit first, edit last) }
+  hardware = Pattern { model: names[0], panel: names[1], board: names[2] }
+  var written = Table()
+  written[name("psr, \"new\"")] = [Rule { hardware, firmware: Span { first, last } }]
+  expect read_table(write_table(written)) == written
 }
