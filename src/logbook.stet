@@ -2,12 +2,25 @@
 import io
 import json { Json }
 import ./evidence { Evidence }
+import ./rule { Table }
 
-pub data Logbook { evidence: Evidence }
+pub data Logbook {
+  evidence: Evidence,
+  releases: List<Table> = [],  // every table that has shipped, oldest first
+}
 
 Logbook is Json { is_saved = true }
 
 fn Logbook.new() -> Logbook { Logbook { evidence: Evidence.new() } }
+
+pub fn Logbook.shipped(self) -> Table { @releases.last() else Table() }
+
+// Returns false if it's the table that's out there already.
+pub fn Logbook.record_release(edit self, rule_table: Table) -> Bool {
+  if @releases.last() == rule_table { return false }
+  @releases.push(rule_table)
+  true
+}
 
 pub data Damaged { why: Text }
 

@@ -15,8 +15,9 @@ data Options {
 }
 
 type Command =
-  | add(files: Files)  // remember the reports in these CSV files, and print the proposal
-  | propose(Propose)   // print the proposal
+  | add(files: Files)         // remember the reports in these CSV files, and print the proposal
+  | propose(Propose)          // print the proposal
+  | shipped(rules: cli.File)  // record that this CSV rule table is the one in the field
 
 data Propose {
   out: cli.File?,  // also save the proposed rule table, as CSV
@@ -50,12 +51,12 @@ fn add(book_path: Path, files: [cli.File]) -> Text {
   })
 
   summary = "Added {added.with_noun("report", "reports")} ({reports.size - added} already known)."
-  "{summary}\n\n{view.proposal_text(saved, proposal.propose(saved.evidence))}"
+  "{summary}\n\n{view.proposal_text(saved, proposal.propose(saved))}"
 }
 
 fn propose(book_path: Path, out: Path?) -> Text {
   book = logbook.load(book_path)
-  plans = proposal.propose(book.evidence)
+  plans = proposal.propose(book)
   if out is some(path) {
     if io.is_same_file(path, book_path) { fail error.other("--out would replace the logbook") }
     io.save(path, sheets.write_table(proposal.table_of(plans)))
@@ -64,11 +65,19 @@ fn propose(book_path: Path, out: Path?) -> Text {
   view.proposal_text(book, plans)
 }
 
+fn record_shipped(book_path: Path, file: cli.File) -> Text {
+  rule_table = read_sheet(file, text => sheets.read_table(text))
+  var is_new = false
+  saved = logbook.update(book_path, (edit book) => is_new = book.record_release(rule_table))
+  view.release_text(saved, is_new)
+}
+
 fn run(options: Options) -> Text {
   book_path: Path = if options.book is some(file) { file.path() } else { "quirks.json" }
   match options.command {
     :add(files) => add(book_path, files)
     :propose(flags) => propose(book_path, flags.out?.path())
+    :shipped(file) => record_shipped(book_path, file)
   }
 }
 

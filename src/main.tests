@@ -15,6 +15,7 @@ fn with_tool(scene: fn()) {
   scenarios.run(main, autostart: false, () => {
     write_file("first.csv", reports(["r1,psr,a,p,b,1,helped", "r2,psr,a,p,b,3,helped"]))
     write_file("second.csv", reports(["r3,psr,a,p,b,2,harmed"]))
+    write_file("wide.csv", rule_table(["psr,a,p,b,1,3"]))
     scene()
   })
 }
@@ -53,9 +54,11 @@ test "the proposal has the rules, and both sides of each conflict" with scenario
       == psr ==
 
       Proposed rules: 2
-        MODEL  PANEL  BOARD  FIRMWARE  CONFIRMED
-        a      p      b      1         1
-        a      p      b      3         1
+        MODEL  PANEL  BOARD  FIRMWARE  CONFIRMED  CHANGE
+        a      p      b      1         1          new
+        a      p      b      3         1          new
+
+      Shipped rules to remove: none
 
       Conflicts for a person to decide: 1
         MODEL  PANEL  BOARD  FIRMWARE  REPORTS
@@ -71,6 +74,39 @@ test "the proposed table is saved, but never over the logbook" with scenarios {
     expect output_of("propose --out table.csv") == output_of("propose")
     expect read_file("table.csv") == rule_table(["psr,a,p,b,1,3"])
     expect_refusal("propose --out ./quirks.json", "--out would replace the logbook")
+  })
+}
+
+// Whether a line of the output has these words, however they're spaced.
+fn has_row(output: Str, row: Str) -> Bool {
+  output.lines().any(line => line.words().list() == row.words().list())
+}
+
+test "a shipped table is kept until a report shows that it harms" with scenarios {
+  with_tool(() => {
+    expect output_of("shipped wide.csv") == "Recorded release 1.\n"
+    expect has_row(output_of("add first.csv"), "a p b 1..3 2 kept")
+
+    output = output_of("add second.csv")
+    expect has_row(output, "a p b 1 1 narrowed") and has_row(output, "a p b 3 1 narrowed")
+    expect has_row(output, "a p b 1..3 harms a / p / b / 2")
+    expect output_of("shipped wide.csv")
+      == "That is release 1 already.\n"
+        + "Warning: it applies psr to a / p / b / 2, which has a standing report of harm.\n"
+
+    _ = output_of("propose --out table.csv")
+    expect output_of("shipped table.csv") == "Recorded release 2.\n"
+    expect has_row(output_of("propose"), "Shipped rules to remove: none")
+  })
+}
+
+test "a shipped rule gives way to a wider one" with scenarios {
+  with_tool(() => {
+    _ = output_of("shipped wide.csv")
+    write_file("more.csv", reports(["r4,psr,c,p,b,1,helped", "r5,psr,d,p,b,2,helped"]))
+    output = output_of("add first.csv more.csv")
+    expect has_row(output, "* p b 1..3 4 widened")
+    expect has_row(output, "a p b 1..3 part of a wider rule")
   })
 }
 
@@ -114,6 +150,7 @@ table Sample | arguments: Str {
   add_first  | "add first.csv"
   add_second | "add second.csv"
   propose    | "propose"
+  shipped    | "shipped wide.csv"
 }
 
 test "two commands at once act as if one ran after the other" (first: Sample, second: Sample)
@@ -124,6 +161,6 @@ test "two commands at once act as if one ran after the other" (first: Sample, se
 test "whatever fails, the logbook is the old one or the new one" with scenarios {
   with_tool(() => {
     _ = output_of("add first.csv")
-    check_all_or_nothing("add second.csv")
+    check_all_or_nothing(each("add second.csv", "shipped wide.csv"))
   })
 }

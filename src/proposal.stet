@@ -2,21 +2,36 @@
 import ./config { Config, Name }
 import ./evidence { Evidence }
 import ./findings { Findings, stands }
-import ./rule { Rule, Table, covers }
+import ./logbook { Logbook }
+import ./rule { Rule, Table, applies, covers, rules_in, treats }
 import ./widen
 
 // The proposal for one workaround.
-pub data Plan { findings: Findings, rules: List<Rule>, conflicts: List<Config> }
+pub data Plan {
+  findings: Findings,
+  shipped: List<Rule>,
+  rules: List<Rule>,
+  conflicts: List<Config>,
+}
 
 // Returns a plan for each workaround, in order of their names.
-pub fn propose(evidence: Evidence) -> Map<Name, Plan> {
-  claim every _, report in evidence.reports { result.has(report.workaround) }
-  claim every workaround, plan in result { respects(evidence, workaround, plan) }
+pub fn propose(book: Logbook) -> Map<Name, Plan> {
+  claim every _, report in book.evidence.reports { result.has(report.workaround) }
+  claim every workaround, _ in book.shipped() { result.has(workaround) }
+  claim every workaround, plan in result {
+    respects(book.evidence, workaround, plan)
+      and plan.shipped == rules_in(book.shipped(), workaround)
+      and keeps_harmless_rules(book.evidence, workaround, plan)
+      and changes_only_if_needed(book.evidence, workaround, plan)
+  }
 
-  workarounds = Set.of(evidence.reports.map((_, report) => report.workaround))
+  shipped = book.shipped()
+  var workarounds = Set.of(shipped.keys())
+  for _, report in book.evidence.reports { workarounds.add(report.workaround) }
+
   var plans = Map<Name, Plan>()
   for workaround in workarounds.keys().sorted() {
-    plans[workaround] = plan_for(evidence, workaround)
+    plans[workaround] = plan_for(book.evidence, workaround, rules_in(shipped, workaround))
   }
 
   plans
@@ -44,11 +59,45 @@ spec fn respects(evidence: Evidence, workaround: Name, plan: Plan) -> Bool {
   }
 }
 
-fn plan_for(evidence: Evidence, workaround: Name) -> Plan {
+spec fn is_harmless(evidence: Evidence, workaround: Name, rule: Rule) -> Bool {
+  every config: Config {
+    not (applies(rule, config) and stands(evidence, workaround, config, :harmed))
+  }
+}
+
+// No laptop loses a workaround that it gets from a rule which has harmed nobody.
+spec fn keeps_harmless_rules(evidence: Evidence, workaround: Name, plan: Plan) -> Bool {
+  every rule in plan.shipped {
+    not is_harmless(evidence, workaround, rule)
+      or every config: Config { not applies(rule, config) or covers(plan.rules, config) }
+  }
+}
+
+// Shipped rules that fit the evidence are proposed again as they are.
+spec fn changes_only_if_needed(evidence: Evidence, workaround: Name, plan: Plan) -> Bool {
+  harms_nobody = every rule in plan.shipped { is_harmless(evidence, workaround, rule) }
+  misses_nobody = every config: Config {
+    not stands(evidence, workaround, config, :helped)
+      or covers(plan.shipped, config)
+      or plan.conflicts.has(config)
+  }
+
+  not (harms_nobody and misses_nobody) or is_permutation(plan.rules, plan.shipped)
+}
+
+fn plan_for(evidence: Evidence, workaround: Name, shipped: [Rule]) -> Plan {
   claim respects(evidence, workaround, result)
+  claim result.shipped == shipped
+  claim keeps_harmless_rules(evidence, workaround, result)
+  claim changes_only_if_needed(evidence, workaround, result)
 
   findings = Findings.of(evidence, workaround)
-  blocked = findings.harmed.keys() + findings.no_effect.keys()
-  rules = widen.cover([], findings.confirmed(), blocked).sorted_by(rule => rule.cells())
-  Plan { findings, rules, conflicts: findings.conflicts() }
+  harmed = findings.harmed.keys()
+  safe = shipped.filter(rule => rule.avoids(harmed))
+
+  // Having no effect is a reason not to widen onto a configuration, but not to change a shipped
+  // rule.
+  blocked = harmed + findings.no_effect.keys().filter(config => not treats(shipped, config))
+  rules = widen.cover(safe, findings.confirmed(), blocked).sorted_by(rule => rule.cells())
+  Plan { findings, shipped, rules, conflicts: findings.conflicts() }
 }

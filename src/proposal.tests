@@ -1,8 +1,10 @@
 import ./samples { evidence_of, laptop, name, report, rule_of }
 import ./evidence { Report }
 
-fn psr_plan(evidence: Evidence) -> Plan {
-  propose(evidence).get(name("psr")) else panic("there's no plan")
+fn psr_plan(evidence: Evidence, shipped: [Str] = []) -> Plan {
+  var release = Table()
+  release[name("psr")] = shipped.map(text => rule_of(text))
+  propose(Logbook { evidence, releases: [release] }).get(name("psr")) else panic("there's no plan")
 }
 
 test "a configuration that was helped gets a rule, and others don't" {
@@ -35,6 +37,29 @@ test "withdrawing one side settles a conflict, but only if it's the whole side" 
 test "harm from one workaround says nothing about another" {
   other = Report { ..report(:harmed, "a p b 1"), workaround: name("aspm") }
   evidence = evidence_of([report(:helped, "a p b 1"), other])
-  expect propose(evidence).keys() == [name("aspm"), name("psr")]
+  expect propose(Logbook { evidence }).keys() == [name("aspm"), name("psr")]
   expect psr_plan(evidence).rules == [rule_of("a p b 1")] and psr_plan(evidence).conflicts == []
+}
+
+test "a shipped rule stays, with no evidence for it or with reports of no effect" {
+  expect psr_plan(Evidence.new(), ["a * * *"]).rules == [rule_of("a * * *")]
+
+  plan =
+    psr_plan(evidence_of([report(:no_effect, "a p b 1"), report(:helped, "a p b 1")]), ["a * * *"])
+  expect plan.rules == [rule_of("a * * *")] and plan.conflicts == [laptop("a p b 1")]
+}
+
+test "a new rule doesn't reach a configuration where the workaround had no effect" {
+  evidence = evidence_of([
+    report(:helped, "a p b 1"),
+    report(:no_effect, "a p b 2"),
+    report(:helped, "a p b 3"),
+  ])
+  expect psr_plan(evidence).rules == [rule_of("a p b 1"), rule_of("a p b 3")]
+  expect psr_plan(evidence, ["a p b 2"]).rules == [rule_of("a p b 1..3")]
+}
+
+test "a shipped rule that harms isn't proposed again" {
+  evidence = evidence_of([report(:harmed, "a p b 1")])
+  expect psr_plan(evidence, ["a * * *", "c * * *"]).rules == [rule_of("c * * *")]
 }

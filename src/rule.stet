@@ -1,4 +1,5 @@
 // A matching rule, which says which configurations get a workaround.
+import json { Json }
 import ./config { Config, Name, Revision, wildcard }
 
 // The hardware that a rule applies to. A field that's none is open, and matches anything.
@@ -9,8 +10,15 @@ pub data Span { first: Revision?, last: Revision? }
 
 pub data Rule { hardware: Pattern, firmware: Span }
 
+pub Span is Json
+pub Rule is Json
+
 // The rules of each workaround.
 pub type Table = Map<Name, List<Rule>>
+
+pub fn rules_in(rule_table: Table, workaround: Name) -> [Rule] {
+  if rule_table.get(workaround) is some(rules) { rules[..] } else { [] }
+}
 
 pub fn Rule.exactly(config: Config) -> Rule {
   claim every other: Config { applies(result, other) == (other == config) }
@@ -49,6 +57,12 @@ fn admits(wanted: Name?, name: Name) -> Bool { wanted is none or wanted == name 
 
 pub fn Span.has(self, revision: Revision) -> Bool {
   (@first is not some(first) or first <= revision) and (@last is not some(last) or revision <= last)
+}
+
+pub fn treats(rules: [Rule], config: Config) -> Bool {
+  claim result == covers(rules, config)
+
+  rules.any(rule => rule.matches(config))
 }
 
 pub fn Rule.avoids(self, configs: [Config]) -> Bool {

@@ -2,8 +2,10 @@
 import unicode
 import ./config { Config, Name }
 import ./evidence { Evidence, Outcome }
+import ./findings { Findings }
 import ./logbook { Logbook }
 import ./proposal { Plan }
+import ./rule { Rule, treats }
 
 pub fn proposal_text(book: Logbook, plans: Map<Name, Plan>) -> Text {
   if plans.is_empty() { return "There are no workarounds yet.\n" }
@@ -13,11 +15,34 @@ pub fn proposal_text(book: Logbook, plans: Map<Name, Plan>) -> Text {
       sections = [
         "== {workaround} ==\n",
         rules_section(plan),
+        replaced_section(plan),
         conflicts_section(book.evidence, workaround, plan),
       ]
       sections.join("\n")
     })
     .join("\n")
+}
+
+// A table may have been written by hand, or before the latest reports came in.
+pub fn release_text(book: Logbook, is_new: Bool) -> Text {
+  number = book.releases.size
+  var text = if is_new {
+    "Recorded release {number}.\n"
+  } else {
+    "That is release {number} already.\n"
+  }
+
+  for workaround, rules in book.shipped() {
+    for config in Findings.of(book.evidence, workaround).harmed.keys().sorted() {
+      if treats(rules, config) {
+        text.add(
+          "Warning: it applies {workaround} to {config}, which has a standing report of harm.\n"
+        )
+      }
+    }
+  }
+
+  text
 }
 
 // A table whose rows each begin with a model, a panel, a board and firmware.
@@ -37,10 +62,32 @@ fn config_cells(config: Config) -> List<Text> {
 fn rules_section(plan: Plan) -> Text {
   confirmed = plan.findings.confirmed()
   rows = plan.rules.map(rule => {
-    rule.cells() + ["{confirmed.count(config => rule.matches(config))}"]
+    rule.cells() + ["{confirmed.count(config => rule.matches(config))}", origin(rule, plan.shipped)]
   })
 
-  section("Proposed rules", ["CONFIRMED"], rows)
+  section("Proposed rules", ["CONFIRMED", "CHANGE"], rows)
+}
+
+fn origin(rule: Rule, shipped: [Rule]) -> Text {
+  if shipped.has(rule) { return "kept" }
+  if shipped.any(earlier => earlier.includes(rule)) { return "narrowed" }
+  if shipped.any(earlier => rule.includes(earlier)) { "widened" } else { "new" }
+}
+
+fn replaced_section(plan: Plan) -> Text {
+  harmed = plan.findings.harmed.keys().sorted()
+  rows = plan.shipped.filter(rule => not plan.rules.has(rule)).map(rule => {
+    victims = harmed.filter(config => rule.matches(config))
+    why = match victims {
+      [] => "part of a wider rule"
+      [only] => "harms {only}"
+      [first, ..] => "harms {first} and {victims.size - 1} more"
+    }
+
+    rule.cells() + [why]
+  })
+
+  section("Shipped rules to remove", ["WHY"], rows)
 }
 
 fn conflicts_section(evidence: Evidence, workaround: Name, plan: Plan) -> Text {

@@ -1,6 +1,6 @@
 // Adds to a list of rules until it covers every confirmed configuration.
 import ./config { Config }
-import ./rule { Pattern, Rule, applies, covers }
+import ./rule { Pattern, Rule, applies, covers, treats }
 import ./support
 
 // The rules that are added match nothing that's `blocked`.
@@ -13,7 +13,7 @@ pub fn cover(start: [Rule], confirmed: [Config], blocked: [Config]) -> List<Rule
 
   candidates = support.candidates(confirmed, blocked)
   var rules = copy start
-  var waiting = confirmed.filter(config => not start.any(rule => rule.matches(config)))
+  var waiting = confirmed.filter(config => not treats(start, config))
   while waiting.first() is some(config) {
     chosen = best_new_rule(config, candidates, rules, waiting, blocked)
     rules.retain(rule => not chosen.includes(rule))
