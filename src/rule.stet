@@ -90,6 +90,15 @@ pub fn Rule.open_field_count(self) -> Int {
   [model is none, panel is none, board is none, @firmware.is_open()].count(is_open => is_open)
 }
 
+pub fn Span.stretched_to(self, revision: Revision) -> Span {
+  claim result.has(revision)
+
+  Span {
+    first: if @first is some(first) and revision < first { revision } else { @first },
+    last: if @last is some(last) and revision > last { revision } else { @last },
+  }
+}
+
 pub fn Span.is_open(self) -> Bool { @first is none or @last is none }
 
 // Revisions are numbered for one model or one board. Those of unrelated laptops have no useful

@@ -15,13 +15,27 @@ pub fn cover(start: [Rule], confirmed: [Config], blocked: [Config]) -> List<Rule
   var rules = copy start
   var waiting = confirmed.filter(config => not treats(start, config))
   while waiting.first() is some(config) {
-    chosen = best_new_rule(config, candidates, rules, waiting, blocked)
+    chosen = stretched_rule(config, rules, confirmed, blocked)
+      else best_new_rule(config, candidates, rules, waiting, blocked)
     rules.retain(rule => not chosen.includes(rule))
     waiting.retain(other => not chosen.matches(other))
     rules.push(chosen)
   }
 
   rules
+}
+
+// The smallest change is to give more firmware to a rule that already has the hardware.
+fn stretched_rule(config: Config, rules: [Rule], confirmed: [Config], blocked: [Config]) -> Rule? {
+  claim if result is some(rule) {
+    applies(rule, config) and every other in blocked { not applies(rule, other) }
+  }
+
+  rules
+    .filter(rule => rule.hardware.matches(config))
+    .map(rule => Rule { ..rule, firmware: rule.firmware.stretched_to(config.firmware) })
+    .filter(rule => rule.avoids(blocked) and support.is_supported(rule, confirmed))
+    .min_by(rule => rule.open_field_count())
 }
 
 // Prefers the rule that does the most to keep the table short, and then the narrower one.

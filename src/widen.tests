@@ -52,3 +52,18 @@ test "a wider rule that wouldn't shorten the table isn't used" {
   expect covering("a p b 1, c p b 1, d p b 1", start: "a * * *, c * * *")
     == "a * * *, c * * *, d p b 1"
 }
+
+test "stretching a rule's firmware comes before a new rule" {
+  expect covering("a p b 1, a p b 7", start: "a p b 3..4") == "a p b 1..7"
+  expect covering("a p b 2, c p b 1, d p b 1", start: "a p b 1, c p b 1, d p b 1")
+    == "c p b 1, d p b 1, a p b 1..2"
+}
+
+test "a rule isn't stretched over a blocked revision" {
+  expect covering("a p b 7", blocked: "a p b 5", start: "a p b 3..4") == "a p b 3..4, a p b 7"
+}
+
+test "a rule with an open field is stretched only if the evidence supports that field" {
+  expect covering("a p b 2", start: "* p b 1") == "* p b 1, a p b 2"
+  expect covering("a p b 2, c p b 1, d p b 1", start: "* p b 1") == "* p b 1..2"
+}
