@@ -41,13 +41,17 @@ fn Findings.is_disputed(self, config: Config) -> Bool {
   @harmed.has(config) or @no_effect.has(config)
 }
 
-// The configurations that were helped, with no report to the contrary.
+// Whether it was helped, with no report to the contrary.
+pub fn Findings.is_confirmed(self, config: Config) -> Bool {
+  @helped.has(config) and not @is_disputed(config)
+}
+
 pub fn Findings.confirmed(self) -> List<Config> {
   claim every config: Config {
     result.has(config) == (@helped.has(config) and not @is_disputed(config))
   }
 
-  @helped.keys().filter(config => not @is_disputed(config)).sorted()
+  @helped.keys().filter(config => @is_confirmed(config)).sorted()
 }
 
 // The configurations that a person has to decide.

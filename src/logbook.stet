@@ -1,6 +1,7 @@
 // All that the command remembers between runs, which is one JSON file.
 import io
 import json { Json }
+import ./config { Config }
 import ./evidence { Evidence }
 import ./rule { Table }
 
@@ -12,6 +13,16 @@ pub data Logbook {
 Logbook is Json { is_saved = true }
 
 fn Logbook.new() -> Logbook { Logbook { evidence: Evidence.new() } }
+
+// The configurations that are known to exist, in order. A withdrawn report may have been a typo.
+pub fn Logbook.known(self) -> List<Config> {
+  var configs = Set<Config>()
+  for id, report in @evidence.reports {
+    if not @evidence.withdrawals.has(id) { configs.add(report.config) }
+  }
+
+  configs.keys().sorted()
+}
 
 pub fn Logbook.shipped(self) -> Table { @releases.last() else Table() }
 

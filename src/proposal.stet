@@ -3,6 +3,7 @@ import ./config { Config, Name }
 import ./evidence { Evidence }
 import ./findings { Findings, stands }
 import ./logbook { Logbook }
+import ./narrow
 import ./rule { Rule, Table, applies, covers, rules_in, treats }
 import ./widen
 
@@ -26,12 +27,13 @@ pub fn propose(book: Logbook) -> Map<Name, Plan> {
   }
 
   shipped = book.shipped()
+  known = book.known()
   var workarounds = Set.of(shipped.keys())
   for _, report in book.evidence.reports { workarounds.add(report.workaround) }
 
   var plans = Map<Name, Plan>()
   for workaround in workarounds.keys().sorted() {
-    plans[workaround] = plan_for(book.evidence, workaround, rules_in(shipped, workaround))
+    plans[workaround] = plan_for(book.evidence, workaround, rules_in(shipped, workaround), known)
   }
 
   plans
@@ -85,7 +87,7 @@ spec fn changes_only_if_needed(evidence: Evidence, workaround: Name, plan: Plan)
   not (harms_nobody and misses_nobody) or is_permutation(plan.rules, plan.shipped)
 }
 
-fn plan_for(evidence: Evidence, workaround: Name, shipped: [Rule]) -> Plan {
+fn plan_for(evidence: Evidence, workaround: Name, shipped: [Rule], known: [Config]) -> Plan {
   claim respects(evidence, workaround, result)
   claim result.shipped == shipped
   claim keeps_harmless_rules(evidence, workaround, result)
@@ -93,11 +95,27 @@ fn plan_for(evidence: Evidence, workaround: Name, shipped: [Rule]) -> Plan {
 
   findings = Findings.of(evidence, workaround)
   harmed = findings.harmed.keys()
-  safe = shipped.filter(rule => rule.avoids(harmed))
+  kept = shipped.filter(rule => rule.avoids(harmed))
+  parts = shipped
+    .filter(rule => not rule.avoids(harmed))
+    .flat_map(rule => narrow.around_harm(rule, known, findings))
+
+  // Narrowing only suggests. A part has to pass the same test as a rule that's kept.
+  safe = kept + widest(parts).filter(part => {
+    part.avoids(harmed) and not kept.any(rule => rule.includes(part))
+  })
 
   // Having no effect is a reason not to widen onto a configuration, but not to change a shipped
   // rule.
   blocked = harmed + findings.no_effect.keys().filter(config => not treats(shipped, config))
   rules = widen.cover(safe, findings.confirmed(), blocked).sorted_by(rule => rule.cells())
   Plan { findings, shipped, rules, conflicts: findings.conflicts() }
+}
+
+// Shipped rules may overlap, and then so do their parts.
+fn widest(rules: [Rule]) -> List<Rule> {
+  claim if rules.is_empty() { result.is_empty() }
+
+  different = Set.of(rules).keys()
+  different.filter(rule => not different.any(other => other != rule and other.includes(rule)))
 }

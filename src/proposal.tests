@@ -63,3 +63,9 @@ test "a shipped rule that harms isn't proposed again" {
   evidence = evidence_of([report(:harmed, "a p b 1")])
   expect psr_plan(evidence, ["a * * *", "c * * *"]).rules == [rule_of("c * * *")]
 }
+
+test "overlapping shipped rules that harm leave one copy of what can stay" {
+  evidence = evidence_of([report(:harmed, "a q b 1"), report(:helped, "a p b 1")])
+  expect psr_plan(evidence, ["a * * *", "a * b *"]).rules == [rule_of("a p * *")]
+  expect psr_plan(evidence, ["a * * *", "* p * *"]).rules == [rule_of("* p * *")]
+}

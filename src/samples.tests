@@ -39,3 +39,10 @@ pub fn evidence_of(reports: [Report]) -> Evidence {
   for index, each_report in reports { _ = evidence.add(name("r{index + 1}"), each_report) }
   evidence
 }
+
+// These read and write lists that have commas between their items.
+pub fn laptops(list: Str) -> List<Config> { items(list).map(text => laptop(text)) }
+pub fn rules_of(list: Str) -> List<Rule> { items(list).map(text => rule_of(text)) }
+pub fn rules_text(rules: [Rule]) -> Text { rules.map(rule => rule.cells().join(" ")).join(", ") }
+
+fn items(list: Str) -> List<Str> { list.split(',').filter(item => not item.is_blank()) }

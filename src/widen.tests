@@ -1,13 +1,8 @@
-import ./samples { laptop, rule_of }
+import ./samples { laptops, rules_of, rules_text }
 
-// Each argument is a list with commas between its items, and so is the result.
 fn covering(confirmed: Str, blocked: Str = "", start: Str = "") -> Text {
-  rules = cover(items(start).map(text => rule_of(text)), laptops(confirmed), laptops(blocked))
-  rules.map(rule => rule.cells().join(" ")).join(", ")
+  rules_text(cover(rules_of(start), laptops(confirmed), laptops(blocked)))
 }
-
-fn items(list: Str) -> List<Str> { list.split(',').filter(item => not item.is_blank()) }
-fn laptops(list: Str) -> List<Config> { items(list).map(text => laptop(text)) }
 
 test "firmware is filled in between confirmed revisions, and never past them" {
   expect covering("a p b 1.2, a p b 1.9, a p b 1.10") == "a p b 1.2..1.10"
