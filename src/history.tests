@@ -128,7 +128,9 @@ fn load(edit evidence: Evidence, index: Int, entry: Entry) -> Bool {
 
 test "every proposal in a history keeps the rules" (seed: u32, bad_field: Field) {
   var rng = random.new(seed), entries = List<Entry>(), shipped = List<Row>()
-  var book = Logbook { evidence: Evidence.new() }
+  inventory =
+    every_machine().filter(_ => rng.below(8) == 0).map(machine => laptop(spelled(machine)))
+  var book = Logbook { evidence: Evidence.new(), inventory }
   for _ in 0..5 {
     for _ in 0..rng.below(25) {
       entries.push(random_entry(edit rng, bad_field))

@@ -7,7 +7,8 @@ import ./rule { Table }
 
 pub data Logbook {
   evidence: Evidence,
-  releases: List<Table> = [],  // every table that has shipped, oldest first
+  releases: List<Table> = [],    // every table that has shipped, oldest first
+  inventory: List<Config> = [],  // laptops that exist, whether or not they have been tested
 }
 
 Logbook is Json { is_saved = true }
@@ -16,7 +17,7 @@ fn Logbook.new() -> Logbook { Logbook { evidence: Evidence.new() } }
 
 // The configurations that are known to exist, in order. A withdrawn report may have been a typo.
 pub fn Logbook.known(self) -> List<Config> {
-  var configs = Set<Config>()
+  var configs = Set.of(@inventory)
   for id, report in @evidence.reports {
     if not @evidence.withdrawals.has(id) { configs.add(report.config) }
   }

@@ -15,9 +15,10 @@ data Options {
 }
 
 type Command =
-  | add(files: Files)         // remember the reports in these CSV files, and print the proposal
-  | propose(Propose)          // print the proposal
-  | shipped(rules: cli.File)  // record that this CSV rule table is the one in the field
+  | add(files: Files)             // remember the reports in these CSV files, and print the proposal
+  | propose(Propose)              // print the proposal
+  | shipped(rules: cli.File)      // record that this CSV rule table is the one in the field
+  | inventory(laptops: cli.File)  // replace the list of laptops that exist with this CSV file
 
 data Propose {
   out: cli.File?,  // also save the proposed rule table, as CSV
@@ -72,12 +73,19 @@ fn record_shipped(book_path: Path, file: cli.File) -> Text {
   view.release_text(saved, is_new)
 }
 
+fn set_inventory(book_path: Path, file: cli.File) -> Text {
+  configs = read_sheet(file, text => sheets.read_inventory(text))
+  _ = logbook.update(book_path, (edit book) => book.inventory = configs)
+  "The inventory has {configs.size.with_noun("configuration", "configurations")}.\n"
+}
+
 fn run(options: Options) -> Text {
   book_path: Path = if options.book is some(file) { file.path() } else { "quirks.json" }
   match options.command {
     :add(files) => add(book_path, files)
     :propose(flags) => propose(book_path, flags.out?.path())
     :shipped(file) => record_shipped(book_path, file)
+    :inventory(file) => set_inventory(book_path, file)
   }
 }
 

@@ -16,6 +16,7 @@ fn with_tool(scene: fn()) {
     write_file("first.csv", reports(["r1,psr,a,p,b,1,helped", "r2,psr,a,p,b,3,helped"]))
     write_file("second.csv", reports(["r3,psr,a,p,b,2,harmed"]))
     write_file("wide.csv", rule_table(["psr,a,p,b,1,3"]))
+    write_file("lab.csv", "model,panel,board,firmware\na,p,b,1.5\na,p,b,2\na,q,b,2\nA,Q,B,2\n")
     scene()
   })
 }
@@ -59,6 +60,11 @@ test "the proposal has the rules, and both sides of each conflict" with scenario
         a      p      b      3         1          new
 
       Shipped rules to remove: none
+
+      Configurations whose treatment would change: 2
+        MODEL  PANEL  BOARD  FIRMWARE  WORKAROUND  EVIDENCE
+        a      p      b      1         turns on    helped
+        a      p      b      3         turns on    helped
 
       Conflicts for a person to decide: 1
         MODEL  PANEL  BOARD  FIRMWARE  REPORTS
@@ -110,6 +116,25 @@ test "a shipped rule gives way to a wider one" with scenarios {
   })
 }
 
+test "changes of treatment are listed for tested and untested laptops" with scenarios {
+  with_tool(() => {
+    expect output_of("inventory lab.csv") == "The inventory has 3 configurations.\n"
+    expect output_of("propose") == "There are no workarounds yet.\n"
+
+    first = output_of("add first.csv")
+    expect has_row(first, "Configurations whose treatment would change: 4")
+    expect has_row(first, "a p b 1 turns on helped") and has_row(first, "a p b 2 turns on untested")
+
+    _ = output_of("shipped wide.csv")
+    expect has_row(output_of("propose"), "Configurations whose treatment would change: none")
+
+    second = output_of("add second.csv")
+    expect has_row(second, "Configurations whose treatment would change: 1")
+    expect has_row(second, "a p b 2 turns off harmed")
+      and has_row(second, "a p b 1..1.5 1 narrowed")
+  })
+}
+
 test "a missing logbook isn't taken for an empty one" with scenarios {
   with_tool(() => expect_refusal("propose", "\"quirks.json\": no such file or folder"))
 }
@@ -151,6 +176,7 @@ table Sample | arguments: Str {
   add_second | "add second.csv"
   propose    | "propose"
   shipped    | "shipped wide.csv"
+  inventory  | "inventory lab.csv"
 }
 
 test "two commands at once act as if one ran after the other" (first: Sample, second: Sample)
@@ -161,6 +187,6 @@ test "two commands at once act as if one ran after the other" (first: Sample, se
 test "whatever fails, the logbook is the old one or the new one" with scenarios {
   with_tool(() => {
     _ = output_of("add first.csv")
-    check_all_or_nothing(each("add second.csv", "shipped wide.csv"))
+    check_all_or_nothing(each("add second.csv", "shipped wide.csv", "inventory lab.csv"))
   })
 }

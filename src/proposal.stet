@@ -39,6 +39,15 @@ pub fn propose(book: Logbook) -> Map<Name, Plan> {
   plans
 }
 
+// The configurations that would gain or lose the workaround.
+pub fn Plan.changed(self, known: [Config]) -> List<Config> {
+  claim every config: Config {
+    result.has(config) == (known.has(config) and covers(@shipped, config) != covers(@rules, config))
+  }
+
+  known.filter(config => treats(@shipped, config) != treats(@rules, config))
+}
+
 pub fn table_of(plans: Map<Name, Plan>) -> Table {
   claim every workaround: Name { result.get(workaround) == plans.get(workaround)?.rules }
 

@@ -37,6 +37,17 @@ pub fn read_reports(text: Str) -> List<(Name, Report)> {
   })
 }
 
+data InventoryRow is csv.Csv { model: Name, panel: Name, board: Name, firmware: Revision }
+
+// Returns each configuration once, in order.
+pub fn read_inventory(text: Str) -> List<Config> {
+  configs = read_rows<InventoryRow>(text).map(row => {
+    Config { model: row.model, panel: row.panel, board: row.board, firmware: row.firmware }
+  })
+
+  Set.of(configs).keys().sorted()
+}
+
 data RuleRow is csv.Csv {
   workaround: Name,
   model: RuleCell,

@@ -10,12 +10,14 @@ import ./rule { Rule, treats }
 pub fn proposal_text(book: Logbook, plans: Map<Name, Plan>) -> Text {
   if plans.is_empty() { return "There are no workarounds yet.\n" }
 
+  known = book.known()
   plans
     .map((workaround, plan) => {
       sections = [
         "== {workaround} ==\n",
         rules_section(plan),
         replaced_section(plan),
+        changes_section(plan, known),
         conflicts_section(book.evidence, workaround, plan),
       ]
       sections.join("\n")
@@ -88,6 +90,20 @@ fn replaced_section(plan: Plan) -> Text {
   })
 
   section("Shipped rules to remove", ["WHY"], rows)
+}
+
+fn changes_section(plan: Plan, known: [Config]) -> Text {
+  var losses = List<List<Text>>(), gains = List<List<Text>>()
+  for config in plan.changed(known) {
+    verdict = plan.findings.verdict(config)
+    if treats(plan.rules, config) {
+      gains.push(config_cells(config) + ["turns on", verdict])
+    } else {
+      losses.push(config_cells(config) + ["turns off", verdict])
+    }
+  }
+
+  section("Configurations whose treatment would change", ["WORKAROUND", "EVIDENCE"], losses + gains)
 }
 
 fn conflicts_section(evidence: Evidence, workaround: Name, plan: Plan) -> Text {
