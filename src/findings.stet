@@ -37,6 +37,10 @@ fn configs_with(evidence: Evidence, workaround: Name, outcome: Outcome) -> Set<C
   configs
 }
 
+pub fn Findings.is_tested(self, config: Config) -> Bool {
+  @helped.has(config) or @is_disputed(config)
+}
+
 fn Findings.is_disputed(self, config: Config) -> Bool {
   @harmed.has(config) or @no_effect.has(config)
 }

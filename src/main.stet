@@ -10,7 +10,8 @@ import ./view
 
 // Works out which laptops need a workaround, from field reports.
 data Options {
-  book: cli.File?,  // where the evidence is kept (default: quirks.json)
+  book: cli.File?,          // where the evidence is kept (default: quirks.json)
+  borrow: BorrowLimit = 5,  // how many laptops to suggest for each workaround
   command: Command,
 }
 
@@ -26,9 +27,12 @@ data Propose {
 
 Propose is cli.Cli { out as "-o --out FILE" }
 
+type BorrowLimit = Size where it >= 1
 type Files = List<cli.File> where it.size > 0
 
-Options is cli.Cli { book as "--book FILE", command as "COMMAND" }
+Options is cli.Cli {
+  book as "--book FILE", borrow as "--borrow N", command as "COMMAND"
+}
 
 data BadFile { file: Text, why: Text }
 
@@ -41,7 +45,7 @@ fn read_sheet<T: Owned, E: Shown>(file: cli.File, parse: fn(Str) -> T fails E) -
   parse(text) catch e { fail BadFile { file: file.text(), why: "{e}" } }
 }
 
-fn add(book_path: Path, files: [cli.File]) -> Text {
+fn add(book_path: Path, files: [cli.File], borrow_limit: Size) -> Text {
   reports = files.flat_map(file => read_sheet(file, text => sheets.read_reports(text)))
   var added = 0
   saved = logbook.update(book_path, (edit book) => {
@@ -52,10 +56,10 @@ fn add(book_path: Path, files: [cli.File]) -> Text {
   })
 
   summary = "Added {added.with_noun("report", "reports")} ({reports.size - added} already known)."
-  "{summary}\n\n{view.proposal_text(saved, proposal.propose(saved))}"
+  "{summary}\n\n{view.proposal_text(saved, proposal.propose(saved), borrow_limit)}"
 }
 
-fn propose(book_path: Path, out: Path?) -> Text {
+fn propose(book_path: Path, out: Path?, borrow_limit: Size) -> Text {
   book = logbook.load(book_path)
   plans = proposal.propose(book)
   if out is some(path) {
@@ -63,7 +67,7 @@ fn propose(book_path: Path, out: Path?) -> Text {
     io.save(path, sheets.write_table(proposal.table_of(plans)))
   }
 
-  view.proposal_text(book, plans)
+  view.proposal_text(book, plans, borrow_limit)
 }
 
 fn record_shipped(book_path: Path, file: cli.File) -> Text {
@@ -82,8 +86,8 @@ fn set_inventory(book_path: Path, file: cli.File) -> Text {
 fn run(options: Options) -> Text {
   book_path: Path = if options.book is some(file) { file.path() } else { "quirks.json" }
   match options.command {
-    :add(files) => add(book_path, files)
-    :propose(flags) => propose(book_path, flags.out?.path())
+    :add(files) => add(book_path, files, options.borrow)
+    :propose(flags) => propose(book_path, flags.out?.path(), options.borrow)
     :shipped(file) => record_shipped(book_path, file)
     :inventory(file) => set_inventory(book_path, file)
   }

@@ -70,6 +70,8 @@ test "the proposal has the rules, and both sides of each conflict" with scenario
         MODEL  PANEL  BOARD  FIRMWARE  REPORTS
         a      p      b      2         helped: r4, r5; harmed: r3
 
+      Untested configurations most worth borrowing: none
+
       """
   })
 }
@@ -135,6 +137,18 @@ test "changes of treatment are listed for tested and untested laptops" with scen
   })
 }
 
+test "--borrow limits the suggestions" with scenarios {
+  with_tool(() => {
+    write_file("lab.csv", "model,panel,board,firmware\na,q,b,2\nc,p,b,1\n")
+    _ = output_of("inventory lab.csv")
+    expect has_row(output_of("add first.csv"), "c p b 1 could widen a rule")
+
+    output = output_of("propose --borrow 1")
+    expect has_row(output, "Untested configurations most worth borrowing: 1")
+    expect has_row(output, "a p b 2 would get it for the first time (flash this firmware)")
+  })
+}
+
 test "a missing logbook isn't taken for an empty one" with scenarios {
   with_tool(() => expect_refusal("propose", "\"quirks.json\": no such file or folder"))
 }
@@ -166,7 +180,7 @@ test "a damaged logbook is never replaced" with scenarios {
 
 test "a wrong command line exits with 2" with scenarios {
   with_tool(() => {
-    expect run_command(each("", "add", "frob")).exit_code == 2
+    expect run_command(each("", "add", "frob", "propose --borrow 0")).exit_code == 2
     expect output_of("--help").contains("usage")
   })
 }

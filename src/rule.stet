@@ -24,7 +24,7 @@ pub fn Rule.exactly(config: Config) -> Rule {
   claim every other: Config { applies(result, other) == (other == config) }
 
   Rule {
-    hardware: Pattern { model: config.model, panel: config.panel, board: config.board },
+    hardware: Pattern.only(config),
     firmware: Span { first: config.firmware, last: config.firmware },
   }
 }
@@ -47,6 +47,10 @@ pub fn Rule.matches(self, config: Config) -> Bool {
   claim result == applies(self, config)
 
   @hardware.matches(config) and @firmware.has(config.firmware)
+}
+
+pub fn Pattern.only(config: Config) -> Pattern {
+  Pattern { model: config.model, panel: config.panel, board: config.board }
 }
 
 pub fn Pattern.matches(self, config: Config) -> Bool {

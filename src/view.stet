@@ -1,5 +1,6 @@
 // The text that a person reads.
 import unicode
+import ./borrow
 import ./config { Config, Name }
 import ./evidence { Evidence, Outcome }
 import ./findings { Findings }
@@ -7,7 +8,7 @@ import ./logbook { Logbook }
 import ./proposal { Plan }
 import ./rule { Rule, treats }
 
-pub fn proposal_text(book: Logbook, plans: Map<Name, Plan>) -> Text {
+pub fn proposal_text(book: Logbook, plans: Map<Name, Plan>, borrow_limit: Size) -> Text {
   if plans.is_empty() { return "There are no workarounds yet.\n" }
 
   known = book.known()
@@ -19,6 +20,7 @@ pub fn proposal_text(book: Logbook, plans: Map<Name, Plan>) -> Text {
         replaced_section(plan),
         changes_section(plan, known),
         conflicts_section(book.evidence, workaround, plan),
+        borrow_section(plan, known, borrow_limit),
       ]
       sections.join("\n")
     })
@@ -123,4 +125,13 @@ fn conflicts_section(evidence: Evidence, workaround: Name, plan: Plan) -> Text {
   })
 
   section("Conflicts for a person to decide", ["REPORTS"], rows)
+}
+
+fn borrow_section(plan: Plan, known: [Config], limit: Size) -> Text {
+  rows = borrow.suggest(plan, known, limit).map(suggestion => {
+    note = if suggestion.needs_flashing { " (flash this firmware)" } else { "" }
+    config_cells(suggestion.config) + ["{suggestion.reason.words}{note}"]
+  })
+
+  section("Untested configurations most worth borrowing", ["WHY"], rows)
 }
