@@ -10,6 +10,8 @@ pub table Outcome | words: Str {
 
 pub data Report { workaround: Name, config: Config, outcome: Outcome }
 
+pub fn Report.summary(self) -> Text { "{@workaround} on {@config}: {@outcome.words}" }
+
 pub type Evidence {
   pub readonly reports: Map<Name, Report> = Map(),    // by id
   pub readonly withdrawals: Map<Name, Text> = Map(),  // the reason, by the report's id
@@ -27,8 +29,7 @@ pub data IdTaken { id: Name, earlier: Report }
 
 IdTaken is Shown {
   fn text(self) -> Text {
-    claimed = "{@earlier.workaround} on {@earlier.config}: {@earlier.outcome.words}"
-    "report {@id} already says something else ({claimed}), so this one needs its own id"
+    "report {@id} already says something else ({@earlier.summary()}), so this one needs its own id"
   }
 }
 
@@ -57,6 +58,10 @@ pub fn Evidence.add(edit self, id: Name, report: Report) -> Bool {
 }
 
 pub data NoSuchReport { id: Name }
+
+NoSuchReport is Shown {
+  fn text(self) -> Text { "there is no report with the id {@id}" }
+}
 
 // Stops a report from counting, and keeps it. Returns false if it had already been withdrawn.
 pub fn Evidence.withdraw(edit self, id: Name, reason: Str) -> Bool {

@@ -3,6 +3,7 @@ import cli
 import error
 import io
 import system
+import ./config { Name }
 import ./logbook
 import ./proposal
 import ./sheets
@@ -16,10 +17,12 @@ data Options {
 }
 
 type Command =
-  | add(files: Files)             // remember the reports in these CSV files, and print the proposal
-  | propose(Propose)              // print the proposal
-  | shipped(rules: cli.File)      // record that this CSV rule table is the one in the field
+  | add(files: Files)  // remember the reports in these CSV files, and print the proposal
+  | propose(Propose)  // print the proposal
+  | shipped(rules: cli.File)  // record that this CSV rule table is the one in the field
   | inventory(laptops: cli.File)  // replace the list of laptops that exist with this CSV file
+  | withdraw(id: Name, Withdraw)  // stop counting a report, as when you settle a conflict
+  | harms  // list every report of harm, with the shipped rules that matched it
 
 data Propose {
   out: cli.File?,  // also save the proposed rule table, as CSV
@@ -27,6 +30,13 @@ data Propose {
 
 Propose is cli.Cli { out as "-o --out FILE" }
 
+data Withdraw {
+  reason: Reason,  // why the report is wrong, for the record
+}
+
+Withdraw is cli.Cli { reason as "--reason TEXT" }
+
+type Reason = Text where not it.is_blank(), "can't be blank"
 type BorrowLimit = Size where it >= 1
 type Files = List<cli.File> where it.size > 0
 
@@ -83,6 +93,13 @@ fn set_inventory(book_path: Path, file: cli.File) -> Text {
   "The inventory has {configs.size.with_noun("configuration", "configurations")}.\n"
 }
 
+fn withdraw(book_path: Path, id: Name, reason: Str) -> Text {
+  var is_new = false
+  saved = logbook.update(book_path, (edit book) => is_new = book.evidence.withdraw(id, reason))
+  report = saved.evidence.reports.get(id) else panic("a withdrawn report is kept")
+  if is_new { "Withdrew {id} ({report.summary()}).\n" } else { "{id} was withdrawn already.\n" }
+}
+
 fn run(options: Options) -> Text {
   book_path: Path = if options.book is some(file) { file.path() } else { "quirks.json" }
   match options.command {
@@ -90,6 +107,8 @@ fn run(options: Options) -> Text {
     :propose(flags) => propose(book_path, flags.out?.path(), options.borrow)
     :shipped(file) => record_shipped(book_path, file)
     :inventory(file) => set_inventory(book_path, file)
+    :withdraw(id, flags) => withdraw(book_path, id, flags.reason)
+    :harms => view.harms_text(logbook.load(book_path))
   }
 }
 

@@ -149,8 +149,44 @@ test "--borrow limits the suggestions" with scenarios {
   })
 }
 
+test "a person settles a conflict, and loading the report again doesn't undo that" with scenarios {
+  with_tool(() => {
+    write_file("more.csv", reports(["r4,psr,a,p,b,2,helped"]))
+    _ = output_of("add first.csv second.csv more.csv")
+    expect_refusal("withdraw r9 --reason typo", "there is no report with the id r9")
+    expect output_of("withdraw R3 --reason 'bad cable'")
+      == "Withdrew r3 (psr on a / p / b / 2: harmed).\n"
+    expect output_of("withdraw r3 --reason again") == "r3 was withdrawn already.\n"
+
+    output = output_of("add second.csv")
+    expect has_row(output, "a p b 1..3 3 new")
+    expect has_row(output, "Conflicts for a person to decide: none")
+    expect has_row(output_of("harms"), "a p b 2 psr r3 none withdrawn: bad cable")
+
+    write_file("again.csv", reports(["r5,psr,a,p,b,2,harmed"]))
+    expect has_row(output_of("add again.csv"), "a p b 2 helped: r4; harmed: r5")
+  })
+}
+
+test "the rule that harmed a machine is remembered after it has been replaced" with scenarios {
+  with_tool(() => {
+    _ = output_of("shipped wide.csv")
+    _ = output_of("add first.csv second.csv")
+    _ = output_of("propose --out table.csv")
+    _ = output_of("shipped table.csv")
+    expect output_of("harms") == """
+      Reports of harm: 1
+        MODEL  PANEL  BOARD  FIRMWARE  WORKAROUND  REPORT  SHIPPED RULES THAT MATCHED     STATUS
+        a      p      b      2         psr         r3      a / p / b / 1..3 in release 1  standing
+
+      """
+  })
+}
+
 test "a missing logbook isn't taken for an empty one" with scenarios {
-  with_tool(() => expect_refusal("propose", "\"quirks.json\": no such file or folder"))
+  with_tool(
+    () => expect_refusal(each("propose", "harms"), "\"quirks.json\": no such file or folder")
+  )
 }
 
 test "one bad report keeps all the files out" with scenarios {
@@ -180,7 +216,9 @@ test "a damaged logbook is never replaced" with scenarios {
 
 test "a wrong command line exits with 2" with scenarios {
   with_tool(() => {
-    expect run_command(each("", "add", "frob", "propose --borrow 0")).exit_code == 2
+    expect run_command(
+      each("", "add", "frob", "propose --borrow 0", "withdraw r1", "withdraw r1 --reason ' '")
+    ).exit_code == 2
     expect output_of("--help").contains("usage")
   })
 }
@@ -191,6 +229,7 @@ table Sample | arguments: Str {
   propose    | "propose"
   shipped    | "shipped wide.csv"
   inventory  | "inventory lab.csv"
+  withdraw   | "withdraw r1 --reason typo"
 }
 
 test "two commands at once act as if one ran after the other" (first: Sample, second: Sample)
@@ -201,6 +240,8 @@ test "two commands at once act as if one ran after the other" (first: Sample, se
 test "whatever fails, the logbook is the old one or the new one" with scenarios {
   with_tool(() => {
     _ = output_of("add first.csv")
-    check_all_or_nothing(each("add second.csv", "shipped wide.csv", "inventory lab.csv"))
+    check_all_or_nothing(
+      each("add second.csv", "shipped wide.csv", "inventory lab.csv", "withdraw r1 --reason typo")
+    )
   })
 }

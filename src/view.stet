@@ -2,11 +2,11 @@
 import unicode
 import ./borrow
 import ./config { Config, Name }
-import ./evidence { Evidence, Outcome }
+import ./evidence { Evidence, Outcome, Report }
 import ./findings { Findings }
 import ./logbook { Logbook }
 import ./proposal { Plan }
-import ./rule { Rule, treats }
+import ./rule { Rule, rules_in, treats }
 
 pub fn proposal_text(book: Logbook, plans: Map<Name, Plan>, borrow_limit: Size) -> Text {
   if plans.is_empty() { return "There are no workarounds yet.\n" }
@@ -47,6 +47,38 @@ pub fn release_text(book: Logbook, is_new: Bool) -> Text {
   }
 
   text
+}
+
+pub fn harms_text(book: Logbook) -> Text {
+  var rows = List<List<Text>>()
+  for id, report in book.evidence.reports {
+    if report.outcome != :harmed { continue }
+    status: Text = if book.evidence.withdrawals.get(id) is some(reason) {
+      "withdrawn: {reason}"
+    } else {
+      "standing"
+    }
+
+    rows.push(
+      config_cells(report.config)
+        + ["{report.workaround}", "{id}", shipped_to(book, report), status]
+    )
+  }
+
+  section("Reports of harm", ["WORKAROUND", "REPORT", "SHIPPED RULES THAT MATCHED", "STATUS"], rows)
+}
+
+// A report may come in long after the release that did the harm, so every release is searched.
+fn shipped_to(book: Logbook, report: Report) -> Text {
+  var releases = Map<Rule, List<Text>>()
+  for index, release in book.releases {
+    for rule in rules_in(release, report.workaround) {
+      if rule.matches(report.config) { releases.get_or_insert(rule, []).push("{index + 1}") }
+    }
+  }
+
+  if releases.is_empty() { return "none" }
+  releases.map((rule, numbers) => "{rule} in release {numbers.join(", ")}").join("; ")
 }
 
 // A table whose rows each begin with a model, a panel, a board and firmware.
