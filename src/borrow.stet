@@ -17,7 +17,7 @@ pub table Reason | words: Str {
 pub data Suggestion { config: Config, reason: Reason, needs_flashing: Bool }
 
 // Returns the best first. One laptop can be flashed with any revision, so each is suggested once.
-pub fn suggest(plan: Plan, known: [Config], limit: Size) -> List<Suggestion> {
+pub fn suggest(plan: Plan, known: [Config], limit: Int) -> List<Suggestion> {
   helped = neighbor_counts(plan.findings.confirmed())
   harmed = neighbor_counts(plan.findings.harmed.keys())
   seen = Set.of(known)

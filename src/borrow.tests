@@ -10,7 +10,7 @@ data Scene {
   rules: Str = "",
 }
 
-fn Scene.suggestions(self, limit: Size = 10) -> List<Text> {
+fn Scene.suggestions(self, limit: Int = 10) -> List<Text> {
   findings = Findings {
     helped: Set.of(laptops(@helped)),
     harmed: Set.of(laptops(@harmed)),

@@ -37,7 +37,7 @@ data Withdraw {
 Withdraw is cli.Cli { reason as "--reason TEXT" }
 
 type Reason = Text where not it.is_blank(), "can't be blank"
-type BorrowLimit = Size where it >= 1
+type BorrowLimit = Int where it >= 1
 type Files = List<cli.File> where it.size > 0
 
 Options is cli.Cli {
@@ -55,7 +55,7 @@ fn read_sheet<T: Owned, E: Shown>(file: cli.File, parse: fn(Str) -> T fails E) -
   parse(text) catch e { fail BadFile { file: file.text(), why: "{e}" } }
 }
 
-fn add(book_path: Path, files: [cli.File], borrow_limit: Size) -> Text {
+fn add(book_path: Path, files: [cli.File], borrow_limit: Int) -> Text {
   reports = files.flat_map(file => read_sheet(file, text => sheets.read_reports(text)))
   var added = 0
   saved = logbook.update(book_path, (edit book) => {
@@ -69,7 +69,7 @@ fn add(book_path: Path, files: [cli.File], borrow_limit: Size) -> Text {
   "{summary}\n\n{view.proposal_text(saved, proposal.propose(saved), borrow_limit)}"
 }
 
-fn propose(book_path: Path, out: Path?, borrow_limit: Size) -> Text {
+fn propose(book_path: Path, out: Path?, borrow_limit: Int) -> Text {
   book = logbook.load(book_path)
   plans = proposal.propose(book)
   if out is some(path) {

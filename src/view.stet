@@ -8,7 +8,7 @@ import ./logbook { Logbook }
 import ./proposal { Plan }
 import ./rule { Rule, rules_in, treats }
 
-pub fn proposal_text(book: Logbook, plans: Map<Name, Plan>, borrow_limit: Size) -> Text {
+pub fn proposal_text(book: Logbook, plans: Map<Name, Plan>, borrow_limit: Int) -> Text {
   if plans.is_empty() { return "There are no workarounds yet.\n" }
 
   known = book.known()
@@ -159,7 +159,7 @@ fn conflicts_section(evidence: Evidence, workaround: Name, plan: Plan) -> Text {
   section("Conflicts for a person to decide", ["REPORTS"], rows)
 }
 
-fn borrow_section(plan: Plan, known: [Config], limit: Size) -> Text {
+fn borrow_section(plan: Plan, known: [Config], limit: Int) -> Text {
   rows = borrow.suggest(plan, known, limit).map(suggestion => {
     note = if suggestion.needs_flashing { " (flash this firmware)" } else { "" }
     config_cells(suggestion.config) + ["{suggestion.reason.words}{note}"]
