@@ -1,6 +1,6 @@
 // The rules to propose for every workaround. The claims here are the spec's own rules.
 import ./config { Config, Name }
-import ./evidence { Evidence }
+import ./evidence { Evidence, Report }
 import ./findings { Findings, stands }
 import ./logbook { Logbook }
 import ./narrow
@@ -28,15 +28,23 @@ pub fn propose(book: Logbook) -> Map<Name, Plan> {
 
   shipped = book.shipped()
   known = book.known()
-  var workarounds = Set.of(shipped.keys())
-  for _, report in book.evidence.reports { workarounds.add(report.workaround) }
-
   var plans = Map<Name, Plan>()
-  for workaround in workarounds.keys().sorted() {
+  names = workarounds(book.evidence, shipped)
+  for at, workaround in names {
+    invariant every done in names[..at] { plans.has(done) }
+
     plans[workaround] = plan_for(book.evidence, workaround, rules_in(shipped, workaround), known)
   }
 
   plans
+}
+
+fn workarounds(evidence: Evidence, shipped: Table) -> List<Name> {
+  claim every _, report in evidence.reports { result.has(report.workaround) }
+  claim every workaround, _ in shipped { result.has(workaround) }
+
+  reported = evidence.reports.values().map(report => report.workaround)
+  Set.of(reported + shipped.keys()).keys().sorted()
 }
 
 // The configurations that would gain or lose the workaround.
@@ -54,6 +62,16 @@ pub fn table_of(plans: Map<Name, Plan>) -> Table {
   var rule_table = Table()
   for workaround, plan in plans { rule_table[workaround] = plan.rules }
   rule_table
+}
+
+// The harm that must never happen, from the side of one laptop's owner: the table that's written
+// out gives them the workaround that they reported as harmful.
+pub proof fn nobody_is_harmed_again(book: Logbook, id: Name, complaint: Report) {
+  require book.evidence.reports.get(id) == complaint and complaint.outcome == :harmed
+  require not book.evidence.withdrawals.has(id)
+  claim not covers(rules_in(table_of(propose(book)), complaint.workaround), complaint.config)
+
+  prove stands(book.evidence, complaint.workaround, complaint.config, :harmed)
 }
 
 spec fn respects(evidence: Evidence, workaround: Name, plan: Plan) -> Bool {
@@ -103,6 +121,30 @@ fn plan_for(evidence: Evidence, workaround: Name, shipped: [Rule], known: [Confi
   claim changes_only_if_needed(evidence, workaround, result)
 
   findings = Findings.of(evidence, workaround)
+  safe = without_harm(shipped, known, findings)
+
+  // Having no effect is a reason not to widen onto a configuration, but not to change a shipped
+  // rule.
+  unneeded = findings.no_effect.keys().filter(config => not treats(shipped, config))
+  blocked = findings.harmed.keys() + unneeded
+  rules = in_order(widen.cover(safe, findings.confirmed(), blocked))
+  prove every config in findings.harmed { blocked.has(config) and not covers(rules, config) }
+  Plan { findings, shipped, rules, conflicts: findings.conflicts() }
+}
+
+fn in_order(rules: [Rule]) -> List<Rule> {
+  claim is_permutation(result, rules)
+  claim every config: Config { covers(result, config) == covers(rules, config) }
+
+  rules.sorted_by(rule => rule.cells())
+}
+
+// Keeps the rules that harm nobody, and narrows the others.
+fn without_harm(shipped: [Rule], known: [Config], findings: Findings) -> List<Rule> {
+  claim every config in findings.harmed { not covers(result, config) }
+  claim every rule in shipped { not spares(rule, findings.harmed) or result.has(rule) }
+  claim if every rule in shipped { spares(rule, findings.harmed) } { result == shipped }
+
   harmed = findings.harmed.keys()
   kept = shipped.filter(rule => rule.avoids(harmed))
   parts = shipped
@@ -110,15 +152,13 @@ fn plan_for(evidence: Evidence, workaround: Name, shipped: [Rule], known: [Confi
     .flat_map(rule => narrow.around_harm(rule, known, findings))
 
   // Narrowing only suggests. A part has to pass the same test as a rule that's kept.
-  safe = kept + widest(parts).filter(part => {
+  kept + widest(parts).filter(part => {
     part.avoids(harmed) and not kept.any(rule => rule.includes(part))
   })
+}
 
-  // Having no effect is a reason not to widen onto a configuration, but not to change a shipped
-  // rule.
-  blocked = harmed + findings.no_effect.keys().filter(config => not treats(shipped, config))
-  rules = widen.cover(safe, findings.confirmed(), blocked).sorted_by(rule => rule.cells())
-  Plan { findings, shipped, rules, conflicts: findings.conflicts() }
+spec fn spares(rule: Rule, harmed: Set<Config>) -> Bool {
+  every config in harmed { not applies(rule, config) }
 }
 
 // Shipped rules may overlap, and then so do their parts.

@@ -7,22 +7,37 @@ import ./support
 pub fn cover(start: [Rule], confirmed: [Config], blocked: [Config]) -> List<Rule> {
   proved require every config in confirmed { not blocked.has(config) }
   claim every config in confirmed { covers(result, config) }
-  claim every rule in result {
-    start.has(rule) or every config in blocked { not applies(rule, config) }
-  }
+  claim every config: Config { not covers(start, config) or covers(result, config) }
+  claim every config in blocked { covers(start, config) or not covers(result, config) }
+  claim if every config in confirmed { covers(start, config) } { result == start }
 
   candidates = support.candidates(confirmed, blocked)
   var rules = copy start
   var waiting = confirmed.filter(config => not treats(start, config))
   while waiting.first() is some(config) {
+    invariant every other in waiting { confirmed.has(other) and not covers(start, other) }
+    invariant every other in confirmed { waiting.has(other) or covers(rules, other) }
+    invariant every other: Config { not covers(start, other) or covers(rules, other) }
+    invariant every other in blocked { covers(start, other) or not covers(rules, other) }
+    invariant if every other in confirmed { covers(start, other) } { rules == start }
+
     chosen = stretched_rule(config, rules, confirmed, blocked)
       else best_new_rule(config, candidates, rules, waiting, blocked)
-    rules.retain(rule => not chosen.includes(rule))
     waiting.retain(other => not chosen.matches(other))
-    rules.push(chosen)
+    absorb(edit rules, chosen)
   }
 
   rules
+}
+
+// Adds a rule in place of those that it includes.
+fn absorb(edit rules: List<Rule>, wider: Rule) {
+  claim every config: Config {
+    covers(rules, config) == (covers(old rules, config) or applies(wider, config))
+  }
+
+  rules.retain(rule => not wider.includes(rule))
+  rules.push(wider)
 }
 
 // The smallest change is to give more firmware to a rule that already has the hardware.
