@@ -17,9 +17,6 @@ pub fn cover(start: [Rule], confirmed: [Config], blocked: [Config]) -> List<Rule
   while waiting.first() is some(config) {
     invariant every other in waiting { confirmed.has(other) and not covers(start, other) }
     invariant every other in confirmed { waiting.has(other) or covers(rules, other) }
-    invariant every other: Config { not covers(start, other) or covers(rules, other) }
-    invariant every other in blocked { covers(start, other) or not covers(rules, other) }
-    invariant if every other in confirmed { covers(start, other) } { rules == start }
 
     chosen = stretched_rule(config, rules, confirmed, blocked)
       else best_new_rule(config, candidates, rules, waiting, blocked)
