@@ -1,4 +1,4 @@
-import ./samples { evidence_of, laptop, name, report, rule_of }
+import ./samples { evidence_of, laptop, name, report, rule_of, rules_text }
 import ./evidence { Report }
 
 fn psr_plan(evidence: Evidence, shipped: [Str] = []) -> Plan {
@@ -68,4 +68,9 @@ test "overlapping shipped rules that harm leave one copy of what can stay" {
   evidence = evidence_of([report(:harmed, "a q b 1"), report(:helped, "a p b 1")])
   expect psr_plan(evidence, ["a * * *", "a * b *"]).rules == [rule_of("a p * *")]
   expect psr_plan(evidence, ["a * * *", "* p * *"]).rules == [rule_of("* p * *")]
+}
+
+test "rules are listed by hardware, and then in the order of their firmware" {
+  rules = psr_plan(Evidence.new(), ["a p b 1.10", "a p b 1.9", "a p b *..1", "* q b 2"]).rules
+  expect rules_text(rules) == "* q b 2, a p b *..1, a p b 1.9, a p b 1.10"
 }

@@ -123,6 +123,16 @@ pub fn Pattern.all_for(config: Config) -> List<Pattern> {
   ]
 }
 
+// By hardware, and then by firmware. What's open comes first.
+pub fn Rule.sort_key(self) -> (List<Text>, List<Revision>, List<Revision>) {
+  hardware = [@hardware.model, @hardware.panel, @hardware.board].map(name => cell(name))
+  (hardware, listed(@firmware.first), listed(@firmware.last))
+}
+
+fn listed(end: Revision?) -> List<Revision> {
+  if end is some(revision) { [revision] } else { [] }
+}
+
 // Returns the model, the panel, the board and the firmware, for a person to read.
 pub fn Rule.cells(self) -> List<Text> {
   [cell(@hardware.model), cell(@hardware.panel), cell(@hardware.board), "{@firmware}"]

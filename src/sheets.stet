@@ -91,7 +91,7 @@ pub fn read_table(text: Str) -> Table {
   }
 
   Map.of_pairs(rules_by_workaround.map((workaround, rules) => {
-    (workaround, rules.keys().sorted_by(rule => rule.cells()))
+    (workaround, rules.keys().sorted_by(rule => rule.sort_key()))
   }))
 }
 
