@@ -27,6 +27,19 @@ expect_text out 'Added 1 report '
 expect_exit 0 "$PROGRAM" add reports.csv
 expect_text out 'Added 0 reports'
 
+mkdir tables
+expect_exit 0 "$PROGRAM" propose --out tables/next.csv
+expect_text tables/next.csv 'psr,a,p,b,1,1'
+
+# Runs that add to one logbook at the same time lose nothing.
+for n in 1 2 3 4 5 6 7 8; do
+  printf 'id,workaround,model,panel,board,firmware,outcome\nh%s,psr,a,p,b,%s,harmed\n' $n $n > $n.csv
+  "$PROGRAM" --book tables/shared.json add $n.csv > /dev/null &
+done
+wait
+expect_exit 0 "$PROGRAM" harms --book tables/shared.json
+expect_text out 'Reports of harm: 8'
+
 expect_exit 1 "$PROGRAM" add missing.csv
 expect_text err 'no such file or folder'
 
