@@ -17,3 +17,24 @@
 6. A shipped rule that harms nobody is never narrowed or dropped, and a shipped table that fits the
    evidence is proposed again unchanged.
 7. No rule reaches past what has shipped without enough evidence.
+
+## Other rules
+- One bad row, or an id that's already used for a different report, keeps all of that run's files out.
+- Ids are shared by all workarounds, and are compared as names are.
+- A withdrawal can't be undone, and loading the report again doesn't bring it back. Give it a new id.
+- A conflict with harm gets no workaround while it waits. One with no effect gains none, and isn't a
+  reason to narrow a rule.
+- "No effect" stops a rule from widening onto a configuration, unless a shipped rule matches it already.
+- A new rule always names some hardware. One that names only a panel has one revision or all of them.
+- A rule that harms is cut so that its confirmed configurations need the fewest rules, and then so
+  that the fewest fields close and the fewest known configurations lose the workaround. Parts with no
+  known configuration are dropped, and so are those with harm and nothing confirmed.
+- `shipped` records a fact, so it accepts a table that matches harm, and warns. A workaround that the
+  table leaves out has no shipped rules. The same table twice in a row is one release.
+- The known configurations are the inventory's, and those in standing reports on any workaround.
+- Laptops to borrow are ranked: gets the workaround beside a harmed neighbor, would gain it, would lose
+  it, is between help and harm, is beside help, has it already. A neighbor differs in one field.
+- A known laptop may be suggested with the next or previous firmware seen on its model and board. Each
+  combination of hardware is suggested once for a workaround.
+- `add`, `shipped` and `inventory` start a missing logbook, and the other commands fail. A damaged one
+  is never replaced.
