@@ -15,20 +15,50 @@ Logbook is Json { is_saved = true }
 
 fn Logbook.new() -> Logbook { Logbook { evidence: Evidence.new() } }
 
-// The configurations that are known to exist, in order. A withdrawn report may have been a typo.
+// Whether the inventory or a standing report names it. A withdrawn report may have been a typo.
+pub spec fn is_known(book: Logbook, config: Config) -> Bool {
+  book.inventory.has(config) or any id, report in book.evidence.reports {
+    report.config == config and not book.evidence.withdrawals.has(id)
+  }
+}
+
+// The configurations that are known to exist, in order.
 pub fn Logbook.known(self) -> List<Config> {
+  claim every config: Config { result.has(config) == is_known(self, config) }
+  claim result.all_distinct(config => config)
+
   var configs = Set.of(@inventory)
   for id, report in @evidence.reports {
+    invariant every config in configs { is_known(self, config) }
+    invariant every config in @inventory { configs.has(config) }
+    invariant every done, earlier in @evidence.reports {
+      _rest.has(done) or @evidence.withdrawals.has(done) or configs.has(earlier.config)
+    }
+
     if not @evidence.withdrawals.has(id) { configs.add(report.config) }
   }
 
   configs.keys().sorted()
 }
 
-pub fn Logbook.shipped(self) -> Table { @releases.last() else Table() }
+// The table that's in the field.
+pub fn Logbook.shipped(self) -> Table {
+  claim if @releases.is_empty() {
+    result.is_empty()
+  } else {
+    result == @releases[@releases.size - 1]
+  }
+
+  @releases.last() else Table()
+}
 
 // Returns false if it's the table that's out there already.
 pub fn Logbook.record_release(edit self, rule_table: Table) -> Bool {
+  claim @shipped() == rule_table
+  claim result == ((old @releases).is_empty() or (old self).shipped() != rule_table)
+  claim @releases == if result { old @releases + [rule_table] } else { old @releases }
+  claim identical(self, Logbook { ..old self, releases: @releases })
+
   if @releases.last() == rule_table { return false }
   @releases.push(rule_table)
   true

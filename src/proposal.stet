@@ -2,7 +2,7 @@
 import ./config { Config, Name }
 import ./evidence { Evidence, Report }
 import ./findings { Findings, stands }
-import ./logbook { Logbook }
+import ./logbook { Logbook, is_known }
 import ./narrow
 import ./rule { Rule, Table, applies, covers, rules_in, treats }
 import ./widen
@@ -72,6 +72,15 @@ pub proof fn nobody_is_harmed_again(book: Logbook, id: Name, complaint: Report) 
   claim not covers(rules_in(table_of(propose(book)), complaint.workaround), complaint.config)
 
   prove stands(book.evidence, complaint.workaround, complaint.config, :harmed)
+}
+
+// No known laptop is taken by surprise, and none is listed for nothing: the list of changes is
+// exactly where the table that's written out differs from the one in the field.
+pub proof fn changes_are_listed(book: Logbook, workaround: Name, config: Config) {
+  claim (propose(book).get(workaround) is some(plan) and plan.changed(book.known()).has(config))
+    == (is_known(book, config)
+      and covers(rules_in(book.shipped(), workaround), config)
+        != covers(rules_in(table_of(propose(book)), workaround), config))
 }
 
 spec fn respects(evidence: Evidence, workaround: Name, plan: Plan) -> Bool {

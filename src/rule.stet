@@ -17,6 +17,8 @@ pub Rule is Json
 pub type Table = Map<Name, List<Rule>>
 
 pub fn rules_in(rule_table: Table, workaround: Name) -> [Rule] {
+  claim if rule_table.get(workaround) is some(rules) { result == rules } else { result.is_empty() }
+
   if rule_table.get(workaround) is some(rules) { rules[..] } else { [] }
 }
 
