@@ -1,28 +1,54 @@
 // Cuts a shipped rule that harms into the parts of it that can stay.
 import ./config { Config, Name }
 import ./findings { Findings }
-import ./rule { Pattern, Rule, Span }
+import ./rule { Pattern, Rule, Span, applies, is_inside }
 
 // A rule, and the known configurations that it matches.
-data Part { rule: Rule, members: List<Config> }
+type Part { rule: Rule, members: List<Config> }
+  claim every config in @members { applies(@rule, config) }
 
 // Returns rules inside this one that avoid the harm, and keep all of its confirmed configurations.
 // `known` has to have every configuration in the findings.
 pub fn around_harm(rule: Rule, known: [Config], findings: Findings) -> List<Rule> {
+  claim every part in result { is_inside(part, rule) }
+
   whole = Part { rule, members: known.filter(config => rule.matches(config)) }
   best_cut(whole, findings).map(part => part.rule)
 }
 
+spec fn are_inside(parts: [Part], whole: Part) -> Bool {
+  every part in parts { is_inside(part.rule, whole.rule) }
+}
+
 // Tries the fields in every order. Each can be cut only once, so this goes at most four deep.
 fn best_cut(whole: Part, findings: Findings) -> List<Part> {
-  cuts = splits(whole, findings).map(parts => parts.flat_map(part => {
-    if not part.members.any(config => findings.harmed.has(config)) { return [copy part] }
+  claim are_inside(result, whole)
 
-    // Close to harm, only a confirmed configuration is worth a rule of its own.
-    if has_confirmed(part, findings) { best_cut(part, findings) } else { [] }
-  }))
-
+  cuts = splits(whole, findings).map(parts => what_stays(parts, findings))
+  prove every parts in cuts { are_inside(parts, whole) }
   cuts.min_by(parts => cost(parts, findings)) else []
+}
+
+fn what_stays(parts: [Part], findings: Findings) -> List<Part> {
+  claim every kept in result {
+    any part in parts { is_inside(kept.rule, part.rule) }
+  }
+
+  var staying = List<Part>()
+  for part in parts {
+    invariant every kept in staying {
+      any other in parts { is_inside(kept.rule, other.rule) }
+    }
+
+    if not part.members.any(config => findings.harmed.has(config)) {
+      staying.push(part)
+    } else if has_confirmed(part, findings) {
+      // Close to harm, only a confirmed configuration is worth a rule of its own.
+      staying.append(best_cut(part, findings))
+    }
+  }
+
+  staying
 }
 
 fn has_confirmed(part: Part, findings: Findings) -> Bool {
@@ -40,26 +66,55 @@ fn cost(parts: [Part], findings: Findings) -> (Int, Int, Int, Int) {
 
 // Returns each way to divide the members by one field.
 fn splits(whole: Part, findings: Findings) -> List<List<Part>> {
-  hardware = whole.rule.hardware
-  var ways: List<List<Part>> = [
-    split_by(whole, config => config.panel, panel => Pattern { ..hardware, panel }),
-    split_by(whole, config => config.board, board => Pattern { ..hardware, board }),
-    split_by(whole, config => config.model, model => Pattern { ..hardware, model }),
-  ]
-  if hardware.has_own_firmware() { ways.push(split_by_firmware(whole, findings)) }
+  claim every parts in result { are_inside(parts, whole) }
+
+  var ways = Field.all.map(field => split_by(whole, field))
+  if whole.rule.hardware.has_own_firmware() { ways.push(split_by_firmware(whole, findings)) }
 
   ways.filter(parts => parts.size > 1)
 }
 
-fn split_by(whole: Part, field: fn(Config) -> Name, pinned: fn(Name) -> Pattern) -> List<Part> {
-  whole.members.group_by(field).map((name, members) => {
-    Part { rule: Rule { ..whole.rule, hardware: pinned(name) }, members }
-  })
+// Where two cuts cost the same, the earlier field is the one that's named.
+type Field = panel | board | model
+
+fn Field.value_in(self, config: Config) -> Name {
+  match self {
+    :panel => config.panel
+    :board => config.board
+    :model => config.model
+  }
+}
+
+fn Field.pinned(self, hardware: Pattern, name: Name) -> Pattern {
+  match self {
+    :panel => Pattern { ..hardware, panel: name }
+    :board => Pattern { ..hardware, board: name }
+    :model => Pattern { ..hardware, model: name }
+  }
+}
+
+fn split_by(whole: Part, field: Field) -> List<Part> {
+  claim are_inside(result, whole)
+
+  var parts = List<Part>()
+  for name, members in whole.members.group_by(config => field.value_in(config)) {
+    invariant are_inside(parts, whole)
+
+    prove every config in members { whole.members.has(config) and field.value_in(config) == name }
+    prove applies(whole.rule, members[0]) and field.value_in(members[0]) == name
+    rule = Rule { ..whole.rule, hardware: field.pinned(whole.rule.hardware, name) }
+    prove is_inside(rule, whole.rule)
+    parts.push(Part { rule, members })
+  }
+
+  parts
 }
 
 // Each harmful revision is a part, and so is each run of known revisions between them. A harmless
 // run at either end keeps that end of the rule.
 fn split_by_firmware(whole: Part, findings: Findings) -> List<Part> {
+  claim are_inside(result, whole)
+
   harmful = Set.of(
     whole.members.filter(config => findings.harmed.has(config)).map(config => config.firmware)
   )
@@ -70,14 +125,22 @@ fn split_by_firmware(whole: Part, findings: Findings) -> List<Part> {
     none
   })
 
+  prove every config in members { applies(whole.rule, config) }
+
   var parts = List<Part>()
   for index, run in runs {
-    var firmware = Span { first: run[0].firmware, last: run[run.size - 1].firmware }
+    invariant are_inside(parts, whole)
+
+    prove every config in run { applies(whole.rule, config) }
+    var firmware = Span.around(run)
+    prove firmware.first is some(first) and whole.rule.firmware.has(first)
+    prove firmware.last is some(last) and whole.rule.firmware.has(last)
     if not harmful.has(run[0].firmware) {
       if index == 0 { firmware.first = whole.rule.firmware.first }
       if index == runs.size - 1 { firmware.last = whole.rule.firmware.last }
     }
 
+    prove whole.rule.includes(Rule { ..whole.rule, firmware })
     parts.push(Part { rule: Rule { ..whole.rule, firmware }, members: run })
   }
 

@@ -4,7 +4,7 @@ import ./evidence { Evidence, Report }
 import ./findings { Findings, stands }
 import ./logbook { Logbook, is_known }
 import ./narrow
-import ./rule { Rule, Table, applies, covers, rules_in, treats }
+import ./rule { Rule, Table, applies, covers, is_inside, rules_in, treats }
 import ./widen
 
 // The proposal for one workaround.
@@ -92,6 +92,7 @@ spec fn respects(evidence: Evidence, workaround: Name, plan: Plan) -> Bool {
     is_listed = plan.conflicts.has(config)
 
     not (harmed and is_covered)
+      and (not (no_effect and is_covered) or covers(plan.shipped, config))
       and (not helped or is_covered or is_listed)
       and is_listed == (helped and (harmed or no_effect))
   }
@@ -138,6 +139,9 @@ fn plan_for(evidence: Evidence, workaround: Name, shipped: [Rule], known: [Confi
   blocked = findings.harmed.keys() + unneeded
   rules = in_order(widen.cover(safe, findings.confirmed(), blocked))
   prove every config in findings.harmed { blocked.has(config) and not covers(rules, config) }
+  prove every config in findings.no_effect { covers(shipped, config) or blocked.has(config) }
+  prove every config: Config { covers(shipped, config) or not covers(safe, config) }
+  prove every config in findings.no_effect { covers(shipped, config) or not covers(rules, config) }
   Plan { findings, shipped, rules, conflicts: findings.conflicts() }
 }
 
@@ -151,6 +155,10 @@ fn in_order(rules: [Rule]) -> List<Rule> {
 // Keeps the rules that harm nobody, and narrows the others.
 fn without_harm(shipped: [Rule], known: [Config], findings: Findings) -> List<Rule> {
   claim every config in findings.harmed { not covers(result, config) }
+  claim every part in result {
+    any rule in shipped { is_inside(part, rule) }
+  }
+
   claim every rule in shipped { not spares(rule, findings.harmed) or result.has(rule) }
   claim if every rule in shipped { spares(rule, findings.harmed) } { result == shipped }
 
@@ -159,6 +167,12 @@ fn without_harm(shipped: [Rule], known: [Config], findings: Findings) -> List<Ru
   parts = shipped
     .filter(rule => not rule.avoids(harmed))
     .flat_map(rule => narrow.around_harm(rule, known, findings))
+
+  prove every part in parts {
+    any rule in shipped { is_inside(part, rule) }
+  }
+
+  prove every part in kept { shipped.has(part) and is_inside(part, part) }
 
   // Narrowing only suggests. A part has to pass the same test as a rule that's kept.
   kept + widest(parts).filter(part => {
@@ -172,7 +186,7 @@ spec fn spares(rule: Rule, harmed: Set<Config>) -> Bool {
 
 // Shipped rules may overlap, and then so do their parts.
 fn widest(rules: [Rule]) -> List<Rule> {
-  claim if rules.is_empty() { result.is_empty() }
+  claim every rule in result { rules.has(rule) }
 
   different = Set.of(rules).keys()
   different.filter(rule => not different.any(other => other != rule and other.includes(rule)))

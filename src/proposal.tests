@@ -59,6 +59,17 @@ test "a new rule doesn't reach a configuration where the workaround had no effec
   expect psr_plan(evidence, ["a p b 2"]).rules == [rule_of("a p b 1..3")]
 }
 
+test "narrowing doesn't give the workaround to a configuration where it had no effect" {
+  evidence = evidence_of([
+    report(:no_effect, "a p b 1"),
+    report(:helped, "a p b 3"),
+    report(:harmed, "a p b 4"),
+    report(:helped, "a p b 5"),
+    report(:no_effect, "a p b 7"),
+  ])
+  expect rules_text(psr_plan(evidence, ["a p b 2..6"]).rules) == "a p b 2..3, a p b 5..6"
+}
+
 test "a shipped rule that harms isn't proposed again" {
   evidence = evidence_of([report(:harmed, "a p b 1")])
   expect psr_plan(evidence, ["a * * *", "c * * *"]).rules == [rule_of("c * * *")]

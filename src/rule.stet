@@ -45,6 +45,11 @@ pub spec fn covers(rules: [Rule], config: Config) -> Bool {
   any rule in rules { applies(rule, config) }
 }
 
+// Whether the part matches nothing that the whole doesn't, even among laptops nobody has seen.
+pub spec fn is_inside(part: Rule, whole: Rule) -> Bool {
+  every config: Config { not applies(part, config) or applies(whole, config) }
+}
+
 pub fn Rule.matches(self, config: Config) -> Bool {
   claim result == applies(self, config)
 
@@ -79,9 +84,7 @@ pub fn Rule.avoids(self, configs: [Config]) -> Bool {
 
 // Whether this matches all that the other rule does.
 pub fn Rule.includes(self, other: Rule) -> Bool {
-  claim if result {
-    every config: Config { not applies(other, config) or applies(self, config) }
-  }
+  claim if result { is_inside(other, self) }
 
   (@hardware.model is none or @hardware.model == other.hardware.model)
     and (@hardware.panel is none or @hardware.panel == other.hardware.panel)
@@ -94,6 +97,19 @@ pub fn Rule.includes(self, other: Rule) -> Bool {
 pub fn Rule.open_field_count(self) -> Int {
   Pattern { model, panel, board } = @hardware
   [model is none, panel is none, board is none, @firmware.is_open()].count(is_open => is_open)
+}
+
+// From the lowest firmware of these configurations to the highest.
+pub fn Span.around(configs: [Config]) -> Span {
+  require not configs.is_empty()
+  claim every config in configs { result.has(config.firmware) }
+  claim any config in configs { result.first == config.firmware }
+  claim any config in configs { result.last == config.firmware }
+
+  Span {
+    first: configs.min_by(config => config.firmware)?.firmware,
+    last: configs.max_by(config => config.firmware)?.firmware,
+  }
 }
 
 pub fn Span.stretched_to(self, revision: Revision) -> Span {
