@@ -1,4 +1,5 @@
 // The rules to propose for every workaround. The claims here are the spec's own rules.
+import ./caution { is_cautious }
 import ./config { Config, Name }
 import ./evidence { Evidence, Report }
 import ./findings { Findings, stands }
@@ -23,6 +24,7 @@ pub fn propose(book: Logbook) -> Map<Name, Plan> {
     respects(book.evidence, workaround, plan)
       and plan.shipped == rules_in(book.shipped(), workaround)
       and keeps_harmless_rules(book.evidence, workaround, plan)
+      and widens_cautiously(book.evidence, workaround, plan)
       and changes_only_if_needed(book.evidence, workaround, plan)
   }
 
@@ -112,6 +114,20 @@ spec fn keeps_harmless_rules(evidence: Evidence, workaround: Name, plan: Plan) -
   }
 }
 
+// No rule reaches past what has shipped without enough evidence.
+spec fn widens_cautiously(evidence: Evidence, workaround: Name, plan: Plan) -> Bool {
+  any confirmed: List<Config> {
+    (every config in confirmed { is_confirmed(evidence, workaround, config) })
+      and every rule in plan.rules { is_cautious(rule, confirmed, plan.shipped) }
+  }
+}
+
+spec fn is_confirmed(evidence: Evidence, workaround: Name, config: Config) -> Bool {
+  stands(evidence, workaround, config, :helped)
+    and not stands(evidence, workaround, config, :harmed)
+    and not stands(evidence, workaround, config, :no_effect)
+}
+
 // Shipped rules that fit the evidence are proposed again as they are.
 spec fn changes_only_if_needed(evidence: Evidence, workaround: Name, plan: Plan) -> Bool {
   harms_nobody = every rule in plan.shipped { is_harmless(evidence, workaround, rule) }
@@ -128,6 +144,7 @@ fn plan_for(evidence: Evidence, workaround: Name, shipped: [Rule], known: [Confi
   claim respects(evidence, workaround, result)
   claim result.shipped == shipped
   claim keeps_harmless_rules(evidence, workaround, result)
+  claim widens_cautiously(evidence, workaround, result)
   claim changes_only_if_needed(evidence, workaround, result)
 
   findings = Findings.of(evidence, workaround)
@@ -137,7 +154,14 @@ fn plan_for(evidence: Evidence, workaround: Name, shipped: [Rule], known: [Confi
   // rule.
   unneeded = findings.no_effect.keys().filter(config => not treats(shipped, config))
   blocked = findings.harmed.keys() + unneeded
-  rules = in_order(widen.cover(safe, findings.confirmed(), blocked))
+  confirmed = findings.confirmed()
+  rules = in_order(widen.cover(safe, confirmed, blocked))
+  prove every config in confirmed { is_confirmed(evidence, workaround, config) }
+  prove every rule in rules { is_cautious(rule, confirmed, safe) }
+  prove every rule in rules { is_cautious(rule, confirmed, shipped) } by {
+    caution.holds_for_wider(rule, confirmed, safe, shipped)
+  }
+
   prove every config in findings.harmed { blocked.has(config) and not covers(rules, config) }
   prove every config in findings.no_effect { covers(shipped, config) or blocked.has(config) }
   prove every config: Config { covers(shipped, config) or not covers(safe, config) }

@@ -45,9 +45,39 @@ pub spec fn covers(rules: [Rule], config: Config) -> Bool {
   any rule in rules { applies(rule, config) }
 }
 
-// Whether the part matches nothing that the whole doesn't, even among laptops nobody has seen.
+// Whether the part is no wider than the whole in any field.
 pub spec fn is_inside(part: Rule, whole: Rule) -> Bool {
-  every config: Config { not applies(part, config) or applies(whole, config) }
+  claim if result {
+    every config: Config { not applies(part, config) or applies(whole, config) }
+  }
+
+  if whole.hardware.model is not none and part.hardware.model != whole.hardware.model {
+    return false
+  }
+
+  if whole.hardware.panel is not none and part.hardware.panel != whole.hardware.panel {
+    return false
+  }
+
+  if whole.hardware.board is not none and part.hardware.board != whole.hardware.board {
+    return false
+  }
+
+  if whole.firmware.first is some(first)
+      and (part.firmware.first is not some(inner) or inner < first) {
+    return false
+  }
+
+  if whole.firmware.last is some(last) and (part.firmware.last is not some(inner) or inner > last) {
+    return false
+  }
+
+  true
+}
+
+pub proof fn inside_is_transitive(part: Rule, middle: Rule, whole: Rule) {
+  about is_inside(part, middle), is_inside(middle, whole)
+  claim if is_inside(part, middle) and is_inside(middle, whole) { is_inside(part, whole) }
 }
 
 pub fn Rule.matches(self, config: Config) -> Bool {
@@ -84,7 +114,7 @@ pub fn Rule.avoids(self, configs: [Config]) -> Bool {
 
 // Whether this matches all that the other rule does.
 pub fn Rule.includes(self, other: Rule) -> Bool {
-  claim if result { is_inside(other, self) }
+  claim result == is_inside(other, self)
 
   (@hardware.model is none or @hardware.model == other.hardware.model)
     and (@hardware.panel is none or @hardware.panel == other.hardware.panel)
@@ -96,7 +126,7 @@ pub fn Rule.includes(self, other: Rule) -> Bool {
 
 pub fn Rule.open_field_count(self) -> Int {
   Pattern { model, panel, board } = @hardware
-  [model is none, panel is none, board is none, @firmware.is_open()].count(is_open => is_open)
+  Int(model is none) + Int(panel is none) + Int(board is none) + Int(@firmware.is_open())
 }
 
 // From the lowest firmware of these configurations to the highest.
@@ -129,6 +159,8 @@ pub fn Pattern.has_own_firmware(self) -> Bool { @model is not none or @board is 
 
 // Every pattern that matches the configuration and names some of its hardware, narrowest first.
 pub fn Pattern.all_for(config: Config) -> List<Pattern> {
+  claim every pattern in result { pattern.matches(config) }
+
   Config { model, panel, board, .. } = config
   [
     Pattern { model, panel, board },

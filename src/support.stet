@@ -1,4 +1,5 @@
 // How much evidence a rule needs before it may reach configurations that nobody has tested.
+import ./caution { bear_out, have_three, is_backed, takes_all_firmware, was_confirmed }
 import ./config { Config }
 import ./rule { Pattern, Rule, Span }
 
@@ -8,29 +9,81 @@ const needed_per_open_field = 3
 // A field may be open only if the workaround has helped across several of its values, and each open
 // field needs several confirmed configurations more.
 pub fn is_supported(rule: Rule, confirmed: [Config]) -> Bool {
-  Rule { hardware, firmware } = rule
-  if firmware.first != firmware.last and not hardware.has_own_firmware() { return false }
+  claim if result { is_backed(rule, confirmed) }
 
-  matched = confirmed.filter(config => rule.matches(config))
-  matched.size >= needed_per_open_field * rule.open_field_count()
-    and (hardware.model is not none or varies(matched.map(config => config.model)))
-    and (hardware.panel is not none or varies(matched.map(config => config.panel)))
-    and (hardware.board is not none or varies(matched.map(config => config.board)))
-    and (not firmware.is_open() or varies(matched.map(config => config.firmware)))
+  Rule { hardware, firmware } = rule
+  if not hardware.has_own_firmware()
+      and (hardware.panel is none or firmware.first != firmware.last) {
+    return false
+  }
+
+  matched = Set.of(confirmed.filter(config => rule.matches(config))).into_list()
+  is_enough = matched.size >= max(1, needed_per_open_field * rule.open_field_count())
+    and (hardware.model is not none or varies(matched, config => config.model))
+    and (hardware.panel is not none or varies(matched, config => config.panel))
+    and (hardware.board is not none or varies(matched, config => config.board))
+    and (not firmware.is_open() or varies(matched, config => config.firmware))
+  prove every config in matched { confirmed.has(config) }
+  prove if is_enough { bear_out(matched, rule) }
+  is_enough
 }
 
-fn varies<T: Key + Copy>(values: [T]) -> Bool { Set.of(values).size >= needed_per_open_field }
+fn varies<T: Key + Copy>(configs: [Config], field: fn(Config) -> T) -> Bool {
+  claim if result { have_three(configs, field) }
+
+  values = Set.of(configs.map(field))
+  prove every value in values {
+    any config in configs { field(config) == value }
+  }
+
+  prove if values.size >= 3 {
+    values.has(values.key_at(0)) and values.has(values.key_at(1)) and values.has(values.key_at(2))
+  }
+
+  values.size >= needed_per_open_field
+}
+
+// What a rule needs if it's to be proposed whatever has shipped.
+pub spec fn stands_alone(rule: Rule, confirmed: [Config]) -> Bool {
+  is_backed(rule, confirmed) and has_confirmed_ends(rule, confirmed)
+}
+
+spec fn has_confirmed_ends(rule: Rule, confirmed: [Config]) -> Bool {
+  takes_all_firmware(rule)
+    or (was_confirmed(rule.hardware, rule.firmware.first, confirmed)
+      and was_confirmed(rule.hardware, rule.firmware.last, confirmed))
+}
+
+pub spec fn all_stand_alone(found: Map<Pattern, List<Rule>>, confirmed: [Config]) -> Bool {
+  every _, rules in found {
+    every rule in rules { stands_alone(rule, confirmed) }
+  }
+}
 
 // Returns the widest rules that the evidence supports for each pattern. They may overlap.
 pub fn candidates(confirmed: [Config], blocked: [Config]) -> Map<Pattern, List<Rule>> {
+  claim all_stand_alone(result, confirmed)
+
   blocked_by_pattern = by_pattern(blocked)
   var found = Map<Pattern, List<Rule>>()
   for hardware, members in by_pattern(confirmed) {
+    invariant all_stand_alone(found, confirmed)
+
     barriers = if blocked_by_pattern.get(hardware) is some(configs) { configs[..] } else { [] }
-    found[hardware] = spans(hardware, members, barriers).filter_map(((firmware, matched)) => {
+    var rules = List<Rule>()
+    for (firmware, matched) in spans(hardware, members, barriers) {
+      invariant every rule in rules { stands_alone(rule, confirmed) }
+
       rule = Rule { hardware, firmware }
-      if is_supported(rule, matched) { rule } else { none }
-    })
+      if is_supported(rule, matched) {
+        prove every config in matched { confirmed.has(config) and hardware.matches(config) }
+        prove is_backed(rule, confirmed)
+        prove has_confirmed_ends(rule, confirmed)
+        rules.push(rule)
+      }
+    }
+
+    found[hardware] = rules
   }
 
   found
@@ -38,16 +91,33 @@ pub fn candidates(confirmed: [Config], blocked: [Config]) -> Map<Pattern, List<R
 
 // Lists each configuration under every pattern that matches it, in order of firmware.
 fn by_pattern(configs: [Config]) -> Map<Pattern, List<Config>> {
+  claim are_groups_of(result, configs)
+
   var groups = Map<Pattern, List<Config>>()
   for config in configs.sorted_by(each_config => each_config.firmware) {
-    for pattern in Pattern.all_for(config) { groups.get_or_insert(pattern, []).push(config) }
+    invariant are_groups_of(groups, configs)
+
+    prove configs.has(config)
+    for pattern in Pattern.all_for(config) {
+      invariant are_groups_of(groups, configs)
+
+      groups.get_or_insert(pattern, []).push(config)
+    }
   }
 
   groups
 }
 
+spec fn are_groups_of(groups: Map<Pattern, List<Config>>, configs: [Config]) -> Bool {
+  every pattern, members in groups {
+    every config in members { configs.has(config) and pattern.matches(config) }
+  }
+}
+
 // Returns the spans of firmware that avoid the barriers, each with the members that are in it.
 fn spans(hardware: Pattern, members: [Config], barriers: [Config]) -> List<(Span, List<Config>)> {
+  claim every run in result { is_run(Rule { hardware, firmware: run.0 }, run.1, members) }
+
   var runs = List<(Span, List<Config>)>()
   clear = members.filter(config => {
     barriers.get(count_before(barriers, config))?.firmware != config.firmware
@@ -55,10 +125,16 @@ fn spans(hardware: Pattern, members: [Config], barriers: [Config]) -> List<(Span
 
   if hardware.has_own_firmware() {
     for run in clear.chunks_by(config => count_before(barriers, config)) {
+      invariant every done in runs { is_run(Rule { hardware, firmware: done.0 }, done.1, members) }
+
+      prove every config in run { members.has(config) }
       runs.push((Span { first: run[0].firmware, last: run[run.size - 1].firmware }, copy run))
     }
   } else {
     for run in clear.chunks_by(config => config.firmware) {
+      invariant every done in runs { is_run(Rule { hardware, firmware: done.0 }, done.1, members) }
+
+      prove every config in run { members.has(config) }
       runs.push((Span { first: run[0].firmware, last: run[0].firmware }, copy run))
     }
 
@@ -66,6 +142,14 @@ fn spans(hardware: Pattern, members: [Config], barriers: [Config]) -> List<(Span
   }
 
   runs
+}
+
+// The run is drawn from the members, and has the revision at each end of the rule.
+spec fn is_run(rule: Rule, run: [Config], members: [Config]) -> Bool {
+  (every config in run { members.has(config) })
+    and (takes_all_firmware(rule)
+      or ((any config in run { rule.firmware.first == config.firmware })
+        and any config in run { rule.firmware.last == config.firmware }))
 }
 
 fn count_before(barriers: [Config], config: Config) -> Int {

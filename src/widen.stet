@@ -1,7 +1,8 @@
 // Adds to a list of rules until it covers every confirmed configuration.
+import ./caution { has_known_ends, is_backed, is_cautious }
 import ./config { Config }
 import ./rule { Pattern, Rule, applies, covers, treats }
-import ./support
+import ./support { all_stand_alone, stands_alone }
 
 // The rules that are added match nothing that's `blocked`.
 pub fn cover(start: [Rule], confirmed: [Config], blocked: [Config]) -> List<Rule> {
@@ -9,6 +10,7 @@ pub fn cover(start: [Rule], confirmed: [Config], blocked: [Config]) -> List<Rule
   claim every config in confirmed { covers(result, config) }
   claim every config: Config { not covers(start, config) or covers(result, config) }
   claim every config in blocked { covers(start, config) or not covers(result, config) }
+  claim every rule in result { is_cautious(rule, confirmed, start) }
   claim if every config in confirmed { covers(start, config) } { result == start }
 
   candidates = support.candidates(confirmed, blocked)
@@ -17,9 +19,12 @@ pub fn cover(start: [Rule], confirmed: [Config], blocked: [Config]) -> List<Rule
   while waiting.first() is some(config) {
     invariant every other in waiting { confirmed.has(other) and not covers(start, other) }
     invariant every other in confirmed { waiting.has(other) or covers(rules, other) }
+    invariant every rule in rules { is_cautious(rule, confirmed, start) }
 
+    proof exact_rule_stands_alone(config, confirmed)
     chosen = stretched_rule(config, rules, confirmed, blocked)
       else best_new_rule(config, candidates, rules, waiting, blocked)
+    prove is_cautious(chosen, confirmed, start)
     waiting.retain(other => not chosen.matches(other))
     absorb(edit rules, chosen)
   }
@@ -33,6 +38,8 @@ fn absorb(edit rules: List<Rule>, wider: Rule) {
     covers(rules, config) == (covers(old rules, config) or applies(wider, config))
   }
 
+  claim every rule in rules { rule == wider or (old rules).has(rule) }
+
   rules.retain(rule => not wider.includes(rule))
   rules.push(wider)
 }
@@ -43,11 +50,46 @@ fn stretched_rule(config: Config, rules: [Rule], confirmed: [Config], blocked: [
     applies(rule, config) and every other in blocked { not applies(rule, other) }
   }
 
+  claim if result is some(rule) {
+    is_backed(rule, confirmed) and any earlier in rules { is_stretch(rule, earlier, config) }
+  }
+
   rules
     .filter(rule => rule.hardware.matches(config))
     .map(rule => Rule { ..rule, firmware: rule.firmware.stretched_to(config.firmware) })
     .filter(rule => rule.avoids(blocked) and support.is_supported(rule, confirmed))
     .min_by(rule => rule.open_field_count())
+}
+
+spec fn is_stretch(rule: Rule, earlier: Rule, config: Config) -> Bool {
+  rule.hardware == earlier.hardware
+    and applies(rule, config)
+    and (rule.firmware.first == earlier.firmware.first
+      or (earlier.firmware.first is not none and rule.firmware.first == config.firmware))
+    and (rule.firmware.last == earlier.firmware.last
+      or (earlier.firmware.last is not none and rule.firmware.last == config.firmware))
+}
+
+proof fn stretch_has_known_ends(
+  rule: Rule,
+  earlier: Rule,
+  config: Config,
+  confirmed: [Config],
+  start: [Rule],
+) {
+  about is_stretch(rule, earlier, config), is_cautious(earlier, confirmed, start)
+  claim if is_stretch(rule, earlier, config)
+      and confirmed.has(config)
+      and is_cautious(earlier, confirmed, start) {
+    has_known_ends(rule, confirmed, start)
+  }
+}
+
+proof fn exact_rule_stands_alone(config: Config, confirmed: [Config]) {
+  require confirmed.has(config)
+  claim stands_alone(Rule.exactly(config), confirmed)
+
+  caution.witnesses_back([config], Rule.exactly(config), confirmed)
 }
 
 // Prefers the rule that does the most to keep the table short, and then the narrower one.
@@ -61,6 +103,7 @@ fn best_new_rule(
   proved require not blocked.has(config)
   claim applies(result, config)
   claim every other in blocked { not applies(result, other) }
+  claim result == Rule.exactly(config) or any _, offered in candidates { offered.has(result) }
 
   var best = Rule.exactly(config), best_gain = 1
   for pattern in Pattern.all_for(config) {

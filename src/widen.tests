@@ -1,4 +1,4 @@
-import ./samples { laptops, rules_of, rules_text }
+import ./samples { laptops, rule_of, rules_of, rules_text }
 
 fn covering(confirmed: Str, blocked: Str = "", start: Str = "") -> Text {
   rules_text(cover(rules_of(start), laptops(confirmed), laptops(blocked)))
@@ -61,4 +61,17 @@ test "a rule isn't stretched over a blocked revision" {
 test "a rule with an open field is stretched only if the evidence supports that field" {
   expect covering("a p b 2", start: "* p b 1") == "* p b 1, a p b 2"
   expect covering("a p b 2, c p b 1, d p b 1", start: "* p b 1") == "* p b 1..2"
+}
+
+test "a shipped rule for all hardware is never stretched" {
+  confirmed = List.filled_by(9, n => "m{n} p{n} b{n} 5").join(", ")
+  start = each("* * * 4", "* * * 5..3")  // Only a logbook that was edited by hand runs backward.
+  expect covering(confirmed, start: start) == "{start}, {confirmed}"
+}
+
+test "a configuration that's listed twice is evidence once" {
+  expect not support.is_supported(
+    rule_of("a * * 1"),
+    laptops("a p x 1, a q y 1, a r z 1").repeat(2),
+  )
 }
