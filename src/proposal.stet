@@ -76,6 +76,43 @@ pub proof fn nobody_is_harmed_again(book: Logbook, id: Name, complaint: Report) 
   prove stands(book.evidence, complaint.workaround, complaint.config, :harmed)
 }
 
+// No laptop is experimented on. It gains a workaround only if it has no report against it, and the
+// workaround has helped the very same hardware, or three configurations that share some of it.
+pub proof fn nobody_gains_on_thin_evidence(book: Logbook, workaround: Name, config: Config) {
+  claim if covers(rules_in(table_of(propose(book)), workaround), config)
+      and not covers(rules_in(book.shipped(), workaround), config) {
+    not stands(book.evidence, workaround, config, :harmed)
+      and not stands(book.evidence, workaround, config, :no_effect)
+      and has_precedent(book.evidence, workaround, config)
+  }
+
+  if propose(book).get(workaround) is some(plan) {
+    gain_has_precedent(book.evidence, workaround, plan, config)
+  }
+}
+
+spec fn has_precedent(evidence: Evidence, workaround: Name, config: Config) -> Bool {
+  any helped: List<Config> {
+    helped.all_distinct(other => other)
+      and (every other in helped {
+        stands(evidence, workaround, other, :helped) and shared_parts(config, other) >= 1
+      })
+      and (helped.size >= 3 or any other in helped { shared_parts(config, other) == 3 })
+  }
+}
+
+spec fn shared_parts(a: Config, b: Config) -> Int {
+  Int(a.model == b.model) + Int(a.panel == b.panel) + Int(a.board == b.board)
+}
+
+proof fn gain_has_precedent(evidence: Evidence, workaround: Name, plan: Plan, config: Config) {
+  claim if widens_cautiously(evidence, workaround, plan)
+      and covers(plan.rules, config)
+      and not covers(plan.shipped, config) {
+    has_precedent(evidence, workaround, config)
+  }
+}
+
 // No known laptop is taken by surprise, and none is listed for nothing: the list of changes is
 // exactly where the table that's written out differs from the one in the field.
 pub proof fn changes_are_listed(book: Logbook, workaround: Name, config: Config) {
