@@ -71,7 +71,12 @@ fn splits(whole: Part, findings: Findings) -> List<List<Part>> {
   var ways = Field.all.map(field => split_by(whole, field))
   if whole.rule.hardware.has_own_firmware() { ways.push(split_by_firmware(whole, findings)) }
 
-  ways.filter(parts => parts.size > 1)
+  // Naming the only model or board divides nothing, but it lets the firmware be cut next.
+  ways.filter(
+    parts => parts.size > 1 or parts.any(part => {
+      part.rule.hardware.has_own_firmware() and not whole.rule.hardware.has_own_firmware()
+    })
+  )
 }
 
 // Where two cuts cost the same, the earlier field is the one that's named.

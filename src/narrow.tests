@@ -1,4 +1,5 @@
-import ./samples { laptops, rule_of, rules_text }
+import ./rule { treats }
+import ./samples { laptops, rule_of, rules_of, rules_text }
 
 fn narrowed(rule: Str, harmed: Str, helped: Str = "", untested: Str = "") -> Text {
   findings = Findings {
@@ -38,4 +39,39 @@ test "a rule with nothing but harm, or a conflict, is dropped" {
 
 test "the firmware of unrelated laptops isn't made into a span" {
   expect narrowed("* p * *", harmed: "z p z 9", helped: "a p x 1, c p y 2") == "* p x *, * p y *"
+}
+
+test "a rule for a panel is cut by firmware when all its known laptops are of one kind" {
+  untested = "a p b 1, a p b 3"
+  expect narrowed("* p * *", harmed: "a p b 9", helped: "a p b 2", untested) == "* p b *..3"
+  expect narrowed("* p * *", harmed: "a p b 9", helped: "a p b 1, c p b 2") == "* p b *..2"
+}
+
+test "a cut doesn't look cheaper by leaving out a confirmed configuration" {
+  expect narrowed("* * * *", harmed: "a p b 9", helped: "a p b 2, c q d 1") == "* * b *..2, * * d *"
+}
+
+// Every laptop that differs from "a p b 1" in any set of fields.
+fn others() -> List<Text> {
+  var found = List<Text>()
+  for hardware in ["a p b", "a p d", "a q b", "a q d", "c p b", "c p d", "c q b", "c q d"] {
+    for firmware in 1..=2 { found.push("{hardware} {firmware}") }
+  }
+
+  copy found[1..]
+}
+
+test "in every small world, the parts match no harm and keep all that's confirmed" {
+  whole = "{each("a", "*")} {each("p", "*")} {each("b", "*")} *"
+  for first in others() {
+    for second in others() {
+      for (harmed, helped) in [("a p b 1", "{first}, {second}"), ("a p b 1, {second}", "{first}")] {
+        parts = rules_of(narrowed(whole, harmed, helped))
+        for config in laptops("{harmed}, {helped}") {
+          expect treats(parts, config)
+            == (rule_of(whole).matches(config) and not laptops(harmed).has(config))
+        }
+      }
+    }
+  }
 }
