@@ -16,9 +16,13 @@ pub type Evidence {
   pub readonly reports: Map<Name, Report> = Map(),    // by id
   pub readonly withdrawals: Map<Name, Text> = Map(),  // the reason, by the report's id
 }
-  claim every method {
-    every id, report in old @reports { @reports.get(id) == report }
-  }
+  claim every method { keeps_evidence(old self, self) }
+
+// No report is lost or rewritten, and no withdrawal is undone or given another reason.
+pub spec fn keeps_evidence(was: Evidence, now: Evidence) -> Bool {
+  (every id, report in was.reports { now.reports.get(id) == report })
+    and every id, reason in was.withdrawals { now.withdrawals.get(id) == reason }
+}
 
 pub Evidence is Json
 
@@ -66,6 +70,7 @@ NoSuchReport is Shown {
 // Stops a report from counting, and keeps it. Returns false if it had already been withdrawn.
 pub fn Evidence.withdraw(edit self, id: Name, reason: Str) -> Bool {
   claim fails == not (old @reports).has(id)
+  claim identical(@reports, old @reports)
   claim if fails { identical(self, old self) } else { @withdrawals.has(id) }
   claim every other: Name {
     other == id or @withdrawals.get(other) == (old @withdrawals).get(other)

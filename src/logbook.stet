@@ -2,7 +2,7 @@
 import io
 import json { Json }
 import ./config { Config }
-import ./evidence { Evidence }
+import ./evidence { Evidence, keeps_evidence }
 import ./rule { Table }
 
 pub data Logbook {
@@ -77,13 +77,24 @@ pub fn load(path: Path) -> Logbook { decode(io.read(path)) }
 pub fn update<E>(path: Path, change: fn(edit Logbook) fails E) -> Logbook {
   var book = Logbook.new()
   io.update(path, contents => {
-    book = if contents is some(saved) { decode(saved) } else { Logbook.new() }
+    book = decode_or_start(contents)
     change(edit book)
-    json.pretty(json.encode(book)).into_bytes()
+    encode(book)
   })
 
   book
 }
+
+// Only the inventory is ever replaced.
+pub spec fn keeps_history(was: Logbook, now: Logbook) -> Bool {
+  keeps_evidence(was.evidence, now.evidence) and was.releases.is_prefix_of(now.releases)
+}
+
+fn decode_or_start(contents: [u8]?) -> Logbook {
+  if contents is some(saved) { decode(saved) } else { Logbook.new() }
+}
+
+fn encode(book: Logbook) -> List<u8> { json.pretty(json.encode(book)).into_bytes() }
 
 fn decode(saved: [u8]) -> Logbook {
   json.decode_saved<Logbook>(saved) catch e { fail Damaged { why: "{e}" } }

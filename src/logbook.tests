@@ -1,3 +1,6 @@
+import ./config { Name, Revision }
+import ./evidence { Outcome, Report }
+import ./rule { Rule }
 import ./samples { evidence_of, laptops, name, report, rules_of }
 
 fn psr_table(rules: Str) -> Table { Map.of_pairs([(name("psr"), rules_of(rules))]) }
@@ -31,4 +34,28 @@ test "going back to an earlier table is a new release, and so is shipping no rul
   }
 
   expect book.releases.size == 5
+}
+
+test "a logbook reads back as it was saved, whatever was typed" (typed: [Text; 6], reason: Text) {
+  names = typed.map(text => Name.read(text) else name("\"Café\\ 1.04"))
+  config = Config {
+    model: names[0],
+    panel: names[1],
+    board: names[2],
+    firmware: Revision.named(names[3]),
+  }
+
+  var book = Logbook { evidence: Evidence.new(), inventory: [config] }
+  _ = book.evidence.add(names[4], Report {
+    workaround: names[5],
+    config,
+    outcome: each(Outcome.all),
+  })
+
+  _ = book.evidence.withdraw(names[4], reason)
+  _ = book.record_release(Map.of_pairs([
+    (names[5], [Rule.exactly(config)] + rules_of("* p * 2..*")),
+  ]))
+  _ = book.record_release(Table())
+  expect decode(encode(book)) == book
 }

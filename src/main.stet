@@ -6,8 +6,16 @@ import system
 import ./config { Name }
 import ./logbook
 import ./proposal
+import ./rule { Table }
 import ./sheets
 import ./view
+
+// No command, even one that's added later, saves a logbook that has lost anything it had.
+claim before logbook.encode(now) {
+  last logbook.decode_or_start returned was and logbook.keeps_history(was, now)
+}
+
+claim never uses files except [files.read, logbook.update, save_table]
 
 // Works out which laptops need a workaround, from field reports.
 data Options {
@@ -72,12 +80,13 @@ fn add(book_path: Path, files: [cli.File], borrow_limit: Int) -> Text {
 fn propose(book_path: Path, out: Path?, borrow_limit: Int) -> Text {
   book = logbook.load(book_path)
   plans = proposal.propose(book)
-  if out is some(path) {
-    if io.is_same_file(path, book_path) { fail error.other("--out would replace the logbook") }
-    io.save(path, sheets.write_table(proposal.table_of(plans)))
-  }
-
+  if out is some(path) { save_table(path, proposal.table_of(plans), book_path) }
   view.proposal_text(book, plans, borrow_limit)
+}
+
+fn save_table(path: Path, rule_table: Table, book_path: Path) {
+  if io.is_same_file(path, book_path) { fail error.other("--out would replace the logbook") }
+  io.save(path, sheets.write_table(rule_table))
 }
 
 fn record_shipped(book_path: Path, file: cli.File) -> Text {
