@@ -1,153 +1,145 @@
 // Plays out months of reports and releases in a small world, and checks each proposal against the
 // rules in NOTES.md. The checks read the CSV table, and use none of the program's matching.
 import random
-import ./evidence { Evidence, Outcome }
+import ./evidence { Evidence, Outcome, Report }
 import ./logbook { Logbook }
 import ./proposal
-import ./samples { laptop, name, report }
+import ./samples { laptop, name }
 import ./sheets
+import ./world {
+  Entry, Facts, Row, World, every_machine, fits, gets_it, lies_in, revisions, spelled, values,
+  workarounds,
+}
 
-// A digit each for the model, the panel, the board and the firmware.
-type Machine = [Int; 4]
 type Field = Int where 0 <= it <= 3
 
-// The cells of a rule: model, panel, board, first and last firmware. A none is a *.
-type Row = List<Int?>
-
-data Entry { machine: Machine, outcome: Outcome, is_withdrawn: Bool = false }
-
-const values = 4
 const header = "workaround,model,panel,board,firmware_from,firmware_to\n"
 
-fn every_machine() -> List<Machine> {
-  List.filled_by(values.pow(4), n => [
-    n % values,
-    n / values % values,
-    n / values.pow(2) % values,
-    n / values.pow(3),
-  ])
-}
-
-fn spelled(machine: Machine) -> Text { "{machine[0]} {machine[1]} {machine[2]} {machine[3]}" }
-
-fn fits(row: Row, machine: Machine) -> Bool {
-  [0, 1, 2].all(i => (row[i] else machine[i]) == machine[i])
-    and (row[3] else 0) <= machine[3] <= (row[4] else values)
-}
-
-fn rows_of(text: Str) -> List<Row> {
-  text.lines()[1..].map(line => line.split(',').list()[1..].map(cell => cell.to_int()))
-}
-
-fn machines_with(entries: [Entry], outcome: Outcome) -> Set<Machine> {
-  Set.of(
-    entries
-      .filter(entry => entry.outcome == outcome and not entry.is_withdrawn)
-      .map(entry => entry.machine)
-  )
-}
-
 // Checks the proposal, and returns its table.
-fn checked_table(book: Logbook, entries: [Entry], shipped: [Row]) -> Text {
+fn checked_table(book: Logbook, world: World) -> Text {
   plans = proposal.propose(book)
   text = sheets.write_table(proposal.table_of(plans))
-  rows = rows_of(text)
-  conflicts = plans.values().flat_map(plan => plan.conflicts)
-  helped = machines_with(entries, :helped)
-  harmed = machines_with(entries, :harmed)
-  no_effect = machines_with(entries, :no_effect)
-  confirmed = helped.difference(harmed).difference(no_effect).keys()
-  harmless = shipped.filter(row => not harmed.any(machine => fits(row, machine)))
+  for workaround in workarounds {
+    facts = world.facts(workaround, text)
+    expect_safe(facts)
+    for row in facts.proposed { expect_cautious(row, facts) }
 
-  for machine in every_machine() {
-    is_treated = rows.any(row => fits(row, machine))
-    if harmed.has(machine) { expect not is_treated }
-    if confirmed.has(machine) or harmless.any(row => fits(row, machine)) { expect is_treated }
-    if no_effect.has(machine) and is_treated { expect shipped.any(row => fits(row, machine)) }
-  }
-
-  disputed = helped.filter(machine => not confirmed.has(machine))
-  expect conflicts == disputed.map(machine => laptop(spelled(machine))).sorted()
-  expect Set.of(rows).size == rows.size
-  for row in rows { expect_cautious(row, confirmed, shipped) }
-  if harmless == shipped and confirmed.all(machine => shipped.any(row => fits(row, machine))) {
-    expect Set.of(rows) == Set.of(shipped)
+    conflicts = plans.get(name(workaround))?.conflicts else []
+    expect conflicts == facts.disputed().map(machine => laptop(spelled(machine)))
   }
 
   text
 }
 
-fn expect_cautious(row: Row, confirmed: [Machine], shipped: [Row]) {
-  reached = every_machine().filter(machine => fits(row, machine))
-  if shipped.any(earlier => reached.all(machine => fits(earlier, machine))) { return }
+fn expect_safe(facts: Facts) {
+  Facts { harmed, no_effect, confirmed, shipped, proposed, .. } = facts
+  harmless = shipped.filter(row => not harmed.any(machine => fits(row, machine)))
+  for machine in every_machine() {
+    is_treated = gets_it(proposed, machine)
+    if harmed.has(machine) { expect not is_treated }
+    if confirmed.has(machine) or gets_it(harmless, machine) { expect is_treated }
+    if no_effect.has(machine) and is_treated { expect gets_it(shipped, machine) }
+  }
 
-  evidence = confirmed.filter(machine => fits(row, machine))
+  expect Set.of(proposed).size == proposed.size
+  if harmless == shipped and confirmed.all(machine => gets_it(shipped, machine)) {
+    expect Set.of(proposed) == Set.of(shipped)
+  }
+}
+
+fn expect_cautious(row: Row, facts: Facts) {
+  if facts.shipped.any(earlier => lies_in(row, earlier)) { return }
+
+  evidence = facts.confirmed.filter(machine => fits(row, machine))
   open = [0, 1, 2, 3].filter(i => row[i] is none or (i == 3 and row[4] is none))
   expect evidence.size >= max(1, 3 * open.size)
   for i in open { expect Set.of(evidence.map(machine => machine[i])).size >= 3 }
 
+  if row[0] is none and row[2] is none {
+    expect row[1] is not none and row[3] == row[4]
+    return
+  }
+
   // Each end of the firmware was confirmed, or comes from a shipped rule that was cut or stretched.
-  if shipped.is_empty() {
-    for end in row[3..].filter_map(cell => cell) {
-      expect evidence.any(machine => machine[3] == end)
-    }
+  for side in [3, 4] {
+    end = row[side]
+    was_shipped = facts.shipped.any(earlier => {
+      lies_in(row[..3] + [earlier[3], earlier[4]], earlier)
+        and (earlier[side] == end or (end is not none and lies_in(row[..3] + [end, end], earlier)))
+    })
+
+    expect was_shipped or evidence.any(machine => end == machine[3])
   }
 }
 
 fn random_table(edit rng: random.Rng) -> Text {
   var text: Text = header
-  for _ in 0..rng.below(4) {
-    var cells = List<Text>()
-    for _ in 0..3 {
-      cells.push(if rng.below(2) == 0 { "*" } else { "{rng.below(values)}" })
-    }
+  for workaround in workarounds {
+    for _ in 0..rng.below(4) {
+      var cells = List<Text>()
+      for _ in 0..3 {
+        cells.push(if rng.below(2) == 0 { "*" } else { "{rng.below(values)}" })
+      }
 
-    firmware = rng.choice(["*,*", "*,1", "2,*", "1,2", "3,3"]) else panic("there are choices")
-    text.add("psr,{cells.join(",")},{firmware}\n")
+      first = rng.below(values)
+      for end in [first, first + rng.below(values - first)] {
+        cells.push(if rng.below(5) < 2 { "*" } else { revisions[end] })
+      }
+
+      text.add("{workaround},{cells.join(",")}\n")
+    }
   }
 
   text
 }
 
-// One value of one field is harmful, so that there's a pattern to find. A few reports are wrong.
-fn random_entry(edit rng: random.Rng, bad_field: Field) -> Entry {
+// For each workaround one value of one field is harmful, so that there's a pattern to find. A few
+// reports are wrong.
+fn random_entry(edit rng: random.Rng, bad_fields: [Field; 2]) -> Entry {
+  which = rng.below(workarounds.size)
   machine = [rng.below(values), rng.below(3), rng.below(3), rng.below(values)]
   outcome: Outcome = match rng.below(30) {
     0 => :harmed
     1 => :no_effect
     2 => :helped
-    else => if machine[bad_field] == 2 { :harmed } else { :helped }
+    else => if machine[bad_fields[which]] == 1 + which { :harmed } else { :helped }
   }
 
-  Entry { machine, outcome }
+  Entry { workaround: workarounds[which], machine, outcome }
 }
 
 fn load(edit evidence: Evidence, index: Int, entry: Entry) -> Bool {
-  evidence.add(name("r{index}"), report(entry.outcome, spelled(entry.machine)))
+  config = laptop(spelled(entry.machine))
+  evidence.add(name("r{index}"), Report {
+    workaround: name(entry.workaround),
+    config,
+    outcome: entry.outcome,
+  })
 }
 
-test "every proposal in a history keeps the rules" (seed: u32, bad_field: Field) {
-  var rng = random.new(seed), entries = List<Entry>(), shipped = List<Row>()
-  inventory =
-    every_machine().filter(_ => rng.below(8) == 0).map(machine => laptop(spelled(machine)))
+test "every proposal in a history keeps the rules" (seed: u32, bad_fields: [Field; 2]) {
+  var rng = random.new(seed)
+  var world = World { inventory: every_machine().filter(_ => rng.below(8) == 0) }
+  inventory = world.inventory.map(machine => laptop(spelled(machine)))
   var book = Logbook { evidence: Evidence.new(), inventory }
   for _ in 0..5 {
-    for _ in 0..rng.below(25) {
-      entries.push(random_entry(edit rng, bad_field))
-      expect load(edit book.evidence, entries.size - 1, entries[entries.size - 1])
+    for _ in 0..rng.below(50) {
+      entry = random_entry(edit rng, bad_fields)
+      expect load(edit book.evidence, world.entries.size, entry)
+      world.entries.push(entry)
     }
 
-    if not entries.is_empty() {
-      index = rng.below(entries.size)
-      entries[index].is_withdrawn = true
+    for _ in 0..min(2, world.entries.size) {
+      index = rng.below(world.entries.size)
+      world.entries[index].is_withdrawn = true
       _ = book.evidence.withdraw(name("r{index}"), "a mistake")
     }
 
-    proposed = checked_table(book, entries, shipped)
+    proposed = checked_table(book, world)
 
     // Neither loading the reports again nor their order makes a difference.
     var again = Logbook { ..book, evidence: Evidence.new() }
-    for index, entry in reverse entries {
+    for index, entry in reverse world.entries {
       _ = load(edit again.evidence, index, entry)
       if entry.is_withdrawn { _ = again.evidence.withdraw(name("r{index}"), "a mistake") }
       expect not load(edit again.evidence, index, entry)
@@ -157,10 +149,9 @@ test "every proposal in a history keeps the rules" (seed: u32, bad_field: Field)
 
     if rng.below(4) == 0 { continue }
     is_handwritten = rng.below(3) == 0
-    release = if is_handwritten { random_table(edit rng) } else { proposed }
-    _ = book.record_release(sheets.read_table(release))
-    shipped = rows_of(release)
-    next = checked_table(book, entries, shipped)
+    world.shipped = if is_handwritten { random_table(edit rng) } else { proposed }
+    _ = book.record_release(sheets.read_table(world.shipped))
+    next = checked_table(book, world)
     if not is_handwritten { expect next == proposed }
   }
 }

@@ -1,0 +1,109 @@
+// A small world of laptops, in which the rules are worked out slowly and plainly. Nothing here uses
+// the program's matching or its order of firmware.
+import ./evidence { Outcome }
+
+// A number each for the model, the panel, the board and the firmware.
+pub type Machine = [Int; 4]
+
+// The cells of a rule: model, panel, board, first and last firmware. A none is a *.
+pub type Row = List<Int?>
+
+pub data Entry { workaround: Text, machine: Machine, outcome: Outcome, is_withdrawn: Bool = false }
+
+pub const values = 4
+pub const workarounds: List<Text> = ["aspm", "psr"]
+
+// From the oldest to the newest. As text, each would sort before the one that it follows.
+pub const revisions: List<Text> = ["9.2", "9.10", "10.9", "10.10"]
+
+pub fn every_machine() -> List<Machine> {
+  List.filled_by(values.pow(4), n => [
+    n / values.pow(3),
+    n / values.pow(2) % values,
+    n / values % values,
+    n % values,
+  ])
+}
+
+pub fn spelled(machine: Machine) -> Text {
+  "{machine[0]} {machine[1]} {machine[2]} {revisions[machine[3]]}"
+}
+
+pub fn fits(row: Row, machine: Machine) -> Bool {
+  [0, 1, 2].all(i => (row[i] else machine[i]) == machine[i])
+    and (row[3] else 0) <= machine[3] <= (row[4] else values)
+}
+
+pub fn gets_it(rows: [Row], machine: Machine) -> Bool { rows.any(row => fits(row, machine)) }
+
+// An open end also takes in revisions that this world doesn't have.
+pub fn lies_in(part: Row, whole: Row) -> Bool {
+  [0, 1, 2].all(i => whole[i] is none or whole[i] == part[i])
+    and (whole[3] else -1) <= (part[3] else -1)
+    and (part[4] else values) <= (whole[4] else values)
+}
+
+// Reads one workaround's rules from a CSV table.
+pub fn rows_of(text: Str, workaround: Str) -> List<Row> {
+  text.lines()
+    .map(line => line.split(',').list())
+    .filter(cells => cells[0] == workaround)
+    .map(cells => List.filled_by(5, i => number_in(cells[i + 1], is_firmware: i >= 3)))
+}
+
+fn number_in(cell: Str, is_firmware: Bool) -> Int? {
+  if cell == "*" { return none }
+  number = if is_firmware {
+    revisions.find_where(revision => revision == cell)
+  } else {
+    cell.to_int()
+  }
+
+  some(number else panic("that's not in this world"))
+}
+
+pub data World {
+  inventory: List<Machine>,
+  entries: List<Entry> = [],  // the one at index 7 has the id r7
+  shipped: Text = "",         // as CSV
+}
+
+// What's true of one workaround, and the rules that were proposed for it.
+pub data Facts {
+  helped: Set<Machine>,
+  harmed: Set<Machine>,
+  no_effect: Set<Machine>,
+  confirmed: List<Machine>,
+  shipped: List<Row>,
+  proposed: List<Row>,
+}
+
+pub fn World.facts(self, workaround: Str, proposed_table: Str) -> Facts {
+  helped = @machines_with(workaround, :helped)
+  harmed = @machines_with(workaround, :harmed)
+  no_effect = @machines_with(workaround, :no_effect)
+  Facts {
+    helped,
+    harmed,
+    no_effect,
+    confirmed: helped.difference(harmed).difference(no_effect).keys(),
+    shipped: rows_of(@shipped, workaround),
+    proposed: rows_of(proposed_table, workaround),
+  }
+}
+
+fn World.machines_with(self, workaround: Str, outcome: Outcome) -> Set<Machine> {
+  Set.of(
+    @entries
+      .filter(
+        entry => entry.workaround == workaround
+          and entry.outcome == outcome
+          and not entry.is_withdrawn
+      )
+      .map(entry => entry.machine)
+  )
+}
+
+pub fn Facts.disputed(self) -> List<Machine> {
+  every_machine().filter(machine => @helped.has(machine) and not @confirmed.has(machine))
+}
