@@ -1,11 +1,14 @@
 // Plays out months of reports and releases in a small world, and checks each proposal against the
-// rules in NOTES.md. The checks read the CSV table, and use none of the program's matching.
+// rules in NOTES.md. The checks read the CSV table and the printout, and use none of the program's
+// matching.
 import random
 import ./evidence { Evidence, Outcome, Report }
 import ./logbook { Logbook }
+import ./printout { expect_printout }
 import ./proposal
 import ./samples { laptop, name }
 import ./sheets
+import ./view
 import ./world {
   Entry, Facts, Row, World, every_machine, fits, gets_it, lies_in, revisions, spelled, values,
   workarounds,
@@ -19,6 +22,7 @@ const header = "workaround,model,panel,board,firmware_from,firmware_to\n"
 fn checked_table(book: Logbook, world: World) -> Text {
   plans = proposal.propose(book)
   text = sheets.write_table(proposal.table_of(plans))
+  output = view.proposal_text(book, plans, 5)
   for workaround in workarounds {
     facts = world.facts(workaround, text)
     expect_safe(facts)
@@ -26,6 +30,7 @@ fn checked_table(book: Logbook, world: World) -> Text {
 
     conflicts = plans.get(name(workaround))?.conflicts else []
     expect conflicts == facts.disputed().map(machine => laptop(spelled(machine)))
+    expect_printout(output, world, workaround, facts)
   }
 
   text

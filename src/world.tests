@@ -68,6 +68,11 @@ pub data World {
   shipped: Text = "",         // as CSV
 }
 
+pub fn World.known(self) -> List<Machine> {
+  reported = @entries.filter(entry => not entry.is_withdrawn).map(entry => entry.machine)
+  every_machine().filter(machine => @inventory.has(machine) or reported.has(machine))
+}
+
 // What's true of one workaround, and the rules that were proposed for it.
 pub data Facts {
   helped: Set<Machine>,

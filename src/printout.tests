@@ -1,0 +1,113 @@
+// Compares a printed proposal with what the small world says that it should be.
+import ./evidence { Outcome }
+import ./world { Facts, Machine, Row, World, fits, gets_it, lies_in, revisions, spelled }
+
+pub fn expect_printout(output: Str, world: World, workaround: Str, facts: Facts) {
+  expect rows_under(output, workaround, "Proposed rules")
+    == facts.proposed.map(row => proposed_line(row, facts))
+  expect rows_under(output, workaround, "Shipped rules to remove").sorted()
+    == removals(facts).sorted()
+  expect rows_under(output, workaround, "Configurations whose treatment would change")
+    == changes(world, facts)
+  expect rows_under(output, workaround, "Conflicts for a person to decide")
+    == facts.disputed().map(machine => conflict_line(machine, world, workaround))
+}
+
+// Returns a section's rows with single spaces, and expects its title to count them. A workaround
+// that isn't printed has no rows.
+fn rows_under(output: Str, workaround: Str, title: Str) -> List<Text> {
+  (_, some(rest)) = output.cut_text("== {workaround} ==\n") else return []
+  (_, some(section)) = rest.cut_text("\n{title}: ") else panic("a section is missing")
+  lines = section.cut_text("\n\n").0.lines()
+  if lines == ["none"] { return [] }
+
+  expect lines[0].to_int() == lines.size - 2
+  lines[2..].map(line => line.words().list().join(" "))
+}
+
+fn rule_cells(row: Row) -> Text {
+  hardware = row[..3].map(cell => if cell is some(number) { "{number}" } else { "*" })
+  var ends = row[3..].map(cell => if cell is some(number) { revisions[number] } else { "*" })
+  ends.dedup()
+  "{hardware.join(" ")} {ends.join("..")}"
+}
+
+fn proposed_line(row: Row, facts: Facts) -> Text {
+  change = if facts.shipped.has(row) {
+    "kept"
+  } else if facts.shipped.any(earlier => lies_in(row, earlier)) {
+    "narrowed"
+  } else if facts.shipped.any(earlier => lies_in(earlier, row)) {
+    "widened"
+  } else {
+    "new"
+  }
+
+  "{rule_cells(row)} {facts.confirmed.count(machine => fits(row, machine))} {change}"
+}
+
+fn removals(facts: Facts) -> List<Text> {
+  Set.of(facts.shipped).difference(Set.of(facts.proposed)).map(row => {
+    victims = facts.harmed.keys().filter(machine => fits(row, machine))
+    first = victims.min() else {
+      expect facts.proposed.any(wider => lies_in(row, wider))
+      return "{rule_cells(row)} part of a wider rule"
+    }
+
+    more: Text = if victims.size > 1 { " and {victims.size - 1} more" } else { "" }
+    "{rule_cells(row)} harms {spelled(first).replace(" ", " / ")}{more}"
+  })
+}
+
+// Those that lose the workaround come first.
+fn changes(world: World, facts: Facts) -> List<Text> {
+  var lines = List<Text>()
+  for (from, to, words) in [
+    (facts.shipped, facts.proposed, "off"),
+    (facts.proposed, facts.shipped, "on"),
+  ] {
+    for machine in world.known() {
+      if gets_it(from, machine) and not gets_it(to, machine) {
+        verdict = verdict_of(
+          facts.helped.has(machine),
+          facts.harmed.has(machine),
+          facts.no_effect.has(machine),
+        )
+        lines.push("{spelled(machine)} turns {words} {verdict}")
+      }
+    }
+  }
+
+  lines
+}
+
+table verdict_of(helped: Bool, harmed: Bool, no_effect: Bool) -> Str {
+  false | false | false => "untested"
+  false | false | true  => "no effect"
+  false | true  | _     => "harmed"
+  true  | false | false => "helped"
+  true  | _     | _     => "conflict"
+}
+
+fn conflict_line(machine: Machine, world: World, workaround: Str) -> Text {
+  var sides = List<Text>()
+  for (outcome, words) in [
+    (Outcome.helped, "helped"),
+    (:harmed, "harmed"),
+    (:no_effect, "no effect"),
+  ] {
+    var ids = List<Text>()
+    for index, entry in world.entries {
+      if entry.workaround == workaround
+          and entry.machine == machine
+          and entry.outcome == outcome
+          and not entry.is_withdrawn {
+        ids.push("r{index}")
+      }
+    }
+
+    if not ids.is_empty() { sides.push("{words}: {ids.sorted().join(", ")}") }
+  }
+
+  "{spelled(machine)} {sides.join("; ")}"
+}
