@@ -33,7 +33,9 @@
   table leaves out has no shipped rules. The same table twice in a row is one release.
 - The known configurations are the inventory's, and those in standing reports on any workaround.
 - Laptops to borrow are ranked: gets the workaround beside a harmed neighbor, would gain it, would lose
-  it, is between help and harm, is beside help, has it already. A neighbor differs in one field.
+  it, is without it between help and harm, is without it beside help, has it already. A neighbor
+  differs in one field. Within a rank, those that need no flashing come first, and then those with more
+  confirmed or harmed neighbors.
 - A known laptop may be suggested with the next or previous firmware seen on its model and board. Each
   combination of hardware is suggested once for a workaround.
 - `add`, `shipped` and `inventory` start a missing logbook, and the other commands fail. A damaged one

@@ -19,10 +19,10 @@ type Field = Int where 0 <= it <= 3
 const header = "workaround,model,panel,board,firmware_from,firmware_to\n"
 
 // Checks the proposal, and returns its table.
-fn checked_table(book: Logbook, world: World) -> Text {
+fn checked_table(book: Logbook, world: World, borrow_limit: Int) -> Text {
   plans = proposal.propose(book)
   text = sheets.write_table(proposal.table_of(plans))
-  output = view.proposal_text(book, plans, 5)
+  output = view.proposal_text(book, plans, borrow_limit)
   for workaround in workarounds {
     facts = world.facts(workaround, text)
     expect_safe(facts)
@@ -30,7 +30,7 @@ fn checked_table(book: Logbook, world: World) -> Text {
 
     conflicts = plans.get(name(workaround))?.conflicts else []
     expect conflicts == facts.disputed().map(machine => laptop(spelled(machine)))
-    expect_printout(output, world, workaround, facts)
+    expect_printout(output, world, workaround, facts, borrow_limit)
   }
 
   text
@@ -140,7 +140,7 @@ test "every proposal in a history keeps the rules" (seed: u32, bad_fields: [Fiel
       _ = book.evidence.withdraw(name("r{index}"), "a mistake")
     }
 
-    proposed = checked_table(book, world)
+    proposed = checked_table(book, world, borrow_limit: every_machine().size)
 
     // Neither loading the reports again nor their order makes a difference.
     var again = Logbook { ..book, evidence: Evidence.new() }
@@ -156,7 +156,7 @@ test "every proposal in a history keeps the rules" (seed: u32, bad_fields: [Fiel
     is_handwritten = rng.below(3) == 0
     world.shipped = if is_handwritten { random_table(edit rng) } else { proposed }
     _ = book.record_release(sheets.read_table(world.shipped))
-    next = checked_table(book, world)
+    next = checked_table(book, world, borrow_limit: 1 + rng.below(50))
     if not is_handwritten { expect next == proposed }
   }
 }

@@ -1,8 +1,16 @@
 // Compares a printed proposal with what the small world says that it should be.
 import ./evidence { Outcome }
-import ./world { Facts, Machine, Row, World, fits, gets_it, lies_in, revisions, spelled }
+import ./world {
+  Facts, Machine, Row, World, every_machine, fits, gets_it, lies_in, revisions, spelled,
+}
 
-pub fn expect_printout(output: Str, world: World, workaround: Str, facts: Facts) {
+pub fn expect_printout(
+  output: Str,
+  world: World,
+  workaround: Str,
+  facts: Facts,
+  borrow_limit: Int,
+) {
   expect rows_under(output, workaround, "Proposed rules")
     == facts.proposed.map(row => proposed_line(row, facts))
   expect rows_under(output, workaround, "Shipped rules to remove").sorted()
@@ -11,6 +19,8 @@ pub fn expect_printout(output: Str, world: World, workaround: Str, facts: Facts)
     == changes(world, facts)
   expect rows_under(output, workaround, "Conflicts for a person to decide")
     == facts.disputed().map(machine => conflict_line(machine, world, workaround))
+  expect rows_under(output, workaround, "Untested configurations most worth borrowing")
+    == to_borrow(world, facts).first_items(borrow_limit)
 }
 
 // Returns a section's rows with single spaces, and expects its title to count them. A workaround
@@ -110,4 +120,54 @@ fn conflict_line(machine: Machine, world: World, workaround: Str) -> Text {
   }
 
   "{spelled(machine)} {sides.join("; ")}"
+}
+
+// Every suggestion, with the best first.
+fn to_borrow(world: World, facts: Facts) -> List<Text> {
+  known = world.known()
+  var ranked = List<((Int, Bool, Int), Machine, Text)>()
+  for machine in every_machine() {
+    if facts.helped.has(machine) or facts.harmed.has(machine) or facts.no_effect.has(machine) {
+      continue
+    }
+
+    needs_flashing = not known.has(machine)
+    if needs_flashing and not can_be_flashed(machine, known) { continue }
+
+    helped = facts.confirmed.count(other => are_neighbors(machine, other))
+    harmed = facts.harmed.count(other => are_neighbors(machine, other))
+    had = gets_it(facts.shipped, machine)
+    gets = gets_it(facts.proposed, machine)
+    reasons = [
+      (gets and harmed > 0, "gets it, but a neighbor was harmed"),
+      (gets and not had, "would get it for the first time"),
+      (had and not gets, "would lose it"),
+      (not gets and helped > 0 and harmed > 0, "has helped and harmed neighbors"),
+      (not gets and helped > 0, "could widen a rule"),
+      (gets, "gets it, and was never tested"),
+    ]
+
+    rank = reasons.find_where(reason => reason.0) else continue
+    note = if needs_flashing { " (flash this firmware)" } else { "" }
+    ranked.push(((rank, needs_flashing, -helped - harmed), machine, "{reasons[rank].1}{note}"))
+  }
+
+  var lines = List<Text>(), borrowed = Set<(Int, Int, Int)>()
+  for (_, machine, why) in ranked.sorted() {
+    if borrowed.add((machine[0], machine[1], machine[2])) { lines.push("{spelled(machine)} {why}") }
+  }
+
+  lines
+}
+
+fn are_neighbors(a: Machine, b: Machine) -> Bool { [0, 1, 2, 3].count(i => a[i] != b[i]) == 1 }
+
+// Whether its firmware has been seen on its model and board, and is the next or the previous such
+// revision for a known laptop with its hardware.
+fn can_be_flashed(machine: Machine, known: [Machine]) -> Bool {
+  family = known.filter(other => other[0] == machine[0] and other[2] == machine[2])
+  family.any(other => other[3] == machine[3]) and family.any(own => {
+    own[1] == machine[1]
+      and not family.any(other => min(own[3], machine[3]) < other[3] < max(own[3], machine[3]))
+  })
 }
