@@ -4,7 +4,7 @@
 import random
 import ./evidence { Evidence, Outcome, Report }
 import ./logbook { Logbook }
-import ./printout { expect_printout }
+import ./printout { expect_harms, expect_printout, expect_warnings }
 import ./proposal
 import ./samples { laptop, name }
 import ./sheets
@@ -154,9 +154,13 @@ test "every proposal in a history keeps the rules" (seed: u32, bad_fields: [Fiel
 
     if rng.below(4) == 0 { continue }
     is_handwritten = rng.below(3) == 0
-    world.shipped = if is_handwritten { random_table(edit rng) } else { proposed }
-    _ = book.record_release(sheets.read_table(world.shipped))
+    release = if is_handwritten { random_table(edit rng) } else { proposed }
+    is_new = book.record_release(sheets.read_table(release))
+    expect is_new == world.ship(release)
+    expect_warnings(view.release_text(book, is_new), world)
     next = checked_table(book, world, borrow_limit: 1 + rng.below(50))
     if not is_handwritten { expect next == proposed }
   }
+
+  expect_harms(view.harms_text(book), world)
 }

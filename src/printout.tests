@@ -1,7 +1,8 @@
-// Compares a printed proposal with what the small world says that it should be.
+// Compares what's printed with what the small world says that it should be.
 import ./evidence { Outcome }
 import ./world {
-  Facts, Machine, Row, World, every_machine, fits, gets_it, lies_in, revisions, spelled,
+  Facts, Machine, Row, World, every_machine, fits, gets_it, lies_in, revisions, rows_of, spelled,
+  workarounds,
 }
 
 pub fn expect_printout(
@@ -23,11 +24,55 @@ pub fn expect_printout(
     == to_borrow(world, facts).first_items(borrow_limit)
 }
 
+pub fn expect_harms(output: Str, world: World) {
+  var lines = List<Text>()
+  for index, entry in world.entries {
+    if entry.outcome != :harmed { continue }
+
+    var numbers = Map<Row, List<Text>>()
+    for at, release in world.releases {
+      rows = Set.of(rows_of(release, entry.workaround)).keys()
+      for row in rows.sorted_by(cells => cells.map(cell => cell else -1)) {
+        if fits(row, entry.machine) { numbers.get_or_insert(row, []).push("{at + 1}") }
+      }
+    }
+
+    culprits = numbers.map((row, list) => "{slashed(rule_cells(row))} in release {list.join(", ")}")
+    matched: Text = if culprits.is_empty() { "none" } else { culprits.join("; ") }
+    status = if entry.is_withdrawn { "withdrawn: a mistake" } else { "standing" }
+    lines.push("{spelled(entry.machine)} {entry.workaround} r{index} {matched} {status}")
+  }
+
+  expect rows_in(output, "Reports of harm") == lines
+}
+
+// What `shipped` prints after its first line.
+pub fn expect_warnings(output: Str, world: World) {
+  var lines = List<Text>()
+  for workaround in workarounds {
+    facts = world.facts(workaround, "")
+    for machine in facts.harmed.keys().sorted().filter(harmed => gets_it(facts.shipped, harmed)) {
+      lines.push(
+        "Warning: it applies {workaround} to {slashed(spelled(machine))}, "
+          + "which has a standing report of harm."
+      )
+    }
+  }
+
+  expect output.lines()[1..].join("\n") == lines.join("\n")
+}
+
+fn slashed(cells: Str) -> Text { cells.replace(" ", " / ") }
+
 // Returns a section's rows with single spaces, and expects its title to count them. A workaround
 // that isn't printed has no rows.
 fn rows_under(output: Str, workaround: Str, title: Str) -> List<Text> {
   (_, some(rest)) = output.cut_text("== {workaround} ==\n") else return []
-  (_, some(section)) = rest.cut_text("\n{title}: ") else panic("a section is missing")
+  rows_in(rest, title)
+}
+
+fn rows_in(output: Str, title: Str) -> List<Text> {
+  (_, some(section)) = output.cut_text("{title}: ") else panic("a section is missing")
   lines = section.cut_text("\n\n").0.lines()
   if lines == ["none"] { return [] }
 
@@ -65,7 +110,7 @@ fn removals(facts: Facts) -> List<Text> {
     }
 
     more: Text = if victims.size > 1 { " and {victims.size - 1} more" } else { "" }
-    "{rule_cells(row)} harms {spelled(first).replace(" ", " / ")}{more}"
+    "{rule_cells(row)} harms {slashed(spelled(first))}{more}"
   })
 }
 

@@ -65,7 +65,17 @@ fn number_in(cell: Str, is_firmware: Bool) -> Int? {
 pub data World {
   inventory: List<Machine>,
   entries: List<Entry> = [],  // the one at index 7 has the id r7
-  shipped: Text = "",         // as CSV
+  releases: List<Text> = [],  // as CSV, oldest first
+}
+
+// Returns false if the table has the same rules as the one in the field.
+pub fn World.ship(edit self, release: Str) -> Bool {
+  is_same = @releases.last() is some(last) and workarounds.all(workaround => {
+    Set.of(rows_of(last, workaround)) == Set.of(rows_of(release, workaround))
+  })
+
+  if not is_same { @releases.push(release) }
+  not is_same
 }
 
 pub fn World.known(self) -> List<Machine> {
@@ -92,7 +102,7 @@ pub fn World.facts(self, workaround: Str, proposed_table: Str) -> Facts {
     harmed,
     no_effect,
     confirmed: helped.difference(harmed).difference(no_effect).keys(),
-    shipped: rows_of(@shipped, workaround),
+    shipped: rows_of(@releases.last() else "", workaround),
     proposed: rows_of(proposed_table, workaround),
   }
 }
