@@ -149,6 +149,32 @@ test "--borrow limits the suggestions" with scenarios {
   })
 }
 
+test "five laptops are suggested unless --borrow says otherwise" with scenarios {
+  with_tool(() => {
+    write_file(
+      "lab.csv",
+      "model,panel,board,firmware\n{List.filled_by(9, n => "m{n},p,b,1\n").join("")}",
+    )
+    _ = output_of("inventory lab.csv")
+    title = "Untested configurations most worth borrowing"
+    expect has_row(output_of("add first.csv"), "{title}: 5")
+    expect has_row(output_of("add first.csv --borrow 7"), "{title}: 7")
+  })
+}
+
+test "a new inventory replaces the old one" with scenarios {
+  with_tool(() => {
+    _ = output_of("inventory lab.csv")
+    expect has_row(output_of("add first.csv"), "a p b 2 turns on untested")
+
+    write_file("lab.csv", "model,panel,board,firmware\na,p,b,2.5\n")
+    _ = output_of("inventory lab.csv")
+    output = output_of("propose")
+    expect has_row(output, "Configurations whose treatment would change: 3")
+    expect has_row(output, "a p b 2.5 turns on untested")
+  })
+}
+
 test "a person settles a conflict, and loading the report again doesn't undo that" with scenarios {
   with_tool(() => {
     write_file("more.csv", reports(["r4,psr,a,p,b,2,helped"]))

@@ -33,6 +33,16 @@ test "an untested configuration keeps the workaround if its part of the rule is 
     == "a p * *, a r * *"
 }
 
+test "of cuts that need as many rules, the best keeps more laptops, and then has fewer parts" {
+  cut = each(
+    ("a q b 1", "a * b *"),
+    ("a p d 1", "a p * *"),
+    ("a r d 1", "a p * *, a r * *"),
+    ("a r b 1", "a * b *"),
+  )
+  expect narrowed("a * * *", harmed: "a q d 1", helped: "a p b 1", untested: cut.0) == cut.1
+}
+
 test "a rule with nothing but harm, or a conflict, is dropped" {
   expect narrowed("a * * *", harmed: "a p b 1", helped: each("", "a p b 1", "z p b 1")) == ""
 }

@@ -54,6 +54,11 @@ test "stretching a rule's firmware comes before a new rule" {
     == "c p b 1, d p b 1, a p b 1..2"
 }
 
+test "of two rules that could be stretched, the narrower one is" {
+  start = each("* p b 1, a p b 1", "a p b 1, * p b 1")
+  expect covering("a p b 2, c p b 1, d p b 1", start: start) == "* p b 1, a p b 1..2"
+}
+
 test "a rule isn't stretched over a blocked revision" {
   expect covering("a p b 7", blocked: "a p b 5", start: "a p b 3..4") == "a p b 3..4, a p b 7"
 }

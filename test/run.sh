@@ -43,5 +43,10 @@ expect_text out 'Reports of harm: 8'
 expect_exit 1 "$PROGRAM" add missing.csv
 expect_text err 'no such file or folder'
 
+if [ -w /dev/full ]; then
+  expect_exit 3 sh -c '"$PROGRAM" propose > /dev/full'
+  expect_text err 'the output is incomplete'
+fi
+
 expect_exit 0 "$PROGRAM" --help
 expect_text out usage
