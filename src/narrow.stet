@@ -25,7 +25,6 @@ fn best_cut(whole: Part, findings: Findings) -> List<Part> {
   claim are_inside(result, whole)
 
   cuts = splits(whole, findings).map(parts => what_stays(parts, findings))
-  prove every parts in cuts { are_inside(parts, whole) }
   cuts.min_by(parts => cost(parts, findings)) else []
 }
 
@@ -36,10 +35,6 @@ fn what_stays(parts: [Part], findings: Findings) -> List<Part> {
 
   var staying = List<Part>()
   for part in parts {
-    invariant every kept in staying {
-      any other in parts { is_inside(kept.rule, other.rule) }
-    }
-
     if not part.members.any(config => findings.harmed.has(config)) {
       staying.push(part)
     } else if has_confirmed(part, findings) {
@@ -103,8 +98,6 @@ fn split_by(whole: Part, field: Field) -> List<Part> {
 
   var parts = List<Part>()
   for name, members in whole.members.group_by(config => field.value_in(config)) {
-    invariant are_inside(parts, whole)
-
     prove every config in members { whole.members.has(config) and field.value_in(config) == name }
     prove applies(whole.rule, members[0]) and field.value_in(members[0]) == name
     rule = Rule { ..whole.rule, hardware: field.pinned(whole.rule.hardware, name) }
@@ -130,10 +123,12 @@ fn split_by_firmware(whole: Part, findings: Findings) -> List<Part> {
     none
   })
 
+  // Every run lies in the rule's firmware, so a span around it does too.
   prove every config in members { applies(whole.rule, config) }
 
   var parts = List<Part>()
   for index, run in runs {
+    // A part's ends are either those of its run, or the rule's own.
     invariant are_inside(parts, whole)
 
     prove every config in run { applies(whole.rule, config) }

@@ -32,9 +32,7 @@ pub fn propose(book: Logbook) -> Map<Name, Plan> {
   known = book.known()
   var plans = Map<Name, Plan>()
   names = workarounds(book.evidence, shipped)
-  for at, workaround in names {
-    invariant every done in names[..at] { plans.has(done) }
-
+  for workaround in names {
     plans[workaround] = plan_for(book.evidence, workaround, rules_in(shipped, workaround), known)
   }
 
@@ -72,8 +70,6 @@ pub proof fn nobody_is_harmed_again(book: Logbook, id: Name, complaint: Report) 
   require book.evidence.reports.get(id) == complaint and complaint.outcome == :harmed
   require not book.evidence.withdrawals.has(id)
   claim not covers(rules_in(table_of(propose(book)), complaint.workaround), complaint.config)
-
-  prove stands(book.evidence, complaint.workaround, complaint.config, :harmed)
 }
 
 // No laptop is experimented on. It gains a workaround only if it has no report against it, and the

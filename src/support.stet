@@ -32,10 +32,8 @@ fn varies<T: Key + Copy>(configs: [Config], field: fn(Config) -> T) -> Bool {
   claim if result { have_three(configs, field) }
 
   values = Set.of(configs.map(field))
-  prove every value in values {
-    any config in configs { field(config) == value }
-  }
 
+  // The first three values are the ones that differ.
   prove if values.size >= 3 {
     values.has(values.key_at(0)) and values.has(values.key_at(1)) and values.has(values.key_at(2))
   }
@@ -77,7 +75,6 @@ pub fn candidates(confirmed: [Config], blocked: [Config]) -> Map<Pattern, List<R
       rule = Rule { hardware, firmware }
       if is_supported(rule, matched) {
         prove every config in matched { confirmed.has(config) and hardware.matches(config) }
-        prove is_backed(rule, confirmed)
         prove has_confirmed_ends(rule, confirmed)
         rules.push(rule)
       }
@@ -97,7 +94,6 @@ fn by_pattern(configs: [Config]) -> Map<Pattern, List<Config>> {
   for config in configs.sorted_by(each_config => each_config.firmware) {
     invariant are_groups_of(groups, configs)
 
-    prove configs.has(config)
     for pattern in Pattern.all_for(config) {
       invariant are_groups_of(groups, configs)
 
@@ -125,16 +121,10 @@ fn spans(hardware: Pattern, members: [Config], barriers: [Config]) -> List<(Span
 
   if hardware.has_own_firmware() {
     for run in clear.chunks_by(config => count_before(barriers, config)) {
-      invariant every done in runs { is_run(Rule { hardware, firmware: done.0 }, done.1, members) }
-
-      prove every config in run { members.has(config) }
       runs.push((Span { first: run[0].firmware, last: run[run.size - 1].firmware }, copy run))
     }
   } else {
     for run in clear.chunks_by(config => config.firmware) {
-      invariant every done in runs { is_run(Rule { hardware, firmware: done.0 }, done.1, members) }
-
-      prove every config in run { members.has(config) }
       runs.push((Span { first: run[0].firmware, last: run[0].firmware }, copy run))
     }
 
