@@ -13,10 +13,11 @@
 2. Every configuration that was helped is covered by a proposed rule, or is listed as a conflict.
 3. A configuration with opposite reports always goes to a person. The reports are never outvoted.
 4. A report that's loaded twice counts once.
-5. No report is ever lost or rewritten, even by a crash or by two runs at once.
+5. No report, withdrawal or release is ever lost or rewritten, even by a crash or by two runs at once.
 6. A shipped rule that harms nobody is never narrowed or dropped, and a shipped table that fits the
    evidence is proposed again unchanged.
 7. No rule reaches past what has shipped without enough evidence.
+8. A configuration with a standing report of no effect never gains the workaround.
 
 ## Other rules
 - One bad row, or an id that's already used for a different report, keeps all of that run's files out.
@@ -27,8 +28,10 @@
 - "No effect" stops a rule from widening onto a configuration, unless a shipped rule matches it already.
 - A new rule always names some hardware. One that names only a panel has one revision or all of them.
 - A rule that harms is cut so that its confirmed configurations need the fewest rules, and then so
-  that the fewest fields close and the fewest known configurations lose the workaround. Parts with no
-  known configuration are dropped, and so are those with harm and nothing confirmed.
+  that the fewest fields close and the fewest known configurations lose the workaround, and last into the
+  fewest parts. Its firmware is cut only where it names a model or a board, so it may come to name the
+  only one that's known. Parts with no known configuration are dropped, and so are those with harm and
+  nothing confirmed.
 - `shipped` records a fact, so it accepts a table that matches harm, and warns. A workaround that the
   table leaves out has no shipped rules. The same table twice in a row is one release.
 - The known configurations are the inventory's, and those in standing reports on any workaround.

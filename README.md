@@ -72,7 +72,7 @@ A configuration is *confirmed* if it was helped, and no standing report says oth
 
 ## What's proved
 
-For any evidence and any shipped table, whenever a proposal is made:
+For any logbook, whenever a proposal is made from it and its latest shipped table:
 
 - No proposed rule matches a configuration with a standing report of harm.
 - Every configuration with a standing report of help is covered by a rule or listed as a conflict.
@@ -80,18 +80,41 @@ For any evidence and any shipped table, whenever a proposal is made:
   effect.
 - All that a harmless shipped rule matches is still covered. If a workaround's shipped rules match no
   harm and cover all that's confirmed, they're proposed again unchanged.
-- Of the known configurations, exactly those that would gain or lose a workaround are listed as
-  changing.
+- The parts of a narrowed rule lie inside it, and a configuration with a standing report of no effect
+  never gains the workaround.
+- A rule that isn't inside a shipped one names some hardware, matches a confirmed configuration, and
+  has the evidence that step 4 asks for each `*`. If it names only a panel, it has one revision or all
+  of them. Unless it's a panel's rule for all revisions, each end of its firmware was confirmed on its
+  hardware, or goes no further than a shipped rule for that hardware.
+- So a laptop gains a workaround only if that has helped one with the same model, panel and board, or
+  three configurations that each share one of those with it.
+- The list of changes has exactly the configurations, from the inventory and the standing reports,
+  that would gain or lose the workaround.
 
-It's also proved that adding a report whose id is known changes nothing, and that neither adding nor
-withdrawing a report removes or rewrites one.
+About the logbook:
+
+- Adding a report whose id is known changes nothing.
+- What a command saves has every report, withdrawal and release that it read, unchanged. This covers
+  commands that are added later, too.
+- Recording a table makes it the shipped one, and changes nothing else.
+
+The proofs are about values in memory. They begin after the files have been read, and end before
+anything is written or printed. They take the order of firmware as given, and don't say that a
+proposal is always made without a crash. A program that never widened a rule would satisfy them too.
+
+## What's checked on every run
+
+- Cutting and widening only suggest rules. Each is tried against the reports of harm before it's used,
+  and a wider one against those of no effect too. The proofs above rely on that.
+- `--out` is refused if it names the logbook that's in use.
 
 ## What's only tested
 
-- Reading and writing the files, matching up spellings, the order of firmware revisions, and printing.
-- Finding the latest shipped table, and collecting the known configurations.
-- That widening keeps to step 4, and which rules are chosen among the safe ones.
-- The suggestions for borrowing, and the list of harms.
+- Reading and writing the files, matching up spellings, and that firmware is ordered by its numbers.
+- That rules do widen when the evidence allows it, and which rules are chosen among the safe ones.
+- All that's printed, including the laptops to borrow, the list of harms and the warnings of `shipped`.
+  Generated histories of reports, withdrawals and releases for two workarounds compare each row with
+  a plain model.
 - That the logbook survives a kill, a power loss, a failing disk and several runs at once.
 
 A proposal from 10,000 reports takes about 2 seconds, and one from 100,000 about 10.
