@@ -105,7 +105,8 @@ proposal is always made without a crash. A program that never widened a rule wou
 ## What's checked on every run
 
 - Cutting and widening only suggest rules. Each is tried against the reports of harm before it's used,
-  and a wider one against those of no effect too. The proofs above rely on that.
+  and a wider one also against those of no effect that no shipped rule matches. The proofs above rely
+  on that.
 - `--out` is refused if it names the logbook that's in use.
 
 ## What's only tested
