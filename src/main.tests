@@ -85,6 +85,16 @@ test "the proposed table is saved, but never over the logbook" with scenarios {
   })
 }
 
+test "the proposed table isn't saved over another logbook" with scenarios {
+  with_tool(() => {
+    _ = output_of("add first.csv second.csv")
+    _ = output_of("--book trial.json add first.csv")
+    exit_code = run_command("--book trial.json propose --out quirks.json").exit_code
+    expect output_of("harms").starts_with("Reports of harm: 1")
+    expect exit_code == 1
+  })
+}
+
 // Whether a line of the output has these words, however they're spaced.
 fn has_row(output: Str, row: Str) -> Bool {
   output.lines().any(line => line.words().list() == row.words().list())
