@@ -1,6 +1,7 @@
 // These tests run the real main on a simulated machine.
 import server/scenarios {
-  CommandResult, check_all_or_nothing, check_concurrent, read_file, run_command, write_file,
+  CommandResult, check_all_or_nothing, check_concurrent, read_file, read_file_bytes, run_command,
+  write_file,
 }
 
 fn reports(rows: [Str]) -> Text {
@@ -92,6 +93,45 @@ test "the proposed table isn't saved over another logbook" with scenarios {
     exit_code = run_command("--book trial.json propose --out quirks.json").exit_code
     expect output_of("harms").starts_with("Reports of harm: 1")
     expect exit_code == 1
+  })
+}
+
+// What a team's folder may hold.
+table Kept     | path: Str {
+  book         | "quirks.json"
+  other_book   | "other.json"
+  damaged_book | "damaged.json"
+  reports      | "second.csv"
+  inventory    | "lab.csv"
+  notes        | "notes.txt"
+  picture      | "panel.png"
+  rules        | "wide.csv"
+}
+
+fn fill_folder() {
+  write_file("damaged.json", "\{\n  \"evidence\": \{\n")
+  write_file("notes.txt", "Ask about the loose cable.\n")
+  write_file("panel.png", [0x89, 'P', 'N', 'G'])
+  for book in ["quirks.json", "other.json"] { _ = output_of("--book {book} add first.csv") }
+}
+
+test "only the logbook in use, or a rule table that --out names, is ever changed" with scenarios {
+  with_tool(() => {
+    fill_folder()
+    before = Kept.all.map(file => read_file_bytes(file.path))
+    book = each(Kept.all)
+    named = each(Kept.all)
+    command = each("propose --out", "add", "shipped", "inventory")
+    _ = run_command("--book {book.path} {command} {named.path}")
+    for file in Kept.all {
+      may_change = if command == "propose --out" {
+        file == named and file == :rules
+      } else {
+        file == book and file is :book | :other_book
+      }
+
+      expect may_change or read_file_bytes(file.path) == before[Int(file)]
+    }
   })
 }
 
