@@ -107,7 +107,7 @@ proposal is always made without a crash. A program that never widened a rule wou
 - Cutting and widening only suggest rules. Each is tried against the reports of harm before it's used,
   and a wider one also against those of no effect that no shipped rule matches. The proofs above rely
   on that.
-- `--out` is refused if it names the logbook that's in use.
+- `--out` replaces only a rule table or an empty file, and so never a logbook or a file of reports.
 
 ## What's only tested
 

@@ -1,6 +1,5 @@
 // The command line. The rules themselves are in modules that use no files.
 import cli
-import error
 import io
 import system
 import ./config { Name }
@@ -77,16 +76,30 @@ fn add(book_path: Path, files: [cli.File], borrow_limit: Int) -> Text {
   "{summary}\n\n{view.proposal_text(saved, proposal.propose(saved), borrow_limit)}"
 }
 
-fn propose(book_path: Path, out: Path?, borrow_limit: Int) -> Text {
+fn propose(book_path: Path, out: cli.File?, borrow_limit: Int) -> Text {
   book = logbook.load(book_path)
   plans = proposal.propose(book)
-  if out is some(path) { save_table(path, proposal.table_of(plans), book_path) }
+  if out is some(file) { save_table(file, proposal.table_of(plans)) }
   view.proposal_text(book, plans, borrow_limit)
 }
 
-fn save_table(path: Path, rule_table: Table, book_path: Path) {
-  if io.is_same_file(path, book_path) { fail error.other("--out would replace the logbook") }
-  io.save(path, sheets.write_table(rule_table))
+// Replaces nothing but an earlier table, so a slip can't destroy any logbook or file of reports.
+fn save_table(file: cli.File, rule_table: Table) {
+  text = sheets.write_table(rule_table)
+
+  // An empty file or a device has nothing to lose, and `update` can't write to /dev/stdout.
+  if io.stat(file.path()) is some(stat) and (stat.size == 0 or stat.kind != :file) {
+    io.save(file.path(), text)
+    return
+  }
+
+  io.update(file.path(), contents => {
+    if contents is some(earlier) and not sheets.is_table(earlier) {
+      fail BadFile { file: file.text(), why: "it isn't a rule table, so --out won't replace it" }
+    }
+
+    copy text.bytes
+  })
 }
 
 fn record_shipped(book_path: Path, file: cli.File) -> Text {
@@ -113,7 +126,7 @@ fn run(options: Options) -> Text {
   book_path: Path = if options.book is some(file) { file.path() } else { "quirks.json" }
   match options.command {
     :add(files) => add(book_path, files, options.borrow)
-    :propose(flags) => propose(book_path, flags.out?.path(), options.borrow)
+    :propose(flags) => propose(book_path, flags.out, options.borrow)
     :shipped(file) => record_shipped(book_path, file)
     :inventory(file) => set_inventory(book_path, file)
     :withdraw(id, flags) => withdraw(book_path, id, flags.reason)

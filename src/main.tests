@@ -82,7 +82,26 @@ test "the proposed table is saved, but never over the logbook" with scenarios {
     _ = output_of("add first.csv")
     expect output_of("propose --out table.csv") == output_of("propose")
     expect read_file("table.csv") == rule_table(["psr,a,p,b,1,3"])
-    expect_refusal("propose --out ./quirks.json", "--out would replace the logbook")
+    expect_refusal(
+      "propose --out ./quirks.json",
+      "./quirks.json: it isn't a rule table, so --out won't replace it",
+    )
+  })
+}
+
+test "the proposed table replaces an earlier one, or an empty file" with scenarios {
+  with_tool(() => {
+    _ = output_of("add first.csv")
+    write_file("table.csv", each("", rule_table([]), rule_table(["aspm,*,q,*,*,*"])))
+    _ = output_of("propose --out table.csv")
+    expect read_file("table.csv") == rule_table(["psr,a,p,b,1,3"])
+  })
+}
+
+test "a logbook that another run is starting isn't lost to --out" with scenarios {
+  with_tool(() => {
+    _ = output_of("add first.csv")
+    check_concurrent("propose --out new.json", "--book new.json add second.csv")
   })
 }
 

@@ -95,6 +95,13 @@ pub fn read_table(text: Str) -> Table {
   }))
 }
 
+// Whether `read_table` would accept this file.
+pub fn is_table(contents: [u8]) -> Bool {
+  text = contents.utf8() else return false
+  _ = read_table(text) catch _ { return false }
+  true
+}
+
 pub fn write_table(rule_table: Table) -> Text {
   var writer = csv.Writer.for_programs(',', line_ending: :lf)
   writer.write_header<RuleRow>()

@@ -30,6 +30,16 @@ expect_text out 'Added 0 reports'
 mkdir tables
 expect_exit 0 "$PROGRAM" propose --out tables/next.csv
 expect_text tables/next.csv 'psr,a,p,b,1,1'
+expect_exit 0 "$PROGRAM" propose --out /dev/stdout
+expect_text out 'psr,a,p,b,1,1'
+"$PROGRAM" propose --out /dev/stdout | cat > out
+expect_text out 'psr,a,p,b,1,1'
+
+# A link doesn't hide a logbook from --out.
+cp quirks.json backup.json
+ln -s backup.json link.csv
+expect_exit 1 "$PROGRAM" propose --out link.csv
+cmp quirks.json backup.json
 
 # Runs that add to one logbook at the same time lose nothing.
 for n in 1 2 3 4 5 6 7 8; do
