@@ -299,6 +299,14 @@ test "one bad report keeps all the files out" with scenarios {
   })
 }
 
+test "the header of a second table that's joined on isn't shipped as a rule" with scenarios {
+  with_tool(() => {
+    write_file("joined.csv", rule_table(["psr,a,p,b,1,3"]) + rule_table(["aspm,a,p,b,1,1"]))
+    expect run_command("shipped joined.csv").exit_code == 1
+    expect read_file("quirks.json") is none
+  })
+}
+
 test "a damaged logbook is never replaced" with scenarios {
   with_tool(() => {
     contents = each("", "\{}", "\{\"evidence\": \{", "\{\"evidence\": \{\"newer\": 1}}")
