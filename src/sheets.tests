@@ -1,3 +1,4 @@
+import random
 import ./samples { name, report, rule_of }
 
 const header = "id,workaround,model,panel,board,firmware,outcome\n"
@@ -56,4 +57,41 @@ test "any rule reads back as it was written" (cells: [Text; 5], is_open: [Bool; 
   var written = Table()
   written[name("psr, \"new\"")] = [Rule { hardware, firmware: Span { first, last } }]
   expect read_table(write_table(written)) == written
+}
+
+table Sheet | columns: Str                                       | row: Str {
+  reports   | "id,workaround,model,panel,board,firmware,outcome" | "r1,psr,a,p,b,1,helped"
+  inventory | "model,panel,board,firmware"                       | "a,p,b,1"
+  rules     | "workaround,model,panel,board,firmware_from,firmware_to" | "psr,a,p,b,1,2"
+}
+
+// Returns all that was read, as text, or none if the file was refused.
+fn Sheet.contents(self, text: Str) -> Text? {
+  match self {
+    :reports => "{read_reports(text) catch _ { return none }}"
+    :inventory => "{read_inventory(text) catch _ { return none }}"
+    :rules => "{read_table(text) catch _ { return none }}"
+  }
+}
+
+// The sheet's one row as some other program might save it, with `extras` as more columns.
+fn Sheet.exported(self, edit rng: random.Rng, extras: [Str]) -> Text {
+  names = @columns.split(',').list() + extras
+  cells = @row.split(',').list() + extras
+  var order = List.filled_by(names.size, i => i)
+  rng.shuffle(edit order)
+  headings =
+    order.map(i => if rng.below(3) == 0 { " {names[i].upper_ascii()}" } else { "{names[i]}" })
+  mark = if rng.below(2) == 0 { "\u{feff}" } else { "" }
+  end = if rng.below(2) == 0 { "\r\n" } else { "\n" }
+  "{mark}{headings.join(",")}{end}{order.map(i => cells[i]).join(",")}{end}"
+}
+
+test "two files that are joined are refused, however each was saved" (sheet: Sheet, seed: u32) {
+  var rng = random.new(seed)
+  extras = ["notes", "owner"][..rng.below(3)]
+  first = sheet.exported(edit rng, extras)
+  second = sheet.exported(edit rng, extras)
+  expect sheet.contents(first) is not none and sheet.contents(first) == sheet.contents(second)
+  expect sheet.contents(first + second) is none
 }
