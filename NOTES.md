@@ -21,6 +21,7 @@
 
 ## Other rules
 - One bad row, or an id that's already used for a different report, keeps all of that run's files out.
+- A file with a second header, as when two have been joined, is refused.
 - Ids are shared by all workarounds, and are compared as names are.
 - A withdrawal can't be undone, and loading the report again doesn't bring it back. Give it a new id.
 - A conflict with harm gets no workaround while it waits. One with no effect gains none, and isn't a

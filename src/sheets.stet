@@ -129,20 +129,37 @@ MissingColumn is Shown {
   fn text(self) -> Text { "the first line has no column named {@name}" }
 }
 
+pub data SecondHeader { line: Int }
+
+SecondHeader is Shown {
+  fn text(self) -> Text {
+    "line {@line} is a second header, as if two files had been joined"
+  }
+}
+
 fn read_rows<Row: csv.Csv + Owned>(text: Str) -> List<Row> {
+  columns = csv.column_names<Row>()
   var reader = csv.named_reader(text, ',')
-  reader.rename_columns(name => name.trim().lower_ascii())
+  reader.rename_columns(name => as_heading(name))
 
   // This is checked first, so that an empty file or the wrong one isn't taken to have no rows.
-  for name in csv.column_names<Row>() {
+  for name in columns {
     if not reader.names.has(name) { fail MissingColumn { name } }
   }
 
   var rows = List<Row>()
   while reader.next() {
+    // It can't just be skipped, since the rows below it may have their columns in another order.
+    if columns.all(name => reader.row.any(cell => as_heading(cell) == name)) {
+      fail SecondHeader { line: reader.line }
+    }
+
     // Spreadsheets leave rows of empty cells behind.
     if not reader.row.all(cell => cell.is_blank()) { rows.push(reader.decode<Row>()) }
   }
 
   rows
 }
+
+// A file that was joined onto another still begins with its byte-order mark.
+fn as_heading(cell: Str) -> Text { cell.trim_prefix("\u{feff}").trim().lower_ascii() }

@@ -29,6 +29,8 @@ test "a mistake in a report is named, with its line" {
     == "firmware: must not be blank, be * or have control characters, on line 2"
   expect refusal("{header}r1,psr,a,p\n")
     == "a row has a different number of cells than the header, on line 2"
+  expect refusal("{header}r1,psr,a,p,b,1,helped\n{header}")
+    == "line 3 is a second header, as if two files had been joined"
 }
 
 const table_header = "workaround,model,panel,board,firmware_from,firmware_to\n"
