@@ -18,6 +18,12 @@ test "reports are read as a spreadsheet saves them" {
   expect read_reports(header) == []
 }
 
+test "reports are read from a tracker's export, which repeats a column for each label" {
+  text = "id,Labels,Labels,workaround,model,panel,board,firmware,outcome\n"
+    + "r1,display,urgent,psr,a,p,b,1,harmed\n"
+  expect read_reports(text) == [(name("r1"), report(:harmed, "a p b 1"))]
+}
+
 test "a mistake in a report is named, with its line" {
   expect refusal("") == "the first line has no column named id"
   expect refusal("id,workaround,model\n") == "the first line has no column named panel"
