@@ -103,3 +103,18 @@ test "two files that are joined are refused, however each was saved" (sheet: She
   expect sheet.contents(first) is not none and sheet.contents(first) == sheet.contents(second)
   expect sheet.contents(first + second) is none
 }
+
+test "other columns make no difference, whatever they're called" (sheet: Sheet, seed: u32) {
+  var rng = random.new(seed)
+  names = ["notes", "Notes", "labels", "", "model name"]
+  extras = List.filled_by(rng.below(6), _ => names[rng.below(names.size)])
+  plain = sheet.contents("{sheet.columns}\n{sheet.row}\n")
+  expect plain is not none and sheet.contents(sheet.exported(edit rng, extras)) == plain
+}
+
+test "a column that's needed is refused if it's there twice" (sheet: Sheet, seed: u32) {
+  var rng = random.new(seed)
+  for column in sheet.columns.split(',') {
+    expect sheet.contents(sheet.exported(edit rng, [column])) is none
+  }
+}
