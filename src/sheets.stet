@@ -139,13 +139,9 @@ SecondHeader is Shown {
 
 fn read_rows<Row: csv.Csv + Owned>(text: Str) -> List<Row> {
   columns = csv.column_names<Row>()
-  var reader = csv.named_reader(text, ',')
+  tidied = with_only_headings(columns, text)
+  var reader = csv.named_reader(tidied, ',')
   reader.rename_columns(name => as_heading(name))
-
-  // This is checked first, so that an empty file or the wrong one isn't taken to have no rows.
-  for name in columns {
-    if not reader.names.has(name) { fail MissingColumn { name } }
-  }
 
   var rows = List<Row>()
   while reader.next() {
@@ -159,6 +155,26 @@ fn read_rows<Row: csv.Csv + Owned>(text: Str) -> List<Row> {
   }
 
   rows
+}
+
+// Blanks the names of the other columns, since the reader refuses any name that's repeated.
+fn with_only_headings(columns: [Text], text: Str) -> Text {
+  var header = csv.reader(text, ',')
+  headings = if header.next() { header.row.map(cell => as_heading(cell)) } else { [] }
+
+  // This is checked first, so that an empty file or the wrong one isn't taken to have no rows.
+  for name in columns {
+    if not headings.has(name) { fail MissingColumn { name } }
+  }
+
+  var changes = List<csv.Change>()
+  for index, heading in headings {
+    if not columns.has(heading) { changes.push(:set(header.row_number, index, "")) }
+  }
+
+  csv.with_changes(text, csv.Writer.for_programs(','), changes) catch csv.MissingRow(_) {
+    panic("the header was just read")
+  }
 }
 
 // A file that was joined onto another still begins with its byte-order mark.

@@ -33,6 +33,8 @@ test "a mistake in a report is named, with its line" {
     == "panel: must not be blank, be * or have control characters, on line 3"
   expect refusal("{header}r1,psr,a,p,b,,harmed\n")
     == "firmware: must not be blank, be * or have control characters, on line 2"
+  expect refusal("\n\nnotes,{header}\"two\nlines\",r1,psr,a,p,b,1,helped\n,r2,psr,a,p,b,1,maybe\n")
+    == "outcome: must be helped, harmed or no effect, on line 6"
   expect refusal("{header}r1,psr,a,p\n")
     == "a row has a different number of cells than the header, on line 2"
   expect refusal("{header}r1,psr,a,p,b,1,helped\n{header}")
