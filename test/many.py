@@ -29,9 +29,13 @@ def run(folder, command, header, rows):
     return resource.getrusage(resource.RUSAGE_CHILDREN).ru_utime - before
 
 
-def time_to_add(workarounds, reports, inventory):
+def time_to_add(workarounds, reports, inventory, shipped=None):
     with tempfile.TemporaryDirectory(dir=".") as folder:
         run(folder, "inventory", "model,panel,board,firmware", [laptop() for _ in range(inventory)])
+        if shipped:
+            rules = [f"w{n},{shipped.format(n)}" for n in range(workarounds)]
+            run(folder, "shipped", "workaround,model,panel,board,firmware_from,firmware_to", rules)
+
         rows = [
             f"{n},w{n % workarounds},{laptop()},{'harmed' if rng.random() < 0.1 else 'helped'}"
             for n in range(reports)
@@ -39,10 +43,16 @@ def time_to_add(workarounds, reports, inventory):
         return run(folder, "add", "id,workaround,model,panel,board,firmware,outcome", rows)
 
 
-def check(**case):
+def is_steady(**case):
     few, many = time_to_add(2, **case), time_to_add(200, **case)
     print(f"{case}: {few:.1f} s for 2 workarounds, and {many:.1f} s for 200", flush=True)
-    assert many < 5 * few
+    return many < 5 * few
 
 
-check(reports=4_000, inventory=20_000)
+results = [
+    is_steady(reports=4_000, inventory=20_000),
+    is_steady(reports=10_000, inventory=0),
+    is_steady(reports=4_000, inventory=20_000, shipped="*,p{},*,*,*"),
+    is_steady(reports=4_000, inventory=20_000, shipped="m{},*,*,1.5,*"),
+]
+assert all(results)
