@@ -1,7 +1,8 @@
 // Chooses the untested configurations whose reports would matter most.
-import ./config { Config, Revision }
+import ./catalog { Catalog }
+import ./config { Config }
 import ./proposal { Plan }
-import ./rule { Pattern, treats }
+import ./rule { Pattern, Rule, Span }
 
 // From the most urgent to the least. A neighbor differs in exactly one of the four fields.
 pub table Reason | words: Str {
@@ -16,35 +17,40 @@ pub table Reason | words: Str {
 // With `needs_flashing`, the hardware is known, but hasn't been seen with this firmware.
 pub data Suggestion { config: Config, reason: Reason, needs_flashing: Bool }
 
-// Returns the best first. One laptop can be flashed with any revision, so each is suggested once.
-pub fn suggest(plan: Plan, known: [Config], limit: Int) -> List<Suggestion> {
-  helped = neighbor_counts(plan.findings.confirmed())
-  harmed = neighbor_counts(plan.findings.harmed.keys())
-  seen = Set.of(known)
+// All that could be borrowed, which is the same for every workaround. The known configurations come
+// first, and then those that need flashing.
+pub type Stock { catalog: Catalog, known_count: Int }
 
-  var ranked = List<(Suggestion, Int)>()
-  for config in known + reflashed(known).filter(other => not seen.has(other)) {
-    if plan.findings.is_tested(config) { continue }
-    helped_nearby = count_neighbors(helped, config)
-    harmed_nearby = count_neighbors(harmed, config)
-    reason = reason_for(
-      treats(plan.shipped, config),
-      treats(plan.rules, config),
-      helped_nearby > 0,
-      harmed_nearby > 0,
-    ) else continue
-    suggestion = Suggestion { config, reason, needs_flashing: not seen.has(config) }
-    ranked.push((suggestion, helped_nearby + harmed_nearby))
+pub fn Stock.of(known: [Config]) -> Stock {
+  seen = Set.of(known)
+  configs = known + reflashed(known).filter(other => not seen.has(other))
+  Stock { catalog: Catalog.of(configs), known_count: known.size }
+}
+
+// Returns the best first. One laptop can be flashed with any revision, so each is suggested once.
+pub fn suggest(plan: Plan, stock: Stock, limit: Int) -> List<Suggestion> {
+  catalog = stock.catalog
+  shipped = catalog.match_counts(plan.shipped)
+  proposed = catalog.match_counts(plan.rules)
+  helped = catalog.match_counts(neighborhoods(plan.findings.confirmed()))
+  harmed = catalog.match_counts(neighborhoods(plan.findings.harmed.keys()))
+
+  var ranked = List<(Int, Reason)>()
+  for at in 0..catalog.configs.size {
+    reason =
+      reason_for(shipped[at] > 0, proposed[at] > 0, helped[at] > 0, harmed[at] > 0) else continue
+    ranked.push((at, reason))
   }
 
-  ranked.sort_by(
-    ((suggestion, nearby)) => (Int(suggestion.reason), suggestion.needs_flashing, -nearby)
-  )
+  ranked.sort_by(((at, reason)) => (Int(reason), at >= stock.known_count, -helped[at] - harmed[at]))
 
   var chosen = List<Suggestion>(), borrowed = Set<Pattern>()
-  for (suggestion, _) in ranked {
+  for (at, reason) in ranked {
     if chosen.size == limit { break }
-    if borrowed.add(Pattern.only(suggestion.config)) { chosen.push(suggestion) }
+    config = catalog.configs[at]
+    if not plan.findings.is_tested(config) and borrowed.add(Pattern.only(config)) {
+      chosen.push(Suggestion { config, reason, needs_flashing: at >= stock.known_count })
+    }
   }
 
   chosen
@@ -77,28 +83,15 @@ fn reflashed(known: [Config]) -> List<Config> {
   found.keys().sorted()
 }
 
-// A configuration with one field left out, which it shares with its neighbors in that field.
-type Outline = (Pattern, Revision?)
-
-fn outlines(config: Config) -> List<Outline> {
-  hardware = Pattern.only(config)
-  [
-    (Pattern { ..hardware, model: none }, config.firmware),
-    (Pattern { ..hardware, panel: none }, config.firmware),
-    (Pattern { ..hardware, board: none }, config.firmware),
-    (hardware, none),
-  ]
-}
-
-fn neighbor_counts(configs: [Config]) -> Map<Outline, Int> {
-  var counts = Map<Outline, Int>()
-  for config in configs {
-    for outline in outlines(config) { counts.increment(outline) }
-  }
-
-  counts
-}
-
-fn count_neighbors(counts: Map<Outline, Int>, config: Config) -> Int {
-  outlines(config).sum(outline => counts.get(outline) else 0)
+// For each configuration and each field, the rule that matches its neighbors in that field.
+fn neighborhoods(configs: [Config]) -> List<Rule> {
+  configs.flat_map(config => {
+    Rule { hardware, firmware } = Rule.exactly(config)
+    [
+      Rule { hardware: Pattern { ..hardware, model: none }, firmware },
+      Rule { hardware: Pattern { ..hardware, panel: none }, firmware },
+      Rule { hardware: Pattern { ..hardware, board: none }, firmware },
+      Rule { hardware, firmware: Span { first: none, last: none } },
+    ]
+  })
 }

@@ -19,7 +19,7 @@ fn Scene.suggestions(self, limit: Int = 10) -> List<Text> {
 
   plan = Plan { findings, shipped: rules_of(@shipped), rules: rules_of(@rules), conflicts: [] }
   known = laptops("{@helped}, {@harmed}, {@no_effect}, {@untested}").sorted()
-  suggest(plan, known, limit).map(found => {
+  suggest(plan, Stock.of(known), limit).map(found => {
     "{found.config}: {found.reason.name}{if found.needs_flashing { ", flashed" } else { "" }}"
   })
 }

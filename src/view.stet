@@ -1,6 +1,6 @@
 // The text that a person reads.
 import unicode
-import ./borrow
+import ./borrow { Stock }
 import ./config { Config, Name }
 import ./evidence { Evidence, Outcome, Report }
 import ./findings { Findings }
@@ -12,6 +12,7 @@ pub fn proposal_text(book: Logbook, plans: Map<Name, Plan>, borrow_limit: Int) -
   if plans.is_empty() { return "There are no workarounds yet.\n" }
 
   known = book.known()
+  stock = Stock.of(known)
   plans
     .map((workaround, plan) => {
       sections = [
@@ -20,7 +21,7 @@ pub fn proposal_text(book: Logbook, plans: Map<Name, Plan>, borrow_limit: Int) -
         replaced_section(plan),
         changes_section(plan, known),
         conflicts_section(book.evidence, workaround, plan),
-        borrow_section(plan, known, borrow_limit),
+        borrow_section(plan, stock, borrow_limit),
       ]
       sections.join("\n")
     })
@@ -159,8 +160,8 @@ fn conflicts_section(evidence: Evidence, workaround: Name, plan: Plan) -> Text {
   section("Conflicts for a person to decide", ["REPORTS"], rows)
 }
 
-fn borrow_section(plan: Plan, known: [Config], limit: Int) -> Text {
-  rows = borrow.suggest(plan, known, limit).map(suggestion => {
+fn borrow_section(plan: Plan, stock: Stock, limit: Int) -> Text {
+  rows = borrow.suggest(plan, stock, limit).map(suggestion => {
     note = if suggestion.needs_flashing { " (flash this firmware)" } else { "" }
     config_cells(suggestion.config) + ["{suggestion.reason.words}{note}"]
   })
