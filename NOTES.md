@@ -7,6 +7,20 @@
   newer firmware and any number of reports of help don't end it.
 - **Is "no effect" the opposite of "helped"?** It's taken to be, so that pair goes to a person too.
 - **Are firmware 1.04 and 1.4 one revision?** They're taken to be two, which sort next to each other.
+  So are 1.4.0 and v1.4, though those sort later. Harm on one spelling doesn't keep a rule off another,
+  and makes no conflict. The alternative is to treat them as one, which some vendors' numbers aren't.
+- **How much of a harmful rule should go?** All that no known laptop needs. With no inventory, one
+  report of harm drops a rule for a whole model, and only that laptop is listed as losing it. A rule for
+  firmware 1..9, with help on 3 and harm on 5, becomes 1..3. The alternative is to cut out just the
+  harm, which keeps more laptops covered but needs rules that can say "except".
+- **Is a laptop still known once its only report is withdrawn?** It isn't, in case that was a typo. So
+  it can gain the workaround that it complained of, without being listed as a change or suggested for
+  borrowing, unless it's in the inventory. The alternative would list the typos too.
+- **Should `aster*` or `1.*` in a table be refused?** Each is taken as a plain name, which matches no
+  laptop, so `shipped` warns of no harm and the rule is proposed again. That's unsafe if whatever
+  applies the table reads it as a pattern. Refusing it would rule out real names that have a `*`.
+- **Should starting a logbook need its own command?** `add` starts one without a word. In the wrong
+  folder, or with a mistyped `--book`, its proposal therefore knows of no earlier harm.
 
 ## Rules that must always hold
 1. No proposed rule matches a configuration with a standing report of harm.
