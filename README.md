@@ -53,9 +53,9 @@ All three are CSV with a header. Columns may be in any order, and other columns 
 | Rule table | `workaround`, `model`, `panel`, `board`, `firmware_from`, `firmware_to` |
 
 An outcome is `helped`, `harmed` or `no effect`. A report's id is what makes it count once. In a rule,
-`*` matches anything, and the firmware includes both ends. Names are compared without regard to case
-or extra spaces, and are written in lower case. Numbers in firmware are ordered as numbers, so 1.9 is
-before 1.10. Whatever applies the table has to match in the same way.
+a `*` by itself matches anything (`aster*` is just a name), and the firmware includes both ends. Names
+are compared without regard to case or extra spaces, and are written in lower case. Numbers in firmware
+are ordered as numbers, so 1.9 is before 1.10. Whatever applies the table has to match in the same way.
 
 ## How rules change
 
@@ -94,13 +94,14 @@ For any logbook, whenever a proposal is made from it and its latest shipped tabl
 About the logbook:
 
 - Adding a report whose id is known changes nothing.
-- What a command saves has every report, withdrawal and release that it read, unchanged. This covers
-  commands that are added later, too.
+- A command that updates the logbook keeps every report, withdrawal and release that was in it,
+  unchanged. This covers commands that are added later, too, but not the file that `--out` writes.
 - Recording a table makes it the shipped one, and changes nothing else.
 
 The proofs are about values in memory. They begin after the files have been read, and end before
 anything is written or printed. They take the order of firmware as given, and don't say that a
-proposal is always made without a crash. A program that never widened a rule would satisfy them too.
+proposal is always made without a crash. A program that never widened a rule would satisfy them too,
+and so would one that dropped every harmful rule whole and covered only what's confirmed.
 
 ## What's checked on every run
 
@@ -112,10 +113,12 @@ proposal is always made without a crash. A program that never widened a rule wou
 ## What's only tested
 
 - Reading and writing the files, matching up spellings, and that firmware is ordered by its numbers.
+- That each command does its job with what it read: that `add` records every report in its files, for
+  example, and that `--out` saves the table that was proposed.
 - That rules do widen when the evidence allows it, and which rules are chosen among the safe ones.
 - All that's printed, including the laptops to borrow, the list of harms and the warnings of `shipped`.
   Generated histories of reports, withdrawals and releases for two workarounds compare each row with
   a plain model.
 - That the logbook survives a kill, a power loss, a failing disk and several runs at once.
 
-A proposal from 10,000 reports takes about 2 seconds, and one from 100,000 about 10.
+A proposal from 10,000 reports takes under a second, and one from 100,000 about 5 to 15 seconds.
