@@ -7,8 +7,8 @@
   newer firmware and any number of reports of help don't end it.
 - **Is "no effect" the opposite of "helped"?** It's taken to be, so that pair goes to a person too.
 - **Are firmware 1.04 and 1.4 one revision?** They're taken to be two, which sort next to each other.
-  So are 1.4.0 and v1.4, though those sort later. Harm on one spelling doesn't keep a rule off another,
-  and makes no conflict. The alternative is to treat them as one, which some vendors' numbers aren't.
+  1.4.0 and v1.4 differ from 1.4 too. So harm on one spelling makes no conflict with help on another,
+  and doesn't keep a rule off it. The alternative is to merge them, which would be wrong for some vendors.
 - **How much of a harmful rule should go?** All that no known laptop needs. With no inventory, one
   report of harm drops a rule for a whole model, and only that laptop is listed as losing it. A rule for
   firmware 1..9, with help on 3 and harm on 5, becomes 1..3. The alternative is to cut out just the
