@@ -284,6 +284,12 @@ test "a missing logbook isn't taken for an empty one" with scenarios {
   )
 }
 
+test "withdrawing in the wrong folder names the logbook, and doesn't blame the id" with scenarios {
+  with_tool(() => {
+    expect_refusal("withdraw 1 --reason x", "\"quirks.json\": no such file or folder")
+  })
+}
+
 test "one bad report keeps all the files out" with scenarios {
   with_tool(() => {
     _ = output_of("add first.csv")
