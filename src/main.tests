@@ -1,7 +1,7 @@
 // These tests run the real main on a simulated machine.
 import server/scenarios {
-  CommandResult, check_all_or_nothing, check_concurrent, read_file, read_file_bytes, run_command,
-  write_file,
+  CommandResult, check_all_or_nothing, check_concurrent, main_host, read_file, read_file_bytes,
+  run_command, write_file,
 }
 
 fn reports(rows: [Str]) -> Text {
@@ -332,13 +332,27 @@ test "a wrong command line exits with 2" with scenarios {
   })
 }
 
-table Sample | arguments: Str {
-  add_first  | "add first.csv"
-  add_second | "add second.csv"
-  propose    | "propose"
-  shipped    | "shipped wide.csv"
-  inventory  | "inventory lab.csv"
-  withdraw   | "withdraw r1 --reason typo"
+table Sample | arguments: Str              | may_start: Bool {
+  add_first  | "add first.csv"             | true
+  add_second | "add second.csv"            | true
+  propose    | "propose"                   | false
+  save       | "propose --out table.csv"   | false
+  shipped    | "shipped wide.csv"          | true
+  inventory  | "inventory lab.csv"         | true
+  withdraw   | "withdraw r1 --reason typo" | false
+  harms      | "harms"                     | false
+}
+
+test "a command that can't start a logbook names a missing one, and creates nothing"
+    with scenarios {
+  with_tool(() => {
+    _ = output_of("--book real.json add first.csv")
+    before = main_host().edit_disk(disk => copy disk.files)
+    command = each(Sample.all.filter(sample => not sample.may_start))
+    book = each("quirks.json", "./rael.json", "my book.json", "elsewhere/real.json")
+    expect_refusal("--book '{book}' {command.arguments}", "\"{book}\": no such file or folder")
+    expect main_host().edit_disk(disk => copy disk.files) == before
+  })
 }
 
 test "two commands at once act as if one ran after the other" (first: Sample, second: Sample)
