@@ -72,11 +72,17 @@ Damaged is Shown {
 
 pub fn load(path: Path) -> Logbook { decode(io.read(path)) }
 
-// Saves all of a change or none of it, while other runs wait. Starts the logbook if there's none.
-// Returns what was saved.
-pub fn update<E>(path: Path, change: fn(edit Logbook) fails E) -> Logbook {
+// What an update does when there's no logbook.
+pub type IfMissing = start | refuse
+
+// Saves all of a change or none of it, while other runs wait. Returns what was saved.
+pub fn update<E>(path: Path, if_missing: IfMissing, change: fn(edit Logbook) fails E) -> Logbook {
+  // In a folder that can't be written, `io.update` would say only that access is denied.
+  if if_missing == :refuse { _ = io.open(path) }
+
   var book = Logbook.new()
   io.update(path, contents => {
+    if contents is none and if_missing == :refuse { fail io.error(path, :missing) }
     book = decode_or_start(contents)
     change(edit book)
     encode(book)

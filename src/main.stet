@@ -65,7 +65,7 @@ fn read_sheet<T: Owned, E: Shown>(file: cli.File, parse: fn(Str) -> T fails E) -
 fn add(book_path: Path, files: [cli.File], borrow_limit: Int) -> Text {
   reports = files.flat_map(file => read_sheet(file, text => sheets.read_reports(text)))
   var added = 0
-  saved = logbook.update(book_path, (edit book) => {
+  saved = logbook.update(book_path, :start, (edit book) => {
     added = 0  // This closure runs again if the file changes under it.
     for (id, report) in reports {
       if book.evidence.add(id, report) { added += 1 }
@@ -105,19 +105,22 @@ fn save_table(file: cli.File, rule_table: Table) {
 fn record_shipped(book_path: Path, file: cli.File) -> Text {
   rule_table = read_sheet(file, text => sheets.read_table(text))
   var is_new = false
-  saved = logbook.update(book_path, (edit book) => is_new = book.record_release(rule_table))
+  saved = logbook.update(book_path, :start, (edit book) => is_new = book.record_release(rule_table))
   view.release_text(saved, is_new)
 }
 
 fn set_inventory(book_path: Path, file: cli.File) -> Text {
   configs = read_sheet(file, text => sheets.read_inventory(text))
-  _ = logbook.update(book_path, (edit book) => book.inventory = configs)
+  _ = logbook.update(book_path, :start, (edit book) => book.inventory = configs)
   "The inventory has {configs.size.with_noun("configuration", "configurations")}.\n"
 }
 
 fn withdraw(book_path: Path, id: Name, reason: Str) -> Text {
   var is_new = false
-  saved = logbook.update(book_path, (edit book) => is_new = book.evidence.withdraw(id, reason))
+  saved = logbook.update(book_path, :refuse, (edit book) => {
+    is_new = book.evidence.withdraw(id, reason)
+  })
+
   report = saved.evidence.reports.get(id) else panic("a withdrawn report is kept")
   if is_new { "Withdrew {id} ({report.summary()}).\n" } else { "{id} was withdrawn already.\n" }
 }
