@@ -1,26 +1,11 @@
 # Notes
 
 ## Open questions
-- **What makes two reports the same report?** The spec doesn't say. Each one has to have an id, since
-  otherwise a second harmed machine couldn't be told from an old file that's loaded again.
-- **When does a report of harm stop standing?** Only when a person withdraws it, with a reason. Age,
-  newer firmware and any number of reports of help don't end it.
-- **Is "no effect" the opposite of "helped"?** It's taken to be, so that pair goes to a person too.
-- **Are firmware 1.04 and 1.4 one revision?** They're taken to be two, which sort next to each other.
-  1.4.0 and v1.4 differ from 1.4 too. So harm on one spelling makes no conflict with help on another,
-  and doesn't keep a rule off it. The alternative is to merge them, which would be wrong for some vendors.
-- **How much of a harmful rule should go?** All that no known laptop needs. With no inventory, one
-  report of harm drops a rule for a whole model, and only that laptop is listed as losing it. A rule for
-  firmware 1..9, with help on 3 and harm on 5, becomes 1..3. The alternative is to cut out just the
-  harm, which keeps more laptops covered but needs rules that can say "except".
-- **Is a laptop still known once its only report is withdrawn?** It isn't, in case that was a typo. So
-  it can gain the workaround that it complained of, without being listed as a change or suggested for
-  borrowing, unless it's in the inventory. The alternative would list the typos too.
-- **Should `aster*` or `1.*` in a table be refused?** Each is taken as a plain name, which matches no
-  laptop, so `shipped` warns of no harm and the rule is proposed again. That's unsafe if whatever
-  applies the table reads it as a pattern. Refusing it would rule out real names that have a `*`.
-- **Should starting a logbook need its own command?** `add` starts one without a word. In the wrong
-  folder, or with a mistyped `--book`, its proposal therefore knows of no earlier harm.
+- **Does anything but `*` look like a pattern?** It's taken not to, so `aster?`, `k[78]` and a firmware
+  cell of `1.2..1.6` are plain names. They should be refused too if whatever applies the table reads
+  them as patterns.
+- **Should a proposal point out an older logbook's names that have a `*`?** It doesn't, since they stay
+  plain names. So `--out` can save a table that has one, which `shipped` then refuses.
 
 ## Rules that must always hold
 1. No proposed rule matches a configuration with a standing report of harm.
@@ -32,11 +17,19 @@
    evidence is proposed again unchanged.
 7. No rule reaches past what has shipped without enough evidence.
 8. A configuration with a standing report of no effect never gains the workaround.
+9. Every laptop that's in the inventory or was ever reported on is listed if its treatment would change.
+10. A file never brings in hardware or firmware that could be read as a pattern, apart from a rule's
+    lone `*`.
+11. A withdrawn report never counts as evidence.
 
 ## Other rules
 - One bad row, or an id that's already used for a different report, keeps all of that run's files out.
 - A file with a second header, as when two have been joined, is refused.
-- Ids are shared by all workarounds, and are compared as names are.
+- A model, panel, board or firmware with a `*` among other characters makes a bad row. An id or a
+  workaround's name may have one. In an older logbook such names are plain names, and `--out` may
+  replace a table that has them.
+- Every report needs an id. Ids are shared by all workarounds, and are compared as names are.
+- Harm stands until a person withdraws it. Age, newer firmware and reports of help don't end it.
 - A withdrawal can't be undone, and loading the report again doesn't bring it back. Give it a new id.
 - A conflict with harm gets no workaround while it waits. One with no effect gains none, and isn't a
   reason to narrow a rule.
@@ -50,6 +43,9 @@
 - `shipped` records a fact, so it accepts a table that matches harm, and warns. A workaround that the
   table leaves out has no shipped rules. The same table twice in a row is one release.
 - The known configurations are the inventory's, and those in standing reports on any workaround.
+  Only they count in cutting a rule or choosing laptops to borrow.
+- The list of changes also covers the configurations of withdrawn reports on any workaround. Its
+  EVIDENCE is `withdrawn` where a configuration has reports on this workaround and all are withdrawn.
 - Laptops to borrow are ranked: gets the workaround beside a harmed neighbor, would gain it, would lose
   it, is without it between help and harm, is without it beside help, has it already. A neighbor
   differs in one field. Within a rank, those that need no flashing come first, and then those with more
@@ -58,3 +54,5 @@
   combination of hardware is suggested once for a workaround.
 - `add`, `shipped` and `inventory` start a missing logbook, and the other commands fail. A damaged one
   is never replaced.
+- A run that starts a logbook says so on standard error, with its name as it was given. A run that's
+  refused, or finds a logbook, doesn't.

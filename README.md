@@ -57,6 +57,9 @@ a `*` by itself matches anything (`aster*` is just a name), and the firmware inc
 are compared without regard to case or extra spaces, and are written in lower case. Numbers in firmware
 are ordered as numbers, so 1.9 is before 1.10. Whatever applies the table has to match in the same way.
 
+**Spell each revision one way.** 1.4, 1.04, 1.4.0 and v1.4 are four different revisions, so harm that's
+reported on one spelling doesn't protect another.
+
 ## How rules change
 
 A configuration is *confirmed* if it was helped, and no standing report says otherwise.
