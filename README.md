@@ -53,9 +53,13 @@ All three are CSV with a header. Columns may be in any order, and other columns 
 | Rule table | `workaround`, `model`, `panel`, `board`, `firmware_from`, `firmware_to` |
 
 An outcome is `helped`, `harmed` or `no effect`. A report's id is what makes it count once. In a rule,
-a `*` by itself matches anything (`aster*` is just a name), and the firmware includes both ends. Names
-are compared without regard to case or extra spaces, and are written in lower case. Numbers in firmware
-are ordered as numbers, so 1.9 is before 1.10. Whatever applies the table has to match in the same way.
+a `*` by itself matches anything, and the firmware includes both ends. Names are compared without
+regard to case or extra spaces, and are written in lower case. Numbers in firmware are ordered as
+numbers, so 1.9 is before 1.10. Whatever applies the table has to match in the same way.
+
+There are no other patterns, so a file is refused if a model, panel, board or firmware has a `*` among
+other characters, as `aster*` does. In a logbook from an earlier version such names stay plain names.
+To be rid of one, withdraw its report, or record a corrected table or inventory.
 
 **Spell each revision one way.** 1.4, 1.04, 1.4.0 and v1.4 are four different revisions, so harm that's
 reported on one spelling doesn't protect another.
@@ -111,6 +115,9 @@ and so would one that dropped every harmful rule whole and covered only what's c
 - Cutting and widening only suggest rules. Each is tried against the reports of harm before it's used,
   and a wider one also against those of no effect that no shipped rule matches. The proofs above rely
   on that.
+- Each model, panel, board and firmware in a CSV file is tried for a `*` as it's read. It's proved that
+  none gets past that check into a report, an inventory or a table. Which spellings the check refuses,
+  and its message, are only tested.
 - `--out` replaces only a rule table or an empty file, and so never a logbook or a file of reports.
 
 ## What's only tested

@@ -35,6 +35,10 @@ pub Name is FromText {
   }
 }
 
+// Whatever applies the table could read `aster*` as a pattern. It's still a Name, since an id may
+// be spelled so, and an older logbook may have one anywhere.
+pub fn Name.has_star(self) -> Bool { @spelling.contains(wildcard) }
+
 // These come along when a name is copied from a web page or a chat.
 fn is_invisible(char: Char) -> Bool {
   char is '\u{ad}' | '\u{200b}'..='\u{200d}' | '\u{2060}' | '\u{feff}'
@@ -61,8 +65,12 @@ pub Revision is FromText {
 }
 
 pub fn Revision.named(name: Name) -> Revision {
+  claim result.has_star() == name.has_star()
+
   Revision { parts: split_parts(name.spelling), name }
 }
+
+pub fn Revision.has_star(self) -> Bool { @name.has_star() }
 
 const digit = ascii_set("0123456789")
 

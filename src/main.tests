@@ -313,6 +313,61 @@ test "the header of a second table that's joined on isn't shipped as a rule" wit
   })
 }
 
+test "a name that looks like a pattern keeps all of that run out" with scenarios {
+  with_tool(() => {
+    if each(false, true) { _ = output_of("add first.csv") }
+
+    why = "must not have a * among other characters, on line 3"
+    write_file("t.csv", rule_table(["psr,birch 13,*,*,*,*", "psr,aster*,*,*,*,*"]))
+    expect_refusal("shipped t.csv", "t.csv: model: {why}")
+    write_file("more.csv", reports([
+      "4,psr,aster 14,lx140,k7,1.8,helped",
+      "5,psr,aster 14,lx140,k7,1.*,harmed",
+    ]))
+    expect_refusal("add second.csv more.csv", "more.csv: firmware: {why}")
+    write_file(
+      "i.csv",
+      "model,panel,board,firmware\naster 14,lx140,k7,1.3\naster 14,lx140,k*7,1.3\n",
+    )
+    expect_refusal("inventory i.csv", "i.csv: board: {why}")
+
+    write_file("t.csv", rule_table(["psr,aster 14, * ,*,1.2,*"]))
+    expect output_of("shipped t.csv") == "Recorded release 1.\n"
+  })
+}
+
+// As it was saved before such names were refused.
+const logbook_with_stars = `
+  {
+    "evidence": {
+      "reports": {
+        "r1": {
+          "workaround": "psr",
+          "config": {"model": "a", "panel": "p", "board": "k*7", "firmware": "1.*"},
+          "outcome": "helped"
+        }
+      },
+      "withdrawals": {}
+    },
+    "releases": [{"psr": [{"hardware": {"model": "aster*"}, "firmware": {}}]}],
+    "inventory": [{"model": "c", "panel": "p*", "board": "b", "firmware": "1"}]
+  }
+  `
+
+test "an older logbook's names with a * stay plain names, and --out replaces their table"
+    with scenarios {
+  with_tool(() => {
+    write_file("quirks.json", logbook_with_stars)
+    write_file("more.csv", reports(["r2,psr,aster 14,p,k7,1.4,harmed"]))
+    output = output_of("add more.csv")
+    expect has_row(output, "aster* * * * 0 kept") and has_row(output, "a p k*7 1.* turns on helped")
+
+    write_file("table.csv", rule_table(["psr,birch*,*,*,1.*,2.*"]))
+    _ = output_of("propose --out table.csv")
+    expect read_file("table.csv") == rule_table(["psr,a,p,k*7,1.*,1.*", "psr,aster*,*,*,*,*"])
+  })
+}
+
 test "a damaged logbook is never replaced" with scenarios {
   with_tool(() => {
     contents = each("", "\{}", "\{\"evidence\": \{", "\{\"evidence\": \{\"newer\": 1}}")

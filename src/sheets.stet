@@ -4,13 +4,20 @@ import ./config { Config, Name, Revision, wildcard }
 import ./evidence { Outcome, Report }
 import ./rule { Pattern, Rule, Span, Table, cell }
 
+// Hardware and firmware as a file may give them, with nothing that looks like a pattern.
+type PlainName = Name where not it.has_star(), "must not have a * among other characters"
+type PlainRevision = Revision where not it.has_star(), "must not have a * among other characters"
+
+type PlainCell = RuleCell
+  where it.name is not some(name) or not name.has_star(), "must not have a * among other characters"
+
 data ReportRow is csv.Csv {
   id: Name,
   workaround: Name,
-  model: Name,
-  panel: Name,
-  board: Name,
-  firmware: Revision,
+  model: PlainName,
+  panel: PlainName,
+  board: PlainName,
+  firmware: PlainRevision,
   outcome: OutcomeCell,
 }
 
@@ -29,18 +36,38 @@ OutcomeCell is FromText {
   }
 }
 
+spec fn is_plain(config: Config) -> Bool {
+  not (config.model.has_star()
+    or config.panel.has_star()
+    or config.board.has_star()
+    or config.firmware.has_star())
+}
+
 // Returns each report with its id.
 pub fn read_reports(text: Str) -> List<(Name, Report)> {
+  claim if succeeds {
+    every entry in result { is_plain(entry.1.config) }
+  }
+
   read_rows<ReportRow>(text).map(row => {
     config = Config { model: row.model, panel: row.panel, board: row.board, firmware: row.firmware }
     (row.id, Report { workaround: row.workaround, config, outcome: row.outcome.outcome })
   })
 }
 
-data InventoryRow is csv.Csv { model: Name, panel: Name, board: Name, firmware: Revision }
+data InventoryRow is csv.Csv {
+  model: PlainName,
+  panel: PlainName,
+  board: PlainName,
+  firmware: PlainRevision,
+}
 
 // Returns each configuration once, in order.
 pub fn read_inventory(text: Str) -> List<Config> {
+  claim if succeeds {
+    every config in result { is_plain(config) }
+  }
+
   configs = read_rows<InventoryRow>(text).map(row => {
     Config { model: row.model, panel: row.panel, board: row.board, firmware: row.firmware }
   })
@@ -48,14 +75,16 @@ pub fn read_inventory(text: Str) -> List<Config> {
   Set.of(configs).keys().sorted()
 }
 
-data RuleRow is csv.Csv {
+data RuleRow<Cell> {
   workaround: Name,
-  model: RuleCell,
-  panel: RuleCell,
-  board: RuleCell,
-  firmware_from: RuleCell,
-  firmware_to: RuleCell,
+  model: Cell,
+  panel: Cell,
+  board: Cell,
+  firmware_from: Cell,
+  firmware_to: Cell,
 }
+
+RuleRow<Cell: csv.Csv + Owned> is csv.Csv
 
 // A blank cell is refused, so that a field is never open by accident.
 type RuleCell { name: Name? }
@@ -78,13 +107,46 @@ BackwardSpan is Shown {
   fn text(self) -> Text { "the firmware runs backward in {@rule}" }
 }
 
+spec fn is_plain_rule(rule: Rule) -> Bool {
+  Rule { hardware, firmware } = rule
+  (every name in [hardware.model, hardware.panel, hardware.board] { name?.has_star() != true })
+    and every end in [firmware.first, firmware.last] { end?.has_star() != true }
+}
+
 // Neither the order of the rows nor a repeated row makes a difference.
 pub fn read_table(text: Str) -> Table {
+  claim if succeeds {
+    every _, rules in result {
+      every rule in rules { is_plain_rule(rule) }
+    }
+  }
+
+  read_rules<PlainCell>(text, each_cell => each_cell.name)
+}
+
+fn read_rules<Cell: csv.Csv + Owned>(text: Str, name_in: fn(Cell) -> Name?) -> Table {
+  claim if succeeds and every value: Cell { name_in(value)?.has_star() != true } {
+    every _, rules in result {
+      every rule in rules { is_plain_rule(rule) }
+    }
+  }
+
   var rules_by_workaround = Map<Name, Set<Rule>>()
-  for row in read_rows<RuleRow>(text) {
-    first = row.firmware_from.name.map(name => Revision.named(name))
-    last = row.firmware_to.name.map(name => Revision.named(name))
-    hardware = Pattern { model: row.model.name, panel: row.panel.name, board: row.board.name }
+  for row in read_rows<RuleRow<Cell>>(text) {
+    invariant if every value: Cell { name_in(value)?.has_star() != true } {
+      every _, rules in rules_by_workaround {
+        every rule in rules { is_plain_rule(rule) }
+      }
+    }
+
+    first = name_in(row.firmware_from).map(name => Revision.named(name))
+    last = name_in(row.firmware_to).map(name => Revision.named(name))
+    hardware = Pattern {
+      model: name_in(row.model),
+      panel: name_in(row.panel),
+      board: name_in(row.board),
+    }
+
     rule = Rule { hardware, firmware: Span { first, last } }
     if first is some(low) and last is some(high) and low > high { fail BackwardSpan { rule } }
     rules_by_workaround.get_or_insert(row.workaround, Set()).add(rule)
@@ -95,16 +157,16 @@ pub fn read_table(text: Str) -> Table {
   }))
 }
 
-// Whether `read_table` would accept this file.
+// Whether this file is a rule table. An earlier one may have names that look like patterns.
 pub fn is_table(contents: [u8]) -> Bool {
   text = contents.utf8() else return false
-  _ = read_table(text) catch _ { return false }
+  _ = read_rules<RuleCell>(text, each_cell => each_cell.name) catch _ { return false }
   true
 }
 
 pub fn write_table(rule_table: Table) -> Text {
   var writer = csv.Writer.for_programs(',', line_ending: :lf)
-  writer.write_header<RuleRow>()
+  writer.write_header<RuleRow<RuleCell>>()
   for workaround, rules in rule_table {
     for rule in rules {
       Pattern { model, panel, board } = rule.hardware

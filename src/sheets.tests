@@ -58,7 +58,10 @@ test "a rule with a blank cell or backward firmware is refused" {
   expect read_table("{table_header}psr,a,p,b,1.10,1.9\n") fails BackwardSpan { .. }
 }
 
-test "any rule reads back as it was written" (cells: [Text; 5], is_open: [Bool; 5]) {
+test "any rule reads back as it was written, unless it looks like a pattern" (
+  cells: [Text; 5],
+  is_open: [Bool; 5],
+) {
   names = List.filled_by(5, i => if is_open[i] { none } else { Name.read(cells[i]) })
   var first = names[3].map(end => Revision.named(end))
   var last = names[4].map(end => Revision.named(end))
@@ -66,7 +69,14 @@ test "any rule reads back as it was written" (cells: [Text; 5], is_open: [Bool; 
   hardware = Pattern { model: names[0], panel: names[1], board: names[2] }
   var written = Table()
   written[name("psr, \"new\"")] = [Rule { hardware, firmware: Span { first, last } }]
-  expect read_table(write_table(written)) == written
+  text = write_table(written)
+  expect is_table(text)
+  expect read_rules<RuleCell>(text, each_cell => each_cell.name) == written
+  if names.any(found => cell(found).contains("*") and found is not none) {
+    expect read_table(text) fails csv.RecordError { line: 2, .. }
+  } else {
+    expect read_table(text) == written
+  }
 }
 
 table Sheet | columns: Str                                       | row: Str {
@@ -75,13 +85,18 @@ table Sheet | columns: Str                                       | row: Str {
   rules     | "workaround,model,panel,board,firmware_from,firmware_to" | "psr,a,p,b,1,2"
 }
 
-// Returns all that was read, as text, or none if the file was refused.
-fn Sheet.contents(self, text: Str) -> Text? {
+// Returns all that was read, as text.
+fn Sheet.read(self, text: Str) -> Text {
   match self {
-    :reports => "{read_reports(text) catch _ { return none }}"
-    :inventory => "{read_inventory(text) catch _ { return none }}"
-    :rules => "{read_table(text) catch _ { return none }}"
+    :reports => "{read_reports(text)}"
+    :inventory => "{read_inventory(text)}"
+    :rules => "{read_table(text)}"
   }
+}
+
+// The same, or none if the file was refused.
+fn Sheet.contents(self, text: Str) -> Text? {
+  some(@read(text) catch _ { return none })
 }
 
 // The sheet's one row as some other program might save it, with `extras` as more columns.
@@ -119,4 +134,22 @@ test "a column that's needed is refused if it's there twice" (sheet: Sheet, seed
   for column in sheet.columns.split(',') {
     expect sheet.contents(sheet.exported(edit rng, [column])) is none
   }
+}
+
+test "a * among other characters is refused in hardware and firmware, and nowhere else" {
+  sheet = each(Sheet.all)
+  columns = "{sheet.columns},notes".split(',').map(column => "{column}")
+  at = each(0..columns.size)
+  if columns[at] == "outcome" { return }
+
+  var cells = "{sheet.row},fine".split(',').map(value => "{value}")
+  cells[at] = each("aster*", "*14", "k*7", "1.*", "**", "* *", " Aster * ", "\"a,*\"", "a\u{200b}*")
+  text = "{columns.join(",")}\n{sheet.row},fine\n{cells.join(",")}\n"
+  if columns[at] is "id" | "workaround" | "notes" {
+    expect sheet.contents(text) is not none
+    return
+  }
+
+  message = sheet.read(text) catch e { "{e}" }
+  expect message == "{columns[at]}: must not have a * among other characters, on line 3"
 }
