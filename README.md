@@ -38,6 +38,9 @@ cut around that firmware:
 | `withdraw ID --reason TEXT` | Stops counting a report. To settle a conflict, withdraw the wrong side |
 | `harms` | Lists every report of harm, with the shipped rules that matched that machine |
 
+A laptop whose reports on a workaround have all been withdrawn is still listed if its treatment would
+change, with `withdrawn` as its evidence.
+
 Everything is kept in `quirks.json`, or in the file that `--book` names. `--borrow N` sets how many
 laptops are suggested for each workaround (5 by default). The exit code is 0 on success, even with
 conflicts, 1 if a file or an id is refused, 2 for a wrong command line and 3 if output was lost.
@@ -95,8 +98,8 @@ For any logbook, whenever a proposal is made from it and its latest shipped tabl
   hardware, or goes no further than a shipped rule for that hardware.
 - So a laptop gains a workaround only if that has helped one with the same model, panel and board, or
   three configurations that each share one of those with it.
-- The list of changes has exactly the configurations, from the inventory and the standing reports,
-  that would gain or lose the workaround.
+- The list of changes has exactly the configurations that would gain or lose the workaround, among
+  those in the inventory or in any report on any workaround, standing or withdrawn.
 
 About the logbook:
 
@@ -126,6 +129,7 @@ and so would one that dropped every harmful rule whole and covered only what's c
 - That each command does its job with what it read: that `add` records every report in its files, for
   example, and that `--out` saves the table that was proposed.
 - That rules do widen when the evidence allows it, and which rules are chosen among the safe ones.
+- That the rules are the very ones that would be proposed if the withdrawn reports had never come in.
 - All that's printed, including the laptops to borrow, the list of harms and the warnings of `shipped`.
   Generated histories of reports, withdrawals and releases for two workarounds compare each row with
   a plain model.

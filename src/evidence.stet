@@ -81,3 +81,15 @@ pub fn Evidence.withdraw(edit self, id: Name, reason: Str) -> Bool {
   @withdrawals[id] = reason
   true
 }
+
+// The configurations that have a withdrawn report on the workaround, and perhaps standing ones too.
+pub fn Evidence.withdrawn_configs(self, workaround: Name) -> Set<Config> {
+  var configs = Set<Config>()
+  for id, _ in @withdrawals {
+    if @reports.get(id) is some(report) and report.workaround == workaround {
+      configs.add(report.config)
+    }
+  }
+
+  configs
+}

@@ -67,12 +67,12 @@ pub fn Findings.conflicts(self) -> List<Config> {
   @helped.keys().filter(config => @is_disputed(config)).sorted()
 }
 
-// What's known of a configuration, in a word or two.
-pub fn Findings.verdict(self, config: Config) -> Str {
+// What's known of a configuration, in a word or two, or none if it has no standing report.
+pub fn Findings.verdict(self, config: Config) -> Str? {
   if @helped.has(config) {
     return if @is_disputed(config) { "conflict" } else { "helped" }
   }
 
   if @harmed.has(config) { return "harmed" }
-  if @no_effect.has(config) { "no effect" } else { "untested" }
+  if @no_effect.has(config) { "no effect" } else { none }
 }

@@ -152,6 +152,14 @@ test "every proposal in a history keeps the rules" (seed: u32, bad_fields: [Fiel
 
     expect sheets.write_table(proposal.table_of(proposal.propose(again))) == proposed
 
+    // The rules are those of a team that never got the withdrawn reports.
+    var standing = Logbook { ..book, evidence: Evidence.new() }
+    for index, entry in world.entries {
+      if not entry.is_withdrawn { _ = load(edit standing.evidence, index, entry) }
+    }
+
+    expect sheets.write_table(proposal.table_of(proposal.propose(standing))) == proposed
+
     if rng.below(4) == 0 { continue }
     is_handwritten = rng.below(3) == 0
     release = if is_handwritten { random_table(edit rng) } else { proposed }

@@ -41,6 +41,21 @@ pub fn Logbook.known(self) -> List<Config> {
   configs.keys().sorted()
 }
 
+// Whether the inventory or any report names it, even one that was withdrawn.
+pub spec fn is_mentioned(book: Logbook, config: Config) -> Bool {
+  book.inventory.has(config) or any _, report in book.evidence.reports { report.config == config }
+}
+
+// The configurations to list if their treatment would change, in order.
+pub fn Logbook.mentioned(self) -> List<Config> {
+  claim every config: Config { result.has(config) == is_mentioned(self, config) }
+  claim result.all_distinct(config => config)
+
+  var configs = Set.of(@inventory)
+  for _, report in @evidence.reports { configs.add(report.config) }
+  configs.keys().sorted()
+}
+
 // The table that's in the field.
 pub fn Logbook.shipped(self) -> Table {
   claim if @releases.is_empty() {

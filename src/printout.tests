@@ -17,7 +17,7 @@ pub fn expect_printout(
   expect rows_under(output, workaround, "Shipped rules to remove").sorted()
     == removals(facts).sorted()
   expect rows_under(output, workaround, "Configurations whose treatment would change")
-    == changes(world, facts)
+    == changes(world, workaround, facts)
   expect rows_under(output, workaround, "Conflicts for a person to decide")
     == facts.disputed().map(machine => conflict_line(machine, world, workaround))
   expect rows_under(output, workaround, "Untested configurations most worth borrowing")
@@ -115,19 +115,27 @@ fn removals(facts: Facts) -> List<Text> {
 }
 
 // Those that lose the workaround come first.
-fn changes(world: World, facts: Facts) -> List<Text> {
+fn changes(world: World, workaround: Str, facts: Facts) -> List<Text> {
   var lines = List<Text>()
   for (from, to, words) in [
     (facts.shipped, facts.proposed, "off"),
     (facts.proposed, facts.shipped, "on"),
   ] {
-    for machine in world.known() {
-      if gets_it(from, machine) and not gets_it(to, machine) {
-        verdict = verdict_of(
-          facts.helped.has(machine),
-          facts.harmed.has(machine),
-          facts.no_effect.has(machine),
+    for machine in every_machine() {
+      if gets_it(from, machine) and not gets_it(to, machine) and world.mentions(machine) {
+        own = world.entries.filter(
+          entry => entry.workaround == workaround and entry.machine == machine
         )
+        verdict = if not own.is_empty() and own.all(entry => entry.is_withdrawn) {
+          "withdrawn"
+        } else {
+          verdict_of(
+            facts.helped.has(machine),
+            facts.harmed.has(machine),
+            facts.no_effect.has(machine),
+          )
+        }
+
         lines.push("{spelled(machine)} turns {words} {verdict}")
       }
     }

@@ -3,7 +3,7 @@ import ./caution { is_cautious }
 import ./config { Config, Name }
 import ./evidence { Evidence, Report }
 import ./findings { Findings, stands }
-import ./logbook { Logbook, is_known }
+import ./logbook { Logbook, is_mentioned }
 import ./narrow
 import ./rule { Rule, Table, applies, covers, is_inside, rules_in, treats }
 import ./widen
@@ -48,12 +48,13 @@ fn workarounds(evidence: Evidence, shipped: Table) -> List<Name> {
 }
 
 // The configurations that would gain or lose the workaround.
-pub fn Plan.changed(self, known: [Config]) -> List<Config> {
+pub fn Plan.changed(self, configs: [Config]) -> List<Config> {
   claim every config: Config {
-    result.has(config) == (known.has(config) and covers(@shipped, config) != covers(@rules, config))
+    result.has(config)
+      == (configs.has(config) and covers(@shipped, config) != covers(@rules, config))
   }
 
-  known.filter(config => treats(@shipped, config) != treats(@rules, config))
+  configs.filter(config => treats(@shipped, config) != treats(@rules, config))
 }
 
 pub fn table_of(plans: Map<Name, Plan>) -> Table {
@@ -109,11 +110,12 @@ proof fn gain_has_precedent(evidence: Evidence, workaround: Name, plan: Plan, co
   }
 }
 
-// No known laptop is taken by surprise, and none is listed for nothing: the list of changes is
-// exactly where the table that's written out differs from the one in the field.
+// No laptop that's in the inventory or was ever reported on is taken by surprise, and none is
+// listed for nothing: the list of changes is exactly where the table that's written out differs
+// from the one in the field.
 pub proof fn changes_are_listed(book: Logbook, workaround: Name, config: Config) {
-  claim (propose(book).get(workaround) is some(plan) and plan.changed(book.known()).has(config))
-    == (is_known(book, config)
+  claim (propose(book).get(workaround) is some(plan) and plan.changed(book.mentioned()).has(config))
+    == (is_mentioned(book, config)
       and covers(rules_in(book.shipped(), workaround), config)
         != covers(rules_in(table_of(propose(book)), workaround), config))
 }

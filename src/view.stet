@@ -11,15 +11,15 @@ import ./rule { Rule, rules_in, treats }
 pub fn proposal_text(book: Logbook, plans: Map<Name, Plan>, borrow_limit: Int) -> Text {
   if plans.is_empty() { return "There are no workarounds yet.\n" }
 
-  known = book.known()
-  stock = Stock.of(known)
+  mentioned = book.mentioned()
+  stock = Stock.of(book.known())
   plans
     .map((workaround, plan) => {
       sections = [
         "== {workaround} ==\n",
         rules_section(plan),
         replaced_section(plan),
-        changes_section(plan, known),
+        changes_section(book.evidence, workaround, plan, mentioned),
         conflicts_section(book.evidence, workaround, plan),
         borrow_section(plan, stock, borrow_limit),
       ]
@@ -127,10 +127,12 @@ fn replaced_section(plan: Plan) -> Text {
   section("Shipped rules to remove", ["WHY"], rows)
 }
 
-fn changes_section(plan: Plan, known: [Config]) -> Text {
+fn changes_section(evidence: Evidence, workaround: Name, plan: Plan, configs: [Config]) -> Text {
+  withdrawn = evidence.withdrawn_configs(workaround)
   var losses = List<List<Text>>(), gains = List<List<Text>>()
-  for config in plan.changed(known) {
+  for config in plan.changed(configs) {
     verdict = plan.findings.verdict(config)
+      else if withdrawn.has(config) { "withdrawn" } else { "untested" }
     if treats(plan.rules, config) {
       gains.push(config_cells(config) + ["turns on", verdict])
     } else {

@@ -83,6 +83,11 @@ pub fn World.known(self) -> List<Machine> {
   every_machine().filter(machine => @inventory.has(machine) or reported.has(machine))
 }
 
+// Whether it's in the inventory or was ever reported on.
+pub fn World.mentions(self, machine: Machine) -> Bool {
+  @inventory.has(machine) or @entries.any(entry => entry.machine == machine)
+}
+
 // What's true of one workaround, and the rules that were proposed for it.
 pub data Facts {
   helped: Set<Machine>,
