@@ -41,9 +41,13 @@ cut around that firmware:
 A laptop whose reports on a workaround have all been withdrawn is still listed if its treatment would
 change, with `withdrawn` as its evidence.
 
-Everything is kept in `quirks.json`, or in the file that `--book` names. `--borrow N` sets how many
-laptops are suggested for each workaround (5 by default). The exit code is 0 on success, even with
-conflicts, 1 if a file or an id is refused, 2 for a wrong command line and 3 if output was lost.
+Everything is kept in `quirks.json`, or in the file that `--book` names. If it's missing, `add`,
+`shipped` and `inventory` start it and say so on standard error, and the other commands fail. If you
+didn't expect a new logbook, check the folder, since its proposal knows of no earlier harm.
+
+`--borrow N` sets how many laptops are suggested for each workaround (5 by default). The exit code is
+0 on success, even with conflicts, 1 if a file or an id is refused, 2 for a wrong command line and 3 if
+output was lost.
 
 ## Files
 
@@ -133,6 +137,7 @@ and so would one that dropped every harmful rule whole and covered only what's c
 - All that's printed, including the laptops to borrow, the list of harms and the warnings of `shipped`.
   Generated histories of reports, withdrawals and releases for two workarounds compare each row with
   a plain model.
+- Which commands start a missing logbook, and that they say so.
 - That the logbook survives a kill, a power loss, a failing disk and several runs at once.
 
 A proposal from 10,000 reports takes under a second, and one from 100,000 about 5 to 15 seconds.

@@ -1,6 +1,7 @@
 // All that the command remembers between runs, which is one JSON file.
 import io
 import json { Json }
+import system
 import ./config { Config }
 import ./evidence { Evidence, keeps_evidence }
 import ./rule { Table }
@@ -85,23 +86,39 @@ Damaged is Shown {
   fn text(self) -> Text { "the logbook can't be read: {@why}" }
 }
 
-pub fn load(path: Path) -> Logbook { decode(io.read(path)) }
+// Where a logbook is kept. `name` is as the person gave it, which isn't always how a Path prints.
+pub data Location { path: Path, name: Text }
 
-// What an update does when there's no logbook.
+pub fn load(location: Location) -> Logbook { decode(io.read(location.path)) }
+
+// What an update does when there's no logbook. Starting one is announced on standard error, since
+// it may mean that the folder is wrong.
 pub type IfMissing = start | refuse
 
 // Saves all of a change or none of it, while other runs wait. Returns what was saved.
-pub fn update<E>(path: Path, if_missing: IfMissing, change: fn(edit Logbook) fails E) -> Logbook {
+pub fn update<E>(
+  location: Location,
+  if_missing: IfMissing,
+  change: fn(edit Logbook) fails E,
+) -> Logbook {
+  path = location.path
+
   // In a folder that can't be written, `io.update` would say only that access is denied.
   if if_missing == :refuse { _ = io.open(path) }
 
-  var book = Logbook.new()
+  var book = Logbook.new(), was_missing = false
   io.update(path, contents => {
-    if contents is none and if_missing == :refuse { fail io.error(path, :missing) }
+    was_missing = contents is none
+    if was_missing and if_missing == :refuse { fail io.error(path, :missing) }
     book = decode_or_start(contents)
     change(edit book)
     encode(book)
   })
+
+  if was_missing {
+    name = system.unquoted_line(location.name)
+    Log.line("quirks: Started a new logbook, {name}. It has no earlier reports.")
+  }
 
   book
 }

@@ -3,7 +3,7 @@ import cli
 import io
 import system
 import ./config { Name }
-import ./logbook
+import ./logbook { Location }
 import ./proposal
 import ./rule { Table }
 import ./sheets
@@ -15,6 +15,8 @@ claim before logbook.encode(now) {
 }
 
 claim never uses files except [files.read, logbook.update, save_table]
+
+const default_book = "quirks.json"
 
 // Works out which laptops need a workaround, from field reports.
 data Options {
@@ -62,10 +64,10 @@ fn read_sheet<T: Owned, E: Shown>(file: cli.File, parse: fn(Str) -> T fails E) -
   parse(text) catch e { fail BadFile { file: file.text(), why: "{e}" } }
 }
 
-fn add(book_path: Path, files: [cli.File], borrow_limit: Int) -> Text {
+fn add(location: Location, files: [cli.File], borrow_limit: Int) -> Text {
   reports = files.flat_map(file => read_sheet(file, text => sheets.read_reports(text)))
   var added = 0
-  saved = logbook.update(book_path, :start, (edit book) => {
+  saved = logbook.update(location, :start, (edit book) => {
     added = 0  // This closure runs again if the file changes under it.
     for (id, report) in reports {
       if book.evidence.add(id, report) { added += 1 }
@@ -76,8 +78,8 @@ fn add(book_path: Path, files: [cli.File], borrow_limit: Int) -> Text {
   "{summary}\n\n{view.proposal_text(saved, proposal.propose(saved), borrow_limit)}"
 }
 
-fn propose(book_path: Path, out: cli.File?, borrow_limit: Int) -> Text {
-  book = logbook.load(book_path)
+fn propose(location: Location, out: cli.File?, borrow_limit: Int) -> Text {
+  book = logbook.load(location)
   plans = proposal.propose(book)
   if out is some(file) { save_table(file, proposal.table_of(plans)) }
   view.proposal_text(book, plans, borrow_limit)
@@ -102,22 +104,22 @@ fn save_table(file: cli.File, rule_table: Table) {
   })
 }
 
-fn record_shipped(book_path: Path, file: cli.File) -> Text {
+fn record_shipped(location: Location, file: cli.File) -> Text {
   rule_table = read_sheet(file, text => sheets.read_table(text))
   var is_new = false
-  saved = logbook.update(book_path, :start, (edit book) => is_new = book.record_release(rule_table))
+  saved = logbook.update(location, :start, (edit book) => is_new = book.record_release(rule_table))
   view.release_text(saved, is_new)
 }
 
-fn set_inventory(book_path: Path, file: cli.File) -> Text {
+fn set_inventory(location: Location, file: cli.File) -> Text {
   configs = read_sheet(file, text => sheets.read_inventory(text))
-  _ = logbook.update(book_path, :start, (edit book) => book.inventory = configs)
+  _ = logbook.update(location, :start, (edit book) => book.inventory = configs)
   "The inventory has {configs.size.with_noun("configuration", "configurations")}.\n"
 }
 
-fn withdraw(book_path: Path, id: Name, reason: Str) -> Text {
+fn withdraw(location: Location, id: Name, reason: Str) -> Text {
   var is_new = false
-  saved = logbook.update(book_path, :refuse, (edit book) => {
+  saved = logbook.update(location, :refuse, (edit book) => {
     is_new = book.evidence.withdraw(id, reason)
   })
 
@@ -126,14 +128,19 @@ fn withdraw(book_path: Path, id: Name, reason: Str) -> Text {
 }
 
 fn run(options: Options) -> Text {
-  book_path: Path = if options.book is some(file) { file.path() } else { "quirks.json" }
+  location = if options.book is some(file) {
+    Location { path: file.path(), name: file.text() }
+  } else {
+    Location { path: default_book, name: default_book }
+  }
+
   match options.command {
-    :add(files) => add(book_path, files, options.borrow)
-    :propose(flags) => propose(book_path, flags.out, options.borrow)
-    :shipped(file) => record_shipped(book_path, file)
-    :inventory(file) => set_inventory(book_path, file)
-    :withdraw(id, flags) => withdraw(book_path, id, flags.reason)
-    :harms => view.harms_text(logbook.load(book_path))
+    :add(files) => add(location, files, options.borrow)
+    :propose(flags) => propose(location, flags.out, options.borrow)
+    :shipped(file) => record_shipped(location, file)
+    :inventory(file) => set_inventory(location, file)
+    :withdraw(id, flags) => withdraw(location, id, flags.reason)
+    :harms => view.harms_text(logbook.load(location))
   }
 }
 

@@ -22,10 +22,18 @@ fn with_tool(scene: fn()) {
   })
 }
 
-// Returns what a command prints, and expects it to succeed.
+fn start_notice(book: Str) -> Text {
+  "quirks: Started a new logbook, {book}. It has no earlier reports.\n"
+}
+
+// Returns what a command prints. Expects it to succeed, and to say nothing on standard error unless
+// it starts the logbook.
 fn output_of(arguments: Str) -> Text {
+  book = if arguments.words().list() is ["--book", named, ..] { named } else { "quirks.json" }
+  was_missing = read_file(book) is none
   outcome = run_command(arguments)
-  expect (outcome.exit_code, outcome.stderr) == (0, "")
+  notice: Text = if was_missing and read_file(book) is not none { start_notice(book) } else { "" }
+  expect (outcome.exit_code, outcome.stderr) == (0, notice)
   outcome.stdout
 }
 
@@ -470,6 +478,33 @@ test "a command that can't start a logbook names a missing one, and creates noth
     book = each("quirks.json", "./rael.json", "my book.json", "elsewhere/real.json")
     expect_refusal("--book '{book}' {command.arguments}", "\"{book}\": no such file or folder")
     expect main_host().edit_disk(disk => copy disk.files) == before
+  })
+}
+
+test "the run that starts a logbook says so, with its name as it was given" with scenarios {
+  with_tool(() => {
+    write_file("books/notes.txt", "")
+    command = each(Sample.all.filter(sample => sample.may_start))
+    book =
+      each("quirks.json", "./Other.json", "Zoë book.json", "books/./a.json", "/here/books/../b")
+    first = run_command("--book '{book}' {command.arguments}")
+    expect (first.exit_code, first.stderr) == (0, start_notice(book))
+
+    again = run_command("--book '{book}' {command.arguments}")
+    expect (again.exit_code, again.stderr) == (0, "")
+  })
+}
+
+test "a run that's refused doesn't say that it started a logbook" with scenarios {
+  with_tool(() => {
+    write_file("clash.csv", reports(["r1,psr,a,p,b,1,harmed"]))
+    expect_refusal(
+      "add first.csv clash.csv",
+      "report r1 already says something else (psr on a / p / b / 1: helped), "
+        + "so this one needs its own id",
+    )
+    main_host().edit_disk(disk => { disk.free_bytes = 0 })
+    expect_refusal("add first.csv", "\"quirks.json\": the disk is full")
   })
 }
 

@@ -24,6 +24,7 @@ r1,psr,a,p,b,1,helped
 END
 expect_exit 0 "$PROGRAM" add reports.csv
 expect_text out 'Added 1 report '
+expect_text err 'quirks: Started a new logbook, quirks.json. It has no earlier reports.'
 expect_exit 0 "$PROGRAM" add reports.csv
 expect_text out 'Added 0 reports'
 
@@ -41,12 +42,13 @@ ln -s backup.json link.csv
 expect_exit 1 "$PROGRAM" propose --out link.csv
 cmp quirks.json backup.json
 
-# Runs that add to one logbook at the same time lose nothing.
+# Runs that add to one logbook at the same time lose nothing, and only one of them starts it.
 for n in 1 2 3 4 5 6 7 8; do
   printf 'id,workaround,model,panel,board,firmware,outcome\nh%s,psr,a,p,b,%s,harmed\n' $n $n > $n.csv
-  "$PROGRAM" --book tables/shared.json add $n.csv > /dev/null &
+  "$PROGRAM" --book tables/shared.json add $n.csv > /dev/null 2>> notices &
 done
 wait
+echo 'quirks: Started a new logbook, tables/shared.json. It has no earlier reports.' | diff - notices
 expect_exit 0 "$PROGRAM" harms --book tables/shared.json
 expect_text out 'Reports of harm: 8'
 
@@ -56,6 +58,8 @@ expect_text err 'no such file or folder'
 if [ -w /dev/full ]; then
   expect_exit 3 sh -c '"$PROGRAM" propose > /dev/full'
   expect_text err 'the output is incomplete'
+  expect_exit 3 sh -c '"$PROGRAM" --book fresh.json add reports.csv > /dev/full'
+  expect_text err 'Started a new logbook, fresh.json.'
 fi
 
 expect_exit 0 "$PROGRAM" --help
