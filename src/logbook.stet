@@ -53,7 +53,16 @@ pub fn Logbook.mentioned(self) -> List<Config> {
   claim result.all_distinct(config => config)
 
   var configs = Set.of(@inventory)
-  for _, report in @evidence.reports { configs.add(report.config) }
+  for _, report in @evidence.reports {
+    invariant every config in configs { is_mentioned(self, config) }
+    invariant every config in @inventory { configs.has(config) }
+    invariant every done, earlier in @evidence.reports {
+      _rest.has(done) or configs.has(earlier.config)
+    }
+
+    configs.add(report.config)
+  }
+
   configs.keys().sorted()
 }
 
