@@ -25,9 +25,8 @@
 ## Other rules
 - One bad row, or an id that's already used for a different report, keeps all of that run's files out.
 - A file with a second header, as when two have been joined, is refused.
-- A model, panel, board or firmware with a `*` among other characters makes a bad row. An id or a
-  workaround's name may have one. In an older logbook such names are plain names, and `--out` may
-  replace a table that has them.
+- An id or a workaround's name may have a `*` among other characters. `--out` may replace an earlier
+  table whose hardware or firmware has one.
 - Every report needs an id. Ids are shared by all workarounds, and are compared as names are.
 - Harm stands until a person withdraws it. Age, newer firmware and reports of help don't end it.
 - A withdrawal can't be undone, and loading the report again doesn't bring it back. Give it a new id.
@@ -44,15 +43,13 @@
   table leaves out has no shipped rules. The same table twice in a row is one release.
 - The known configurations are the inventory's, and those in standing reports on any workaround.
   Only they count in cutting a rule or choosing laptops to borrow.
-- The list of changes also covers the configurations of withdrawn reports on any workaround. Its
-  EVIDENCE is `withdrawn` where a configuration has reports on this workaround and all are withdrawn.
+- A configuration that has reports only on other workarounds is listed as `untested`, even if those
+  were withdrawn.
 - Laptops to borrow are ranked: gets the workaround beside a harmed neighbor, would gain it, would lose
   it, is without it between help and harm, is without it beside help, has it already. A neighbor
   differs in one field. Within a rank, those that need no flashing come first, and then those with more
   confirmed or harmed neighbors.
 - A known laptop may be suggested with the next or previous firmware seen on its model and board. Each
   combination of hardware is suggested once for a workaround.
-- `add`, `shipped` and `inventory` start a missing logbook, and the other commands fail. A damaged one
-  is never replaced.
-- A run that starts a logbook says so on standard error, with its name as it was given. A run that's
-  refused, or finds a logbook, doesn't.
+- A damaged logbook is never replaced.
+- The line about a new logbook has its name as it was given. A run that's refused doesn't write it.
