@@ -66,7 +66,7 @@ numbers, so 1.9 is before 1.10. Whatever applies the table has to match in the s
 
 There are no other patterns, so a file is refused if a model, panel, board or firmware has a `*` among
 other characters, as `aster*` does. In a logbook from an earlier version such names stay plain names.
-To be rid of one, withdraw its report, or record a corrected table or inventory.
+To keep one out of the proposed rules, withdraw its report, or record a corrected table or inventory.
 
 **Spell each revision one way.** 1.4, 1.04, 1.4.0 and v1.4 are four different revisions, so harm that's
 reported on one spelling doesn't protect another.
