@@ -1,11 +1,15 @@
 # Notes
 
 ## Open questions
-- **Does anything but `*` look like a pattern?** It's taken not to, so `aster?`, `k[78]` and a firmware
-  cell of `1.2..1.6` are plain names. They should be refused too if whatever applies the table reads
-  them as patterns.
-- **Should a proposal point out an older logbook's names that have a `*`?** It doesn't, since they stay
-  plain names. So `--out` can save a table that has one, which `shipped` then refuses.
+- **What if a rule would have the same six cells as another, but other exceptions?** A saved table would
+  merge the two, and laptops would lose the workaround. So a rule isn't stretched or joined into the cells
+  of one that it can't replace, even if that would save the most. A part of a cut rule has no exceptions,
+  so it replaces a rule with its cells. No laptop gains by that, but the table loses those exceptions.
+- **Is a rule `narrowed` if it gains an exception and is then stretched?** It's taken not to be, since it
+  reaches laptops that it didn't. It's `new`, as a part of a cut rule is when that's stretched.
+- **Should an exception that was written by hand stay closed for good?** It doesn't. One confirmed
+  configuration opens all of it. It can also open once a joined rule carries it, if that rule's wider
+  cells take in a confirmed configuration, and it's forgotten once its rule has left the shipped table.
 
 ## Rules that must always hold
 1. No proposed rule matches a configuration with a standing report of harm.
@@ -13,14 +17,17 @@
 3. A configuration with opposite reports always goes to a person. The reports are never outvoted.
 4. A report that's loaded twice counts once.
 5. No report, withdrawal or release is ever lost or rewritten, even by a crash or by two runs at once.
-6. A shipped rule that harms nobody is never narrowed or dropped, and a shipped table that fits the
-   evidence is proposed again unchanged.
+6. A shipped rule that harms nobody is never narrowed or dropped. Without `--exceptions`, a shipped table
+   that fits the evidence is proposed again unchanged.
 7. No rule reaches past what has shipped without enough evidence.
 8. A configuration with a standing report of no effect never gains the workaround.
 9. Every laptop that's in the inventory or was ever reported on is listed if its treatment would change.
 10. A file never brings in hardware or firmware that could be read as a pattern, apart from a rule's
     lone `*`.
 11. A withdrawn report never counts as evidence.
+12. No laptop that a closed exception keeps out gains the workaround.
+13. Joining never takes the workaround from a laptop, and never gives it to one with standing harm.
+14. A saved table, read back, treats every laptop as the proposal said.
 
 ## Other rules
 - One bad row, or an id that's already used for a different report, keeps all of that run's files out.
@@ -34,11 +41,28 @@
   reason to narrow a rule.
 - "No effect" stops a rule from widening onto a configuration, unless a shipped rule matches it already.
 - A new rule always names some hardware. One that names only a panel has one revision or all of them.
-- A rule that harms is cut so that its confirmed configurations need the fewest rules, and then so
+- A rule that's cut is cut so that its confirmed configurations need the fewest rules, and then so
   that the fewest fields close and the fewest known configurations lose the workaround, and last into the
   fewest parts. Its firmware is cut only where it names a model or a board, so it may come to name the
   only one that's known. Parts with no known configuration are dropped, and so are those with harm and
   nothing confirmed.
+- To choose exceptions, each configuration to keep out offers five kinds: its board; its model; its panel;
+  all three; and all three with its run of revisions to keep out. Any confirmed revision of that hardware
+  breaks a run. An offer is skipped if it would take a confirmed configuration from the rule. The one that
+  keeps out the most that remain is taken, then the earlier kind, then the first in table order, and so on.
+- When a rule gains exceptions, any that lies inside another is left out, even one that has shipped.
+  Otherwise they stay as they were written, also when the rule is stretched.
+- A rule that gains exceptions stays even if it's inside another, unless a joined or wider rule replaces it.
+- One rule is wholly inside another if its cells are, and if what each of the other's exceptions takes
+  from those cells lies inside a single exception of its own.
+- A wider rule that would reach into a closed exception is passed over, and isn't trimmed to fit. A shipped
+  rule that reaches into another's closed exception stays, but isn't stretched.
+- A joined rule's firmware spans all that's confirmed on its hardware. It starts with each closed exception
+  as that was written, and what those keep out doesn't count as its evidence.
+- Of joined rules, the one that saves the most is taken first, then the one with the fewest `*`, and then
+  the first in table order.
+- `harms` names a rule only if it matched, exceptions included. Rules that differ only in their exceptions
+  are listed as one.
 - `shipped` records a fact, so it accepts a table that matches harm, and warns. A workaround that the
   table leaves out has no shipped rules. The same table twice in a row is one release.
 - The known configurations are the inventory's, and those in standing reports on any workaround.
