@@ -86,7 +86,7 @@ fn reflashed(known: [Config]) -> List<Config> {
 // For each configuration and each field, the rule that matches its neighbors in that field.
 fn neighborhoods(configs: [Config]) -> List<Rule> {
   configs.flat_map(config => {
-    Rule { hardware, firmware } = Rule.exactly(config)
+    Rule { hardware, firmware, .. } = Rule.exactly(config)
     [
       Rule { hardware: Pattern { ..hardware, model: none }, firmware },
       Rule { hardware: Pattern { ..hardware, panel: none }, firmware },

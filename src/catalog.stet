@@ -32,7 +32,7 @@ pub fn Catalog.match_counts(self, rules: [Rule]) -> List<Int> {
 
     for at in positions[start..] {
       if not rule.firmware.has(@configs[at].firmware) { break }
-      counts[at] += times
+      if not rule.excepts(@configs[at]) { counts[at] += times }
     }
   }
 

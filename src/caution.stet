@@ -1,7 +1,7 @@
 // What it means for a rule to have enough evidence, as step 4 in README.md says. Only claims use
 // this. It shares no code or numbers with the widening, so that one slip can't change both.
 import ./config { Config, Revision }
-import ./rule { Pattern, Rule, Span, applies, is_inside }
+import ./rule { Pattern, Region, Rule, Span, applies, cells_of, is_inside, is_no_wider }
 
 // A rule either stays inside one that has shipped, or goes no further than the evidence.
 pub spec fn is_cautious(rule: Rule, confirmed: [Config], shipped: [Rule]) -> Bool {
@@ -46,13 +46,19 @@ pub spec fn have_three<T: Exact + Equal>(configs: [Config], field: fn(Config) ->
 // Each end of the firmware was confirmed on the rule's hardware, or goes no further than a shipped
 // rule for that hardware does. Only a rule that names just a panel may take in all firmware.
 pub spec fn has_known_ends(rule: Rule, confirmed: [Config], shipped: [Rule]) -> Bool {
-  Rule { hardware, firmware } = rule
+  Rule { hardware, firmware, .. } = rule
   is_first_known = was_confirmed(hardware, firmware.first, confirmed) or any earlier in shipped {
-    is_inside(rule, Rule { ..earlier, firmware: Span { ..earlier.firmware, last: none } })
+    is_no_wider(cells_of(rule), Region {
+      hardware: earlier.hardware,
+      firmware: Span { ..earlier.firmware, last: none },
+    })
   }
 
   is_last_known = was_confirmed(hardware, firmware.last, confirmed) or any earlier in shipped {
-    is_inside(rule, Rule { ..earlier, firmware: Span { ..earlier.firmware, first: none } })
+    is_no_wider(cells_of(rule), Region {
+      hardware: earlier.hardware,
+      firmware: Span { ..earlier.firmware, first: none },
+    })
   }
 
   (is_first_known and is_last_known) or takes_all_firmware(rule)

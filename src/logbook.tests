@@ -54,8 +54,15 @@ test "a logbook reads back as it was saved, whatever was typed" (typed: [Text; 6
 
   _ = book.evidence.withdraw(names[4], reason)
   _ = book.record_release(Map.of_pairs([
-    (names[5], [Rule.exactly(config)] + rules_of("* p * 2..*")),
+    (names[5], [Rule.exactly(config)] + rules_of("* p * 2..*, a * * * but * q * * but a p b *..3")),
   ]))
   _ = book.record_release(Table())
   expect decode(encode(book)) == book
+}
+
+test "a logbook mentions exceptions only if a rule has one" {
+  for (rules, has_one) in [("* p * *", false), ("* p * * but a * * *", true)] {
+    book = Logbook { evidence: Evidence.new(), releases: [psr_table(rules)] }
+    expect encode(book).contains("exceptions") == has_one
+  }
 }

@@ -208,7 +208,7 @@ fn in_order(rules: [Rule]) -> List<Rule> {
   claim is_permutation(result, rules)
   claim every config: Config { covers(result, config) == covers(rules, config) }
 
-  rules.sorted_by(rule => rule.sort_key())
+  rules.sorted_by(rule => rule.region().sort_key())
 }
 
 // Keeps the rules that harm nobody, and narrows the others.

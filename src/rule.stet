@@ -8,10 +8,18 @@ pub data Pattern { model: Name?, panel: Name?, board: Name? }
 // The firmware from `first` to `last`, including both. An end that's none has no limit.
 pub data Span { first: Revision?, last: Revision? }
 
-pub data Rule { hardware: Pattern, firmware: Span }
+// All the configurations that have this hardware and firmware.
+pub data Region { hardware: Pattern, firmware: Span }
+
+// The hardware and the firmware are the rule's cells. It matches what they do, apart from what's in
+// any of its exceptions. Those are in table order.
+pub data Rule { hardware: Pattern, firmware: Span, exceptions: List<Region> = [] }
 
 pub Span is Json
-pub Rule is Json
+pub Region is Json
+
+// An earlier version refuses a logbook that mentions exceptions, and can still open any other.
+pub Rule is Json { omits_defaults = true }
 
 // The rules of each workaround.
 pub type Table = Map<Name, List<Rule>>
@@ -33,11 +41,20 @@ pub fn Rule.exactly(config: Config) -> Rule {
 
 // What a rule means. The claims about proposals are stated with this, and not with `matches`.
 pub spec fn applies(rule: Rule, config: Config) -> Bool {
-  if rule.hardware.model is some(model) and config.model != model { return false }
-  if rule.hardware.panel is some(panel) and config.panel != panel { return false }
-  if rule.hardware.board is some(board) and config.board != board { return false }
-  if rule.firmware.first is some(first) and config.firmware < first { return false }
-  if rule.firmware.last is some(last) and config.firmware > last { return false }
+  is_in(cells_of(rule), config)
+    and not any exception in rule.exceptions { is_in(exception, config) }
+}
+
+pub spec fn cells_of(rule: Rule) -> Region {
+  Region { hardware: rule.hardware, firmware: rule.firmware }
+}
+
+pub spec fn is_in(region: Region, config: Config) -> Bool {
+  if region.hardware.model is some(model) and config.model != model { return false }
+  if region.hardware.panel is some(panel) and config.panel != panel { return false }
+  if region.hardware.board is some(board) and config.board != board { return false }
+  if region.firmware.first is some(first) and config.firmware < first { return false }
+  if region.firmware.last is some(last) and config.firmware > last { return false }
   true
 }
 
@@ -45,10 +62,24 @@ pub spec fn covers(rules: [Rule], config: Config) -> Bool {
   any rule in rules { applies(rule, config) }
 }
 
-// Whether the part is no wider than the whole in any field.
+// Whether the part's cells are inside the whole's, and it matches nothing that the whole keeps out.
 pub spec fn is_inside(part: Rule, whole: Rule) -> Bool {
   claim if result {
     every config: Config { not applies(part, config) or applies(whole, config) }
+  }
+
+  is_no_wider(cells_of(part), cells_of(whole))
+    and every exception in whole.exceptions { stays_out(part, exception) }
+}
+
+pub spec fn stays_out(rule: Rule, region: Region) -> Bool {
+  every config: Config { not (applies(rule, config) and is_in(region, config)) }
+}
+
+// Whether the part is no wider than the whole in any field.
+pub spec fn is_no_wider(part: Region, whole: Region) -> Bool {
+  claim if result {
+    every config: Config { not is_in(part, config) or is_in(whole, config) }
   }
 
   if whole.hardware.model is not none and part.hardware.model != whole.hardware.model {
@@ -83,8 +114,21 @@ pub proof fn inside_is_transitive(part: Rule, middle: Rule, whole: Rule) {
 pub fn Rule.matches(self, config: Config) -> Bool {
   claim result == applies(self, config)
 
+  @hardware.matches(config) and @firmware.has(config.firmware) and not @excepts(config)
+}
+
+pub fn Rule.excepts(self, config: Config) -> Bool {
+  @exceptions.any(exception => exception.has(config))
+}
+
+pub fn Region.has(self, config: Config) -> Bool {
+  claim result == is_in(self, config)
+
   @hardware.matches(config) and @firmware.has(config.firmware)
 }
+
+// The rule's cells, without its exceptions.
+pub fn Rule.region(self) -> Region { Region { hardware: @hardware, firmware: @firmware } }
 
 pub fn Pattern.only(config: Config) -> Pattern {
   Pattern { model: config.model, panel: config.panel, board: config.board }
@@ -114,14 +158,81 @@ pub fn Rule.avoids(self, configs: [Config]) -> Bool {
 
 // Whether this matches all that the other rule does.
 pub fn Rule.includes(self, other: Rule) -> Bool {
-  claim result == is_inside(other, self)
+  claim if result { is_inside(other, self) }
+  claim if @exceptions.is_empty() { result == is_inside(other, self) }
 
-  (@hardware.model is none or @hardware.model == other.hardware.model)
-    and (@hardware.panel is none or @hardware.panel == other.hardware.panel)
-    and (@hardware.board is none or @hardware.board == other.hardware.board)
-    and (@firmware.first is not some(first)
-      or (other.firmware.first is some(inner) and first <= inner))
-    and (@firmware.last is not some(last) or (other.firmware.last is some(inner) and inner <= last))
+  @hardware.includes(other.hardware)
+    and @firmware.includes(other.firmware)
+    and not @exceptions.any(exception => other.reaches_into(exception))
+}
+
+// Whether the cells share something with the region that no single exception keeps out.
+pub fn Rule.reaches_into(self, region: Region) -> Bool {
+  claim result or stays_out(self, region)
+
+  @overlap(region) is some(shared) and not @exceptions.any(exception => exception.includes(shared))
+}
+
+// What's both in the rule's cells and in the region, or none if nothing is.
+pub fn Rule.overlap(self, region: Region) -> Region? {
+  claim every config: Config {
+    (result is some(shared) and is_in(shared, config))
+      == (is_in(cells_of(self), config) and is_in(region, config))
+  }
+
+  Region {
+    hardware: try @hardware.overlap(region.hardware),
+    firmware: try @firmware.overlap(region.firmware),
+  }
+}
+
+fn Pattern.overlap(self, other: Pattern) -> Pattern? {
+  if differ(@model, other.model) or differ(@panel, other.panel) or differ(@board, other.board) {
+    return none
+  }
+
+  Pattern {
+    model: @model else other.model,
+    panel: @panel else other.panel,
+    board: @board else other.board,
+  }
+}
+
+fn differ(a: Name?, b: Name?) -> Bool { a is not none and b is not none and a != b }
+
+fn Span.overlap(self, other: Span) -> Span? {
+  shared = Span {
+    first: if @starts_by(other) { other.first } else { @first },
+    last: if @lasts_through(other) { other.last } else { @last },
+  }
+
+  if shared.is_backward() { none } else { shared }
+}
+
+pub fn Span.is_backward(self) -> Bool {
+  @first is some(first) and @last is some(last) and first > last
+}
+
+pub fn Region.includes(self, other: Region) -> Bool {
+  claim result == is_no_wider(other, self)
+
+  @hardware.includes(other.hardware) and @firmware.includes(other.firmware)
+}
+
+fn Pattern.includes(self, other: Pattern) -> Bool {
+  (@model is none or @model == other.model)
+    and (@panel is none or @panel == other.panel)
+    and (@board is none or @board == other.board)
+}
+
+fn Span.includes(self, other: Span) -> Bool { @starts_by(other) and @lasts_through(other) }
+
+fn Span.starts_by(self, other: Span) -> Bool {
+  @first is not some(first) or (other.first is some(inner) and first <= inner)
+}
+
+fn Span.lasts_through(self, other: Span) -> Bool {
+  @last is not some(last) or (other.last is some(inner) and inner <= last)
 }
 
 pub fn Rule.open_field_count(self) -> Int {
@@ -173,8 +284,8 @@ pub fn Pattern.all_for(config: Config) -> List<Pattern> {
   ]
 }
 
-// By hardware, and then by firmware. What's open comes first.
-pub fn Rule.sort_key(self) -> (List<Text>, List<Revision>, List<Revision>) {
+// Table order is by hardware, and then by firmware. What's open comes first.
+pub fn Region.sort_key(self) -> (List<Text>, List<Revision>, List<Revision>) {
   hardware = [@hardware.model, @hardware.panel, @hardware.board].map(name => cell(name))
   (hardware, listed(@firmware.first), listed(@firmware.last))
 }
@@ -184,7 +295,7 @@ fn listed(end: Revision?) -> List<Revision> {
 }
 
 // Returns the model, the panel, the board and the firmware, for a person to read.
-pub fn Rule.cells(self) -> List<Text> {
+pub fn Region.cells(self) -> List<Text> {
   [cell(@hardware.model), cell(@hardware.panel), cell(@hardware.board), "{@firmware}"]
 }
 
@@ -192,7 +303,7 @@ pub fn cell<T: Shown>(value: T?) -> Text {
   if value is some(named) { "{named}" } else { wildcard }
 }
 
-Rule is Shown {
+Region is Shown {
   fn text(self) -> Text { @cells().join(" / ") }
 }
 

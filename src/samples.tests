@@ -1,7 +1,7 @@
 // Short ways to write values in tests.
 import ./config { Config, Name, Revision }
 import ./evidence { Evidence, Outcome, Report }
-import ./rule { Pattern, Rule, Span }
+import ./rule { Pattern, Region, Rule, Span }
 
 pub fn name(text: Str) -> Name { Name.read(text) else panic("that's not a name") }
 
@@ -24,13 +24,27 @@ pub fn report(outcome: Outcome, config: Str) -> Report {
 }
 
 // Reads "MODEL PANEL BOARD FIRMWARE", where any of them may be *, and the last may be FIRST..LAST.
-pub fn rule_of(text: Str) -> Rule {
+pub fn region_of(text: Str) -> Region {
   [model, panel, board, firmware] = text.words().list() else panic("that's not four words")
   (first, last) = firmware.cut_text("..")
-  Rule {
+  Region {
     hardware: Pattern { model: Name.read(model), panel: Name.read(panel), board: Name.read(board) },
     firmware: Span { first: Revision.read(first), last: Revision.read(last else first) },
   }
+}
+
+// Reads a rule's cells, and then each exception after the word "but".
+pub fn rule_of(text: Str) -> Rule {
+  regions = text.split_text(" but ").map(part => region_of(part))
+  Rule {
+    hardware: regions[0].hardware,
+    firmware: regions[0].firmware,
+    exceptions: copy regions[1..],
+  }
+}
+
+pub fn rule_text(rule: Rule) -> Text {
+  ([rule.region()] + rule.exceptions).map(region => region.cells().join(" ")).join(" but ")
 }
 
 // Gives the reports the ids r1, r2 and so on.
@@ -43,6 +57,6 @@ pub fn evidence_of(reports: [Report]) -> Evidence {
 // These read and write lists that have commas between their items.
 pub fn laptops(list: Str) -> List<Config> { items(list).map(text => laptop(text)) }
 pub fn rules_of(list: Str) -> List<Rule> { items(list).map(text => rule_of(text)) }
-pub fn rules_text(rules: [Rule]) -> Text { rules.map(rule => rule.cells().join(" ")).join(", ") }
+pub fn rules_text(rules: [Rule]) -> Text { rules.map(rule => rule_text(rule)).join(", ") }
 
 fn items(list: Str) -> List<Str> { list.split(',').filter(item => not item.is_blank()) }

@@ -2,7 +2,7 @@
 import csv
 import ./config { Config, Name, Revision, wildcard }
 import ./evidence { Outcome, Report }
-import ./rule { Pattern, Rule, Span, Table, cell }
+import ./rule { Pattern, Region, Rule, Span, Table, cell }
 
 // Hardware and firmware as a file may give them, with nothing that looks like a pattern.
 type PlainName = Name where not it.has_star(), "must not have a * among other characters"
@@ -101,14 +101,14 @@ RuleCell is FromText {
   }
 }
 
-pub data BackwardSpan { rule: Rule }
+pub data BackwardSpan { region: Region }
 
 BackwardSpan is Shown {
-  fn text(self) -> Text { "the firmware runs backward in {@rule}" }
+  fn text(self) -> Text { "the firmware runs backward in {@region}" }
 }
 
 spec fn is_plain_rule(rule: Rule) -> Bool {
-  Rule { hardware, firmware } = rule
+  Rule { hardware, firmware, .. } = rule
   (every name in [hardware.model, hardware.panel, hardware.board] { name?.has_star() != true })
     and every end in [firmware.first, firmware.last] { end?.has_star() != true }
 }
@@ -148,12 +148,12 @@ fn read_rules<Cell: csv.Csv + Owned>(text: Str, name_in: fn(Cell) -> Name?) -> T
     }
 
     rule = Rule { hardware, firmware: Span { first, last } }
-    if first is some(low) and last is some(high) and low > high { fail BackwardSpan { rule } }
+    if rule.firmware.is_backward() { fail BackwardSpan { region: rule.region() } }
     rules_by_workaround.get_or_insert(row.workaround, Set()).add(rule)
   }
 
   Map.of_pairs(rules_by_workaround.map((workaround, rules) => {
-    (workaround, rules.keys().sorted_by(rule => rule.sort_key()))
+    (workaround, rules.keys().sorted_by(rule => rule.region().sort_key()))
   }))
 }
 

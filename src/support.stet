@@ -11,7 +11,7 @@ const needed_per_open_field = 3
 pub fn is_supported(rule: Rule, confirmed: [Config]) -> Bool {
   claim if result { is_backed(rule, confirmed) }
 
-  Rule { hardware, firmware } = rule
+  Rule { hardware, firmware, .. } = rule
   if not hardware.has_own_firmware()
       and (hardware.panel is none or firmware.first != firmware.last) {
     return false

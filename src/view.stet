@@ -6,7 +6,7 @@ import ./evidence { Evidence, Outcome, Report }
 import ./findings { Findings }
 import ./logbook { Logbook }
 import ./proposal { Plan }
-import ./rule { Rule, rules_in, treats }
+import ./rule { Region, Rule, rules_in, treats }
 
 pub fn proposal_text(book: Logbook, plans: Map<Name, Plan>, borrow_limit: Int) -> Text {
   if plans.is_empty() { return "There are no workarounds yet.\n" }
@@ -71,15 +71,17 @@ pub fn harms_text(book: Logbook) -> Text {
 
 // A report may come in long after the release that did the harm, so every release is searched.
 fn shipped_to(book: Logbook, report: Report) -> Text {
-  var releases = Map<Rule, List<Text>>()
+  var releases = Map<Region, List<Text>>()
   for index, release in book.releases {
     for rule in rules_in(release, report.workaround) {
-      if rule.matches(report.config) { releases.get_or_insert(rule, []).push("{index + 1}") }
+      if rule.matches(report.config) {
+        releases.get_or_insert(rule.region(), []).push("{index + 1}")
+      }
     }
   }
 
   if releases.is_empty() { return "none" }
-  releases.map((rule, numbers) => "{rule} in release {numbers.join(", ")}").join("; ")
+  releases.map((region, numbers) => "{region} in release {numbers.join(", ")}").join("; ")
 }
 
 // A table whose rows each begin with a model, a panel, a board and firmware.
@@ -99,7 +101,8 @@ fn config_cells(config: Config) -> List<Text> {
 fn rules_section(plan: Plan) -> Text {
   confirmed = plan.findings.confirmed()
   rows = plan.rules.map(rule => {
-    rule.cells() + ["{confirmed.count(config => rule.matches(config))}", origin(rule, plan.shipped)]
+    rule.region().cells()
+      + ["{confirmed.count(config => rule.matches(config))}", origin(rule, plan.shipped)]
   })
 
   section("Proposed rules", ["CONFIRMED", "CHANGE"], rows)
@@ -121,7 +124,7 @@ fn replaced_section(plan: Plan) -> Text {
       [first, ..] => "harms {first} and {victims.size - 1} more"
     }
 
-    rule.cells() + [why]
+    rule.region().cells() + [why]
   })
 
   section("Shipped rules to remove", ["WHY"], rows)
