@@ -2,6 +2,7 @@
 import ./caution { is_cautious }
 import ./config { Config, Name }
 import ./evidence { Evidence, Report }
+import ./exclude
 import ./findings { Findings, stands }
 import ./logbook { Logbook, is_mentioned }
 import ./narrow
@@ -218,13 +219,18 @@ fn without_harm(shipped: [Rule], known: [Config], findings: Findings) -> List<Ru
     any rule in shipped { is_inside(part, rule) }
   }
 
-  claim every rule in shipped { not spares(rule, findings.harmed) or result.has(rule) }
+  claim every rule in shipped { not spares(rule, findings.harmed) or stays(rule, result) }
   claim if every rule in shipped { spares(rule, findings.harmed) } { result == shipped }
 
   harmed = findings.harmed.keys()
+  confirmed = findings.confirmed()
   kept = shipped.filter(rule => rule.avoids(harmed))
-  parts = shipped
-    .filter(rule => not rule.avoids(harmed))
+  harmful = shipped.filter(rule => not rule.avoids(harmed))
+  excepted = harmful
+    .filter(rule => rule.has_exceptions())
+    .filter_map(rule => exclude.keep_out(rule, harmed, confirmed))
+  parts = harmful
+    .filter(rule => not rule.has_exceptions())
     .flat_map(rule => narrow.around_harm(rule, known, findings))
 
   prove every part in parts {
@@ -233,10 +239,22 @@ fn without_harm(shipped: [Rule], known: [Config], findings: Findings) -> List<Ru
 
   prove every part in kept { shipped.has(part) and is_inside(part, part) }
 
-  // Narrowing only suggests. A part has to pass the same test as a rule that's kept.
-  kept + widest(parts).filter(part => {
-    part.avoids(harmed) and not kept.any(rule => rule.includes(part))
-  })
+  // Narrowing only suggests. What it gives has to pass the same test as a rule that's kept.
+  uncut = kept + excepted.filter(rule => rule.avoids(harmed))
+  with_parts(uncut, widest(parts).filter(part => part.avoids(harmed)))
+}
+
+// Adds the parts that no rule includes already. A part has no exceptions, so it takes the place of
+// a rule that it would clash with.
+fn with_parts(rules: [Rule], parts: [Rule]) -> List<Rule> {
+  needed = parts.filter(part => not rules.any(rule => rule.includes(part)))
+  rules.filter(rule => not (rule.has_exceptions() and needed.any(part => part.clashes_with(rule))))
+    + needed
+}
+
+spec fn stays(rule: Rule, rules: [Rule]) -> Bool {
+  rules.has(rule)
+    or (not rule.exceptions.is_empty() and any wider in rules { is_inside(rule, wider) })
 }
 
 spec fn spares(rule: Rule, harmed: Set<Config>) -> Bool {

@@ -85,3 +85,16 @@ test "rules are listed by hardware, and then in the order of their firmware" {
   rules = psr_plan(Evidence.new(), ["a p b 1.10", "a p b 1.9", "a p b *..1", "* q b 2"]).rules
   expect rules_text(rules) == "* q b 2, a p b *..1, a p b 1.9, a p b 1.10"
 }
+
+test "a shipped rule with exceptions gains more in place of being cut" {
+  evidence = evidence_of([report(:harmed, "a p x 1"), report(:helped, "a p b 1")])
+  expect rules_text(psr_plan(evidence, ["* p * * but c * * *"]).rules)
+    == "* p * * but * * x * but c * * *"
+  expect rules_text(psr_plan(evidence, ["* p * * but * * x *"]).rules) == "* p * * but * * x *"
+  expect rules_text(psr_plan(evidence, ["* * x * but c * * *"]).rules) == "a p b 1"
+}
+
+test "a part of a cut rule takes the place of a rule with its cells" {
+  evidence = evidence_of([report(:harmed, "a q b 1"), report(:helped, "a p b 1")])
+  expect rules_text(psr_plan(evidence, ["a * * *", "a p * * but * * x *"]).rules) == "a p * *"
+}

@@ -127,6 +127,13 @@ pub fn Region.has(self, config: Config) -> Bool {
   @hardware.matches(config) and @firmware.has(config.firmware)
 }
 
+pub fn Rule.has_exceptions(self) -> Bool { not @exceptions.is_empty() }
+
+// A saved table can't hold both, since rows with the same cells are read back as one rule.
+pub fn Rule.clashes_with(self, other: Rule) -> Bool {
+  @hardware == other.hardware and @firmware == other.firmware and @exceptions != other.exceptions
+}
+
 // The rule's cells, without its exceptions.
 pub fn Rule.region(self) -> Region { Region { hardware: @hardware, firmware: @firmware } }
 
