@@ -4,9 +4,10 @@ import ./config { Config, Name }
 import ./evidence { Evidence, Report }
 import ./exclude
 import ./findings { Findings, stands }
+import ./limits { Limits, closed_in, keeps_out }
 import ./logbook { Logbook, is_mentioned }
 import ./narrow
-import ./rule { Rule, Table, applies, covers, is_inside, rules_in, treats }
+import ./rule { Rule, Table, applies, covers, is_inside, is_writable, rules_in, treats }
 import ./widen
 
 // The proposal for one workaround.
@@ -25,6 +26,8 @@ pub fn propose(book: Logbook) -> Map<Name, Plan> {
     respects(book.evidence, workaround, plan)
       and plan.shipped == rules_in(book.shipped(), workaround)
       and keeps_harmless_rules(book.evidence, workaround, plan)
+      and keeps_exceptions_closed(book.evidence, workaround, plan)
+      and (not is_writable(plan.shipped) or is_writable(plan.rules))
       and widens_cautiously(book.evidence, workaround, plan)
       and changes_only_if_needed(book.evidence, workaround, plan)
   }
@@ -150,6 +153,23 @@ spec fn keeps_harmless_rules(evidence: Evidence, workaround: Name, plan: Plan) -
   }
 }
 
+// No laptop that a closed exception keeps out gains the workaround.
+spec fn keeps_exceptions_closed(evidence: Evidence, workaround: Name, plan: Plan) -> Bool {
+  every rule in plan.shipped {
+    every exception in rule.exceptions {
+      is_open = any config: Config {
+        keeps_out(rule, exception, config) and is_confirmed(evidence, workaround, config)
+      }
+
+      is_open or every config: Config {
+        not keeps_out(rule, exception, config)
+          or covers(plan.shipped, config)
+          or not covers(plan.rules, config)
+      }
+    }
+  }
+}
+
 // No rule reaches past what has shipped without enough evidence.
 spec fn widens_cautiously(evidence: Evidence, workaround: Name, plan: Plan) -> Bool {
   any confirmed: List<Config> {
@@ -180,6 +200,8 @@ fn plan_for(evidence: Evidence, workaround: Name, shipped: [Rule], known: [Confi
   claim respects(evidence, workaround, result)
   claim result.shipped == shipped
   claim keeps_harmless_rules(evidence, workaround, result)
+  claim keeps_exceptions_closed(evidence, workaround, result)
+  claim if is_writable(shipped) { is_writable(result.rules) }
   claim widens_cautiously(evidence, workaround, result)
   claim changes_only_if_needed(evidence, workaround, result)
 
@@ -191,15 +213,16 @@ fn plan_for(evidence: Evidence, workaround: Name, shipped: [Rule], known: [Confi
   unneeded = findings.no_effect.keys().filter(config => not treats(shipped, config))
   blocked = findings.harmed.keys() + unneeded
   confirmed = findings.confirmed()
-  rules = in_order(widen.cover(safe, confirmed, blocked))
+  limits = Limits { blocked, closed: closed_in(shipped, confirmed) }
+  rules = in_order(widen.cover(safe, confirmed, limits))
   prove every config in confirmed { is_confirmed(evidence, workaround, config) }
   prove every rule in rules { is_cautious(rule, confirmed, safe) }
   prove every rule in rules { is_cautious(rule, confirmed, shipped) } by {
     caution.holds_for_wider(rule, confirmed, safe, shipped)
   }
 
-  prove every config in findings.harmed { blocked.has(config) and not covers(rules, config) }
-  prove every config in findings.no_effect { covers(shipped, config) or blocked.has(config) }
+  prove every config in findings.harmed { limits.blocked.has(config) and not covers(rules, config) }
+  prove every config in findings.no_effect { covers(shipped, config) or limits.blocked.has(config) }
   prove every config: Config { covers(shipped, config) or not covers(safe, config) }
   prove every config in findings.no_effect { covers(shipped, config) or not covers(rules, config) }
   Plan { findings, shipped, rules, conflicts: findings.conflicts() }

@@ -98,3 +98,33 @@ test "a part of a cut rule takes the place of a rule with its cells" {
   evidence = evidence_of([report(:harmed, "a q b 1"), report(:helped, "a p b 1")])
   expect rules_text(psr_plan(evidence, ["a * * *", "a p * * but * * x *"]).rules) == "a p * *"
 }
+
+// The rules that are proposed when all of these laptops were helped.
+fn after_help(helped: Str, shipped: [Str]) -> Text {
+  evidence = evidence_of(helped.split(',').map(config => report(:helped, config)))
+  rules_text(psr_plan(evidence, shipped).rules)
+}
+
+test "no new rule reaches into a closed exception" {
+  helped = "a p x 1, a q x 1, a r x 1"
+  expect after_help(helped, ["* s * * but * * x *"]) == "* s * * but * * x *, {helped}"
+  expect after_help(helped, ["* s * * but * * x 2"]) == "* s * * but * * x 2, a * x 1"
+}
+
+test "a rule is stretched with its exceptions, and never into a closed one" {
+  expect after_help("a p b 5", ["a p b 1..3 but a p b 2"]) == "a p b 1..5 but a p b 2"
+  expect after_help("a p b 5", ["a p b 1", "* p * 3 but a * * *"])
+    == "* p * 3 but a * * *, a p b 1, a p b 5"
+}
+
+test "a confirmed configuration opens its exception, and is covered as any other" {
+  shipped = ["* p * * but * * x *"]
+  expect after_help("a p x 1", shipped) == "* p * * but * * x *, a p x 1"
+  expect after_help("a p x 1, c p x 1, d p x 2", shipped) == "* p * * but * * x *, * p x 1..2"
+  expect after_help("a p b 2", ["a p b 1..3 but a p b 2"]) == "a p b 1..3 but a p b 2, a p b 2"
+}
+
+test "a rule isn't stretched into the cells of one that it can't replace" {
+  shipped = ["a p b 1..3 but a p b 2", "a p b 1..5 but a p b 5"]
+  expect after_help("a p b 5", shipped) == "{shipped.join(", ")}, a p b 5"
+}

@@ -62,6 +62,13 @@ pub spec fn covers(rules: [Rule], config: Config) -> Bool {
   any rule in rules { applies(rule, config) }
 }
 
+// Whether rules that have the same cells are the same, as they are in any table that's been read.
+pub spec fn is_writable(rules: [Rule]) -> Bool {
+  every a in rules {
+    every b in rules { cells_of(a) != cells_of(b) or a.exceptions == b.exceptions }
+  }
+}
+
 // Whether the part's cells are inside the whole's, and it matches nothing that the whole keeps out.
 pub spec fn is_inside(part: Rule, whole: Rule) -> Bool {
   claim if result {
@@ -132,6 +139,11 @@ pub fn Rule.has_exceptions(self) -> Bool { not @exceptions.is_empty() }
 // A saved table can't hold both, since rows with the same cells are read back as one rule.
 pub fn Rule.clashes_with(self, other: Rule) -> Bool {
   @hardware == other.hardware and @firmware == other.firmware and @exceptions != other.exceptions
+}
+
+// Whether this can take the place of each rule that it would clash with.
+pub fn Rule.has_room_in(self, rules: [Rule]) -> Bool {
+  rules.all(rule => not @clashes_with(rule) or @includes(rule))
 }
 
 // The rule's cells, without its exceptions.

@@ -1,19 +1,24 @@
 // Adds to a list of rules until it covers every confirmed configuration.
 import ./caution { has_known_ends, is_backed, is_cautious }
 import ./config { Config }
-import ./rule { Pattern, Rule, applies, covers, treats }
+import ./limits { Limits, forbids, is_within }
+import ./rule { Pattern, Rule, applies, covers, is_writable, treats }
 import ./support { all_stand_alone, stands_alone }
 
-// The rules that are added match nothing that's `blocked`.
-pub fn cover(start: [Rule], confirmed: [Config], blocked: [Config]) -> List<Rule> {
-  proved require every config in confirmed { not blocked.has(config) }
+// The rules that are added keep within the limits.
+pub fn cover(start: [Rule], confirmed: [Config], limits: Limits) -> List<Rule> {
+  proved require every config in confirmed { not forbids(limits, config) }
   claim every config in confirmed { covers(result, config) }
   claim every config: Config { not covers(start, config) or covers(result, config) }
-  claim every config in blocked { covers(start, config) or not covers(result, config) }
+  claim every config: Config {
+    not forbids(limits, config) or covers(start, config) or not covers(result, config)
+  }
+
+  claim if is_writable(start) { is_writable(result) }
   claim every rule in result { is_cautious(rule, confirmed, start) }
   claim if every config in confirmed { covers(start, config) } { result == start }
 
-  candidates = support.candidates(confirmed, blocked)
+  candidates = support.candidates(confirmed, limits.blocked)
   var rules = copy start
   var waiting = confirmed.filter(config => not treats(start, config))
   while waiting.first() is some(config) {
@@ -22,8 +27,8 @@ pub fn cover(start: [Rule], confirmed: [Config], blocked: [Config]) -> List<Rule
     invariant every rule in rules { is_cautious(rule, confirmed, start) }
 
     proof exact_rule_stands_alone(config, confirmed)
-    chosen = stretched_rule(config, rules, confirmed, blocked)
-      else best_new_rule(config, candidates, rules, waiting, blocked)
+    chosen = stretched_rule(config, rules, confirmed, limits)
+      else best_new_rule(config, candidates, rules, waiting, limits)
     prove is_cautious(chosen, confirmed, start)
     waiting.retain(other => not chosen.matches(other))
     absorb(edit rules, chosen)
@@ -39,15 +44,16 @@ fn absorb(edit rules: List<Rule>, wider: Rule) {
   }
 
   claim every rule in rules { rule == wider or (old rules).has(rule) }
+  claim if is_writable(old rules) and wider.has_room_in(old rules) { is_writable(rules) }
 
   rules.retain(rule => not wider.includes(rule))
   rules.push(wider)
 }
 
 // The smallest change is to give more firmware to a rule that already has the hardware.
-fn stretched_rule(config: Config, rules: [Rule], confirmed: [Config], blocked: [Config]) -> Rule? {
+fn stretched_rule(config: Config, rules: [Rule], confirmed: [Config], limits: Limits) -> Rule? {
   claim if result is some(rule) {
-    applies(rule, config) and every other in blocked { not applies(rule, other) }
+    applies(rule, config) and is_within(rule, limits) and rule.has_room_in(rules)
   }
 
   claim if result is some(rule) {
@@ -55,9 +61,13 @@ fn stretched_rule(config: Config, rules: [Rule], confirmed: [Config], blocked: [
   }
 
   rules
-    .filter(rule => rule.hardware.matches(config))
+    .filter(rule => rule.hardware.matches(config) and not rule.excepts(config))
     .map(rule => Rule { ..rule, firmware: rule.firmware.stretched_to(config.firmware) })
-    .filter(rule => rule.avoids(blocked) and support.is_supported(rule, confirmed))
+    .filter(
+      rule => limits.allow(rule)
+        and support.is_supported(rule, confirmed)
+        and rule.has_room_in(rules)
+    )
     .min_by(rule => rule.open_field_count())
 }
 
@@ -98,11 +108,11 @@ fn best_new_rule(
   candidates: Map<Pattern, List<Rule>>,
   rules: [Rule],
   waiting: [Config],
-  blocked: [Config],
+  limits: Limits,
 ) -> Rule {
-  proved require not blocked.has(config)
+  proved require not forbids(limits, config)
   claim applies(result, config)
-  claim every other in blocked { not applies(result, other) }
+  claim is_within(result, limits)
   claim result == Rule.exactly(config) or any _, offered in candidates { offered.has(result) }
 
   var best = Rule.exactly(config), best_gain = 1
@@ -111,7 +121,7 @@ fn best_new_rule(
       if candidate == best or not candidate.matches(config) { continue }
       gain = waiting.count(other => candidate.matches(other))
         + rules.count(rule => candidate.includes(rule))
-      if gain > best_gain and candidate.avoids(blocked) {
+      if gain > best_gain and limits.allow(candidate) {
         best = candidate
         best_gain = gain
       }

@@ -1,7 +1,7 @@
 import ./samples { laptops, rule_of, rules_of, rules_text }
 
 fn covering(confirmed: Str, blocked: Str = "", start: Str = "") -> Text {
-  rules_text(cover(rules_of(start), laptops(confirmed), laptops(blocked)))
+  rules_text(cover(rules_of(start), laptops(confirmed), Limits { blocked: laptops(blocked) }))
 }
 
 test "firmware is filled in between confirmed revisions, and never past them" {
