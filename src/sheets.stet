@@ -2,7 +2,7 @@
 import csv
 import ./config { Config, Name, Revision, wildcard }
 import ./evidence { Outcome, Report }
-import ./rule { Pattern, Region, Rule, Span, Table, cell }
+import ./rule { Pattern, Region, Rule, Span, Table, cell, cells_of }
 
 // Hardware and firmware as a file may give them, with nothing that looks like a pattern.
 type PlainName = Name where not it.has_star(), "must not have a * among other characters"
@@ -84,7 +84,19 @@ data RuleRow<Cell> {
   firmware_to: Cell,
 }
 
+// A table has all of these columns or none, and a row fills all of them or none.
+data ExceptionRow<Cell> {
+  except_model: Cell,
+  except_panel: Cell,
+  except_board: Cell,
+  except_from: Cell,
+  except_to: Cell,
+}
+
 RuleRow<Cell: csv.Csv + Owned> is csv.Csv
+ExceptionRow<Cell: csv.Csv + Owned> is csv.Csv
+
+fn exception_columns() -> List<Text> { csv.column_names<ExceptionRow<RuleCell>>() }
 
 // A blank cell is refused, so that a field is never open by accident.
 type RuleCell { name: Name? }
@@ -107,54 +119,84 @@ BackwardSpan is Shown {
   fn text(self) -> Text { "the firmware runs backward in {@region}" }
 }
 
-spec fn is_plain_rule(rule: Rule) -> Bool {
-  Rule { hardware, firmware, .. } = rule
+spec fn is_plain_region(region: Region) -> Bool {
+  Region { hardware, firmware } = region
   (every name in [hardware.model, hardware.panel, hardware.board] { name?.has_star() != true })
     and every end in [firmware.first, firmware.last] { end?.has_star() != true }
 }
 
-// Neither the order of the rows nor a repeated row makes a difference.
-pub fn read_table(text: Str) -> Table {
-  claim if succeeds {
-    every _, rules in result {
-      every rule in rules { is_plain_rule(rule) }
+spec fn is_plain_table(rule_table: Table) -> Bool {
+  every _, rules in rule_table {
+    every rule in rules {
+      is_plain_region(cells_of(rule))
+        and every exception in rule.exceptions { is_plain_region(exception) }
     }
   }
+}
+
+// Rows with the same workaround and cells are one rule, with all of their exceptions. Neither the
+// order of the rows nor a repeated row makes a difference.
+pub fn read_table(text: Str) -> Table {
+  claim if succeeds { is_plain_table(result) }
 
   read_rules<PlainCell>(text, each_cell => each_cell.name)
 }
 
-fn read_rules<Cell: csv.Csv + Owned>(text: Str, name_in: fn(Cell) -> Name?) -> Table {
+fn read_rules<Cell: csv.Csv + Owned + Copy>(text: Str, name_in: fn(Cell) -> Name?) -> Table {
   claim if succeeds and every value: Cell { name_in(value)?.has_star() != true } {
-    every _, rules in result {
-      every rule in rules { is_plain_rule(rule) }
+    is_plain_table(result)
+  }
+
+  var found = Map<Name, Map<Region, Set<Region>>>()
+  for (row, more) in read_rule_rows<Cell>(text) {
+    region =
+      region_in([row.model, row.panel, row.board, row.firmware_from, row.firmware_to], name_in)
+    edit exceptions = found.get_or_insert(row.workaround, Map()).get_or_insert(region, Set())
+    if more
+        is some(ExceptionRow { except_model, except_panel, except_board, except_from, except_to }) {
+      exceptions.add(
+        region_in([except_model, except_panel, except_board, except_from, except_to], name_in)
+      )
     }
   }
 
-  var rules_by_workaround = Map<Name, Set<Rule>>()
-  for row in read_rows<RuleRow<Cell>>(text) {
-    invariant if every value: Cell { name_in(value)?.has_star() != true } {
-      every _, rules in rules_by_workaround {
-        every rule in rules { is_plain_rule(rule) }
-      }
-    }
+  Map.of_pairs(found.map((workaround, rules) => (workaround, in_order(rules))))
+}
 
-    first = name_in(row.firmware_from).map(name => Revision.named(name))
-    last = name_in(row.firmware_to).map(name => Revision.named(name))
-    hardware = Pattern {
-      model: name_in(row.model),
-      panel: name_in(row.panel),
-      board: name_in(row.board),
-    }
+fn read_rule_rows<Cell: csv.Csv + Owned>(text: Str) -> List<(RuleRow<Cell>, ExceptionRow<Cell>?)> {
+  optional = exception_columns()
+  decode_rows(text, csv.column_names<RuleRow<Cell>>(), optional, reader => {
+    has_exception = optional.any(name => reader.get(name) is some(value) and not value.is_blank())
+    row = reader.decode<RuleRow<Cell>>()
+    (row, if has_exception { some(reader.decode<ExceptionRow<Cell>>()) } else { none })
+  })
+}
 
-    rule = Rule { hardware, firmware: Span { first, last } }
-    if rule.firmware.is_backward() { fail BackwardSpan { region: rule.region() } }
-    rules_by_workaround.get_or_insert(row.workaround, Set()).add(rule)
+fn region_in<Cell>(cells: [Cell; 5], name_in: fn(Cell) -> Name?) -> Region {
+  region = Region {
+    hardware: Pattern {
+      model: name_in(cells[0]),
+      panel: name_in(cells[1]),
+      board: name_in(cells[2]),
+    },
+    firmware: Span {
+      first: name_in(cells[3]).map(name => Revision.named(name)),
+      last: name_in(cells[4]).map(name => Revision.named(name)),
+    },
   }
 
-  Map.of_pairs(rules_by_workaround.map((workaround, rules) => {
-    (workaround, rules.keys().sorted_by(rule => rule.region().sort_key()))
-  }))
+  if region.firmware.is_backward() { fail BackwardSpan { region } }
+  region
+}
+
+fn in_order(exceptions_by_cells: Map<Region, Set<Region>>) -> List<Rule> {
+  rules = exceptions_by_cells.map((region, exceptions) => Rule {
+    hardware: region.hardware,
+    firmware: region.firmware,
+    exceptions: exceptions.keys().sorted_by(exception => exception.sort_key()),
+  })
+
+  rules.sorted_by(rule => rule.region().sort_key())
 }
 
 // Whether this file is a rule table. An earlier one may have names that look like patterns.
@@ -164,25 +206,33 @@ pub fn is_table(contents: [u8]) -> Bool {
   true
 }
 
+// Has a row for each exception, and their columns only if there is one.
 pub fn write_table(rule_table: Table) -> Text {
+  has_exceptions = rule_table.any((_, rules) => rules.any(rule => rule.has_exceptions()))
+  more_columns: List<Text> = if has_exceptions { exception_columns() } else { [] }
+
   var writer = csv.Writer.for_programs(',', line_ending: :lf)
-  writer.write_header<RuleRow<RuleCell>>()
+  writer.write_row(csv.column_names<RuleRow<RuleCell>>() + more_columns)
   for workaround, rules in rule_table {
     for rule in rules {
-      Pattern { model, panel, board } = rule.hardware
-      Span { first, last } = rule.firmware
-      writer.write_row([
-        "{workaround}",
-        cell(model),
-        cell(panel),
-        cell(board),
-        cell(first),
-        cell(last),
-      ])
+      endings = if rule.has_exceptions() {
+        rule.exceptions.map(exception => row_cells(exception))
+      } else {
+        [List.filled(more_columns.size, Text())]
+      }
+
+      for ending in take endings {
+        writer.write_row(["{workaround}"] + row_cells(rule.region()) + ending)
+      }
     }
   }
 
   writer.take_text()
+}
+
+fn row_cells(region: Region) -> List<Text> {
+  Pattern { model, panel, board } = region.hardware
+  [cell(model), cell(panel), cell(board), cell(region.firmware.first), cell(region.firmware.last)]
 }
 
 pub data MissingColumn { name: Text }
@@ -200,29 +250,39 @@ SecondHeader is Shown {
 }
 
 fn read_rows<Row: csv.Csv + Owned>(text: Str) -> List<Row> {
-  columns = csv.column_names<Row>()
-  tidied = with_only_headings(columns, text)
+  decode_rows(text, csv.column_names<Row>(), [], reader => reader.decode<Row>())
+}
+
+// The file has to have the `needed` columns, and all of the `optional` ones if it has any.
+fn decode_rows<Row: Owned>(
+  text: Str,
+  needed: [Text],
+  optional: [Text],
+  decode: fn(csv.Reader) -> Row fails csv.RecordError,
+) -> List<Row> {
+  tidied = with_only_headings(needed, optional, text)
   var reader = csv.named_reader(tidied, ',')
   reader.rename_columns(name => as_heading(name))
 
   var rows = List<Row>()
   while reader.next() {
     // It can't just be skipped, since the rows below it may have their columns in another order.
-    if columns.all(name => reader.row.any(cell => as_heading(cell) == name)) {
+    if needed.all(name => reader.row.any(cell => as_heading(cell) == name)) {
       fail SecondHeader { line: reader.line }
     }
 
     // Spreadsheets leave rows of empty cells behind.
-    if not reader.row.all(cell => cell.is_blank()) { rows.push(reader.decode<Row>()) }
+    if not reader.row.all(cell => cell.is_blank()) { rows.push(decode(reader)) }
   }
 
   rows
 }
 
 // Blanks the names of the other columns, since the reader refuses any name that's repeated.
-fn with_only_headings(columns: [Text], text: Str) -> Text {
+fn with_only_headings(needed: [Text], optional: [Text], text: Str) -> Text {
   var header = csv.reader(text, ',')
   headings = if header.next() { header.row.map(cell => as_heading(cell)) } else { [] }
+  columns = if optional.any(name => headings.has(name)) { needed + optional } else { copy needed }
 
   // This is checked first, so that an empty file or the wrong one isn't taken to have no rows.
   for name in columns {

@@ -59,16 +59,23 @@ test "a rule with a blank cell or backward firmware is refused" {
 }
 
 test "any rule reads back as it was written, unless it looks like a pattern" (
-  cells: [Text; 5],
-  is_open: [Bool; 5],
+  cells: [Text; 10],
+  is_open: [Bool; 10],
+  has_exception: Bool,
 ) {
-  names = List.filled_by(5, i => if is_open[i] { none } else { Name.read(cells[i]) })
-  var first = names[3].map(end => Revision.named(end))
-  var last = names[4].map(end => Revision.named(end))
-  if first is some(low) and last is some(high) and low > high { swap(edit first, edit last) }
-  hardware = Pattern { model: names[0], panel: names[1], board: names[2] }
+  count = if has_exception { 10 } else { 5 }
+  names = List.filled_by(count, i => if is_open[i] { none } else { Name.read(cells[i]) })
+  regions = names.chunks(5).map(five => {
+    var first = five[3].map(end => Revision.named(end))
+    var last = five[4].map(end => Revision.named(end))
+    if first is some(low) and last is some(high) and low > high { swap(edit first, edit last) }
+    hardware = Pattern { model: five[0], panel: five[1], board: five[2] }
+    Region { hardware, firmware: Span { first, last } }
+  })
+
+  Region { hardware, firmware } = regions[0]
   var written = Table()
-  written[name("psr, \"new\"")] = [Rule { hardware, firmware: Span { first, last } }]
+  written[name("psr, \"new\"")] = [Rule { hardware, firmware, exceptions: copy regions[1..] }]
   text = write_table(written)
   expect is_table(text)
   expect read_rules<RuleCell>(text, each_cell => each_cell.name) == written
@@ -79,10 +86,14 @@ test "any rule reads back as it was written, unless it looks like a pattern" (
   }
 }
 
+const wide_columns = "workaround,model,panel,board,firmware_from,firmware_to,"
+  + "except_model,except_panel,except_board,except_from,except_to"
+
 table Sheet | columns: Str                                       | row: Str {
   reports   | "id,workaround,model,panel,board,firmware,outcome" | "r1,psr,a,p,b,1,helped"
   inventory | "model,panel,board,firmware"                       | "a,p,b,1"
   rules     | "workaround,model,panel,board,firmware_from,firmware_to" | "psr,a,p,b,1,2"
+  excepting | wide_columns                                       | "psr,a,*,b,1,2,*,p,*,1,1"
 }
 
 // Returns all that was read, as text.
@@ -90,7 +101,7 @@ fn Sheet.read(self, text: Str) -> Text {
   match self {
     :reports => "{read_reports(text)}"
     :inventory => "{read_inventory(text)}"
-    :rules => "{read_table(text)}"
+    :rules | :excepting => "{read_table(text)}"
   }
 }
 
@@ -152,4 +163,60 @@ test "a * among other characters is refused in hardware and firmware, and nowher
 
   message = sheet.read(text) catch e { "{e}" }
   expect message == "{columns[at]}: must not have a * among other characters, on line 3"
+}
+
+const wide_header = "{wide_columns}\n"
+
+test "a table has a row for each exception, and blanks for a rule with none" {
+  text = "{wide_header}aspm,a,p,b,1,2,,,,,\npsr,*,p,*,*,*,*,*,x,*,*\npsr,*,p,*,*,*,a,p,b,1.9,1.10\n"
+  var expected = Table()
+  expected[name("aspm")] = [rule_of("a p b 1..2")]
+  expected[name("psr")] = [rule_of("* p * * but * * x * but a p b 1.9..1.10")]
+  expect read_table(text) == expected and is_table(text)
+  expect write_table(expected) == text
+}
+
+test "rows that are alike in the six old columns are one rule" {
+  rows = "psr,*,p,*,*,*,c,*,*,*,*\npsr,*,P,*,*,*, ,,,,\npsr,*,p,*,*,*,a,*,*,*,*\nPSR,*,p,*,*,*,C,*,*,*,*\n"
+  expect read_table("{wide_header}{rows}").values()
+    == [[rule_of("* p * * but a * * * but c * * *")]]
+  expect write_table(read_table("{wide_header}psr,a,p,b,1,2,,,,,\n"))
+    == "{table_header}psr,a,p,b,1,2\n"
+}
+
+fn table_refusal(text: Str) -> Text {
+  _ = read_table(text) catch e { return "{e}" }
+  "it was accepted"
+}
+
+test "a table with only some of the columns for exceptions is refused" (is_there: [Bool; 5]) {
+  columns = exception_columns()
+  present = [0, 1, 2, 3, 4].filter(at => is_there[at]).map(at => ",{columns[at]}")
+  expected: Text = if not present.is_empty() and is_there.find(false) is some(missing) {
+    "the first line has no column named {columns[missing]}"
+  } else {
+    "it was accepted"
+  }
+
+  expect table_refusal("{table_header.trim()}{present.join("")}\n") == expected
+}
+
+test "an exception is checked as a rule is" {
+  at = each(0..5)
+  var cells = ["a", "p", "b", "1", "2"]
+  cells[at] = each("", " ", "a\u{7}")
+  expect table_refusal("{wide_header}psr,*,p,*,*,*,{cells.join(",")}\n")
+    == "{exception_columns()[at]}: must be a name or *, on line 2"
+}
+
+test "an exception with backward firmware, or with no rule, is refused" {
+  expect table_refusal("{wide_header}psr,*,p,*,*,*,a,*,*,1.10,1.9\n")
+    == "the firmware runs backward in a / * / * / 1.10..1.9"
+  expect read_table("{wide_header},,,,,,a,*,*,*,*\n") fails csv.RecordError { line: 2, .. }
+}
+
+test "a second header is refused even if only one of the two has exceptions" {
+  other = "{table_header.trim()},notes,owner,date,bug,team\n"
+  expect table_refusal(each("{wide_header}{other}", "{other}{wide_header}"))
+    == "line 2 is a second header, as if two files had been joined"
 }
