@@ -12,6 +12,11 @@ fn rule_table(rows: [Str]) -> Text {
   "workaround,model,panel,board,firmware_from,firmware_to\n{rows.join("\n")}\n"
 }
 
+fn table_with_exceptions(rows: [Str]) -> Text {
+  "workaround,model,panel,board,firmware_from,firmware_to,"
+    + "except_model,except_panel,except_board,except_from,except_to\n{rows.join("\n")}\n"
+}
+
 fn with_tool(scene: fn()) {
   scenarios.run(main, autostart: false, () => {
     write_file("first.csv", reports(["r1,psr,a,p,b,1,helped", "r2,psr,a,p,b,3,helped"]))
@@ -519,5 +524,129 @@ test "whatever fails, the logbook is the old one or the new one" with scenarios 
     check_all_or_nothing(
       each("add second.csv", "shipped wide.csv", "inventory lab.csv", "withdraw r1 --reason typo")
     )
+  })
+}
+
+// Ships a table with an exception, and returns what's printed for reports of harm by each rule.
+fn ship_and_harm() -> Text {
+  write_file("t.csv", table_with_exceptions([
+    "psr,*,lx140,*,*,*,*,*,K9,*,*",
+    "aspm,aster 14,lx140,k7,1.1,1.9,,,,,",
+    "dim,birch 13,*,k8,*,*,,,,,",
+  ]))
+  expect output_of("shipped t.csv") == "Recorded release 1.\n"
+  write_file("r.csv", reports([
+    "1,psr,aster 14,lx140,k7,1.2,helped",
+    "2,psr,birch 13,lx140,k8,1.2,harmed",
+    "3,psr,cedar 15,lx140,k9,1.2,harmed",
+    "4,psr,elm 12,zq1,k9,2.0,helped",
+    "5,psr,elm 12,zq2,k9,2.0,helped",
+    "6,psr,elm 12,zq3,k9,2.0,helped",
+    "7,aspm,aster 14,lx140,k7,1.3,helped",
+    "8,aspm,aster 14,lx140,k7,1.5,harmed",
+    "9,aspm,aster 14,lx140,k7,1.6,harmed",
+    "10,dim,birch 13,lx140,k8,1.2,harmed",
+  ]))
+  output_of("add r.csv")
+}
+
+test "a rule with an exception gains another, while the rest are cut" with scenarios {
+  with_tool(() => {
+    expect ship_and_harm() == """
+      Added 10 reports (0 already known).
+
+      == aspm ==
+
+      Proposed rules: 1
+        MODEL     PANEL  BOARD  FIRMWARE  CONFIRMED  CHANGE
+        aster 14  lx140  k7     1.1..1.3  1          narrowed
+
+      Shipped rules to remove: 1
+        MODEL     PANEL  BOARD  FIRMWARE  WHY
+        aster 14  lx140  k7     1.1..1.9  harms aster 14 / lx140 / k7 / 1.5 and 1 more
+
+      Configurations whose treatment would change: 2
+        MODEL     PANEL  BOARD  FIRMWARE  WORKAROUND  EVIDENCE
+        aster 14  lx140  k7     1.5       turns off   harmed
+        aster 14  lx140  k7     1.6       turns off   harmed
+
+      Conflicts for a person to decide: none
+
+      Untested configurations most worth borrowing: 1
+        MODEL     PANEL  BOARD  FIRMWARE  WHY
+        aster 14  lx140  k7     1.2       gets it, but a neighbor was harmed
+
+      == dim ==
+
+      Proposed rules: none
+
+      Shipped rules to remove: 1
+        MODEL     PANEL  BOARD  FIRMWARE  WHY
+        birch 13  *      k8     *         harms birch 13 / lx140 / k8 / 1.2
+
+      Configurations whose treatment would change: 1
+        MODEL     PANEL  BOARD  FIRMWARE  WORKAROUND  EVIDENCE
+        birch 13  lx140  k8     1.2       turns off   harmed
+
+      Conflicts for a person to decide: none
+
+      Untested configurations most worth borrowing: none
+
+      == psr ==
+
+      Proposed rules: 4
+        MODEL   PANEL  BOARD  FIRMWARE  CONFIRMED  CHANGE    EXCEPT
+        *       lx140  *      *         1          narrowed  * / * / k8 / *; * / * / k9 / *
+        elm 12  zq1    k9     2.0       1          new       none
+        elm 12  zq2    k9     2.0       1          new       none
+        elm 12  zq3    k9     2.0       1          new       none
+
+      Shipped rules to remove: 1
+        MODEL  PANEL  BOARD  FIRMWARE  WHY                                EXCEPT
+        *      lx140  *      *         harms birch 13 / lx140 / k8 / 1.2  * / * / k9 / *
+
+      Configurations whose treatment would change: 4
+        MODEL     PANEL  BOARD  FIRMWARE  WORKAROUND  EVIDENCE
+        birch 13  lx140  k8     1.2       turns off   harmed
+        elm 12    zq1    k9     2.0       turns on    helped
+        elm 12    zq2    k9     2.0       turns on    helped
+        elm 12    zq3    k9     2.0       turns on    helped
+
+      Conflicts for a person to decide: none
+
+      Untested configurations most worth borrowing: 1
+        MODEL     PANEL  BOARD  FIRMWARE  WHY
+        aster 14  lx140  k7     1.3       gets it, and was never tested
+
+      """
+  })
+}
+
+test "harms and shipped heed exceptions, and don't spell them out" with scenarios {
+  with_tool(() => {
+    _ = ship_and_harm()
+    expect output_of("harms") == """
+      Reports of harm: 5
+        MODEL     PANEL  BOARD  FIRMWARE  WORKAROUND  REPORT  SHIPPED RULES THAT MATCHED                     STATUS
+        birch 13  lx140  k8     1.2       psr         2       * / lx140 / * / * in release 1                 standing
+        cedar 15  lx140  k9     1.2       psr         3       none                                           standing
+        aster 14  lx140  k7     1.5       aspm        8       aster 14 / lx140 / k7 / 1.1..1.9 in release 1  standing
+        aster 14  lx140  k7     1.6       aspm        9       aster 14 / lx140 / k7 / 1.1..1.9 in release 1  standing
+        birch 13  lx140  k8     1.2       dim         10      birch 13 / * / k8 / * in release 1             standing
+
+      """
+
+    write_file("t.csv", table_with_exceptions(["psr,*,lx140,*,*,*,cedar 15,*,*,*,*"]))
+    expect output_of("shipped t.csv")
+      == "Recorded release 2.\n"
+        + "Warning: it applies psr to birch 13 / lx140 / k8 / 1.2, which has a standing report of harm.\n"
+    expect output_of("harms").contains("* / lx140 / * / * in release 1, 2 ")
+  })
+}
+
+test "a table with half an exception is refused" with scenarios {
+  with_tool(() => {
+    write_file("bad.csv", table_with_exceptions(["psr,*,lx140,*,*,*,*,*,k9,,*"]))
+    expect_refusal("shipped bad.csv", "bad.csv: except_from: must be a name or *, on line 2")
   })
 }

@@ -94,18 +94,36 @@ fn section(title: Str, more_columns: [Text], rows: [List<Text>]) -> Text {
   text
 }
 
+// A list of rules, each with its cells for the other columns.
+fn rules_table(
+  title: Str,
+  more_columns: [Text],
+  rules: [Rule],
+  more_cells: fn(Rule) -> List<Text>,
+) -> Text {
+  has_exceptions = rules.any(rule => rule.has_exceptions())
+  rows = rules.map(rule => {
+    cells = rule.region().cells() + more_cells(rule)
+    if has_exceptions { cells + [exceptions_text(rule)] } else { cells }
+  })
+
+  section(title, if has_exceptions { more_columns + ["EXCEPT"] } else { copy more_columns }, rows)
+}
+
+fn exceptions_text(rule: Rule) -> Text {
+  if not rule.has_exceptions() { return "none" }
+  rule.exceptions.map(exception => "{exception}").join("; ")
+}
+
 fn config_cells(config: Config) -> List<Text> {
   ["{config.model}", "{config.panel}", "{config.board}", "{config.firmware}"]
 }
 
 fn rules_section(plan: Plan) -> Text {
   confirmed = plan.findings.confirmed()
-  rows = plan.rules.map(rule => {
-    rule.region().cells()
-      + ["{confirmed.count(config => rule.matches(config))}", origin(rule, plan.shipped)]
+  rules_table("Proposed rules", ["CONFIRMED", "CHANGE"], plan.rules, rule => {
+    ["{confirmed.count(config => rule.matches(config))}", origin(rule, plan.shipped)]
   })
-
-  section("Proposed rules", ["CONFIRMED", "CHANGE"], rows)
 }
 
 fn origin(rule: Rule, shipped: [Rule]) -> Text {
@@ -116,7 +134,8 @@ fn origin(rule: Rule, shipped: [Rule]) -> Text {
 
 fn replaced_section(plan: Plan) -> Text {
   harmed = plan.findings.harmed.keys().sorted()
-  rows = plan.shipped.filter(rule => not plan.rules.has(rule)).map(rule => {
+  removed = plan.shipped.filter(rule => not plan.rules.has(rule))
+  rules_table("Shipped rules to remove", ["WHY"], removed, rule => {
     victims = harmed.filter(config => rule.matches(config))
     why = match victims {
       [] => "part of a wider rule"
@@ -124,10 +143,8 @@ fn replaced_section(plan: Plan) -> Text {
       [first, ..] => "harms {first} and {victims.size - 1} more"
     }
 
-    rule.region().cells() + [why]
+    [why]
   })
-
-  section("Shipped rules to remove", ["WHY"], rows)
 }
 
 fn changes_section(evidence: Evidence, workaround: Name, plan: Plan, configs: [Config]) -> Text {
