@@ -4,7 +4,7 @@ import io
 import system
 import ./config { Name }
 import ./logbook { Location }
-import ./proposal
+import ./proposal { Style }
 import ./rule { Table }
 import ./sheets
 import ./view
@@ -26,18 +26,25 @@ data Options {
 }
 
 type Command =
-  | add(files: Files)  // remember the reports in these CSV files, and print the proposal
+  | add(files: Files, Add)  // remember the reports in these CSV files, and print the proposal
   | propose(Propose)  // print the proposal
   | shipped(rules: cli.File)  // record that this CSV rule table is the one in the field
   | inventory(laptops: cli.File)  // replace the list of laptops that exist with this CSV file
   | withdraw(id: Name, Withdraw)  // stop counting a report, as when you settle a conflict
   | harms  // list every report of harm, with the shipped rules that matched it
 
-data Propose {
-  out: cli.File?,  // also save the proposed rule table, as CSV
+data Add {
+  exceptions: Bool,  // give rules exceptions, to keep the table short
 }
 
-Propose is cli.Cli { out as "-o --out FILE" }
+Add is cli.Cli { exceptions as "--exceptions" }
+
+data Propose {
+  out: cli.File?,    // also save the proposed rule table, as CSV
+  exceptions: Bool,  // give rules exceptions, to keep the table short
+}
+
+Propose is cli.Cli { out as "-o --out FILE", exceptions as "--exceptions" }
 
 data Withdraw {
   reason: Reason,  // why the report is wrong, for the record
@@ -64,7 +71,7 @@ fn read_sheet<T: Owned, E: Shown>(file: cli.File, parse: fn(Str) -> T fails E) -
   parse(text) catch e { fail BadFile { file: file.text(), why: "{e}" } }
 }
 
-fn add(location: Location, files: [cli.File], borrow_limit: Int) -> Text {
+fn add(location: Location, files: [cli.File], style: Style, borrow_limit: Int) -> Text {
   reports = files.flat_map(file => read_sheet(file, text => sheets.read_reports(text)))
   var added = 0
   saved = logbook.update(location, :start, (edit book) => {
@@ -75,12 +82,12 @@ fn add(location: Location, files: [cli.File], borrow_limit: Int) -> Text {
   })
 
   summary = "Added {added.with_noun("report", "reports")} ({reports.size - added} already known)."
-  "{summary}\n\n{view.proposal_text(saved, proposal.propose(saved), borrow_limit)}"
+  "{summary}\n\n{view.proposal_text(saved, proposal.propose(saved, style), borrow_limit)}"
 }
 
-fn propose(location: Location, out: cli.File?, borrow_limit: Int) -> Text {
+fn propose(location: Location, out: cli.File?, style: Style, borrow_limit: Int) -> Text {
   book = logbook.load(location)
-  plans = proposal.propose(book)
+  plans = proposal.propose(book, style)
   if out is some(file) { save_table(file, proposal.table_of(plans)) }
   view.proposal_text(book, plans, borrow_limit)
 }
@@ -127,6 +134,10 @@ fn withdraw(location: Location, id: Name, reason: Str) -> Text {
   if is_new { "Withdrew {id} ({report.summary()}).\n" } else { "{id} was withdrawn already.\n" }
 }
 
+fn style_for(exceptions: Bool) -> Style {
+  if exceptions { :with_exceptions } else { :as_shipped }
+}
+
 fn run(options: Options) -> Text {
   location = if options.book is some(file) {
     Location { path: file.path(), name: file.text() }
@@ -135,8 +146,8 @@ fn run(options: Options) -> Text {
   }
 
   match options.command {
-    :add(files) => add(location, files, options.borrow)
-    :propose(flags) => propose(location, flags.out, options.borrow)
+    :add(files, flags) => add(location, files, style_for(flags.exceptions), options.borrow)
+    :propose(flags) => propose(location, flags.out, style_for(flags.exceptions), options.borrow)
     :shipped(file) => record_shipped(location, file)
     :inventory(file) => set_inventory(location, file)
     :withdraw(id, flags) => withdraw(location, id, flags.reason)

@@ -457,7 +457,15 @@ test "a damaged logbook is never replaced" with scenarios {
 test "a wrong command line exits with 2" with scenarios {
   with_tool(() => {
     expect run_command(
-      each("", "add", "frob", "propose --borrow 0", "withdraw r1", "withdraw r1 --reason ' '")
+      each(
+        "",
+        "add",
+        "frob",
+        "propose --borrow 0",
+        "withdraw r1",
+        "withdraw r1 --reason ' '",
+        "harms --exceptions",
+      )
     ).exit_code == 2
     expect output_of("--help").contains("usage")
   })
@@ -648,5 +656,94 @@ test "a table with half an exception is refused" with scenarios {
   with_tool(() => {
     write_file("bad.csv", table_with_exceptions(["psr,*,lx140,*,*,*,*,*,k9,,*"]))
     expect_refusal("shipped bad.csv", "bad.csv: except_from: must be a name or *, on line 2")
+  })
+}
+
+test "with --exceptions, any rule that harms gains them in place of being cut" with scenarios {
+  with_tool(() => {
+    _ = ship_and_harm()
+    output = output_of("propose --exceptions")
+    expect output == """
+      == aspm ==
+
+      Proposed rules: 1
+        MODEL     PANEL  BOARD  FIRMWARE  CONFIRMED  CHANGE    EXCEPT
+        aster 14  lx140  k7     1.1..1.9  1          narrowed  aster 14 / lx140 / k7 / 1.5..1.6
+
+      Shipped rules to remove: 1
+        MODEL     PANEL  BOARD  FIRMWARE  WHY
+        aster 14  lx140  k7     1.1..1.9  harms aster 14 / lx140 / k7 / 1.5 and 1 more
+
+      Configurations whose treatment would change: 2
+        MODEL     PANEL  BOARD  FIRMWARE  WORKAROUND  EVIDENCE
+        aster 14  lx140  k7     1.5       turns off   harmed
+        aster 14  lx140  k7     1.6       turns off   harmed
+
+      Conflicts for a person to decide: none
+
+      Untested configurations most worth borrowing: 1
+        MODEL     PANEL  BOARD  FIRMWARE  WHY
+        aster 14  lx140  k7     1.2       gets it, but a neighbor was harmed
+
+      == dim ==
+
+      Proposed rules: none
+
+      Shipped rules to remove: 1
+        MODEL     PANEL  BOARD  FIRMWARE  WHY
+        birch 13  *      k8     *         harms birch 13 / lx140 / k8 / 1.2
+
+      Configurations whose treatment would change: 1
+        MODEL     PANEL  BOARD  FIRMWARE  WORKAROUND  EVIDENCE
+        birch 13  lx140  k8     1.2       turns off   harmed
+
+      Conflicts for a person to decide: none
+
+      Untested configurations most worth borrowing: none
+
+      == psr ==
+
+      Proposed rules: 4
+        MODEL   PANEL  BOARD  FIRMWARE  CONFIRMED  CHANGE    EXCEPT
+        *       lx140  *      *         1          narrowed  * / * / k8 / *; * / * / k9 / *
+        elm 12  zq1    k9     2.0       1          new       none
+        elm 12  zq2    k9     2.0       1          new       none
+        elm 12  zq3    k9     2.0       1          new       none
+
+      Shipped rules to remove: 1
+        MODEL  PANEL  BOARD  FIRMWARE  WHY                                EXCEPT
+        *      lx140  *      *         harms birch 13 / lx140 / k8 / 1.2  * / * / k9 / *
+
+      Configurations whose treatment would change: 4
+        MODEL     PANEL  BOARD  FIRMWARE  WORKAROUND  EVIDENCE
+        birch 13  lx140  k8     1.2       turns off   harmed
+        elm 12    zq1    k9     2.0       turns on    helped
+        elm 12    zq2    k9     2.0       turns on    helped
+        elm 12    zq3    k9     2.0       turns on    helped
+
+      Conflicts for a person to decide: none
+
+      Untested configurations most worth borrowing: 1
+        MODEL     PANEL  BOARD  FIRMWARE  WHY
+        aster 14  lx140  k7     1.3       gets it, and was never tested
+
+      """
+    expect output_of("add r.csv --exceptions") == "Added 0 reports (10 already known).\n\n{output}"
+  })
+}
+
+test "a table that's saved with exceptions is shipped as it was proposed" with scenarios {
+  with_tool(() => {
+    _ = output_of("shipped wide.csv")
+    _ = output_of("add first.csv second.csv")
+    _ = output_of("propose --exceptions --out table.csv")
+    expect read_file("table.csv") == table_with_exceptions(["psr,a,p,b,1,3,a,p,b,2,2"])
+
+    _ = output_of("propose --out table.csv")
+    expect read_file("table.csv") == rule_table(["psr,a,p,b,1,1", "psr,a,p,b,3,3"])
+
+    _ = output_of("propose --exceptions --out table.csv")
+    expect output_of("shipped table.csv") == "Recorded release 2.\n"
+    expect has_row(output_of("propose"), "a p b 1..3 2 kept a / p / b / 2")
   })
 }

@@ -18,8 +18,11 @@ pub data Plan {
   conflicts: List<Config>,
 }
 
+// Whether any rule may be given exceptions, or only one that has shipped with some.
+pub type Style = as_shipped | with_exceptions
+
 // Returns a plan for each workaround, in order of their names.
-pub fn propose(book: Logbook) -> Map<Name, Plan> {
+pub fn propose(book: Logbook, style: Style = :as_shipped) -> Map<Name, Plan> {
   claim every _, report in book.evidence.reports { result.has(report.workaround) }
   claim every workaround, _ in book.shipped() { result.has(workaround) }
   claim every workaround, plan in result {
@@ -37,7 +40,8 @@ pub fn propose(book: Logbook) -> Map<Name, Plan> {
   var plans = Map<Name, Plan>()
   names = workarounds(book.evidence, shipped)
   for workaround in names {
-    plans[workaround] = plan_for(book.evidence, workaround, rules_in(shipped, workaround), known)
+    plans[workaround] =
+      plan_for(book.evidence, workaround, rules_in(shipped, workaround), known, style)
   }
 
   plans
@@ -71,23 +75,28 @@ pub fn table_of(plans: Map<Name, Plan>) -> Table {
 
 // The harm that must never happen, from the side of one laptop's owner: the table that's written
 // out gives them the workaround that they reported as harmful.
-pub proof fn nobody_is_harmed_again(book: Logbook, id: Name, complaint: Report) {
+pub proof fn nobody_is_harmed_again(book: Logbook, style: Style, id: Name, complaint: Report) {
   require book.evidence.reports.get(id) == complaint and complaint.outcome == :harmed
   require not book.evidence.withdrawals.has(id)
-  claim not covers(rules_in(table_of(propose(book)), complaint.workaround), complaint.config)
+  claim not covers(rules_in(table_of(propose(book, style)), complaint.workaround), complaint.config)
 }
 
 // No laptop is experimented on. It gains a workaround only if it has no report against it, and the
 // workaround has helped the very same hardware, or three configurations that share some of it.
-pub proof fn nobody_gains_on_thin_evidence(book: Logbook, workaround: Name, config: Config) {
-  claim if covers(rules_in(table_of(propose(book)), workaround), config)
+pub proof fn nobody_gains_on_thin_evidence(
+  book: Logbook,
+  style: Style,
+  workaround: Name,
+  config: Config,
+) {
+  claim if covers(rules_in(table_of(propose(book, style)), workaround), config)
       and not covers(rules_in(book.shipped(), workaround), config) {
     not stands(book.evidence, workaround, config, :harmed)
       and not stands(book.evidence, workaround, config, :no_effect)
       and has_precedent(book.evidence, workaround, config)
   }
 
-  if propose(book).get(workaround) is some(plan) {
+  if propose(book, style).get(workaround) is some(plan) {
     gain_has_precedent(book.evidence, workaround, plan, config)
   }
 }
@@ -117,11 +126,12 @@ proof fn gain_has_precedent(evidence: Evidence, workaround: Name, plan: Plan, co
 // No laptop that's in the inventory or was ever reported on is taken by surprise, and none is
 // listed for nothing: the list of changes is exactly where the table that's written out differs
 // from the one in the field.
-pub proof fn changes_are_listed(book: Logbook, workaround: Name, config: Config) {
-  claim (propose(book).get(workaround) is some(plan) and plan.changed(book.mentioned()).has(config))
+pub proof fn changes_are_listed(book: Logbook, style: Style, workaround: Name, config: Config) {
+  claim (propose(book, style).get(workaround) is some(plan)
+      and plan.changed(book.mentioned()).has(config))
     == (is_mentioned(book, config)
       and covers(rules_in(book.shipped(), workaround), config)
-        != covers(rules_in(table_of(propose(book)), workaround), config))
+        != covers(rules_in(table_of(propose(book, style)), workaround), config))
 }
 
 spec fn respects(evidence: Evidence, workaround: Name, plan: Plan) -> Bool {
@@ -196,7 +206,13 @@ spec fn changes_only_if_needed(evidence: Evidence, workaround: Name, plan: Plan)
   not (harms_nobody and misses_nobody) or is_permutation(plan.rules, plan.shipped)
 }
 
-fn plan_for(evidence: Evidence, workaround: Name, shipped: [Rule], known: [Config]) -> Plan {
+fn plan_for(
+  evidence: Evidence,
+  workaround: Name,
+  shipped: [Rule],
+  known: [Config],
+  style: Style,
+) -> Plan {
   claim respects(evidence, workaround, result)
   claim result.shipped == shipped
   claim keeps_harmless_rules(evidence, workaround, result)
@@ -206,7 +222,7 @@ fn plan_for(evidence: Evidence, workaround: Name, shipped: [Rule], known: [Confi
   claim changes_only_if_needed(evidence, workaround, result)
 
   findings = Findings.of(evidence, workaround)
-  safe = without_harm(shipped, known, findings)
+  safe = without_harm(shipped, known, findings, style)
 
   // Having no effect is a reason not to widen onto a configuration, but not to change a shipped
   // rule.
@@ -236,7 +252,7 @@ fn in_order(rules: [Rule]) -> List<Rule> {
 }
 
 // Keeps the rules that harm nobody, and narrows the others.
-fn without_harm(shipped: [Rule], known: [Config], findings: Findings) -> List<Rule> {
+fn without_harm(shipped: [Rule], known: [Config], findings: Findings, style: Style) -> List<Rule> {
   claim every config in findings.harmed { not covers(result, config) }
   claim every part in result {
     any rule in shipped { is_inside(part, rule) }
@@ -250,10 +266,10 @@ fn without_harm(shipped: [Rule], known: [Config], findings: Findings) -> List<Ru
   kept = shipped.filter(rule => rule.avoids(harmed))
   harmful = shipped.filter(rule => not rule.avoids(harmed))
   excepted = harmful
-    .filter(rule => rule.has_exceptions())
+    .filter(rule => not is_cut(rule, style))
     .filter_map(rule => exclude.keep_out(rule, harmed, confirmed))
   parts = harmful
-    .filter(rule => not rule.has_exceptions())
+    .filter(rule => is_cut(rule, style))
     .flat_map(rule => narrow.around_harm(rule, known, findings))
 
   prove every part in parts {
@@ -266,6 +282,9 @@ fn without_harm(shipped: [Rule], known: [Config], findings: Findings) -> List<Ru
   uncut = kept + excepted.filter(rule => rule.avoids(harmed))
   with_parts(uncut, widest(parts).filter(part => part.avoids(harmed)))
 }
+
+// Whether a rule that harms is cut into parts. Otherwise it gains exceptions.
+fn is_cut(rule: Rule, style: Style) -> Bool { style == :as_shipped and not rule.has_exceptions() }
 
 // Adds the parts that no rule includes already. A part has no exceptions, so it takes the place of
 // a rule that it would clash with.

@@ -1,10 +1,11 @@
 import ./samples { evidence_of, laptop, name, report, rule_of, rules_text }
 import ./evidence { Report }
 
-fn psr_plan(evidence: Evidence, shipped: [Str] = []) -> Plan {
+fn psr_plan(evidence: Evidence, shipped: [Str] = [], style: Style = :as_shipped) -> Plan {
   var release = Table()
   release[name("psr")] = shipped.map(text => rule_of(text))
-  propose(Logbook { evidence, releases: [release] }).get(name("psr")) else panic("there's no plan")
+  propose(Logbook { evidence, releases: [release] }, style).get(name("psr"))
+    else panic("there's no plan")
 }
 
 test "a configuration that was helped gets a rule, and others don't" {
@@ -127,4 +128,15 @@ test "a confirmed configuration opens its exception, and is covered as any other
 test "a rule isn't stretched into the cells of one that it can't replace" {
   shipped = ["a p b 1..3 but a p b 2", "a p b 1..5 but a p b 5"]
   expect after_help("a p b 5", shipped) == "{shipped.join(", ")}, a p b 5"
+}
+
+test "with the option, a rule gains exceptions for harm, and not for no effect" {
+  evidence = evidence_of([
+    report(:helped, "a p b 1"),
+    report(:no_effect, "a p y 1"),
+    report(:helped, "a p x 1"),
+    report(:harmed, "a p x 1"),
+  ])
+  plan = psr_plan(evidence, ["a * * *"], :with_exceptions)
+  expect rules_text(plan.rules) == "a * * * but * * x *" and plan.conflicts == [laptop("a p x 1")]
 }
