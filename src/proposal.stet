@@ -4,6 +4,7 @@ import ./config { Config, Name }
 import ./evidence { Evidence, Report }
 import ./exclude
 import ./findings { Findings, stands }
+import ./join
 import ./limits { Limits, closed_in, keeps_out }
 import ./logbook { Logbook, is_mentioned }
 import ./narrow
@@ -18,7 +19,8 @@ pub data Plan {
   conflicts: List<Config>,
 }
 
-// Whether any rule may be given exceptions, or only one that has shipped with some.
+// With exceptions, any rule may gain them, and rules are joined. Otherwise only a rule that has
+// shipped with some gains more.
 pub type Style = as_shipped | with_exceptions
 
 // Returns a plan for each workaround, in order of their names.
@@ -32,7 +34,7 @@ pub fn propose(book: Logbook, style: Style = :as_shipped) -> Map<Name, Plan> {
       and keeps_exceptions_closed(book.evidence, workaround, plan)
       and (not is_writable(plan.shipped) or is_writable(plan.rules))
       and widens_cautiously(book.evidence, workaround, plan)
-      and changes_only_if_needed(book.evidence, workaround, plan)
+      and (style == :with_exceptions or changes_only_if_needed(book.evidence, workaround, plan))
   }
 
   shipped = book.shipped()
@@ -219,7 +221,7 @@ fn plan_for(
   claim keeps_exceptions_closed(evidence, workaround, result)
   claim if is_writable(shipped) { is_writable(result.rules) }
   claim widens_cautiously(evidence, workaround, result)
-  claim changes_only_if_needed(evidence, workaround, result)
+  claim style == :with_exceptions or changes_only_if_needed(evidence, workaround, result)
 
   findings = Findings.of(evidence, workaround)
   safe = without_harm(shipped, known, findings, style)
@@ -230,7 +232,9 @@ fn plan_for(
   blocked = findings.harmed.keys() + unneeded
   confirmed = findings.confirmed()
   limits = Limits { blocked, closed: closed_in(shipped, confirmed) }
-  rules = in_order(widen.cover(safe, confirmed, limits))
+  usual = widen.cover(safe, confirmed, limits)
+  rules =
+    in_order(if style == :with_exceptions { join.shorten(usual, confirmed, limits) } else { usual })
   prove every config in confirmed { is_confirmed(evidence, workaround, config) }
   prove every rule in rules { is_cautious(rule, confirmed, safe) }
   prove every rule in rules { is_cautious(rule, confirmed, shipped) } by {

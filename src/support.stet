@@ -5,10 +5,11 @@ import ./rule { Pattern, Rule, Span }
 
 // Two models that share a panel may be a coincidence.
 const needed_per_open_field = 3
+const needed_per_exception = 3
 
 // A field may be open only if the workaround has helped across several of its values, and each open
-// field needs several confirmed configurations more.
-pub fn is_supported(rule: Rule, confirmed: [Config]) -> Bool {
+// field needs several confirmed configurations more. So does each exception of a joined rule.
+pub fn is_supported(rule: Rule, confirmed: [Config], exception_count: Size = 0) -> Bool {
   claim if result { is_backed(rule, confirmed) }
 
   Rule { hardware, firmware, .. } = rule
@@ -18,7 +19,8 @@ pub fn is_supported(rule: Rule, confirmed: [Config]) -> Bool {
   }
 
   matched = Set.of(confirmed.filter(config => rule.matches(config))).into_list()
-  is_enough = matched.size >= max(1, needed_per_open_field * rule.open_field_count())
+  needed = needed_per_open_field * rule.open_field_count() + needed_per_exception * exception_count
+  is_enough = matched.size >= max(1, needed)
     and (hardware.model is not none or varies(matched, config => config.model))
     and (hardware.panel is not none or varies(matched, config => config.panel))
     and (hardware.board is not none or varies(matched, config => config.board))
@@ -87,7 +89,7 @@ pub fn candidates(confirmed: [Config], blocked: [Config]) -> Map<Pattern, List<R
 }
 
 // Lists each configuration under every pattern that matches it, in order of firmware.
-fn by_pattern(configs: [Config]) -> Map<Pattern, List<Config>> {
+pub fn by_pattern(configs: [Config]) -> Map<Pattern, List<Config>> {
   claim are_groups_of(result, configs)
 
   var groups = Map<Pattern, List<Config>>()

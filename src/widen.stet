@@ -38,7 +38,7 @@ pub fn cover(start: [Rule], confirmed: [Config], limits: Limits) -> List<Rule> {
 }
 
 // Adds a rule in place of those that it includes.
-fn absorb(edit rules: List<Rule>, wider: Rule) {
+pub fn absorb(edit rules: List<Rule>, wider: Rule) {
   claim every config: Config {
     covers(rules, config) == (covers(old rules, config) or applies(wider, config))
   }
