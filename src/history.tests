@@ -3,30 +3,39 @@
 // matching.
 import random
 import ./evidence { Evidence, Outcome, Report }
+import ./joining { after_joining, closed_exceptions, with_exceptions }
 import ./logbook { Logbook }
 import ./printout { expect_harms, expect_printout, expect_warnings }
-import ./proposal
+import ./proposal { Style }
+import ./rule { rules_in }
 import ./samples { laptop, name }
 import ./sheets
 import ./view
 import ./world {
-  Entry, Facts, Row, World, every_machine, fits, gets_it, lies_in, revisions, spelled, values,
-  workarounds,
+  Entry, Facts, Row, World, every_machine, exceptions_of, fits, gets_it, lies_in, reaches,
+  revisions, rows_of, spelled, values, workarounds,
 }
 
 type Field = Int where 0 <= it <= 3
 
-const header = "workaround,model,panel,board,firmware_from,firmware_to\n"
+const header = "workaround,model,panel,board,firmware_from,firmware_to"
+const more_columns = ",except_model,except_panel,except_board,except_from,except_to"
 
 // Checks the proposal, and returns its table.
-fn checked_table(book: Logbook, world: World, borrow_limit: Int) -> Text {
-  plans = proposal.propose(book)
+fn checked_table(book: Logbook, world: World, style: Style, borrow_limit: Int) -> Text {
+  plans = proposal.propose(book, style)
   text = sheets.write_table(proposal.table_of(plans))
   output = view.proposal_text(book, plans, borrow_limit)
   for workaround in workarounds {
     facts = world.facts(workaround, text)
-    expect_safe(facts)
+    expect_safe(facts, style)
+    expect_exceptions(facts, style)
     for row in facts.proposed { expect_cautious(row, facts) }
+    if style == :with_exceptions { expect_joined(book, workaround, facts) }
+
+    // The saved table reads back as the very rules that were proposed.
+    name_of = name(workaround)
+    expect rules_in(sheets.read_table(text), name_of) == rules_in(proposal.table_of(plans), name_of)
 
     conflicts = plans.get(name(workaround))?.conflicts else []
     expect conflicts == facts.disputed().map(machine => laptop(spelled(machine)))
@@ -36,7 +45,7 @@ fn checked_table(book: Logbook, world: World, borrow_limit: Int) -> Text {
   text
 }
 
-fn expect_safe(facts: Facts) {
+fn expect_safe(facts: Facts, style: Style) {
   Facts { harmed, no_effect, confirmed, shipped, proposed, .. } = facts
   harmless = shipped.filter(row => not harmed.any(machine => fits(row, machine)))
   for machine in every_machine() {
@@ -47,8 +56,48 @@ fn expect_safe(facts: Facts) {
   }
 
   expect Set.of(proposed).size == proposed.size
-  if harmless == shipped and confirmed.all(machine => gets_it(shipped, machine)) {
+  if style == :as_shipped
+      and harmless == shipped
+      and confirmed.all(machine => gets_it(shipped, machine)) {
     expect Set.of(proposed) == Set.of(shipped)
+  }
+}
+
+fn expect_exceptions(facts: Facts, style: Style) {
+  Facts { harmed, confirmed, shipped, proposed, .. } = facts
+  for (_, closed) in closed_exceptions(facts) {
+    for machine in every_machine().filter(other => fits(closed, other)) {
+      expect gets_it(shipped, machine) or not gets_it(proposed, machine)
+    }
+
+    for row in proposed.filter(other => reaches(other, closed)) {
+      expect shipped.any(earlier => lies_in(row, earlier))
+    }
+  }
+
+  for row in shipped.filter(other => harmed.any(machine => fits(other, machine))) {
+    if style == :as_shipped and exceptions_of(row).is_empty() { continue }
+    narrowed = with_exceptions(row, harmed.keys(), confirmed) else continue
+    expect proposed.any(other => lies_in(narrowed, other))
+  }
+
+  if style == :as_shipped and shipped.all(row => exceptions_of(row).is_empty()) {
+    expect proposed.all(row => exceptions_of(row).is_empty())
+  }
+}
+
+// Nothing more can be joined. Where the option makes no other difference, the table is the one that
+// joining makes of the usual one.
+fn expect_joined(book: Logbook, workaround: Str, facts: Facts) {
+  expect after_joining(facts.proposed, facts) == facts.proposed
+
+  would_cut = facts.shipped.any(row => {
+    exceptions_of(row).is_empty() and facts.harmed.any(machine => fits(row, machine))
+  })
+
+  if not would_cut {
+    usual = rows_of(sheets.write_table(proposal.table_of(proposal.propose(book))), workaround)
+    expect facts.proposed == after_joining(usual, facts)
   }
 }
 
@@ -69,33 +118,49 @@ fn expect_cautious(row: Row, facts: Facts) {
   for side in [3, 4] {
     end = row[side]
     was_shipped = facts.shipped.any(earlier => {
-      lies_in(row[..3] + [earlier[3], earlier[4]], earlier)
-        and (earlier[side] == end or (end is not none and lies_in(row[..3] + [end, end], earlier)))
+      lies_in(row[..3] + [earlier[3], earlier[4]], earlier[..5])
+        and (earlier[side] == end
+          or (end is not none and lies_in(row[..3] + [end, end], earlier[..5])))
     })
 
-    expect was_shipped or evidence.any(machine => end == machine[3])
+    // An exception may keep out the configuration that an end was confirmed on.
+    expect was_shipped
+      or facts.confirmed.any(machine => fits(row[..5], machine) and end == machine[3])
   }
 }
 
-fn random_table(edit rng: random.Rng) -> Text {
-  var text: Text = header
+fn random_table(edit rng: random.Rng, has_exceptions: Bool) -> Text {
+  var text = "{header}{if has_exceptions { more_columns } else { "" }}\n"
   for workaround in workarounds {
     for _ in 0..rng.below(4) {
-      var cells = List<Text>()
-      for _ in 0..3 {
-        cells.push(if rng.below(2) == 0 { "*" } else { "{rng.below(values)}" })
+      row = "{workaround},{random_cells(edit rng)}"
+      if not has_exceptions {
+        text.add("{row}\n")
+        continue
       }
 
-      first = rng.below(values)
-      for end in [first, first + rng.below(values - first)] {
-        cells.push(if rng.below(5) < 2 { "*" } else { revisions[end] })
+      for _ in 0..=rng.below(3) {
+        exception: Text = if rng.below(3) == 0 { ",,,," } else { random_cells(edit rng) }
+        text.add("{row},{exception}\n")
       }
-
-      text.add("{workaround},{cells.join(",")}\n")
     }
   }
 
   text
+}
+
+fn random_cells(edit rng: random.Rng) -> Text {
+  var cells = List<Text>()
+  for _ in 0..3 {
+    cells.push(if rng.below(2) == 0 { "*" } else { "{rng.below(values)}" })
+  }
+
+  first = rng.below(values)
+  for end in [first, first + rng.below(values - first)] {
+    cells.push(if rng.below(5) < 2 { "*" } else { revisions[end] })
+  }
+
+  cells.join(",")
 }
 
 // For each workaround one value of one field is harmful, so that there's a pattern to find. A few
@@ -123,6 +188,14 @@ fn load(edit evidence: Evidence, index: Int, entry: Entry) -> Bool {
 }
 
 test "every proposal in a history keeps the rules" (seed: u32, bad_fields: [Field; 2]) {
+  play_history(seed, bad_fields, has_exceptions: false)
+}
+
+test "so does every proposal in a history with exceptions" (seed: u32, bad_fields: [Field; 2]) {
+  play_history(seed, bad_fields, has_exceptions: true)
+}
+
+fn play_history(seed: u32, bad_fields: [Field; 2], has_exceptions: Bool) {
   var rng = random.new(seed)
   var world = World { inventory: every_machine().filter(_ => rng.below(8) == 0) }
   inventory = world.inventory.map(machine => laptop(spelled(machine)))
@@ -140,7 +213,8 @@ test "every proposal in a history keeps the rules" (seed: u32, bad_fields: [Fiel
       _ = book.evidence.withdraw(name("r{index}"), "a mistake")
     }
 
-    proposed = checked_table(book, world, borrow_limit: every_machine().size)
+    style: Style = if has_exceptions and rng.below(3) > 0 { :with_exceptions } else { :as_shipped }
+    proposed = checked_table(book, world, style, borrow_limit: every_machine().size)
 
     // Neither loading the reports again nor their order makes a difference.
     var again = Logbook { ..book, evidence: Evidence.new() }
@@ -150,7 +224,7 @@ test "every proposal in a history keeps the rules" (seed: u32, bad_fields: [Fiel
       expect not load(edit again.evidence, index, entry)
     }
 
-    expect sheets.write_table(proposal.table_of(proposal.propose(again))) == proposed
+    expect sheets.write_table(proposal.table_of(proposal.propose(again, style))) == proposed
 
     // The rules are those of a team that never got the withdrawn reports.
     var standing = Logbook { ..book, evidence: Evidence.new() }
@@ -158,16 +232,19 @@ test "every proposal in a history keeps the rules" (seed: u32, bad_fields: [Fiel
       if not entry.is_withdrawn { _ = load(edit standing.evidence, index, entry) }
     }
 
-    expect sheets.write_table(proposal.table_of(proposal.propose(standing))) == proposed
+    expect sheets.write_table(proposal.table_of(proposal.propose(standing, style))) == proposed
 
     if rng.below(4) == 0 { continue }
     is_handwritten = rng.below(3) == 0
-    release = if is_handwritten { random_table(edit rng) } else { proposed }
+    release = if is_handwritten { random_table(edit rng, has_exceptions) } else { proposed }
     is_new = book.record_release(sheets.read_table(release))
     expect is_new == world.ship(release)
     expect_warnings(view.release_text(book, is_new), world)
-    next = checked_table(book, world, borrow_limit: 1 + rng.below(50))
+    next = checked_table(book, world, :as_shipped, borrow_limit: 1 + rng.below(50))
     if not is_handwritten { expect next == proposed }
+    if has_exceptions {
+      _ = checked_table(book, world, :with_exceptions, borrow_limit: 5)
+    }
   }
 
   expect_harms(view.harms_text(book), world)

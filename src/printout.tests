@@ -1,8 +1,8 @@
 // Compares what's printed with what the small world says that it should be.
 import ./evidence { Outcome }
 import ./world {
-  Facts, Machine, Row, World, every_machine, fits, gets_it, lies_in, revisions, rows_of, spelled,
-  workarounds,
+  Facts, Machine, Row, World, every_machine, exceptions_of, fits, gets_it, in_table_order, lies_in,
+  revisions, rows_of, spelled, workarounds,
 }
 
 pub fn expect_printout(
@@ -13,7 +13,7 @@ pub fn expect_printout(
   borrow_limit: Int,
 ) {
   expect rows_under(output, workaround, "Proposed rules")
-    == facts.proposed.map(row => proposed_line(row, facts))
+    == facts.proposed.map(row => proposed_line(row, facts) + except_cell(row, facts.proposed))
   expect rows_under(output, workaround, "Shipped rules to remove").sorted()
     == removals(facts).sorted()
   expect rows_under(output, workaround, "Configurations whose treatment would change")
@@ -31,9 +31,8 @@ pub fn expect_harms(output: Str, world: World) {
 
     var numbers = Map<Row, List<Text>>()
     for at, release in world.releases {
-      rows = Set.of(rows_of(release, entry.workaround)).keys()
-      for row in rows.sorted_by(cells => cells.map(cell => cell else -1)) {
-        if fits(row, entry.machine) { numbers.get_or_insert(row, []).push("{at + 1}") }
+      for row in in_table_order(rows_of(release, entry.workaround)) {
+        if fits(row, entry.machine) { numbers.get_or_insert(copy row[..5], []).push("{at + 1}") }
       }
     }
 
@@ -82,9 +81,16 @@ fn rows_in(output: Str, title: Str) -> List<Text> {
 
 fn rule_cells(row: Row) -> Text {
   hardware = row[..3].map(cell => if cell is some(number) { "{number}" } else { "*" })
-  var ends = row[3..].map(cell => if cell is some(number) { revisions[number] } else { "*" })
+  var ends = row[3..5].map(cell => if cell is some(number) { revisions[number] } else { "*" })
   ends.dedup()
   "{hardware.join(" ")} {ends.join("..")}"
+}
+
+// What ends a rule's line in this list.
+fn except_cell(row: Row, list: [Row]) -> Text {
+  if list.all(other => exceptions_of(other).is_empty()) { return "" }
+  spellings = exceptions_of(row).map(exception => slashed(rule_cells(exception)))
+  if spellings.is_empty() { " none" } else { " {spellings.join("; ")}" }
 }
 
 fn proposed_line(row: Row, facts: Facts) -> Text {
@@ -102,15 +108,16 @@ fn proposed_line(row: Row, facts: Facts) -> Text {
 }
 
 fn removals(facts: Facts) -> List<Text> {
-  Set.of(facts.shipped).difference(Set.of(facts.proposed)).map(row => {
+  removed = Set.of(facts.shipped).difference(Set.of(facts.proposed)).keys()
+  removed.map(row => {
     victims = facts.harmed.keys().filter(machine => fits(row, machine))
     first = victims.min() else {
       expect facts.proposed.any(wider => lies_in(row, wider))
-      return "{rule_cells(row)} part of a wider rule"
+      return "{rule_cells(row)} part of a wider rule{except_cell(row, removed)}"
     }
 
     more: Text = if victims.size > 1 { " and {victims.size - 1} more" } else { "" }
-    "{rule_cells(row)} harms {slashed(spelled(first))}{more}"
+    "{rule_cells(row)} harms {slashed(spelled(first))}{more}{except_cell(row, removed)}"
   })
 }
 
