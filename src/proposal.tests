@@ -1,5 +1,5 @@
 import ./samples { evidence_of, laptop, name, report, rule_of, rules_text }
-import ./evidence { Report }
+import ./evidence { Outcome, Report }
 
 fn psr_plan(evidence: Evidence, shipped: [Str] = [], style: Style = :as_shipped) -> Plan {
   var release = Table()
@@ -139,4 +139,16 @@ test "with the option, a rule gains exceptions for harm, and not for no effect" 
   ])
   plan = psr_plan(evidence, ["a * * *"], :with_exceptions)
   expect rules_text(plan.rules) == "a * * * but * * x *" and plan.conflicts == [laptop("a p x 1")]
+}
+
+test "two panels, except two boards, come out as just that" {
+  var reports = List<Report>()
+  for n in 0..720 {
+    (panel, board) = (n % 4, n / 4 % 12)
+    outcome: Outcome = if panel >= 2 { :no_effect } else if board < 2 { :harmed } else { :helped }
+    reports.push(report(outcome, "m{n % 61} p{panel} b{board} 1.{n % 7}"))
+  }
+
+  expect rules_text(psr_plan(evidence_of(reports), [], :with_exceptions).rules)
+    == "* p0 * * but * * b0 * but * * b1 *, * p1 * * but * * b0 * but * * b1 *"
 }

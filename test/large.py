@@ -1,5 +1,5 @@
 #!/usr/bin/env python3
-"""Takes 50,000 noisy reports through a release, and checks the tables with its own matching."""
+"""Takes 50,000 noisy reports through releases, and checks the tables with its own matching."""
 import csv
 import os
 import random
@@ -31,13 +31,20 @@ def write_reports(batch):
             file.write(f"{batch}{number},{','.join(names)},1.{firmware},{outcome}\n")
 
 
+def region(cells):
+    *hardware, first, last = cells
+    return tuple(hardware), 0 if first == "*" else int(first[2:]), 99 if last == "*" else int(last[2:])
+
+
 def check(table, output):
-    spans = defaultdict(list)
+    """Returns the configurations that the table treats, and its count of rules plus exceptions."""
+    rules = defaultdict(lambda: defaultdict(list))
     with open(table) as file:
-        for *names, first, last in list(csv.reader(file))[1:]:
-            low = 0 if first == "*" else int(first[2:])
-            high = 99 if last == "*" else int(last[2:])
-            spans[tuple(names)].append((low, high))
+        for workaround, *cells in list(csv.reader(file))[1:]:
+            hardware, low, high = region(cells[:5])
+            exceptions = rules[workaround, hardware][low, high]
+            if any(cells[5:]):
+                exceptions.append(region(cells[5:]))
 
     listed = set()
     for words in map(str.split, output.splitlines()):
@@ -46,21 +53,40 @@ def check(table, output):
         elif "helped:" in words:
             listed.add(((workaround, *words[:3]), int(words[3][2:])))
 
-    for ((workaround, *hardware), firmware), seen in outcomes.items():
-        patterns = product([workaround], *[(name, "*") for name in hardware])
-        treated = any(low <= firmware <= high for key in patterns for low, high in spans.get(key, []))
-        assert not (treated and "harmed" in seen), (workaround, hardware, firmware)
-        assert treated or seen != {"helped"}, (workaround, hardware, firmware)
+    treated = set()
+    for config, seen in outcomes.items():
+        (workaround, *hardware), firmware = config
+        patterns = set(product(*[(name, "*") for name in hardware]))
+        for pattern in patterns:
+            for (low, high), exceptions in rules.get((workaround, pattern), {}).items():
+                kept_out = any(names in patterns and a <= firmware <= b for names, a, b in exceptions)
+                if low <= firmware <= high and not kept_out:
+                    treated.add(config)
+
+        assert not (config in treated and "harmed" in seen), config
+        assert config in treated or seen != {"helped"}, config
 
     conflicts = {key for key, seen in outcomes.items() if "helped" in seen and len(seen) > 1}
     assert conflicts and listed == conflicts
+    return treated, sum(1 + len(more) for spans in rules.values() for more in spans.values())
+
+
+def short(*arguments):
+    return quirks("--book", "short.json", *arguments)
 
 
 for batch in ["first", "second"]:
     write_reports(batch)
     assert quirks("add", f"{batch}.csv").startswith("Added 25,000 reports")
-    check("table.csv", quirks("propose", "--out", "table.csv"))
+    usual, usual_length = check("table.csv", quirks("propose", "--out", "table.csv"))
     assert "Warning" not in quirks("shipped", "table.csv")
+
+    # Another team has the same reports, and ships tables with exceptions.
+    assert short("add", f"{batch}.csv", "--exceptions").startswith("Added 25,000 reports")
+    check("short.csv", short("propose", "--out", "short.csv"))
+    joined, length = check("short.csv", short("propose", "--exceptions", "--out", "short.csv"))
+    assert "Warning" not in short("shipped", "short.csv")
+    assert length < usual_length and (batch != "first" or usual <= joined)
 
 assert quirks("add", "first.csv").startswith("Added 0 reports")
 assert quirks("harms").startswith("Reports of harm")
