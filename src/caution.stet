@@ -1,7 +1,7 @@
 // What it means for a rule to have enough evidence, as step 4 in README.md says. Only claims use
 // this. It shares no code or numbers with the widening, so that one slip can't change both.
 import ./config { Config, Revision }
-import ./rule { Pattern, Region, Rule, Span, applies, cells_of, is_inside, is_no_wider }
+import ./rule { Pattern, Region, Rule, Span, applies, cells_of, is_in, is_inside, is_no_wider }
 
 // A rule either stays inside one that has shipped, or goes no further than the evidence.
 pub spec fn is_cautious(rule: Rule, confirmed: [Config], shipped: [Rule]) -> Bool {
@@ -47,27 +47,28 @@ pub spec fn have_three<T: Exact + Equal>(configs: [Config], field: fn(Config) ->
 // rule for that hardware does. Only a rule that names just a panel may take in all firmware.
 pub spec fn has_known_ends(rule: Rule, confirmed: [Config], shipped: [Rule]) -> Bool {
   Rule { hardware, firmware, .. } = rule
-  is_first_known = was_confirmed(hardware, firmware.first, confirmed) or any earlier in shipped {
-    is_no_wider(cells_of(rule), Region {
-      hardware: earlier.hardware,
-      firmware: Span { ..earlier.firmware, last: none },
-    })
-  }
-
-  is_last_known = was_confirmed(hardware, firmware.last, confirmed) or any earlier in shipped {
-    is_no_wider(cells_of(rule), Region {
-      hardware: earlier.hardware,
-      firmware: Span { ..earlier.firmware, first: none },
-    })
-  }
+  is_first_known = was_confirmed(hardware, firmware.first, confirmed)
+    or any earlier in shipped { starts_within(rule, earlier) }
+  is_last_known = was_confirmed(hardware, firmware.last, confirmed)
+    or any earlier in shipped { ends_within(rule, earlier) }
 
   (is_first_known and is_last_known) or takes_all_firmware(rule)
+}
+
+spec fn starts_within(rule: Rule, earlier: Rule) -> Bool {
+  firmware = Span { ..earlier.firmware, last: none }
+  is_no_wider(cells_of(rule), Region { hardware: earlier.hardware, firmware })
+}
+
+spec fn ends_within(rule: Rule, earlier: Rule) -> Bool {
+  firmware = Span { ..earlier.firmware, first: none }
+  is_no_wider(cells_of(rule), Region { hardware: earlier.hardware, firmware })
 }
 
 pub spec fn was_confirmed(hardware: Pattern, end: Revision?, confirmed: [Config]) -> Bool {
   any config in confirmed {
     end == config.firmware
-      and applies(Rule { hardware, firmware: Span { first: end, last: end } }, config)
+      and is_in(Region { hardware, firmware: Span { first: end, last: end } }, config)
   }
 }
 
@@ -86,6 +87,16 @@ pub proof fn holds_for_wider(rule: Rule, confirmed: [Config], parts: [Rule], shi
   }
 
   claim is_cautious(rule, confirmed, shipped)
+}
+
+proof fn start_holds_for_wider(rule: Rule, part: Rule, whole: Rule) {
+  about starts_within(rule, part), is_inside(part, whole)
+  claim if starts_within(rule, part) and is_inside(part, whole) { starts_within(rule, whole) }
+}
+
+proof fn end_holds_for_wider(rule: Rule, part: Rule, whole: Rule) {
+  about ends_within(rule, part), is_inside(part, whole)
+  claim if ends_within(rule, part) and is_inside(part, whole) { ends_within(rule, whole) }
 }
 
 pub proof fn witnesses_back(witnesses: [Config], rule: Rule, confirmed: [Config]) {

@@ -1,15 +1,17 @@
 // Chooses the exceptions that keep some configurations out of a rule.
 import ./config { Config }
-import ./rule { Pattern, Region, Rule, Span, is_inside }
+import ./rule { Pattern, Region, Rule, Span, cells_of, is_inside, is_no_wider }
 
 // Returns the rule with exceptions for what it matches of `unwanted`, or none if one of them would
 // take all of it. No configuration may be both unwanted and confirmed.
 pub fn keep_out(rule: Rule, unwanted: [Config], confirmed: [Config]) -> Rule? {
-  claim if result is some(narrower) { is_inside(narrower, rule) }
+  claim if result is some(narrower) {
+    is_inside(narrower, rule) and cells_of(narrower) == cells_of(rule)
+  }
 
   matched = unwanted.filter(config => rule.matches(config))
   nearby = confirmed.filter(config => rule.hardware.matches(config))
-  chosen = choose(offers(rule, matched, nearby), matched.size)
+  chosen = choose(offers(rule, matched, nearby), Set.of(matched))
   if chosen.any(exception => exception.includes(rule.region())) { return none }
   Rule { ..rule, exceptions: outermost(rule.exceptions + chosen) }
 }
@@ -17,8 +19,8 @@ pub fn keep_out(rule: Rule, unwanted: [Config], confirmed: [Config]) -> Rule? {
 // Of two exceptions that keep out as many, the earlier kind is chosen.
 type Kind = board | model | panel | hardware | run
 
-// An exception, and the positions of the unwanted configurations that it would keep out.
-type Offer { exception: Region, kept_out: List<Int> }
+// An exception, and the unwanted configurations that it would keep out.
+type Offer { exception: Region, kept_out: List<Config> }
 
 // Returns those that take nothing confirmed from the rule, by kind and then in table order.
 fn offers(rule: Rule, unwanted: [Config], confirmed: [Config]) -> List<Offer> {
@@ -38,15 +40,9 @@ fn Kind.pattern_for(self, config: Config) -> Pattern {
   }
 }
 
-fn Kind.group(self, configs: [Config]) -> Map<Pattern, List<Int>> {
-  var groups = Map<Pattern, List<Int>>()
-  for at, config in configs { groups.get_or_insert(@pattern_for(config), []).push(at) }
-  groups
-}
-
 // The offers of a kind that only names hardware.
 fn names(kind: Kind, unwanted: [Config], needed: [Config]) -> List<Offer> {
-  var groups = kind.group(unwanted)
+  var groups = unwanted.group_by(config => kind.pattern_for(config))
   for config in needed { _ = groups.swap_remove(kind.pattern_for(config)) }
   groups.map((hardware, kept_out) => Offer {
     exception: Region { hardware, firmware: Span { first: none, last: none } },
@@ -56,15 +52,13 @@ fn names(kind: Kind, unwanted: [Config], needed: [Config]) -> List<Offer> {
 
 // For each combination of hardware, the runs of unwanted revisions between its confirmed ones.
 fn runs(unwanted: [Config], confirmed: [Config]) -> List<Offer> {
-  confirmed_at = Kind.run.group(confirmed)
+  confirmed_by_hardware = confirmed.group_by(config => Pattern.only(config))
   var found = List<Offer>()
-  for hardware, positions in Kind.run.group(unwanted) {
-    breaks = (confirmed_at.get(hardware) else []).map(at => confirmed[at].firmware).sorted()
-    in_order = positions.sorted_by(at => unwanted[at].firmware)
-    for run in in_order.chunks_by(
-      at => breaks.partition_point(end => end < unwanted[at].firmware)
-    ) {
-      firmware = Span.around(run.map(at => unwanted[at]))
+  for hardware, members in unwanted.group_by(config => Pattern.only(config)) {
+    breaks = (confirmed_by_hardware.get(hardware) else []).map(config => config.firmware).sorted()
+    in_order = members.sorted_by(config => config.firmware)
+    for run in in_order.chunks_by(config => breaks.partition_point(end => end < config.firmware)) {
+      firmware = Span.around(run)
       found.push(Offer { exception: Region { hardware, firmware }, kept_out: run })
     }
   }
@@ -74,29 +68,35 @@ fn runs(unwanted: [Config], confirmed: [Config]) -> List<Offer> {
 
 // Again and again, takes the first of the offers that keep out the most that remain. An offer's
 // count never rises, so one pass can take all that have the highest.
-fn choose(offers: [Offer], unwanted_count: Size) -> List<Region> {
-  var remains = List.filled(unwanted_count, true), chosen = List<Region>()
-  while offers.map(offer => offer.count_of(remains)).max() is some(most) and most > 0 {
+fn choose(offers: [Offer], take remaining: Set<Config>) -> List<Region> {
+  var chosen = List<Region>()
+  while offers.map(offer => offer.count_of(remaining)).max() is some(most) and most > 0 {
     for offer in offers {
-      if offer.count_of(remains) < most { continue }
+      if offer.count_of(remaining) < most { continue }
       chosen.push(offer.exception)
-      for at in offer.kept_out { remains[at] = false }
+      for config in offer.kept_out { _ = remaining.swap_remove(config) }
     }
   }
 
   chosen
 }
 
-fn Offer.count_of(self, remains: [Bool]) -> Int { @kept_out.count(at => remains[at]) }
+fn Offer.count_of(self, remaining: Set<Config>) -> Int {
+  @kept_out.count(config => remaining.has(config))
+}
 
 // Leaves out each exception that lies inside another, and puts the rest in table order.
 fn outermost(exceptions: [Region]) -> List<Region> {
   claim every exception in exceptions {
-    any outer in result { outer.includes(exception) }
+    any outer in result { is_no_wider(exception, outer) }
   }
 
   var kept = List<Region>()
-  for exception in exceptions {
+  for at, exception in exceptions {
+    invariant every done in exceptions[..at] {
+      any outer in kept { is_no_wider(done, outer) }
+    }
+
     if kept.any(outer => outer.includes(exception)) { continue }
     kept.retain(inner => not exception.includes(inner))
     kept.push(exception)

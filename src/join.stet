@@ -16,14 +16,14 @@ pub fn shorten(start: [Rule], confirmed: [Config], limits: Limits) -> List<Rule>
   claim if is_writable(start) { is_writable(result) }
 
   offers = useful(candidates(confirmed, limits), start, limits)
-  var savings = Savings.of(offers, start)
+  var savings = savings_of(offers, start)
   var rules = copy start
   while best(offers, savings, rules) is some(joined) {
     for rule in rules {
-      if joined.includes(rule) { savings.adjust(offers, rule, -length(rule)) }
+      if joined.includes(rule) { adjust(edit savings, offers, rule, -length(rule)) }
     }
 
-    savings.adjust(offers, joined, length(joined))
+    adjust(edit savings, offers, joined, length(joined))
     widen.absorb(edit rules, joined)
   }
 
@@ -40,6 +40,8 @@ fn candidates(confirmed: [Config], limits: Limits) -> List<Rule> {
   blocked_by_pattern = by_pattern(limits.blocked)
   var found = List<Rule>()
   for hardware, members in by_pattern(confirmed) {
+    invariant every rule in found { stands_alone(rule, confirmed) }
+
     barriers = if blocked_by_pattern.get(hardware) is some(configs) { configs[..] } else { [] }
     found.push(joined_rule(hardware, members, barriers, limits.closed) else continue)
   }
@@ -54,6 +56,9 @@ fn joined_rule(
   barriers: [Config],
   closed: [Closed],
 ) -> Rule? {
+  proved require not members.is_empty() and every config in members { hardware.matches(config) }
+  claim if result is some(rule) { stands_alone(rule, members) }
+
   firmware = if hardware.has_own_firmware() {
     Span.around(members)
   } else {
@@ -70,53 +75,58 @@ fn joined_rule(
   if is_supported(rule, members, exception_count: rule.exceptions.size) { rule } else { none }
 }
 
-// Returns those that would save something, with the fewest * first and then in table order. The
-// others never will, since joining only lowers what's left to save.
-fn useful(candidates: [Rule], rules: [Rule], limits: Limits) -> List<Rule> {
-  claim every rule in result { candidates.has(rule) and is_within(rule, limits) }
+// Joined rules by their hardware, with the fewest * first and then in table order.
+type Offers = Map<Pattern, Rule>
 
-  savings = Savings.of(candidates, rules)
-  var found = List<Rule>()
-  for at, rule in candidates {
-    // Choosing exceptions only suggests. A joined rule has to pass the same test as a new one.
-    if savings.amounts[at] > 0 and limits.allow(rule) { found.push(rule) }
-  }
+// How much each offer would shorten the table, in the same order.
+type Savings = Map<Pattern, Int>
 
-  found.sorted_by(rule => (rule.open_field_count(), rule.region().sort_key()))
+// Returns those that would save something. The others never will, since joining only lowers what's
+// left to save.
+fn useful(candidates: [Rule], rules: [Rule], limits: Limits) -> Offers {
+  claim every _, rule in result { candidates.has(rule) and is_within(rule, limits) }
+
+  in_order = candidates.sorted_by(rule => (rule.open_field_count(), rule.region().sort_key()))
+  var offers = Map.of(in_order, rule => (rule.hardware, rule))
+  savings = savings_of(offers, rules)
+
+  // Choosing exceptions only suggests. A joined rule has to pass the same test as a new one.
+  offers.retain(
+    (hardware, rule) => savings.get(hardware) is some(amount) and amount > 0 and limits.allow(rule)
+  )
+  offers
 }
 
 // Returns the first of those that save the most.
-fn best(offers: [Rule], savings: Savings, rules: [Rule]) -> Rule? {
-  claim if result is some(rule) { offers.has(rule) and rule.has_room_in(rules) }
+fn best(offers: Offers, savings: Savings, rules: [Rule]) -> Rule? {
+  claim if result is some(rule) {
+    rule.has_room_in(rules) and any _, offer in offers { offer == rule }
+  }
 
-  var chosen: Int? = none, most = 0
-  for at, amount in savings.amounts {
-    if amount > most and offers[at].has_room_in(rules) {
-      chosen = at
+  var chosen: Rule? = none, most = 0
+  for hardware, amount in savings {
+    if amount > most and offers.get(hardware) is some(offer) and offer.has_room_in(rules) {
+      chosen = offer
       most = amount
     }
   }
 
-  offers[try chosen]
+  chosen
 }
 
-// How much each offer would shorten the table, in the order of the offers.
-type Savings { amounts: List<Int>, positions: Map<Pattern, Int> }
-
-fn Savings.of(offers: [Rule], rules: [Rule]) -> Savings {
-  var savings = Savings { amounts: offers.map(offer => -length(offer)), positions: Map() }
-  for at, offer in offers { savings.positions[offer.hardware] = at }
-  for rule in rules { savings.adjust(offers, rule, length(rule)) }
+fn savings_of(offers: Offers, rules: [Rule]) -> Savings {
+  var savings = Map.of_pairs(offers.map((hardware, offer) => (hardware, -length(offer))))
+  for rule in rules { adjust(edit savings, offers, rule, length(rule)) }
   savings
 }
 
 // Adds to the saving of each offer that would replace the rule.
-fn Savings.adjust(edit self, offers: [Rule], rule: Rule, change: Int) {
+fn adjust(edit savings: Savings, offers: Offers, rule: Rule, change: Int) {
   for model in itself_or_open(rule.hardware.model) {
     for panel in itself_or_open(rule.hardware.panel) {
       for board in itself_or_open(rule.hardware.board) {
-        at = @positions.get(Pattern { model, panel, board }) else continue
-        if offers[at].includes(rule) { @amounts[at] += change }
+        offer = offers.get(Pattern { model, panel, board }) else continue
+        if offer.includes(rule) { savings.get_or_insert(offer.hardware, 0) += change }
       }
     }
   }

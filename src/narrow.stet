@@ -1,7 +1,7 @@
 // Cuts a shipped rule that harms into the parts of it that can stay.
 import ./config { Config, Name }
 import ./findings { Findings }
-import ./rule { Pattern, Rule, Span, applies, is_inside }
+import ./rule { Pattern, Region, Rule, Span, applies, cells_of, is_inside, is_no_wider }
 
 // A rule, and the known configurations that it matches.
 type Part { rule: Rule, members: List<Config> }
@@ -10,14 +10,21 @@ type Part { rule: Rule, members: List<Config> }
 // Returns rules inside this one that avoid the harm, and keep all of its confirmed configurations.
 // `known` has to have every configuration in the findings.
 pub fn around_harm(rule: Rule, known: [Config], findings: Findings) -> List<Rule> {
-  claim every part in result { is_inside(part, rule) }
+  claim every part in result { is_part_of(part, rule) }
 
   whole = Part { rule, members: known.filter(config => rule.matches(config)) }
   best_cut(whole, findings).map(part => part.rule)
 }
 
+// Cutting changes only the cells.
+pub spec fn is_part_of(part: Rule, whole: Rule) -> Bool {
+  claim if result { is_inside(part, whole) }
+
+  is_no_wider(cells_of(part), cells_of(whole)) and part.exceptions == whole.exceptions
+}
+
 spec fn are_inside(parts: [Part], whole: Part) -> Bool {
-  every part in parts { is_inside(part.rule, whole.rule) }
+  every part in parts { is_part_of(part.rule, whole.rule) }
 }
 
 // Tries the fields in every order. Each can be cut only once, so this goes at most four deep.
@@ -30,7 +37,7 @@ fn best_cut(whole: Part, findings: Findings) -> List<Part> {
 
 fn what_stays(parts: [Part], findings: Findings) -> List<Part> {
   claim every kept in result {
-    any part in parts { is_inside(kept.rule, part.rule) }
+    any part in parts { is_part_of(kept.rule, part.rule) }
   }
 
   var staying = List<Part>()
@@ -101,7 +108,7 @@ fn split_by(whole: Part, field: Field) -> List<Part> {
     prove every config in members { whole.members.has(config) and field.value_in(config) == name }
     prove applies(whole.rule, members[0]) and field.value_in(members[0]) == name
     rule = Rule { ..whole.rule, hardware: field.pinned(whole.rule.hardware, name) }
-    prove is_inside(rule, whole.rule)
+    prove is_part_of(rule, whole.rule)
     parts.push(Part { rule, members })
   }
 
@@ -140,7 +147,8 @@ fn split_by_firmware(whole: Part, findings: Findings) -> List<Part> {
       if index == runs.size - 1 { firmware.last = whole.rule.firmware.last }
     }
 
-    prove whole.rule.includes(Rule { ..whole.rule, firmware })
+    prove is_no_wider(Region { hardware: whole.rule.hardware, firmware }, cells_of(whole.rule))
+    prove is_part_of(Rule { ..whole.rule, firmware }, whole.rule)
     parts.push(Part { rule: Rule { ..whole.rule, firmware }, members: run })
   }
 

@@ -251,6 +251,7 @@ fn plan_for(
 fn in_order(rules: [Rule]) -> List<Rule> {
   claim is_permutation(result, rules)
   claim every config: Config { covers(result, config) == covers(rules, config) }
+  claim if is_writable(rules) { is_writable(result) }
 
   rules.sorted_by(rule => rule.region().sort_key())
 }
@@ -264,35 +265,61 @@ fn without_harm(shipped: [Rule], known: [Config], findings: Findings, style: Sty
 
   claim every rule in shipped { not spares(rule, findings.harmed) or stays(rule, result) }
   claim if every rule in shipped { spares(rule, findings.harmed) } { result == shipped }
+  claim if is_writable(shipped) { is_writable(result) }
 
   harmed = findings.harmed.keys()
-  confirmed = findings.confirmed()
-  kept = shipped.filter(rule => rule.avoids(harmed))
-  harmful = shipped.filter(rule => not rule.avoids(harmed))
-  excepted = harmful
-    .filter(rule => not is_cut(rule, style))
-    .filter_map(rule => exclude.keep_out(rule, harmed, confirmed))
-  parts = harmful
-    .filter(rule => is_cut(rule, style))
+  uncut = uncut_rules(shipped, harmed, findings.confirmed(), style)
+  parts = shipped
+    .filter(rule => is_cut(rule, style) and not rule.avoids(harmed))
     .flat_map(rule => narrow.around_harm(rule, known, findings))
 
   prove every part in parts {
-    any rule in shipped { is_inside(part, rule) }
+    not part.has_exceptions() and any rule in shipped { is_inside(part, rule) }
   }
 
-  prove every part in kept { shipped.has(part) and is_inside(part, part) }
-
-  // Narrowing only suggests. What it gives has to pass the same test as a rule that's kept.
-  uncut = kept + excepted.filter(rule => rule.avoids(harmed))
+  // Narrowing only suggests. A part has to pass the same test as a rule that's kept.
   with_parts(uncut, widest(parts).filter(part => part.avoids(harmed)))
 }
 
 // Whether a rule that harms is cut into parts. Otherwise it gains exceptions.
 fn is_cut(rule: Rule, style: Style) -> Bool { style == :as_shipped and not rule.has_exceptions() }
 
+// The rules that harm nobody, and those that gain exceptions so as not to.
+fn uncut_rules(shipped: [Rule], harmed: [Config], confirmed: [Config], style: Style) -> List<Rule> {
+  claim every rule in result { rule.avoids(harmed) }
+  claim every rule in result {
+    any earlier in shipped { is_inside(rule, earlier) }
+  }
+
+  claim every rule in shipped { not rule.avoids(harmed) or result.has(rule) }
+  claim if every rule in shipped { rule.avoids(harmed) } { result == shipped }
+  claim if is_writable(shipped) { is_writable(result) }
+
+  kept = shipped.filter(rule => rule.avoids(harmed))
+  excepted = shipped
+    .filter(rule => not is_cut(rule, style) and not rule.avoids(harmed))
+    .filter_map(rule => exclude.keep_out(rule, harmed, confirmed))
+
+  prove every rule in kept { shipped.has(rule) and is_inside(rule, rule) }
+  prove every rule in excepted {
+    any earlier in shipped {
+      not earlier.avoids(harmed) and exclude.keep_out(earlier, harmed, confirmed) == rule
+    }
+  }
+
+  // Choosing exceptions only suggests, too.
+  kept + excepted.filter(rule => rule.avoids(harmed))
+}
+
 // Adds the parts that no rule includes already. A part has no exceptions, so it takes the place of
 // a rule that it would clash with.
 fn with_parts(rules: [Rule], parts: [Rule]) -> List<Rule> {
+  proved require every part in parts { not part.has_exceptions() }
+  claim every rule in result { rules.has(rule) or parts.has(rule) }
+  claim every rule in rules { stays(rule, result) }
+  claim if parts.is_empty() { result == rules }
+  claim if is_writable(rules) { is_writable(result) }
+
   needed = parts.filter(part => not rules.any(rule => rule.includes(part)))
   rules.filter(rule => not (rule.has_exceptions() and needed.any(part => part.clashes_with(rule))))
     + needed

@@ -113,6 +113,11 @@ pub spec fn is_no_wider(part: Region, whole: Region) -> Bool {
   true
 }
 
+pub proof fn no_wider_is_transitive(part: Region, middle: Region, whole: Region) {
+  about is_no_wider(part, middle), is_no_wider(middle, whole)
+  claim if is_no_wider(part, middle) and is_no_wider(middle, whole) { is_no_wider(part, whole) }
+}
+
 pub proof fn inside_is_transitive(part: Rule, middle: Rule, whole: Rule) {
   about is_inside(part, middle), is_inside(middle, whole)
   claim if is_inside(part, middle) and is_inside(middle, whole) { is_inside(part, whole) }
@@ -125,6 +130,8 @@ pub fn Rule.matches(self, config: Config) -> Bool {
 }
 
 pub fn Rule.excepts(self, config: Config) -> Bool {
+  claim result == any exception in @exceptions { is_in(exception, config) }
+
   @exceptions.any(exception => exception.has(config))
 }
 
@@ -143,6 +150,8 @@ pub fn Rule.clashes_with(self, other: Rule) -> Bool {
 
 // Whether this can take the place of each rule that it would clash with.
 pub fn Rule.has_room_in(self, rules: [Rule]) -> Bool {
+  claim if @exceptions.is_empty() { result }
+
   rules.all(rule => not @clashes_with(rule) or @includes(rule))
 }
 

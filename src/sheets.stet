@@ -2,7 +2,7 @@
 import csv
 import ./config { Config, Name, Revision, wildcard }
 import ./evidence { Outcome, Report }
-import ./rule { Pattern, Region, Rule, Span, Table, cell, cells_of }
+import ./rule { Pattern, Region, Rule, Span, Table, cell, cells_of, is_writable }
 
 // Hardware and firmware as a file may give them, with nothing that looks like a pattern.
 type PlainName = Name where not it.has_star(), "must not have a * among other characters"
@@ -125,12 +125,14 @@ spec fn is_plain_region(region: Region) -> Bool {
     and every end in [firmware.first, firmware.last] { end?.has_star() != true }
 }
 
+spec fn is_plain_rule(rule: Rule) -> Bool {
+  is_plain_region(cells_of(rule))
+    and every exception in rule.exceptions { is_plain_region(exception) }
+}
+
 spec fn is_plain_table(rule_table: Table) -> Bool {
   every _, rules in rule_table {
-    every rule in rules {
-      is_plain_region(cells_of(rule))
-        and every exception in rule.exceptions { is_plain_region(exception) }
-    }
+    every rule in rules { is_plain_rule(rule) }
   }
 }
 
@@ -138,6 +140,9 @@ spec fn is_plain_table(rule_table: Table) -> Bool {
 // order of the rows nor a repeated row makes a difference.
 pub fn read_table(text: Str) -> Table {
   claim if succeeds { is_plain_table(result) }
+  claim if succeeds {
+    every _, rules in result { is_writable(rules) }
+  }
 
   read_rules<PlainCell>(text, each_cell => each_cell.name)
 }
@@ -147,8 +152,16 @@ fn read_rules<Cell: csv.Csv + Owned + Copy>(text: Str, name_in: fn(Cell) -> Name
     is_plain_table(result)
   }
 
+  claim if succeeds {
+    every _, rules in result { is_writable(rules) }
+  }
+
   var found = Map<Name, Map<Region, Set<Region>>>()
   for (row, more) in read_rule_rows<Cell>(text) {
+    invariant if every value: Cell { name_in(value)?.has_star() != true } {
+      every _, rules in found { are_plain(rules) }
+    }
+
     region =
       region_in([row.model, row.panel, row.board, row.firmware_from, row.firmware_to], name_in)
     edit exceptions = found.get_or_insert(row.workaround, Map()).get_or_insert(region, Set())
@@ -173,6 +186,10 @@ fn read_rule_rows<Cell: csv.Csv + Owned>(text: Str) -> List<(RuleRow<Cell>, Exce
 }
 
 fn region_in<Cell>(cells: [Cell; 5], name_in: fn(Cell) -> Name?) -> Region {
+  claim if succeeds and every value: Cell { name_in(value)?.has_star() != true } {
+    is_plain_region(result)
+  }
+
   region = Region {
     hardware: Pattern {
       model: name_in(cells[0]),
@@ -189,7 +206,18 @@ fn region_in<Cell>(cells: [Cell; 5], name_in: fn(Cell) -> Name?) -> Region {
   region
 }
 
+spec fn are_plain(exceptions_by_cells: Map<Region, Set<Region>>) -> Bool {
+  every region, exceptions in exceptions_by_cells {
+    is_plain_region(region) and every exception in exceptions { is_plain_region(exception) }
+  }
+}
+
 fn in_order(exceptions_by_cells: Map<Region, Set<Region>>) -> List<Rule> {
+  claim is_writable(result)
+  claim if are_plain(exceptions_by_cells) {
+    every rule in result { is_plain_rule(rule) }
+  }
+
   rules = exceptions_by_cells.map((region, exceptions) => Rule {
     hardware: region.hardware,
     firmware: region.firmware,

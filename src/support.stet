@@ -48,6 +48,13 @@ pub spec fn stands_alone(rule: Rule, confirmed: [Config]) -> Bool {
   is_backed(rule, confirmed) and has_confirmed_ends(rule, confirmed)
 }
 
+pub proof fn stands_among_more(rule: Rule, some_of: [Config], confirmed: [Config]) {
+  about stands_alone(rule, some_of), stands_alone(rule, confirmed)
+  claim if stands_alone(rule, some_of) and every config in some_of { confirmed.has(config) } {
+    stands_alone(rule, confirmed)
+  }
+}
+
 spec fn has_confirmed_ends(rule: Rule, confirmed: [Config]) -> Bool {
   takes_all_firmware(rule)
     or (was_confirmed(rule.hardware, rule.firmware.first, confirmed)
@@ -56,7 +63,7 @@ spec fn has_confirmed_ends(rule: Rule, confirmed: [Config]) -> Bool {
 
 pub spec fn all_stand_alone(found: Map<Pattern, List<Rule>>, confirmed: [Config]) -> Bool {
   every _, rules in found {
-    every rule in rules { stands_alone(rule, confirmed) }
+    every rule in rules { stands_alone(rule, confirmed) and not rule.has_exceptions() }
   }
 }
 
@@ -72,7 +79,7 @@ pub fn candidates(confirmed: [Config], blocked: [Config]) -> Map<Pattern, List<R
     barriers = if blocked_by_pattern.get(hardware) is some(configs) { configs[..] } else { [] }
     var rules = List<Rule>()
     for (firmware, matched) in spans(hardware, members, barriers) {
-      invariant every rule in rules { stands_alone(rule, confirmed) }
+      invariant every rule in rules { stands_alone(rule, confirmed) and not rule.has_exceptions() }
 
       rule = Rule { hardware, firmware }
       if is_supported(rule, matched) {
@@ -106,9 +113,10 @@ pub fn by_pattern(configs: [Config]) -> Map<Pattern, List<Config>> {
   groups
 }
 
-spec fn are_groups_of(groups: Map<Pattern, List<Config>>, configs: [Config]) -> Bool {
+pub spec fn are_groups_of(groups: Map<Pattern, List<Config>>, configs: [Config]) -> Bool {
   every pattern, members in groups {
-    every config in members { configs.has(config) and pattern.matches(config) }
+    not members.is_empty()
+      and every config in members { configs.has(config) and pattern.matches(config) }
   }
 }
 

@@ -25,11 +25,13 @@ pub fn cover(start: [Rule], confirmed: [Config], limits: Limits) -> List<Rule> {
     invariant every other in waiting { confirmed.has(other) and not covers(start, other) }
     invariant every other in confirmed { waiting.has(other) or covers(rules, other) }
     invariant every rule in rules { is_cautious(rule, confirmed, start) }
+    invariant if is_writable(start) { is_writable(rules) }
 
     proof exact_rule_stands_alone(config, confirmed)
     chosen = stretched_rule(config, rules, confirmed, limits)
       else best_new_rule(config, candidates, rules, waiting, limits)
     prove is_cautious(chosen, confirmed, start)
+    prove chosen.has_room_in(rules)
     waiting.retain(other => not chosen.matches(other))
     absorb(edit rules, chosen)
   }
@@ -61,10 +63,11 @@ fn stretched_rule(config: Config, rules: [Rule], confirmed: [Config], limits: Li
   }
 
   rules
-    .filter(rule => rule.hardware.matches(config) and not rule.excepts(config))
+    .filter(rule => rule.hardware.matches(config))
     .map(rule => Rule { ..rule, firmware: rule.firmware.stretched_to(config.firmware) })
     .filter(
-      rule => limits.allow(rule)
+      rule => rule.matches(config)
+        and limits.allow(rule)
         and support.is_supported(rule, confirmed)
         and rule.has_room_in(rules)
     )
