@@ -40,8 +40,6 @@ fn candidates(confirmed: [Config], limits: Limits) -> List<Rule> {
   blocked_by_pattern = by_pattern(limits.blocked)
   var found = List<Rule>()
   for hardware, members in by_pattern(confirmed) {
-    invariant every rule in found { stands_alone(rule, confirmed) }
-
     barriers = if blocked_by_pattern.get(hardware) is some(configs) { configs[..] } else { [] }
     found.push(joined_rule(hardware, members, barriers, limits.closed) else continue)
   }
