@@ -113,7 +113,7 @@ pub fn by_pattern(configs: [Config]) -> Map<Pattern, List<Config>> {
   groups
 }
 
-pub spec fn are_groups_of(groups: Map<Pattern, List<Config>>, configs: [Config]) -> Bool {
+spec fn are_groups_of(groups: Map<Pattern, List<Config>>, configs: [Config]) -> Bool {
   every pattern, members in groups {
     not members.is_empty()
       and every config in members { configs.has(config) and pattern.matches(config) }

@@ -63,11 +63,10 @@ fn stretched_rule(config: Config, rules: [Rule], confirmed: [Config], limits: Li
   }
 
   rules
-    .filter(rule => rule.hardware.matches(config))
+    .filter(rule => rule.hardware.matches(config) and not rule.excepts(config))
     .map(rule => Rule { ..rule, firmware: rule.firmware.stretched_to(config.firmware) })
     .filter(
-      rule => rule.matches(config)
-        and limits.allow(rule)
+      rule => limits.allow(rule)
         and support.is_supported(rule, confirmed)
         and rule.has_room_in(rules)
     )
