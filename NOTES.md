@@ -41,7 +41,7 @@
   reason to narrow a rule.
 - "No effect" stops a rule from widening onto a configuration, unless a shipped rule matches it already.
 - A new rule always names some hardware. One that names only a panel has one revision or all of them.
-- A rule that's cut is cut so that its confirmed configurations need the fewest rules, and then so
+- A harmful rule is cut so that its confirmed configurations need the fewest rules, and then so
   that the fewest fields close and the fewest known configurations lose the workaround, and last into the
   fewest parts. Its firmware is cut only where it names a model or a board, so it may come to name the
   only one that's known. Parts with no known configuration are dropped, and so are those with harm and
@@ -57,8 +57,8 @@
   from those cells lies inside a single exception of its own.
 - A wider rule that would reach into a closed exception is passed over, and isn't trimmed to fit. A shipped
   rule that reaches into another's closed exception stays, but isn't stretched.
-- A joined rule's firmware spans all that's confirmed on its hardware. It starts with each closed exception
-  as that was written, and what those keep out doesn't count as its evidence.
+- A joined rule takes a closed exception as it was written, and not just its overlap. What that keeps out
+  counts toward the ends of its firmware, but not as its evidence.
 - Of joined rules, the one that saves the most is taken first, then the one with the fewest `*`, and then
   the first in table order.
 - `harms` names a rule only if it matched, exceptions included. Rules that differ only in their exceptions

@@ -45,6 +45,9 @@ Everything is kept in `quirks.json`, or in the file that `--book` names. If it's
 `shipped` and `inventory` start it and say so on standard error, and the other commands fail. If you
 didn't expect a new logbook, check the folder, since its proposal knows of no earlier harm.
 
+`add` and `propose` take `--exceptions`, which gives shorter tables. Read [Exceptions](#exceptions)
+before you ship one.
+
 `--borrow N` sets how many laptops are suggested for each workaround (5 by default). The exit code is
 0 on success, even with conflicts, 1 if a file or an id is refused, 2 for a wrong command line and 3 if
 output was lost.
@@ -58,6 +61,11 @@ All three are CSV with a header. Columns may be in any order, and other columns 
 | Reports | `id`, `workaround`, `model`, `panel`, `board`, `firmware`, `outcome` |
 | Inventory | `model`, `panel`, `board`, `firmware` |
 | Rule table | `workaround`, `model`, `panel`, `board`, `firmware_from`, `firmware_to` |
+
+A rule table may also have `except_model`, `except_panel`, `except_board`, `except_from` and
+`except_to`, all five or none. A row leaves all five blank, or fills them as it would a rule's. Rows that
+are alike in the other six are one rule, with all their exceptions. `--out` writes these columns, with a
+row for each exception, only if there is one.
 
 An outcome is `helped`, `harmed` or `no effect`. A report's id is what makes it count once. In a rule,
 a `*` by itself matches anything, and the firmware includes both ends. Names are compared without
@@ -77,25 +85,60 @@ A configuration is *confirmed* if it was helped, and no standing report says oth
 
 1. A shipped rule that matches no harm stays, unless a wider rule takes its place.
 2. One that matches harm is cut into parts that don't, by naming more hardware or splitting its
-   firmware.
+   firmware. If it has exceptions already, it gains more instead.
 3. A confirmed configuration that's left over stretches the firmware of a rule that has its hardware,
    or else gets a new rule.
 4. A new or stretched rule may have a `*` only where it has been confirmed on three different values,
    and needs three confirmed configurations for each `*`. A new rule that names a model or a board
    never goes past the firmware that was confirmed.
 
+## Exceptions
+
+**Whatever applies the table has to understand exceptions before you ship any.** If it ignores those
+columns, or takes each row for a rule of its own, it gives the workaround to the very laptops that were
+kept out, and harms them.
+
+A rule matches a laptop only if none of its exceptions does. Another rule may still match it. A list of
+rules ends with an EXCEPT column if any of them has one:
+
+    Proposed rules: 1
+      MODEL  PANEL  BOARD  FIRMWARE  CONFIRMED  CHANGE  EXCEPT
+      *      lx140  *      *         18         new     * / * / k9 / *; holly 13 / * / * / *
+
+`--exceptions` does two things:
+
+- In step 2, every rule that matches harm gains exceptions in place of being cut. They take no confirmed
+  configuration from it. If one would take all of the rule, it's dropped.
+- After step 4, rules are joined, even in a table that fits the evidence. A joined rule names some
+  hardware, and runs from its lowest confirmed revision to its highest, or has all firmware if it names
+  only a panel. It has exceptions for harm, and for no effect that no shipped rule matches. It needs step
+  4's evidence, and three more confirmed configurations for each exception. It replaces the rules that
+  are wholly inside it, if that lowers the count of rules plus exceptions.
+
+You may also write exceptions by hand. A shipped exception is *closed* while no confirmed configuration
+matches both it and its rule's cells. With or without the option, no new or stretched rule reaches into
+that overlap, and a joined rule that would starts with that exception. A confirmed configuration inside
+an exception is covered as any other that's left over.
+
+Once a table with exceptions has shipped, earlier versions of this command refuse the logbook.
+
 ## What's proved
 
-For any logbook, whenever a proposal is made from it and its latest shipped table:
+For any logbook, whenever a proposal is made from it and its latest shipped table, with or without
+`--exceptions`:
 
 - No proposed rule matches a configuration with a standing report of harm.
 - Every configuration with a standing report of help is covered by a rule or listed as a conflict.
 - The conflicts are exactly the configurations with standing reports both of help and of harm or no
   effect.
 - All that a harmless shipped rule matches is still covered. If a workaround's shipped rules match no
-  harm and cover all that's confirmed, they're proposed again unchanged.
-- The parts of a narrowed rule lie inside it, and a configuration with a standing report of no effect
-  never gains the workaround.
+  harm and cover all that's confirmed, they're proposed again unchanged, unless you pass `--exceptions`.
+- What's left of a rule that's cut or gains exceptions lies inside it, and a configuration with a
+  standing report of no effect never gains the workaround.
+- No laptop that a closed exception keeps out gains the workaround.
+- Joining takes the workaround from no laptop, and gives it to none with a standing report of harm.
+- No table that's read, or proposed from one, has two rules with the same cells and different
+  exceptions, which saving would merge. That the file reads back as it was written is only tested.
 - A rule that isn't inside a shipped one names some hardware, matches a confirmed configuration, and
   has the evidence that step 4 asks for each `*`. If it names only a panel, it has one revision or all
   of them. Unless it's a panel's rule for all revisions, each end of its firmware was confirmed on its
@@ -114,14 +157,15 @@ About the logbook:
 
 The proofs are about values in memory. They begin after the files have been read, and end before
 anything is written or printed. They take the order of firmware as given, and don't say that a
-proposal is always made without a crash. A program that never widened a rule would satisfy them too,
-and so would one that dropped every harmful rule whole and covered only what's confirmed.
+proposal is always made without a crash. A program that never widened or joined a rule would satisfy them
+too, and so would one that dropped every harmful rule whole and covered only what's confirmed.
 
 ## What's checked on every run
 
-- Cutting and widening only suggest rules. Each is tried against the reports of harm before it's used,
-  and a wider one also against those of no effect that no shipped rule matches. The proofs above rely
-  on that.
+- Cutting, choosing exceptions, widening and joining only suggest rules. Each is tried against the
+  reports of harm before it's used. A wider or joined one is also tried against those of no effect that
+  no shipped rule matches, against the closed exceptions, and for a rule with the same cells that it
+  can't replace. The proofs above rely on that.
 - Each model, panel, board and firmware in a CSV file is tried for a `*` as it's read. It's proved that
   none gets past that check into a report, an inventory or a table. Which spellings the check refuses,
   and its message, are only tested.
@@ -133,6 +177,9 @@ and so would one that dropped every harmful rule whole and covered only what's c
 - That each command does its job with what it read: that `add` records every report in its files, for
   example, and that `--out` saves the table that was proposed.
 - That rules do widen when the evidence allows it, and which rules are chosen among the safe ones.
+- Which exceptions are chosen, which rules are joined, that this shortens the table, and that a joined
+  rule has three more confirmed configurations for each exception. Generated histories compare these
+  with a slow model, and read each table back.
 - That the rules are the very ones that would be proposed if the withdrawn reports had never come in.
 - All that's printed, including the laptops to borrow, the list of harms and the warnings of `shipped`.
   Generated histories of reports, withdrawals and releases for two workarounds compare each row with
@@ -140,4 +187,5 @@ and so would one that dropped every harmful rule whole and covered only what's c
 - Which commands start a missing logbook, and that they say so.
 - That the logbook survives a kill, a power loss, a failing disk and several runs at once.
 
-A proposal from 10,000 reports takes under a second, and one from 100,000 about 5 to 15 seconds.
+A proposal from 10,000 reports takes under a second, and one from 100,000 about 5 to 20 seconds,
+with or without exceptions.
