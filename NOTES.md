@@ -1,15 +1,7 @@
 # Notes
 
 ## Open questions
-- **What if a rule would have the same six cells as another, but other exceptions?** A saved table would
-  merge the two, and laptops would lose the workaround. So a rule isn't stretched or joined into the cells
-  of one that it can't replace, even if that would save the most. A part of a cut rule has no exceptions,
-  so it replaces a rule with its cells. No laptop gains by that, but the table loses those exceptions.
-- **Is a rule `narrowed` if it gains an exception and is then stretched?** It's taken not to be, since it
-  reaches laptops that it didn't. It's `new`, as a part of a cut rule is when that's stretched.
-- **Should an exception that was written by hand stay closed for good?** It doesn't. One confirmed
-  configuration opens all of it. It can also open once a joined rule carries it, if that rule's wider
-  cells take in a confirmed configuration, and it's forgotten once its rule has left the shipped table.
+None.
 
 ## Rules that must always hold
 1. No proposed rule matches a configuration with a standing report of harm.
@@ -55,6 +47,11 @@
 - A rule that gains exceptions stays even if it's inside another, unless a joined or wider rule replaces it.
 - One rule is wholly inside another if its cells are, and if what each of the other's exceptions takes
   from those cells lies inside a single exception of its own.
+- A rule isn't stretched or joined into the cells of one that it can't replace, even if that would save the
+  most. A part of a cut rule has no exceptions, and replaces a rule with its cells.
+- A rule that gains an exception and is then stretched is `new`, and not `narrowed`.
+- One confirmed configuration opens all of an exception, even one that was written by hand. An exception is
+  forgotten once no rule in the shipped table has it.
 - A wider rule that would reach into a closed exception is passed over, and isn't trimmed to fit. A shipped
   rule that reaches into another's closed exception stays, but isn't stretched.
 - A joined rule takes a closed exception as it was written, and not just its overlap. What that keeps out

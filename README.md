@@ -120,6 +120,12 @@ matches both it and its rule's cells. With or without the option, no new or stre
 that overlap, and a joined rule that would starts with that exception. A confirmed configuration inside
 an exception is covered as any other that's left over.
 
+**A known limit: a wider rule can open an exception.** A joined or stretched rule carries an exception
+into wider cells. If those take in a confirmed configuration that the exception matches, it's open once
+that table ships, though nothing was confirmed among the laptops that it first kept out. Later proposals
+may then give them the workaround, unless they have a standing report of harm or no effect. This goes for
+exceptions that were written by hand too, so read the list of changes before you ship.
+
 Once a table with exceptions has shipped, earlier versions of this command refuse the logbook.
 
 ## What's proved
