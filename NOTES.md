@@ -1,7 +1,12 @@
 # Notes
 
 ## Open questions
-None.
+- **What if a file still has the typo that was corrected?** A report that's loaded twice counts once
+  (rule 4), so any reading that the report has had is already known, and the correction stays. Refusing it
+  would keep that run's new reports out too. So only `correct` can take a report back to an earlier reading.
+- **Is the configuration that a report was corrected away from still listed if its treatment would change?**
+  It is, by rule 9: the slip may have named a real laptop, which has now lost that report's protection. With
+  no other report on the workaround it's `untested`. The cost is that a typo such as `astr 14` can be listed.
 
 ## Rules that must always hold
 1. No proposed rule matches a configuration with a standing report of harm.
@@ -9,17 +14,20 @@ None.
 3. A configuration with opposite reports always goes to a person. The reports are never outvoted.
 4. A report that's loaded twice counts once.
 5. No report, withdrawal or release is ever lost or rewritten, even by a crash or by two runs at once.
+   A correction adds a reading to a report, and the earlier ones stay in the logbook.
 6. A shipped rule that harms nobody is never narrowed or dropped. Without `--exceptions`, a shipped table
    that fits the evidence is proposed again unchanged.
 7. No rule reaches past what has shipped without enough evidence.
 8. A configuration with a standing report of no effect never gains the workaround.
 9. Every laptop that's in the inventory or was ever reported on is listed if its treatment would change.
-10. A file never brings in hardware or firmware that could be read as a pattern, apart from a rule's
-    lone `*`.
+10. Neither a file nor a correction brings in hardware or firmware that could be read as a pattern, apart
+    from a rule's lone `*`.
 11. A withdrawn report never counts as evidence.
 12. No laptop that a closed exception keeps out gains the workaround.
 13. Joining never takes the workaround from a laptop, and never gives it to one with standing harm.
 14. A saved table, read back, treats every laptop as the proposal said.
+15. A corrected report of harm protects the configuration that it now names.
+16. Correcting a report never changes its workaround or its outcome, or any other report.
 
 ## Other rules
 - One bad row, or an id that's already used for a different report, keeps all of that run's files out.
@@ -27,7 +35,10 @@ None.
 - An id or a workaround's name may have a `*` among other characters. `--out` may replace an earlier
   table whose hardware or firmware has one.
 - Every report needs an id. Ids are shared by all workarounds, and are compared as names are.
-- Harm stands until a person withdraws it. Age, newer firmware and reports of help don't end it.
+- Harm stands until a person withdraws it, or corrects it to another configuration. Age, newer firmware and
+  reports of help don't end it.
+- A withdrawn report can't be corrected, even to what it says already.
+- A value for `correct` that a file couldn't give, such as a blank or `aster*`, is a wrong command line.
 - A withdrawal can't be undone, and loading the report again doesn't bring it back. Give it a new id.
 - A conflict with harm gets no workaround while it waits. One with no effect gains none, and isn't a
   reason to narrow a rule.
@@ -62,8 +73,8 @@ None.
   are listed as one.
 - `shipped` records a fact, so it accepts a table that matches harm, and warns. A workaround that the
   table leaves out has no shipped rules. The same table twice in a row is one release.
-- The known configurations are the inventory's, and those in standing reports on any workaround.
-  Only they count in cutting a rule or choosing laptops to borrow.
+- The known configurations are the inventory's, and those in standing reports on any workaround, as they
+  now read. Only they count in cutting a rule or choosing laptops to borrow.
 - A configuration that has reports only on other workarounds is listed as `untested`, even if those
   were withdrawn.
 - Laptops to borrow are ranked: gets the workaround beside a harmed neighbor, would gain it, would lose
