@@ -1,6 +1,6 @@
-// Every report that has been loaded. Nothing here can remove or rewrite one.
+// Every report that has been loaded. Nothing here can remove one, or forget what it has said.
 import json { Json }
-import ./config { Config, Name }
+import ./config { Config, Name, Revision }
 
 pub table Outcome | words: Str {
   helped          | "helped"
@@ -13,18 +13,40 @@ pub data Report { workaround: Name, config: Config, outcome: Outcome }
 pub fn Report.summary(self) -> Text { "{@workaround} on {@config}: {@outcome.words}" }
 
 pub type Evidence {
-  pub readonly reports: Map<Name, Report> = Map(),    // by id
+  pub readonly reports: Map<Name, Report> = Map(),    // by id, as they now read
   pub readonly withdrawals: Map<Name, Text> = Map(),  // the reason, by the report's id
+  // The configurations that a corrected report used to name, oldest first, by its id.
+  pub readonly superseded: Map<Name, List<Config>> = Map(),
 }
   claim every method { keeps_evidence(old self, self) }
 
-// No report is lost or rewritten, and no withdrawal is undone or given another reason.
+// No report is lost, and no withdrawal is undone or given another reason. A report changes only by
+// gaining a reading with another configuration, and only while it stands.
 pub spec fn keeps_evidence(was: Evidence, now: Evidence) -> Bool {
-  (every id, report in was.reports { now.reports.get(id) == report })
-    and every id, reason in was.withdrawals { now.withdrawals.get(id) == reason }
+  (every id, report in was.reports {
+    now.reports.get(id) is some(latest)
+      and latest.workaround == report.workaround
+      and latest.outcome == report.outcome
+      and (used_to_name(was, id) + [report.config]).is_prefix_of(
+        used_to_name(now, id) + [latest.config]
+      )
+      and (not was.withdrawals.has(id) or latest == report)
+  }) and every id, reason in was.withdrawals { now.withdrawals.get(id) == reason }
 }
 
-pub Evidence is Json
+pub spec fn used_to_name(evidence: Evidence, id: Name) -> [Config] {
+  evidence.superseded.get(id) else []
+}
+
+// Whether the report with this id reads so, or did before a correction.
+spec fn has_said(evidence: Evidence, id: Name, report: Report) -> Bool {
+  evidence.reports.get(id) is some(latest)
+    and latest.workaround == report.workaround
+    and latest.outcome == report.outcome
+    and (latest.config == report.config or used_to_name(evidence, id).has(report.config))
+}
+
+pub Evidence is Json { omits_defaults = true }
 
 pub fn Evidence.new() -> Evidence { Evidence {} }
 
@@ -37,23 +59,24 @@ IdTaken is Shown {
   }
 }
 
-// Returns false if the report was already known.
+// Returns false if the report was already known, as it now reads or as it used to.
 pub fn Evidence.add(edit self, id: Name, report: Report) -> Bool {
-  claim fails == ((old @reports).get(id) is some(earlier) and earlier != report)
-  claim if succeeds {
-    @reports.get(id) == report and result == not (old @reports).has(id)
-  }
+  claim fails == ((old @reports).has(id) and not has_said(old self, id, report))
+  claim if succeeds { result == not (old @reports).has(id) }
+  claim if not (old @reports).has(id) { @reports.get(id) == report }
 
   claim every other: Name {
     other == id or @reports.get(other) == (old @reports).get(other)
   }
 
-  // Loading a report again changes nothing, and doesn't bring back one that was withdrawn.
+  // Loading a report again changes nothing, so it doesn't undo a withdrawal or a correction.
   claim if (old @reports).has(id) { identical(self, old self) }
-  claim identical(@withdrawals, old @withdrawals)
+  claim identical(self, Evidence { ..old self, reports: @reports })
 
   if @reports.get(id) is some(earlier) {
-    if earlier != report { fail IdTaken { id, earlier } }
+    is_superseded = @superseded.get(id) is some(configs)
+      and configs.any(config => Report { ..earlier, config } == report)
+    if earlier != report and not is_superseded { fail IdTaken { id, earlier } }
     return false
   }
 
@@ -70,7 +93,7 @@ NoSuchReport is Shown {
 // Stops a report from counting, and keeps it. Returns false if it had already been withdrawn.
 pub fn Evidence.withdraw(edit self, id: Name, reason: Str) -> Bool {
   claim fails == not (old @reports).has(id)
-  claim identical(@reports, old @reports)
+  claim identical(self, Evidence { ..old self, withdrawals: @withdrawals })
   claim if fails { identical(self, old self) } else { @withdrawals.has(id) }
   claim every other: Name {
     other == id or @withdrawals.get(other) == (old @withdrawals).get(other)
@@ -79,6 +102,37 @@ pub fn Evidence.withdraw(edit self, id: Name, reason: Str) -> Bool {
   if not @reports.has(id) { fail NoSuchReport { id } }
   if @withdrawals.has(id) { return false }
   @withdrawals[id] = reason
+  true
+}
+
+// The right values for a report's configuration. A field that's none stays as it is.
+pub data Correction { model: Name?, panel: Name?, board: Name?, firmware: Revision? }
+
+fn Correction.applied_to(self, config: Config) -> Config {
+  Config {
+    model: @model else config.model,
+    panel: @panel else config.panel,
+    board: @board else config.board,
+    firmware: @firmware else config.firmware,
+  }
+}
+
+pub data Withdrawn { id: Name }
+
+Withdrawn is Shown {
+  fn text(self) -> Text { "report {@id} was withdrawn, so it can't be corrected" }
+}
+
+// Makes a report evidence about another configuration, and keeps the one that it named. Returns
+// false if it says that already.
+pub fn Evidence.correct(edit self, id: Name, correction: Correction) -> Bool {
+  report = @reports.get(id) else fail NoSuchReport { id }
+  if @withdrawals.has(id) { fail Withdrawn { id } }
+
+  config = correction.applied_to(report.config)
+  if config == report.config { return false }
+  @superseded.get_or_insert(id, []).push(report.config)
+  @reports[id] = Report { ..report, config }
   true
 }
 

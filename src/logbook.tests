@@ -1,7 +1,7 @@
 import ./config { Name, Revision }
 import ./evidence { Outcome, Report }
 import ./rule { Rule }
-import ./samples { evidence_of, laptops, name, report, rules_of }
+import ./samples { correction_of, evidence_of, laptops, name, report, rules_of }
 
 fn psr_table(rules: Str) -> Table { Map.of_pairs([(name("psr"), rules_of(rules))]) }
 
@@ -52,6 +52,10 @@ test "a logbook reads back as it was saved, whatever was typed" (typed: [Text; 6
     outcome: each(Outcome.all),
   })
 
+  if each(false, true) {
+    _ = book.evidence.correct(names[4], correction_of("c * * 2"))
+  }
+
   _ = book.evidence.withdraw(names[4], reason)
   _ = book.record_release(Map.of_pairs([
     (names[5], [Rule.exactly(config)] + rules_of("* p * 2..*, a * * * but * q * * but a p b *..3")),
@@ -64,5 +68,14 @@ test "a logbook mentions exceptions only if a rule has one" {
   for (rules, has_one) in [("* p * *", false), ("* p * * but a * * *", true)] {
     book = Logbook { evidence: Evidence.new(), releases: [psr_table(rules)] }
     expect encode(book).contains("exceptions") == has_one
+  }
+}
+
+// An earlier version refuses a field that it doesn't know.
+test "a logbook mentions corrections only if one has changed a report" {
+  for (given, has_one) in [("a * * *", false), ("c * * *", true)] {
+    var book = Logbook { evidence: evidence_of([report(:harmed, "a p b 1")]) }
+    _ = book.evidence.correct(name("r1"), correction_of(given))
+    expect encode(book).contains("superseded") == has_one
   }
 }

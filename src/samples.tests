@@ -1,6 +1,6 @@
 // Short ways to write values in tests.
 import ./config { Config, Name, Revision }
-import ./evidence { Evidence, Outcome, Report }
+import ./evidence { Correction, Evidence, Outcome, Report }
 import ./rule { Pattern, Region, Rule, Span }
 
 pub fn name(text: Str) -> Name { Name.read(text) else panic("that's not a name") }
@@ -21,6 +21,17 @@ pub fn laptop(text: Str) -> Config {
 // A report on the workaround "psr".
 pub fn report(outcome: Outcome, config: Str) -> Report {
   Report { workaround: name("psr"), config: laptop(config), outcome }
+}
+
+// Reads "MODEL PANEL BOARD FIRMWARE", with a * for each that isn't given.
+pub fn correction_of(text: Str) -> Correction {
+  [model, panel, board, firmware] = text.words().list() else panic("that's not four words")
+  Correction {
+    model: Name.read(model),
+    panel: Name.read(panel),
+    board: Name.read(board),
+    firmware: Revision.read(firmware),
+  }
 }
 
 // Reads "MODEL PANEL BOARD FIRMWARE", where any of them may be *, and the last may be FIRST..LAST.
