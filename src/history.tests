@@ -1,14 +1,14 @@
-// Plays out months of reports and releases in a small world, and checks each proposal against the
-// rules in NOTES.md. The checks read the CSV table and the printout, and use none of the program's
-// matching.
+// Plays out months of reports, corrections and releases in a small world, and checks each proposal
+// against the rules in NOTES.md. The checks read the CSV table and the printout, and use none of
+// the program's matching.
 import random
-import ./evidence { Evidence, Outcome, Report }
+import ./evidence { Evidence, Outcome, Report, Withdrawn }
 import ./joining { after_joining, closed_exceptions, with_exceptions }
 import ./logbook { Logbook }
 import ./printout { expect_harms, expect_printout, expect_warnings }
 import ./proposal { Style }
 import ./rule { rules_in }
-import ./samples { laptop, name }
+import ./samples { correction_of, laptop, name }
 import ./sheets
 import ./view
 import ./world {
@@ -187,6 +187,30 @@ fn load(edit evidence: Evidence, index: Int, entry: Entry) -> Bool {
   })
 }
 
+// Gives some of a report's fields a value, which may be the one that they have.
+fn correct_at_random(edit rng: random.Rng, edit evidence: Evidence, index: Int, edit entry: Entry) {
+  var machine = entry.machine, cells = List<Text>()
+  for field in 0..4 {
+    is_given = rng.below(2) == 0
+    if is_given { machine[field] = rng.below(values) }
+    cells.push(if is_given { spelled(machine).words().list()[field] } else { "*" })
+  }
+
+  correction = correction_of(cells.join(" "))
+  if entry.is_withdrawn {
+    expect evidence.correct(name("r{index}"), correction) fails Withdrawn { .. }
+    return
+  }
+
+  expect evidence.correct(name("r{index}"), correction) == (machine != entry.machine)
+  if machine != entry.machine { entry.typos.push(replace(edit entry.machine, machine)) }
+
+  // Neither the mended file nor an old one makes a difference.
+  for reading in [machine] + entry.typos {
+    expect not load(edit evidence, index, Entry { ..entry, machine: reading })
+  }
+}
+
 test "every proposal in a history keeps the rules" (seed: u32, bad_fields: [Field; 2]) {
   play_history(seed, bad_fields, has_exceptions: false)
 }
@@ -205,6 +229,11 @@ fn play_history(seed: u32, bad_fields: [Field; 2], has_exceptions: Bool) {
       entry = random_entry(edit rng, bad_fields)
       expect load(edit book.evidence, world.entries.size, entry)
       world.entries.push(entry)
+    }
+
+    for _ in 0..min(rng.below(8), world.entries.size) {
+      index = rng.below(world.entries.size)
+      correct_at_random(edit rng, edit book.evidence, index, edit world.entries[index])
     }
 
     for _ in 0..min(2, world.entries.size) {
@@ -226,7 +255,7 @@ fn play_history(seed: u32, bad_fields: [Field; 2], has_exceptions: Bool) {
 
     expect sheets.write_table(proposal.table_of(proposal.propose(again, style))) == proposed
 
-    // The rules are those of a team that never got the withdrawn reports.
+    // The rules are those of a team that never got the withdrawn reports, or the typos.
     var standing = Logbook { ..book, evidence: Evidence.new() }
     for index, entry in world.entries {
       if not entry.is_withdrawn { _ = load(edit standing.evidence, index, entry) }

@@ -42,9 +42,12 @@ pub fn Logbook.known(self) -> List<Config> {
   configs.keys().sorted()
 }
 
-// Whether the inventory or any report names it, even one that was withdrawn.
+// Whether the inventory or any report names it, even one that was withdrawn, or did before a
+// correction.
 pub spec fn is_mentioned(book: Logbook, config: Config) -> Bool {
-  book.inventory.has(config) or any _, report in book.evidence.reports { report.config == config }
+  book.inventory.has(config)
+    or (any _, report in book.evidence.reports { report.config == config })
+    or any _, earlier in book.evidence.superseded { earlier.has(config) }
 }
 
 // The configurations to list if their treatment would change, in order.
@@ -62,6 +65,8 @@ pub fn Logbook.mentioned(self) -> List<Config> {
 
     configs.add(report.config)
   }
+
+  for _, earlier in @evidence.superseded { configs.extend(earlier) }
 
   configs.keys().sorted()
 }

@@ -18,6 +18,16 @@ test "the known configurations are the inventory's and those in standing reports
   expect book.known() == laptops("a p b 1.9, a p b 1.10, c p b 1, z p b 1")
 }
 
+test "what a report used to name is mentioned, but isn't known" {
+  var book = Logbook { evidence: evidence_of([report(:harmed, "typo p b 1")]) }
+  for given in ["slip * * *", "a * * *"] {
+    _ = book.evidence.correct(name("r1"), correction_of(given))
+  }
+
+  expect book.known() == laptops("a p b 1")
+  expect book.mentioned() == laptops("a p b 1, slip p b 1, typo p b 1")
+}
+
 test "going back to an earlier table is a new release, and so is shipping no rules" {
   var book = Logbook.new()
   expect book.shipped().is_empty()

@@ -9,7 +9,13 @@ pub type Machine = [Int; 4]
 // follow for each of its exceptions.
 pub type Row = List<Int?>
 
-pub data Entry { workaround: Text, machine: Machine, outcome: Outcome, is_withdrawn: Bool = false }
+pub data Entry {
+  workaround: Text,
+  machine: Machine,
+  outcome: Outcome,
+  is_withdrawn: Bool = false,
+  typos: List<Machine> = [],  // what it named before each correction
+}
 
 pub const values = 4
 pub const workarounds: List<Text> = ["aspm", "psr"]
@@ -112,7 +118,8 @@ pub fn World.known(self) -> List<Machine> {
 
 // Whether it's in the inventory or was ever reported on.
 pub fn World.mentions(self, machine: Machine) -> Bool {
-  @inventory.has(machine) or @entries.any(entry => entry.machine == machine)
+  @inventory.has(machine)
+    or @entries.any(entry => entry.machine == machine or entry.typos.has(machine))
 }
 
 // What's true of one workaround, and the rules that were proposed for it.
