@@ -87,6 +87,12 @@ fn split_parts(text: Str) -> List<Part> {
   parts
 }
 
+// Hardware and firmware as a person may give them, with nothing that looks like a pattern.
+pub type PlainName = Name where not it.has_star(), "must not have a * among other characters"
+
+pub type PlainRevision = Revision
+  where not it.has_star(), "must not have a * among other characters"
+
 pub data Config { model: Name, panel: Name, board: Name, firmware: Revision }
 
 pub Config is Ordered

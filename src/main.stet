@@ -2,7 +2,8 @@
 import cli
 import io
 import system
-import ./config { Name }
+import ./config { Name, PlainName, PlainRevision }
+import ./evidence { Correction }
 import ./logbook { Location }
 import ./proposal { Style }
 import ./rule { Table }
@@ -31,6 +32,7 @@ type Command =
   | shipped(rules: cli.File)  // record that this CSV rule table is the one in the field
   | inventory(laptops: cli.File)  // replace the list of laptops that exist with this CSV file
   | withdraw(id: Name, Withdraw)  // stop counting a report, as when you settle a conflict
+  | correct(id: Name, Correct)  // fix a typo in a report's model, panel, board or firmware
   | harms  // list every report of harm, with the shipped rules that matched it
 
 data Add {
@@ -51,6 +53,22 @@ data Withdraw {
 }
 
 Withdraw is cli.Cli { reason as "--reason TEXT" }
+
+data Correct {
+  model: PlainName?,         // the right model
+  panel: PlainName?,         // the right panel
+  board: PlainName?,         // the right board
+  firmware: PlainRevision?,  // the right firmware revision
+}
+  where model is not none or panel is not none or board is not none or firmware is not none,
+    "give at least one of --model, --panel, --board and --firmware"
+
+Correct is cli.Cli {
+  model as "--model NAME",
+  panel as "--panel NAME",
+  board as "--board NAME",
+  firmware as "--firmware REVISION"
+}
 
 type Reason = Text where not it.is_blank(), "can't be blank"
 type BorrowLimit = Int where it >= 1
@@ -134,6 +152,17 @@ fn withdraw(location: Location, id: Name, reason: Str) -> Text {
   if is_new { "Withdrew {id} ({report.summary()}).\n" } else { "{id} was withdrawn already.\n" }
 }
 
+fn correct(location: Location, id: Name, flags: Correct) -> Text {
+  Correct { model, panel, board, firmware } = flags
+  var is_new = false
+  saved = logbook.update(location, :refuse, (edit book) => {
+    is_new = book.evidence.correct(id, Correction { model, panel, board, firmware })
+  })
+
+  report = saved.evidence.reports.get(id) else panic("a corrected report is kept")
+  if is_new { "Corrected {id} ({report.summary()}).\n" } else { "{id} says that already.\n" }
+}
+
 fn style_for(exceptions: Bool) -> Style {
   if exceptions { :with_exceptions } else { :as_shipped }
 }
@@ -151,6 +180,7 @@ fn run(options: Options) -> Text {
     :shipped(file) => record_shipped(location, file)
     :inventory(file) => set_inventory(location, file)
     :withdraw(id, flags) => withdraw(location, id, flags.reason)
+    :correct(id, flags) => correct(location, id, flags)
     :harms => view.harms_text(logbook.load(location))
   }
 }

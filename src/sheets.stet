@@ -1,12 +1,8 @@
 // The CSV files that the command reads and writes. Columns are found by their names.
 import csv
-import ./config { Config, Name, Revision, wildcard }
+import ./config { Config, Name, PlainName, PlainRevision, Revision, wildcard }
 import ./evidence { Outcome, Report }
 import ./rule { Pattern, Region, Rule, Span, Table, cell, cells_of, is_writable }
-
-// Hardware and firmware as a file may give them, with nothing that looks like a pattern.
-type PlainName = Name where not it.has_star(), "must not have a * among other characters"
-type PlainRevision = Revision where not it.has_star(), "must not have a * among other characters"
 
 type PlainCell = RuleCell
   where it.name is not some(name) or not name.has_star(), "must not have a * among other characters"
