@@ -34,8 +34,13 @@ pub spec fn keeps_evidence(was: Evidence, now: Evidence) -> Bool {
   }) and every id, reason in was.withdrawals { now.withdrawals.get(id) == reason }
 }
 
-pub spec fn used_to_name(evidence: Evidence, id: Name) -> [Config] {
+spec fn used_to_name(evidence: Evidence, id: Name) -> [Config] {
   evidence.superseded.get(id) else []
+}
+
+// Every report reads as it did.
+pub spec fn keeps_readings(was: Evidence, now: Evidence) -> Bool {
+  every id, report in was.reports { now.reports.get(id) == report }
 }
 
 // Whether the report with this id reads so, or did before a correction.
@@ -117,6 +122,16 @@ fn Correction.applied_to(self, config: Config) -> Config {
   }
 }
 
+// It has each value that was given, and is otherwise as it was.
+pub spec fn is_corrected(was: Report, correction: Correction, now: Report) -> Bool {
+  now.workaround == was.workaround
+    and now.outcome == was.outcome
+    and now.config.model == (correction.model else was.config.model)
+    and now.config.panel == (correction.panel else was.config.panel)
+    and now.config.board == (correction.board else was.config.board)
+    and now.config.firmware == (correction.firmware else was.config.firmware)
+}
+
 pub data Withdrawn { id: Name }
 
 Withdrawn is Shown {
@@ -126,6 +141,19 @@ Withdrawn is Shown {
 // Makes a report evidence about another configuration, and keeps the one that it named. Returns
 // false if it says that already.
 pub fn Evidence.correct(edit self, id: Name, correction: Correction) -> Bool {
+  claim fails == (not (old @reports).has(id) or (old @withdrawals).has(id))
+  claim if succeeds and (old @reports).get(id) is some(was) {
+    @reports.get(id) is some(now) and is_corrected(was, correction, now) and result == (now != was)
+  }
+
+  claim if fails or not result { identical(self, old self) }
+  claim identical(@withdrawals, old @withdrawals)
+  claim every other: Name {
+    other == id
+      or (@reports.get(other) == (old @reports).get(other)
+        and @superseded.get(other) == (old @superseded).get(other))
+  }
+
   report = @reports.get(id) else fail NoSuchReport { id }
   if @withdrawals.has(id) { fail Withdrawn { id } }
 

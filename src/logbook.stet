@@ -66,7 +66,16 @@ pub fn Logbook.mentioned(self) -> List<Config> {
     configs.add(report.config)
   }
 
-  for _, earlier in @evidence.superseded { configs.extend(earlier) }
+  for _, earlier in @evidence.superseded {
+    invariant every config in configs { is_mentioned(self, config) }
+    invariant every config in @inventory { configs.has(config) }
+    invariant every _, report in @evidence.reports { configs.has(report.config) }
+    invariant every done, named in @evidence.superseded {
+      _rest.has(done) or every config in named { configs.has(config) }
+    }
+
+    configs.extend(earlier)
+  }
 
   configs.keys().sorted()
 }

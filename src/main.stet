@@ -3,8 +3,8 @@ import cli
 import io
 import system
 import ./config { Name, PlainName, PlainRevision }
-import ./evidence { Correction }
-import ./logbook { Location }
+import ./evidence { Correction, Evidence, keeps_readings }
+import ./logbook { Location, Logbook }
 import ./proposal { Style }
 import ./rule { Table }
 import ./sheets
@@ -15,6 +15,13 @@ claim before logbook.encode(now) {
   last logbook.decode_or_start returned was and logbook.keeps_history(was, now)
 }
 
+// Nothing but a correction changes what a report says.
+claim before logbook.encode(now) {
+  last logbook.decode_or_start returned was
+    and (Evidence.correct called or keeps_readings(was.evidence, now.evidence))
+}
+
+claim never uses Evidence.correct except [correct]
 claim never uses files except [files.read, logbook.update, save_table]
 
 const default_book = "quirks.json"
@@ -153,6 +160,16 @@ fn withdraw(location: Location, id: Name, reason: Str) -> Text {
 }
 
 fn correct(location: Location, id: Name, flags: Correct) -> Text {
+  // All that's saved is as it was, but for this one report.
+  claim before logbook.encode(now) {
+    last logbook.decode_or_start returned was
+      and identical(now, Logbook { ..was, evidence: now.evidence })
+      and identical(now.evidence.withdrawals, was.evidence.withdrawals)
+      and every other: Name {
+        other == id or now.evidence.reports.get(other) == was.evidence.reports.get(other)
+      }
+  }
+
   Correct { model, panel, board, firmware } = flags
   var is_new = false
   saved = logbook.update(location, :refuse, (edit book) => {

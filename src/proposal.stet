@@ -1,7 +1,7 @@
 // The rules to propose for every workaround. The claims here are the spec's own rules.
 import ./caution { is_cautious }
 import ./config { Config, Name }
-import ./evidence { Evidence, Report }
+import ./evidence { Correction, Evidence, Report, is_corrected }
 import ./exclude
 import ./findings { Findings, stands }
 import ./join
@@ -81,6 +81,27 @@ pub proof fn nobody_is_harmed_again(book: Logbook, style: Style, id: Name, compl
   require book.evidence.reports.get(id) == complaint and complaint.outcome == :harmed
   require not book.evidence.withdrawals.has(id)
   claim not covers(rules_in(table_of(propose(book, style)), complaint.workaround), complaint.config)
+}
+
+// The same, for an owner whose report had a typo: they give the right values for some fields, and
+// the next table spares the laptop that they meant.
+pub fn corrected_harm_protects(
+  edit book: Logbook,
+  style: Style,
+  id: Name,
+  correction: Correction,
+  meant: Config,
+) -> ProofOnly<Bool> {
+  claim if succeeds { result }
+
+  complaint = copy book.evidence.reports.get(id) else return proof_only(true)
+  _ = book.evidence.correct(id, correction)
+  rules = rules_in(table_of(propose(book, style)), complaint.workaround)
+  proof_only(
+    complaint.outcome != :harmed
+      or not is_corrected(complaint, correction, Report { ..complaint, config: meant })
+      or not covers(rules, meant)
+  )
 }
 
 // No laptop is experimented on. It gains a workaround only if it has no report against it, and the
