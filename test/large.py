@@ -88,5 +88,17 @@ for batch in ["first", "second"]:
     assert "Warning" not in short("shipped", "short.csv")
     assert length < usual_length and (batch != "first" or usual <= joined)
 
+# Harm that's corrected to a laptop which the table treats takes the workaround from it.
+victim = min(usual)
+(workaround, model, panel, board), firmware = victim
+with open("typo.csv", "w") as file:
+    file.write("id,workaround,model,panel,board,firmware,outcome\n")
+    file.write(f"typo,{workaround},{model}x,{panel},{board},v1.{firmware},harmed\n")
+
+quirks("add", "typo.csv")
+assert quirks("correct", "typo", "--model", model, "--firmware", f"1.{firmware}").startswith("Corrected")
+outcomes[victim].add("harmed")
+check("table.csv", quirks("propose", "--out", "table.csv"))
+
 assert quirks("add", "first.csv").startswith("Added 0 reports")
 assert quirks("harms").startswith("Reports of harm")
