@@ -36,10 +36,22 @@ cut around that firmware:
 | `shipped FILE` | Records the whole table that's now in the field. It may be written by hand |
 | `inventory FILE` | Replaces the list of laptops that exist, tested or not. It's optional |
 | `withdraw ID --reason TEXT` | Stops counting a report. To settle a conflict, withdraw the wrong side |
+| `correct ID --model NAME` | Fixes a typo in a report. It also takes `--panel`, `--board` and `--firmware` |
 | `harms` | Lists every report of harm, with the shipped rules that matched that machine |
 
 A laptop whose reports on a workaround have all been withdrawn is still listed if its treatment would
 change, with `withdrawn` as its evidence.
+
+`correct` needs at least one of its four options, and leaves the other fields as they are. From then on
+the report is evidence about the new configuration in place of the old one, under the same id:
+
+    $ quirks correct 2 --model "Aster 14"
+    Corrected 2 (psr on aster 14 / lx140 / k7 / 1.4: harmed).
+
+A report can be corrected again, unless it has been withdrawn. The logbook keeps its earlier readings. A
+file that gives any of them finds the report already known, and doesn't undo the correction. A laptop that
+it used to name is still listed if its treatment would change, as `untested` if it has no other report on
+that workaround. Once a report has been corrected, earlier versions of this command refuse the logbook.
 
 Everything is kept in `quirks.json`, or in the file that `--book` names. If it's missing, `add`,
 `shipped` and `inventory` start it and say so on standard error, and the other commands fail. If you
@@ -74,10 +86,11 @@ numbers, so 1.9 is before 1.10. Whatever applies the table has to match in the s
 
 There are no other patterns, so a file is refused if a model, panel, board or firmware has a `*` among
 other characters, as `aster*` does. In a logbook from an earlier version such names stay plain names.
-To keep one out of the proposed rules, withdraw its report, or record a corrected table or inventory.
+To keep one out of the proposed rules, correct or withdraw its report, or record a corrected table or
+inventory.
 
 **Spell each revision one way.** 1.4, 1.04, 1.4.0 and v1.4 are four different revisions, so harm that's
-reported on one spelling doesn't protect another.
+reported on one spelling doesn't protect another. `correct` mends a report that has the wrong one.
 
 ## How rules change
 
@@ -133,7 +146,8 @@ Once a table with exceptions has shipped, earlier versions of this command refus
 For any logbook, whenever a proposal is made from it and its latest shipped table, with or without
 `--exceptions`:
 
-- No proposed rule matches a configuration with a standing report of harm.
+- No proposed rule matches a configuration with a standing report of harm. After a correction, that's the
+  configuration that the report now names.
 - Every configuration with a standing report of help is covered by a rule or listed as a conflict.
 - The conflicts are exactly the configurations with standing reports both of help and of harm or no
   effect.
@@ -152,13 +166,17 @@ For any logbook, whenever a proposal is made from it and its latest shipped tabl
 - So a laptop gains a workaround only if that has helped one with the same model, panel and board, or
   three configurations that each share one of those with it.
 - The list of changes has exactly the configurations that would gain or lose the workaround, among
-  those in the inventory or in any report on any workaround, standing or withdrawn.
+  those in the inventory or in any report on any workaround, standing or withdrawn, as it reads or used to.
 
 About the logbook:
 
-- Adding a report whose id is known changes nothing.
-- A command that updates the logbook keeps every report, withdrawal and release that was in it,
-  unchanged. This covers commands that are added later, too, but not the file that `--out` writes.
+- Adding a report whose id is known changes nothing. It's refused just when that report has never read so.
+- A command that updates the logbook keeps every withdrawal and release that was in it, unchanged, and every
+  report with all its readings. Only `correct` changes how a report reads. This covers commands that are
+  added later, too, but not the file that `--out` writes.
+- A correction gives a report the values that it's given, and keeps its other fields, its workaround and its
+  outcome. It changes no other report, nor the inventory or a shipped table. It's refused just when the id
+  is unknown or the report was withdrawn.
 - Recording a table makes it the shipped one, and changes nothing else.
 
 The proofs are about values in memory. They begin after the files have been read, and end before
@@ -174,22 +192,24 @@ too, and so would one that dropped every harmful rule whole and covered only wha
   can't replace. The proofs above rely on that.
 - Each model, panel, board and firmware in a CSV file is tried for a `*` as it's read. It's proved that
   none gets past that check into a report, an inventory or a table. Which spellings the check refuses,
-  and its message, are only tested.
+  and its message, are only tested. So is that `correct` makes the same check of its options.
 - `--out` replaces only a rule table or an empty file, and so never a logbook or a file of reports.
 
 ## What's only tested
 
 - Reading and writing the files, matching up spellings, and that firmware is ordered by its numbers.
 - That each command does its job with what it read: that `add` records every report in its files, for
-  example, and that `--out` saves the table that was proposed.
+  example, that `correct` takes each option for the right field, and that `--out` saves the table that was
+  proposed.
 - That rules do widen when the evidence allows it, and which rules are chosen among the safe ones.
 - Which exceptions are chosen, which rules are joined, that this shortens the table, and that a joined
   rule has three more confirmed configurations for each exception. Generated histories compare these
   with a slow model, and read each table back.
-- That the rules are the very ones that would be proposed if the withdrawn reports had never come in.
+- That the rules are the very ones that would be proposed if the withdrawn reports had never come in, and
+  the corrected ones had been right from the start.
 - All that's printed, including the laptops to borrow, the list of harms and the warnings of `shipped`.
-  Generated histories of reports, withdrawals and releases for two workarounds compare each row with
-  a plain model.
+  Generated histories of reports, corrections, withdrawals and releases for two workarounds compare each
+  row with a plain model.
 - Which commands start a missing logbook, and that they say so.
 - That the logbook survives a kill, a power loss, a failing disk and several runs at once.
 
