@@ -143,46 +143,54 @@ Once a table with exceptions has shipped, earlier versions of this command refus
 
 ## What's proved
 
-For any logbook, whenever a proposal is made from it and its latest shipped table, with or without
-`--exceptions`:
+These hold for every proposal, with or without `--exceptions`. "Shipped" means in the latest recorded table.
 
 - No proposed rule matches a configuration with a standing report of harm. After a correction, that's the
   configuration that the report now names.
 - Every configuration with a standing report of help is covered by a rule or listed as a conflict.
-- The conflicts are exactly the configurations with standing reports both of help and of harm or no
-  effect.
-- All that a harmless shipped rule matches is still covered. If a workaround's shipped rules match no
-  harm and cover all that's confirmed, they're proposed again unchanged, unless you pass `--exceptions`.
-- What's left of a rule that's cut or gains exceptions lies inside it, and a configuration with a
-  standing report of no effect never gains the workaround.
-- No laptop that a closed exception keeps out gains the workaround.
-- Joining takes the workaround from no laptop, and gives it to none with a standing report of harm.
-- No table that's read, or proposed from one, has two rules with the same cells and different
-  exceptions, which saving would merge. That the file reads back as it was written is only tested.
-- A rule that isn't inside a shipped one names some hardware, matches a confirmed configuration, and
-  has the evidence that step 4 asks for each `*`. If it names only a panel, it has one revision or all
-  of them. Unless it's a panel's rule for all revisions, each end of its firmware was confirmed on its
-  hardware, or goes no further than a shipped rule for that hardware.
-- So a laptop gains a workaround only if that has helped one with the same model, panel and board, or
-  three configurations that each share one of those with it.
-- The list of changes has exactly the configurations that would gain or lose the workaround, among
-  those in the inventory or in any report on any workaround, standing or withdrawn, as it reads or used to.
+- The conflicts are exactly the configurations with a standing report of help, and another of harm or of
+  no effect.
+- A configuration with a standing report of no effect never gains the workaround.
+- No laptop loses a workaround that it gets from a shipped rule which matches no harm.
+- If a workaround's shipped rules match no harm and cover all that's confirmed, they're proposed again
+  unchanged, unless you pass `--exceptions`.
+- Cutting a rule, or giving it exceptions, never makes it match more.
+- No laptop that a closed exception keeps out gains the workaround. **The exception may not stay closed
+  once that proposal ships.** A wider rule can open it (see [Exceptions](#exceptions)). Harm to another
+  laptop can also replace it with a wider exception, which is easier to open, or drop it with its rule.
+- Joining takes the workaround from no laptop.
+- A laptop gains a workaround only if it has helped the same model, panel and board together, or has helped
+  three configurations that each share at least one of those with the laptop.
+- A rule that reaches outside the shipped ones needs evidence:
+  - It names some hardware, matches a confirmed configuration, and has what step 4 asks for each `*`.
+  - If it names only a panel, it has one revision or all of them.
+  - Otherwise, each end of its firmware was confirmed on hardware that it matches, or goes no further than
+    a shipped rule for that hardware.
+- The list of changes has every laptop that would gain or lose the workaround, if it's in the inventory or
+  any report has ever named it. It has no others.
+- A proposal never has two rules that differ only in their exceptions, which a saved table would merge.
+  That the saved table reads back as it was proposed is only tested.
 
 About the logbook:
 
-- Adding a report whose id is known changes nothing. It's refused just when that report has never read so.
-- A command that updates the logbook keeps every withdrawal and release that was in it, unchanged, and every
-  report with all its readings. Only `correct` changes how a report reads. This covers commands that are
-  added later, too, but not the file that `--out` writes.
-- A correction gives a report the values that it's given, and keeps its other fields, its workaround and its
-  outcome. It changes no other report, nor the inventory or a shipped table. It's refused just when the id
-  is unknown or the report was withdrawn.
+- Loading a report again changes nothing. A known id is refused only if it comes with something that its
+  report has never said, before or after a correction.
+- No command loses or alters a withdrawal or a recorded table, or loses a report or what it used to say.
+  Only `correct` changes a report. This doesn't cover the file that `--out` replaces.
+- A correction sets the fields that you give. It changes nothing else in that report, and no other report,
+  nor the inventory or a recorded table. Any report can be corrected unless it was withdrawn.
 - Recording a table makes it the shipped one, and changes nothing else.
 
-The proofs are about values in memory. They begin after the files have been read, and end before
-anything is written or printed. They take the order of firmware as given, and don't say that a
-proposal is always made without a crash. A program that never widened or joined a rule would satisfy them
-too, and so would one that dropped every harmful rule whole and covered only what's confirmed.
+Where the proofs stop:
+
+- They begin after the files have been read, and end before anything is written or printed. They don't rule
+  out a crash.
+- They take spellings and the order of firmware as given. `v1.4` sorts after every revision that starts with
+  a digit, so help on `1.2` and `v1.4` gives a rule that matches 9.0 too. Once that has shipped, correcting
+  the report doesn't narrow it.
+- They don't say that the rules are short or well chosen. A program that never widened or joined a rule
+  would satisfy them, and so would one that dropped every harmful rule whole and covered only what's
+  confirmed.
 
 ## What's checked on every run
 
@@ -193,7 +201,9 @@ too, and so would one that dropped every harmful rule whole and covered only wha
 - Each model, panel, board and firmware in a CSV file is tried for a `*` as it's read. It's proved that
   none gets past that check into a report, an inventory or a table. Which spellings the check refuses,
   and its message, are only tested. So is that `correct` makes the same check of its options.
-- `--out` replaces only a rule table or an empty file, and so never a logbook or a file of reports.
+- `--out` must never replace a logbook or a file of reports. What's checked is that the file is empty or
+  reads as a rule table, whatever other columns it has. A file of reports that also has `firmware_from` and
+  `firmware_to` can pass that check and be lost, which is a bug (see REVIEWS.md).
 
 ## What's only tested
 
