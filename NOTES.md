@@ -1,12 +1,7 @@
 # Notes
 
 ## Open questions
-- **What if a file still has the typo that was corrected?** A report that's loaded twice counts once
-  (rule 4), so any reading that the report has had is already known, and the correction stays. Refusing it
-  would keep that run's new reports out too. So only `correct` can take a report back to an earlier reading.
-- **Is the configuration that a report was corrected away from still listed if its treatment would change?**
-  It is, by rule 9: the slip may have named a real laptop, which has now lost that report's protection. With
-  no other report on the workaround it's `untested`. The cost is that a typo such as `astr 14` can be listed.
+None.
 
 ## Rules that must always hold
 1. No proposed rule matches a configuration with a standing report of harm.
@@ -37,6 +32,7 @@
 - Every report needs an id. Ids are shared by all workarounds, and are compared as names are.
 - Harm stands until a person withdraws it, or corrects it to another configuration. Age, newer firmware and
   reports of help don't end it.
+- Only `correct` can take a report back to an earlier reading.
 - A withdrawn report can't be corrected, even to what it says already.
 - A value for `correct` that a file couldn't give, such as a blank or `aster*`, is a wrong command line.
 - A withdrawal can't be undone, and loading the report again doesn't bring it back. Give it a new id.
