@@ -128,6 +128,32 @@ test "the proposed table isn't saved over another logbook" with scenarios {
   })
 }
 
+test "the proposed table isn't saved over reports or notes that have a table's columns"
+    with scenarios {
+  with_tool(() => {
+    _ = output_of("add first.csv")
+    (contents, column) = each(
+      (
+        "id,workaround,model,panel,board,firmware,outcome,firmware_from,firmware_to\n"
+          + "9,psr,aster,lx,k7,1.4,harmed,1.2,1.4\n",
+        "id",
+      ),
+      (
+        "workaround,model,panel,board,firmware_from,firmware_to,notes\n"
+          + "psr,aster,lx,k7,1.0,1.2,ask the vendor first\n",
+        "notes",
+      ),
+    )
+
+    write_file("new.csv", contents)
+    expect_refusal(
+      "propose --out new.csv",
+      "new.csv: its column \"{column}\" would be lost, so --out won't replace it",
+    )
+    expect read_file("new.csv") == contents
+  })
+}
+
 // What a team's folder may hold.
 table Kept     | path: Str {
   book         | "quirks.json"
