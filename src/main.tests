@@ -1,4 +1,5 @@
 // These tests run the real main on a simulated machine.
+import random
 import server/scenarios {
   CommandResult, check_all_or_nothing, check_concurrent, main_host, read_file, read_file_bytes,
   run_command, write_file,
@@ -151,6 +152,43 @@ test "the proposed table isn't saved over reports or notes that have a table's c
       "new.csv: its column \"{column}\" would be lost, so --out won't replace it",
     )
     expect read_file("new.csv") == contents
+  })
+}
+
+test "--out replaces a table just when it has no other column, whatever that's called" (seed: u32)
+    with scenarios {
+  var rng = random.new(seed)
+  plain = if rng.below(2) == 0 {
+    rule_table(["psr,c,q,k,1,2"])
+  } else {
+    table_with_exceptions(["psr,c,q,k,1,2,*,*,*,2,2"])
+  }
+
+  var headings = plain.lines()[0].split(',').list(), cells = plain.lines()[1].split(',').list()
+  others = ["id", "firmware", "outcome", "Notes", "", " ", "model", "EXCEPT", "except_why"]
+  count = rng.below(4)
+  for _ in 0..count {
+    at = rng.below(headings.size + 1)
+    headings.insert(at, others[rng.below(others.size)])
+    cells.insert(at, "worth keeping")
+  }
+
+  // A note may also be at the end of a row, under no heading at all.
+  has_loose_note = rng.below(5) == 0
+  if has_loose_note { cells.push("worth keeping") }
+
+  heading_line = headings.join(",")
+  contents = "{if rng.below(2) == 0 { heading_line.upper_ascii() } else { heading_line }}\n{cells.join(",")}\n"
+  with_tool(() => {
+    _ = output_of("add first.csv")
+    write_file("old.csv", contents)
+    outcome = run_command("propose --out old.csv")
+    if count == 0 and not has_loose_note {
+      expect outcome.exit_code == 0 and read_file("old.csv") == rule_table(["psr,a,p,b,1,3"])
+    } else {
+      expect read_file("old.csv") == contents
+      expect outcome.exit_code == 1 and outcome.stderr.starts_with("quirks: old.csv: ")
+    }
   })
 }
 
