@@ -23,12 +23,14 @@ None.
 14. A saved table, read back, treats every laptop as the proposal said.
 15. A corrected report of harm protects the configuration that it now names.
 16. Correcting a report never changes its workaround or its outcome, or any other report.
+17. `--out` never destroys a report or a note.
 
 ## Other rules
 - One bad row, or an id that's already used for a different report, keeps all of that run's files out.
 - A file with a second header, as when two have been joined, is refused.
 - An id or a workaround's name may have a `*` among other characters. `--out` may replace an earlier
   table whose hardware or firmware has one.
+- Any other column keeps `--out` from replacing a table, even one that has no name or no values.
 - Every report needs an id. Ids are shared by all workarounds, and are compared as names are.
 - Harm stands until a person withdraws it, or corrects it to another configuration. Age, newer firmware and
   reports of help don't end it.

@@ -79,6 +79,9 @@ A rule table may also have `except_model`, `except_panel`, `except_board`, `exce
 are alike in the other six are one rule, with all their exceptions. `--out` writes these columns, with a
 row for each exception, only if there is one.
 
+`--out` replaces an existing file only if it's empty, or is a rule table with no columns but those. Any
+other file, even a table with a column of notes, is refused and left as it was.
+
 An outcome is `helped`, `harmed` or `no effect`. A report's id is what makes it count once. In a rule,
 a `*` by itself matches anything, and the firmware includes both ends. Names are compared without
 regard to case or extra spaces, and are written in lower case. Numbers in firmware are ordered as
@@ -201,9 +204,8 @@ Where the proofs stop:
 - Each model, panel, board and firmware in a CSV file is tried for a `*` as it's read. It's proved that
   none gets past that check into a report, an inventory or a table. Which spellings the check refuses,
   and its message, are only tested. So is that `correct` makes the same check of its options.
-- `--out` must never replace a logbook or a file of reports. What's checked is that the file is empty or
-  reads as a rule table, whatever other columns it has. A file of reports that also has `firmware_from` and
-  `firmware_to` can pass that check and be lost, which is a bug (see REVIEWS.md).
+- `--out` must never destroy a logbook, a report or a note. What's checked is that the file is empty, or
+  reads as a rule table and has no other column.
 
 ## What's only tested
 

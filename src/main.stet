@@ -117,7 +117,7 @@ fn propose(location: Location, out: cli.File?, style: Style, borrow_limit: Int) 
   view.proposal_text(book, plans, borrow_limit)
 }
 
-// Replaces nothing but an earlier table, so a slip can't destroy any logbook or file of reports.
+// Replaces nothing but rules, so a slip can't destroy a logbook, a report or a note.
 fn save_table(file: cli.File, rule_table: Table) {
   text = sheets.write_table(rule_table)
 
@@ -128,12 +128,17 @@ fn save_table(file: cli.File, rule_table: Table) {
   }
 
   io.update(file.path(), contents => {
-    if contents is some(earlier) and not sheets.is_table(earlier) {
-      fail BadFile { file: file.text(), why: "it isn't a rule table, so --out won't replace it" }
+    if contents is some(earlier) and reason_to_keep(earlier) is some(reason) {
+      fail BadFile { file: file.text(), why: "{reason}, so --out won't replace it" }
     }
 
     copy text.bytes
   })
+}
+
+fn reason_to_keep(contents: [u8]) -> Text? {
+  if not sheets.is_table(contents) { return "it isn't a rule table" }
+  "its column \"{try sheets.other_column(contents.utf8_lossy())}\" would be lost"
 }
 
 fn record_shipped(location: Location, file: cli.File) -> Text {

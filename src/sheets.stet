@@ -230,6 +230,14 @@ pub fn is_table(contents: [u8]) -> Bool {
   true
 }
 
+// Returns the first heading in a rule table that isn't one of a table's own, as it's written.
+pub fn other_column(text: Str) -> Text? {
+  own = csv.column_names<RuleRow<RuleCell>>() + exception_columns()
+  var header = csv.reader(text, ',')
+  _ = header.next()
+  header.row.first_where(cell => not own.has(as_heading(cell)))
+}
+
 // Has a row for each exception, and their columns only if there is one.
 pub fn write_table(rule_table: Table) -> Text {
   has_exceptions = rule_table.any((_, rules) => rules.any(rule => rule.has_exceptions()))
