@@ -890,6 +890,28 @@ test "a table with half an exception is refused" with scenarios {
   })
 }
 
+test "a table whose exceptions are under a wrong heading is refused" with scenarios {
+  with_tool(() => {
+    if each(false, true) { _ = output_of("shipped wide.csv") }
+
+    (headings, cells, first) = each(
+      (
+        "except model,except panel,except board,except from,except to",
+        "aster,*,k9,*,*",
+        "except model",
+      ),
+      ("EXCEPT", "aster / * / k9 / *", "EXCEPT"),
+    )
+
+    write_file("t.csv", "{rule_table([]).trim()},{headings}\npsr,*,lx,*,*,*,{cells}\n")
+    expect_refusal(
+      "shipped t.csv",
+      "t.csv: the column \"{first}\" would be ignored, since exceptions are read only from "
+        + "except_model, except_panel, except_board, except_from, except_to",
+    )
+  })
+}
+
 test "with --exceptions, any rule that harms gains them in place of being cut" with scenarios {
   with_tool(() => {
     _ = ship_and_harm()
