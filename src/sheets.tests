@@ -201,6 +201,26 @@ test "a table with only some of the columns for exceptions is refused" (is_there
   expect table_refusal("{table_header.trim()}{present.join("")}\n") == expected
 }
 
+test "a column that looks meant for exceptions is never ignored in place of the five" (
+  sheet: Sheet,
+  seed: u32,
+) {
+  var rng = random.new(seed)
+  lookalikes = ["except", "Exceptions", "EXCEPT-BOARD", "except model", "except_firmware"]
+  names = lookalikes[..] + ["notes", "", "accepted", "no exception", "excep"]
+  extras = List.filled_by(rng.below(4), _ => names[rng.below(names.size)])
+  text = sheet.exported(edit rng, extras)
+  suspect = text.lines()[0]
+    .split(',')
+    .map(heading => heading.trim_prefix("\u{feff}").trim())
+    .first_where(heading => lookalikes.any(other => other.equals_no_case_ascii(heading)))
+  if sheet == :rules and suspect is some(heading) {
+    expect table_refusal(text).starts_with("the column \"{heading}\" ")
+  } else {
+    expect sheet.read(text) == sheet.read("{sheet.columns}\n{sheet.row}\n")
+  }
+}
+
 test "an exception is checked as a rule is" {
   at = each(0..5)
   var cells = ["a", "p", "b", "1", "2"]
