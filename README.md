@@ -77,9 +77,10 @@ All three are CSV with a header. Columns may be in any order, and other columns 
 A rule table may also have `except_model`, `except_panel`, `except_board`, `except_from` and
 `except_to`, all five or none. A row leaves all five blank, or fills them as it would a rule's. Rows that
 are alike in the other six are one rule, with all their exceptions. `--out` writes these columns, with a
-row for each exception, only if there is one.
+row for each exception, only if there is one. A table that has none of the five is refused if it has another
+column whose name begins with `except`, in any case, since its exceptions would be lost.
 
-`--out` replaces an existing file only if it's empty, or is a rule table with no columns but those. Any
+`--out` replaces an existing file only if it's empty, or is a rule table with no columns but its own. Any
 other file, even a table with a column of notes, is refused and left as it was.
 
 An outcome is `helped`, `harmed` or `no effect`. A report's id is what makes it count once. In a rule,

@@ -172,8 +172,23 @@ fn read_rules<Cell: csv.Csv + Owned + Copy>(text: Str, name_in: fn(Cell) -> Name
   Map.of_pairs(found.map((workaround, rules) => (workaround, in_order(rules))))
 }
 
+pub data WrongHeading { heading: Text }
+
+WrongHeading is Shown {
+  fn text(self) -> Text {
+    "the column \"{@heading}\" would be ignored, since exceptions are read only from "
+      + exception_columns().join(", ")
+  }
+}
+
 fn read_rule_rows<Cell: csv.Csv + Owned>(text: Str) -> List<(RuleRow<Cell>, ExceptionRow<Cell>?)> {
   optional = exception_columns()
+  suspects = headings_of(text).filter(heading => as_heading(heading).starts_with("except"))
+  if suspects.first() is some(heading)
+      and not suspects.any(other => optional.has(as_heading(other))) {
+    fail WrongHeading { heading }
+  }
+
   decode_rows(text, csv.column_names<RuleRow<Cell>>(), optional, reader => {
     has_exception = optional.any(name => reader.get(name) is some(value) and not value.is_blank())
     row = reader.decode<RuleRow<Cell>>()
@@ -233,9 +248,7 @@ pub fn is_table(contents: [u8]) -> Bool {
 // Returns the first heading in a rule table that isn't one of a table's own, as it's written.
 pub fn other_column(text: Str) -> Text? {
   own = csv.column_names<RuleRow<RuleCell>>() + exception_columns()
-  var header = csv.reader(text, ',')
-  _ = header.next()
-  header.row.first_where(cell => not own.has(as_heading(cell)))
+  headings_of(text).first_where(heading => not own.has(as_heading(heading)))
 }
 
 // Has a row for each exception, and their columns only if there is one.
@@ -329,6 +342,12 @@ fn with_only_headings(needed: [Text], optional: [Text], text: Str) -> Text {
   csv.with_changes(text, csv.Writer.for_programs(','), changes) catch csv.MissingRow(_) {
     panic("the header was just read")
   }
+}
+
+// The first row's cells, in the case that they were written in.
+fn headings_of(text: Str) -> List<Text> {
+  var header = csv.reader(text, ',')
+  if header.next() { header.row.map(cell => copy cell.trim()) } else { [] }
 }
 
 // A file that was joined onto another still begins with its byte-order mark.
