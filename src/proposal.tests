@@ -152,3 +152,13 @@ test "two panels, except two boards, come out as just that" {
   expect rules_text(psr_plan(evidence_of(reports), [], :with_exceptions).rules)
     == "* p0 * * but * * b0 * but * * b1 *, * p1 * * but * * b0 * but * * b1 *"
 }
+
+test "one odd revision doesn't open a rule to all later firmware" {
+  odd = each("v1.4", "unknown")
+  evidence = evidence_of([report(:helped, "a p b 1.2"), report(:helped, "a p b {odd}")])
+  style = each(Style.all)
+  expect rules_text(psr_plan(evidence, [], style).rules) == "a p b 1.2, a p b {odd}"
+  expect rules_text(psr_plan(evidence, ["a p b 1.0..1.2"], style).rules)
+    == "a p b 1.0..1.2, a p b {odd}"
+  expect rules_text(psr_plan(evidence, ["a p b {odd}"], style).rules) == "a p b 1.2, a p b {odd}"
+}
