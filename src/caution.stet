@@ -6,7 +6,9 @@ import ./rule { Pattern, Region, Rule, Span, applies, cells_of, is_in, is_inside
 // A rule either stays inside one that has shipped, or goes no further than the evidence.
 pub spec fn is_cautious(rule: Rule, confirmed: [Config], shipped: [Rule]) -> Bool {
   (any earlier in shipped { is_inside(rule, earlier) })
-    or (is_backed(rule, confirmed) and has_known_ends(rule, confirmed, shipped))
+    or (is_backed(rule, confirmed)
+      and has_known_ends(rule, confirmed, shipped)
+      and keeps_to_series(rule, shipped))
 }
 
 pub spec fn is_backed(rule: Rule, confirmed: [Config]) -> Bool {
@@ -79,6 +81,23 @@ pub spec fn takes_all_firmware(rule: Rule) -> Bool {
     and rule.firmware.last is none
 }
 
+// A range has both series of firmware only where a shipped rule for that hardware has.
+pub spec fn keeps_to_series(rule: Rule, shipped: [Rule]) -> Bool {
+  takes_all_firmware(rule)
+    or not has_both_series(rule.firmware)
+    or any earlier in shipped { has_both_series_for(earlier, rule.hardware) }
+}
+
+pub spec fn has_both_series(span: Span) -> Bool {
+  (span.first is not some(first) or first.series() == :numbered)
+    and (span.last is not some(last) or last.series() == :other)
+}
+
+pub spec fn has_both_series_for(earlier: Rule, hardware: Pattern) -> Bool {
+  has_both_series(earlier.firmware)
+    and is_no_wider(Region { hardware, firmware: earlier.firmware }, cells_of(earlier))
+}
+
 // A rule that's cautious beside the parts of the shipped rules is cautious beside the whole ones.
 pub proof fn holds_for_wider(rule: Rule, confirmed: [Config], parts: [Rule], shipped: [Rule]) {
   require is_cautious(rule, confirmed, parts)
@@ -97,6 +116,29 @@ proof fn start_holds_for_wider(rule: Rule, part: Rule, whole: Rule) {
 proof fn end_holds_for_wider(rule: Rule, part: Rule, whole: Rule) {
   about ends_within(rule, part), is_inside(part, whole)
   claim if ends_within(rule, part) and is_inside(part, whole) { ends_within(rule, whole) }
+}
+
+proof fn both_series_hold_for_wider(hardware: Pattern, part: Rule, whole: Rule) {
+  about has_both_series_for(part, hardware), is_inside(part, whole)
+  claim if has_both_series_for(part, hardware) and is_inside(part, whole) {
+    has_both_series_for(whole, hardware)
+  }
+
+  if whole.firmware.first is some(outer) and part.firmware.first is some(inner) {
+    config.numbered_come_first(outer, inner)
+  }
+
+  if whole.firmware.last is some(outer) and part.firmware.last is some(inner) {
+    config.numbered_come_first(inner, outer)
+  }
+}
+
+pub proof fn matches_both_series(rule: Rule, one: Config, other: Config) {
+  require one.firmware.series() == :numbered and other.firmware.series() == :other
+  claim if applies(rule, one) and applies(rule, other) { has_both_series(rule.firmware) }
+
+  if rule.firmware.first is some(first) { config.numbered_come_first(first, one.firmware) }
+  if rule.firmware.last is some(last) { config.numbered_come_first(other.firmware, last) }
 }
 
 pub proof fn witnesses_back(witnesses: [Config], rule: Rule, confirmed: [Config]) {

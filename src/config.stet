@@ -72,6 +72,17 @@ pub fn Revision.named(name: Name) -> Revision {
 
 pub fn Revision.has_star(self) -> Bool { @name.has_star() }
 
+// Revisions that begin with a digit are one series, and all others are a second.
+pub type Series = numbered | other
+
+pub fn Revision.series(self) -> Series {
+  if @parts.first() is some(part) and not part.prefix.is_empty() { :other } else { :numbered }
+}
+
+pub proof fn numbered_come_first(low: Revision, high: Revision) {
+  claim if low <= high and high.series() == :numbered { low.series() == :numbered }
+}
+
 const digit = ascii_set("0123456789")
 
 fn split_parts(text: Str) -> List<Part> {

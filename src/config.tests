@@ -31,3 +31,10 @@ test "revisions are ordered by their numbers" {
 test "dotted revisions are ordered as their numbers are" (a: (u16, u16), b: (u16, u16)) {
   expect (revision("{a.0}.{a.1}") < revision("{b.0}.{b.1}")) == (a < b)
 }
+
+test "a revision's series is told by its first character" (rest: Text) {
+  first = each("0", "7", "v", "#", "-", ".", "é")
+  if Revision.read("{first}{rest}") is some(read) {
+    expect (read.series() == :numbered) == (first is "0" | "7")
+  }
+}

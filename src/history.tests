@@ -12,8 +12,8 @@ import ./samples { correction_of, laptop, name }
 import ./sheets
 import ./view
 import ./world {
-  Entry, Facts, Row, World, every_machine, exceptions_of, fits, gets_it, lies_in, reaches,
-  revisions, rows_of, spelled, values, workarounds,
+  Entry, Facts, Row, World, every_machine, exceptions_of, fits, gets_it, has_both_series, lies_in,
+  numbered_count, reaches, revisions, rows_of, spelled, values, workarounds,
 }
 
 type Field = Int where 0 <= it <= 3
@@ -114,6 +114,12 @@ fn expect_cautious(row: Row, facts: Facts) {
     return
   }
 
+  if has_both_series(row) {
+    expect facts.shipped.any(earlier => {
+      has_both_series(earlier) and lies_in(row[..3] + earlier[3..5], earlier[..5])
+    })
+  }
+
   // Each end of the firmware was confirmed, or comes from a shipped rule that was cut or stretched.
   for side in [3, 4] {
     end = row[side]
@@ -129,18 +135,23 @@ fn expect_cautious(row: Row, facts: Facts) {
   }
 }
 
-fn random_table(edit rng: random.Rng, has_exceptions: Bool) -> Text {
+fn random_table(edit rng: random.Rng, has_exceptions: Bool, revision_count: Int) -> Text {
   var text = "{header}{if has_exceptions { more_columns } else { "" }}\n"
   for workaround in workarounds {
     for _ in 0..rng.below(4) {
-      row = "{workaround},{random_cells(edit rng)}"
+      row = "{workaround},{random_cells(edit rng, revision_count)}"
       if not has_exceptions {
         text.add("{row}\n")
         continue
       }
 
       for _ in 0..=rng.below(3) {
-        exception: Text = if rng.below(3) == 0 { ",,,," } else { random_cells(edit rng) }
+        exception: Text = if rng.below(3) == 0 {
+          ",,,,"
+        } else {
+          random_cells(edit rng, revision_count)
+        }
+
         text.add("{row},{exception}\n")
       }
     }
@@ -149,14 +160,14 @@ fn random_table(edit rng: random.Rng, has_exceptions: Bool) -> Text {
   text
 }
 
-fn random_cells(edit rng: random.Rng) -> Text {
+fn random_cells(edit rng: random.Rng, revision_count: Int) -> Text {
   var cells = List<Text>()
   for _ in 0..3 {
     cells.push(if rng.below(2) == 0 { "*" } else { "{rng.below(values)}" })
   }
 
-  first = rng.below(values)
-  for end in [first, first + rng.below(values - first)] {
+  first = rng.below(revision_count)
+  for end in [first, first + rng.below(revision_count - first)] {
     cells.push(if rng.below(5) < 2 { "*" } else { revisions[end] })
   }
 
@@ -165,9 +176,9 @@ fn random_cells(edit rng: random.Rng) -> Text {
 
 // For each workaround one value of one field is harmful, so that there's a pattern to find. A few
 // reports are wrong.
-fn random_entry(edit rng: random.Rng, bad_fields: [Field; 2]) -> Entry {
+fn random_entry(edit rng: random.Rng, bad_fields: [Field; 2], revision_count: Int) -> Entry {
   which = rng.below(workarounds.size)
-  machine = [rng.below(values), rng.below(3), rng.below(3), rng.below(values)]
+  machine = [rng.below(values), rng.below(3), rng.below(3), rng.below(revision_count)]
   outcome: Outcome = match rng.below(30) {
     0 => :harmed
     1 => :no_effect
@@ -219,14 +230,30 @@ test "so does every proposal in a history with exceptions" (seed: u32, bad_field
   play_history(seed, bad_fields, has_exceptions: true)
 }
 
-fn play_history(seed: u32, bad_fields: [Field; 2], has_exceptions: Bool) {
+test "so does every proposal in a history with two series of firmware" (
+  seed: u32,
+  bad_fields: [Field; 2],
+  has_exceptions: Bool,
+) {
+  play_history(seed, bad_fields, has_exceptions, revision_count: revisions.size)
+}
+
+fn play_history(
+  seed: u32,
+  bad_fields: [Field; 2],
+  has_exceptions: Bool,
+  revision_count: Int = numbered_count,
+) {
   var rng = random.new(seed)
-  var world = World { inventory: every_machine().filter(_ => rng.below(8) == 0) }
+  var world = World {
+    inventory: every_machine().filter(machine => machine[3] < revision_count and rng.below(8) == 0),
+  }
+
   inventory = world.inventory.map(machine => laptop(spelled(machine)))
   var book = Logbook { evidence: Evidence.new(), inventory }
   for _ in 0..5 {
     for _ in 0..rng.below(50) {
-      entry = random_entry(edit rng, bad_fields)
+      entry = random_entry(edit rng, bad_fields, revision_count)
       expect load(edit book.evidence, world.entries.size, entry)
       world.entries.push(entry)
     }
@@ -265,7 +292,12 @@ fn play_history(seed: u32, bad_fields: [Field; 2], has_exceptions: Bool) {
 
     if rng.below(4) == 0 { continue }
     is_handwritten = rng.below(3) == 0
-    release = if is_handwritten { random_table(edit rng, has_exceptions) } else { proposed }
+    release = if is_handwritten {
+      random_table(edit rng, has_exceptions, revision_count)
+    } else {
+      proposed
+    }
+
     is_new = book.record_release(sheets.read_table(release))
     expect is_new == world.ship(release)
     expect_warnings(view.release_text(book, is_new), world)

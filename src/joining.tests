@@ -1,6 +1,7 @@
 // Chooses exceptions and joins rules in the small world, slowly and in the ticket's own words.
 import ./world {
-  Facts, Machine, Row, exceptions_of, fits, gets_it, in_table_order, lies_in, overlap, reaches,
+  Facts, Machine, Row, exceptions_of, fits, gets_it, has_both_series, in_table_order, lies_in,
+  overlap, reaches,
 }
 
 // Returns none if the rule is dropped.
@@ -94,6 +95,7 @@ fn joined_rules(facts: Facts) -> List<Row> {
     if seen.is_empty() { continue }
     if cells[0] is not none or cells[2] is not none {
       cells = cells[..3] + [seen.min(), seen.max()]
+      if has_both_series(cells) { continue }
     }
 
     start = closed.filter(entry => reaches(cells, entry.1)).flat_map(entry => entry.0)

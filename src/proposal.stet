@@ -1,5 +1,5 @@
 // The rules to propose for every workaround. The claims here are the spec's own rules.
-import ./caution { is_cautious }
+import ./caution { has_both_series_for, is_cautious, takes_all_firmware }
 import ./config { Config, Name }
 import ./evidence { Correction, Evidence, Report, is_corrected }
 import ./exclude
@@ -143,6 +143,27 @@ proof fn gain_has_precedent(evidence: Evidence, workaround: Name, plan: Plan, co
       and covers(plan.rules, config)
       and not covers(plan.shipped, config) {
     has_precedent(evidence, workaround, config)
+  }
+}
+
+// One odd spelling doesn't open a rule to all later firmware. A rule that matches laptops in both
+// series is for a panel with any firmware, or a shipped rule for its hardware had both already.
+pub proof fn no_range_joins_two_series(
+  book: Logbook,
+  style: Style,
+  workaround: Name,
+  one: Config,
+  other: Config,
+) {
+  require one.firmware.series() == :numbered and other.firmware.series() == :other
+  claim every rule in rules_in(table_of(propose(book, style)), workaround) {
+    not (applies(rule, one) and applies(rule, other))
+      or takes_all_firmware(rule)
+      or any earlier in rules_in(book.shipped(), workaround) {
+        has_both_series_for(earlier, rule.hardware)
+      }
+  } by {
+    caution.matches_both_series(rule, one, other)
   }
 }
 

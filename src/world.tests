@@ -20,16 +20,22 @@ pub data Entry {
 pub const values = 4
 pub const workarounds: List<Text> = ["aspm", "psr"]
 
-// From the oldest to the newest. As text, each would sort before the one that it follows.
-pub const revisions: List<Text> = ["9.2", "9.10", "10.9", "10.10"]
+// In order, with the series that begins with a digit first. Within a series, each would sort as
+// text before the one that it follows.
+pub const revisions: List<Text> = ["9.2", "9.10", "10.9", "10.10", "v9", "v10"]
+pub const numbered_count = 4
 
 pub fn every_machine() -> List<Machine> {
-  List.filled_by(values.pow(4), n => [
-    n / values.pow(3),
-    n / values.pow(2) % values,
-    n / values % values,
-    n % values,
+  List.filled_by(values.pow(3) * revisions.size, n => [
+    n / revisions.size / values.pow(2),
+    n / revisions.size / values % values,
+    n / revisions.size % values,
+    n % revisions.size,
   ])
+}
+
+pub fn has_both_series(row: [Int?]) -> Bool {
+  (row[3] else 0) < numbered_count <= (row[4] else revisions.size)
 }
 
 pub fn spelled(machine: Machine) -> Text {
@@ -40,7 +46,7 @@ pub fn exceptions_of(row: [Int?]) -> List<Row> { row[5..].chunks(5).map(cells =>
 
 pub fn fits(row: [Int?], machine: Machine) -> Bool {
   [0, 1, 2].all(i => (row[i] else machine[i]) == machine[i])
-    and (row[3] else 0) <= machine[3] <= (row[4] else values)
+    and (row[3] else 0) <= machine[3] <= (row[4] else revisions.size)
     and not row[5..].chunks(5).any(exception => fits(exception, machine))
 }
 
@@ -50,7 +56,7 @@ pub fn gets_it(rows: [Row], machine: Machine) -> Bool { rows.any(row => fits(row
 pub fn lies_in(part: [Int?], whole: [Int?]) -> Bool {
   [0, 1, 2].all(i => whole[i] is none or whole[i] == part[i])
     and (whole[3] else -1) <= (part[3] else -1)
-    and (part[4] else values) <= (whole[4] else values)
+    and (part[4] else revisions.size) <= (whole[4] else revisions.size)
     and not whole[5..].chunks(5).any(exception => reaches(part, exception))
 }
 
@@ -64,7 +70,7 @@ pub fn overlap(a: [Int?], b: [Int?]) -> Row? {
   first = [a[3], b[3]].filter_map(end => end).max()
   last = [a[4], b[4]].filter_map(end => end).min()
   both: Row = [a[0] else b[0], a[1] else b[1], a[2] else b[2], first, last]
-  if (first else 0) <= (last else values) and lies_in(both, b[..5]) { both } else { none }
+  if (first else 0) <= (last else revisions.size) and lies_in(both, b[..5]) { both } else { none }
 }
 
 pub fn in_table_order(rows: [Row]) -> List<Row> {
