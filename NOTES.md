@@ -24,6 +24,7 @@ None.
 15. A corrected report of harm protects the configuration that it now names.
 16. Correcting a report never changes its workaround or its outcome, or any other report.
 17. `--out` never destroys a report or a note.
+18. No range grows from one series of firmware into the other.
 
 ## Other rules
 - One bad row, or an id that's already used for a different report, keeps all of that run's files out.

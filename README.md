@@ -96,6 +96,13 @@ inventory.
 **Spell each revision one way.** 1.4, 1.04, 1.4.0 and v1.4 are four different revisions, so harm that's
 reported on one spelling doesn't protect another. `correct` mends a report that has the wrong one.
 
+Revisions that begin with a digit are one *series*, and all others, such as `v1.4` and `unknown`, are a
+second that sorts after it. No range grows from one into the other, so help on `1.2` and `v1.4` gives two
+rules. Firmware `*`, a range that has shipped, a part that's cut from one and an exception may have both.
+
+**Other spellings may still be misordered.** Hexadecimal `0x1A` sorts before `0x02`, so help on `0x19` and
+`0x1A` gives a range that takes in `0x02`. In the second series, `unknown` and `v1.4` make a range too.
+
 ## How rules change
 
 A configuration is *confirmed* if it was helped, and no standing report says otherwise.
@@ -128,9 +135,10 @@ rules ends with an EXCEPT column if any of them has one:
   configuration from it. If one would take all of the rule, it's dropped.
 - After step 4, rules are joined, even in a table that fits the evidence. A joined rule names some
   hardware, and runs from its lowest confirmed revision to its highest, or has all firmware if it names
-  only a panel. It has exceptions for harm, and for no effect that no shipped rule matches. It needs step
-  4's evidence, and three more confirmed configurations for each exception. It replaces the rules that
-  are wholly inside it, if that lowers the count of rules plus exceptions.
+  only a panel. One with an end in each series is passed over. It has exceptions for harm, and for no
+  effect that no shipped rule matches. It needs step 4's evidence, and three more confirmed configurations
+  for each exception. It replaces the rules that are wholly inside it, if that lowers the count of rules
+  plus exceptions.
 
 You may also write exceptions by hand. A shipped exception is *closed* while no confirmed configuration
 matches both it and its rule's cells. With or without the option, no new or stretched rule reaches into
@@ -170,6 +178,8 @@ These hold for every proposal, with or without `--exceptions`. "Shipped" means i
   - If it names only a panel, it has one revision or all of them.
   - Otherwise, each end of its firmware was confirmed on hardware that it matches, or goes no further than
     a shipped rule for that hardware.
+- A rule matches firmware of both series only if it names just a panel and has all firmware, or if a shipped
+  rule for its hardware had both.
 - The list of changes has every laptop that would gain or lose the workaround, if it's in the inventory or
   any report has ever named it. It has no others.
 - A proposal never has two rules that differ only in their exceptions, which a saved table would merge.
@@ -189,9 +199,8 @@ Where the proofs stop:
 
 - They begin after the files have been read, and end before anything is written or printed. They don't rule
   out a crash.
-- They take spellings and the order of firmware as given. `v1.4` sorts after every revision that starts with
-  a digit, so help on `1.2` and `v1.4` gives a rule that matches 9.0 too. Once that has shipped, correcting
-  the report doesn't narrow it.
+- They take spellings, the order of firmware and each revision's series as given. Once a range that came
+  from a misspelled revision has shipped, correcting the report doesn't narrow it.
 - They don't say that the rules are short or well chosen. A program that never widened or joined a rule
   would satisfy them, and so would one that dropped every harmful rule whole and covered only what's
   confirmed.
@@ -210,7 +219,8 @@ Where the proofs stop:
 
 ## What's only tested
 
-- Reading and writing the files, matching up spellings, and that firmware is ordered by its numbers.
+- Reading and writing the files, matching up spellings, that firmware is ordered by its numbers, and which
+  series a revision is in.
 - That each command does its job with what it read: that `add` records every report in its files, for
   example, that `correct` takes each option for the right field, and that `--out` saves the table that was
   proposed.

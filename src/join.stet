@@ -63,6 +63,8 @@ fn joined_rule(
     Span { first: none, last: none }
   }
 
+  if firmware.first?.series() != firmware.last?.series() { return none }
+
   // Most patterns end here, before the slower work of choosing exceptions.
   bare = Rule { hardware, firmware }
   if not is_supported(bare, members) { return none }

@@ -19,6 +19,12 @@ test "a joined rule runs from its lowest confirmed revision to its highest" {
   expect joined(unrelated(9)) == "* p * *"
 }
 
+test "a joined rule with an end in each series is passed over, but not one for all firmware" {
+  expect joined("a p b 1, a p b 2, a p b v1") == "a p b 1, a p b 2, a p b v1"
+  expect joined("a p b v1, a p b v2") == "a p b v1..v2"
+  expect joined("{unrelated(8)}, z p z v1") == "* p * *"
+}
+
 test "each exception needs three more confirmed configurations" {
   expect joined(unrelated(11), blocked: "z p z 1") == unrelated(11)
   expect joined(unrelated(12), blocked: "z p z 1") == "* p * * but * * z *"

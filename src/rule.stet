@@ -281,13 +281,20 @@ pub fn Span.around(configs: [Config]) -> Span {
   }
 }
 
-pub fn Span.stretched_to(self, revision: Revision) -> Span {
-  claim result.has(revision)
+// Returns none if an end would have to move into the other series of firmware.
+pub fn Span.stretched_to(self, revision: Revision) -> Span? {
+  claim if result is some(wider) { wider.has(revision) }
 
-  Span {
+  wider = Span {
     first: if @first is some(first) and revision < first { revision } else { @first },
     last: if @last is some(last) and revision > last { revision } else { @last },
   }
+
+  if wider.first?.series() != @first?.series() or wider.last?.series() != @last?.series() {
+    return none
+  }
+
+  wider
 }
 
 pub fn Span.is_open(self) -> Bool { @first is none or @last is none }

@@ -1,5 +1,7 @@
 // How much evidence a rule needs before it may reach configurations that nobody has tested.
-import ./caution { bear_out, have_three, is_backed, takes_all_firmware, was_confirmed }
+import ./caution {
+  bear_out, has_both_series, have_three, is_backed, takes_all_firmware, was_confirmed,
+}
 import ./config { Config }
 import ./rule { Pattern, Rule, Span }
 
@@ -58,7 +60,8 @@ pub proof fn stands_among_more(rule: Rule, some_of: [Config], confirmed: [Config
 spec fn has_confirmed_ends(rule: Rule, confirmed: [Config]) -> Bool {
   takes_all_firmware(rule)
     or (was_confirmed(rule.hardware, rule.firmware.first, confirmed)
-      and was_confirmed(rule.hardware, rule.firmware.last, confirmed))
+      and was_confirmed(rule.hardware, rule.firmware.last, confirmed)
+      and not has_both_series(rule.firmware))
 }
 
 pub spec fn all_stand_alone(found: Map<Pattern, List<Rule>>, confirmed: [Config]) -> Bool {
@@ -120,7 +123,8 @@ spec fn are_groups_of(groups: Map<Pattern, List<Config>>, configs: [Config]) -> 
   }
 }
 
-// Returns the spans of firmware that avoid the barriers, each with the members that are in it.
+// Returns the spans of firmware that avoid the barriers, each with the members that are in it. One
+// that has ends lies within a series.
 fn spans(hardware: Pattern, members: [Config], barriers: [Config]) -> List<(Span, List<Config>)> {
   claim every run in result { is_run(Rule { hardware, firmware: run.0 }, run.1, members) }
 
@@ -130,7 +134,9 @@ fn spans(hardware: Pattern, members: [Config], barriers: [Config]) -> List<(Span
   })
 
   if hardware.has_own_firmware() {
-    for run in clear.chunks_by(config => count_before(barriers, config)) {
+    for run in clear.chunks_by(
+      config => (config.firmware.series(), count_before(barriers, config))
+    ) {
       runs.push((Span { first: run[0].firmware, last: run[run.size - 1].firmware }, copy run))
     }
   } else {
@@ -144,11 +150,12 @@ fn spans(hardware: Pattern, members: [Config], barriers: [Config]) -> List<(Span
   runs
 }
 
-// The run is drawn from the members, and has the revision at each end of the rule.
+// The run is drawn from the members, and has the revision at each end of the rule, in one series.
 spec fn is_run(rule: Rule, run: [Config], members: [Config]) -> Bool {
   (every config in run { members.has(config) })
     and (takes_all_firmware(rule)
-      or ((any config in run { rule.firmware.first == config.firmware })
+      or (not has_both_series(rule.firmware)
+        and (any config in run { rule.firmware.first == config.firmware })
         and any config in run { rule.firmware.last == config.firmware }))
 }
 

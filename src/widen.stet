@@ -1,5 +1,5 @@
 // Adds to a list of rules until it covers every confirmed configuration.
-import ./caution { has_known_ends, is_backed, is_cautious }
+import ./caution { has_both_series, has_known_ends, is_backed, is_cautious, keeps_to_series }
 import ./config { Config }
 import ./limits { Limits, forbids, is_within }
 import ./rule { Pattern, Rule, applies, covers, is_writable, treats }
@@ -63,14 +63,21 @@ fn stretched_rule(config: Config, rules: [Rule], confirmed: [Config], limits: Li
   }
 
   rules
-    .filter(rule => rule.hardware.matches(config) and not rule.excepts(config))
-    .map(rule => Rule { ..rule, firmware: rule.firmware.stretched_to(config.firmware) })
+    .filter_map(rule => stretched(rule, config))
     .filter(
       rule => limits.allow(rule)
         and support.is_supported(rule, confirmed)
         and rule.has_room_in(rules)
     )
     .min_by(rule => rule.open_field_count())
+}
+
+// Returns none if more firmware of the same series wouldn't make the rule match.
+fn stretched(rule: Rule, config: Config) -> Rule? {
+  claim if result is some(wider) { is_stretch(wider, rule, config) }
+
+  if not rule.hardware.matches(config) or rule.excepts(config) { return none }
+  Rule { ..rule, firmware: try rule.firmware.stretched_to(config.firmware) }
 }
 
 spec fn is_stretch(rule: Rule, earlier: Rule, config: Config) -> Bool {
@@ -80,6 +87,7 @@ spec fn is_stretch(rule: Rule, earlier: Rule, config: Config) -> Bool {
       or (earlier.firmware.first is not none and rule.firmware.first == config.firmware))
     and (rule.firmware.last == earlier.firmware.last
       or (earlier.firmware.last is not none and rule.firmware.last == config.firmware))
+    and has_both_series(rule.firmware) == has_both_series(earlier.firmware)
 }
 
 proof fn stretch_has_known_ends(
@@ -93,7 +101,7 @@ proof fn stretch_has_known_ends(
   claim if is_stretch(rule, earlier, config)
       and confirmed.has(config)
       and is_cautious(earlier, confirmed, start) {
-    has_known_ends(rule, confirmed, start)
+    has_known_ends(rule, confirmed, start) and keeps_to_series(rule, start)
   }
 }
 

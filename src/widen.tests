@@ -80,3 +80,19 @@ test "a configuration that's listed twice is evidence once" {
     laptops("a p x 1, a q y 1, a r z 1").repeat(2),
   )
 }
+
+test "new rules are made within each series" {
+  expect covering("a p b 1, a p b 3, a p b v1, a p b v3") == "a p b 1..3, a p b v1..v3"
+  expect covering("a p b 1, c p b 2, d p b v1") == "a p b 1, c p b 2, d p b v1"
+}
+
+test "a rule that has both series already is stretched at either end" {
+  expect covering("a p b 1, a p b v9", start: "a p b 2..v1") == "a p b 1..v9"
+}
+
+test "a rule with an open end isn't stretched into the other series" {
+  expect covering("a p b 1, a p b 2, a p b 3, a p b v1", start: "a p b *..3")
+    == "a p b *..3, a p b v1"
+  expect covering("a p b 1, a p b v1, a p b v2, a p b v3", start: "a p b v1..*")
+    == "a p b v1..*, a p b 1"
+}
