@@ -162,3 +162,9 @@ test "one odd revision doesn't open a rule to all later firmware" {
     == "a p b 1.0..1.2, a p b {odd}"
   expect rules_text(psr_plan(evidence, ["a p b {odd}"], style).rules) == "a p b 1.2, a p b {odd}"
 }
+
+test "the rule that's next to a report is stretched, and a distant one is kept" {
+  shipped = ["a p b 1.0..1.2", "a p b 3.1..3.2"]
+  expect after_help("a p b 3.0", shipped) == "a p b 1.0..1.2, a p b 3.0..3.2"
+  expect after_help("a p b 3.3", shipped) == "a p b 1.0..1.2, a p b 3.1..3.3"
+}
