@@ -1,3 +1,4 @@
+import random
 import ./samples { laptops, rule_of, rules_of, rules_text }
 
 fn covering(confirmed: Str, blocked: Str = "", start: Str = "") -> Text {
@@ -95,4 +96,43 @@ test "a rule with an open end isn't stretched into the other series" {
     == "a p b *..3, a p b v1"
   expect covering("a p b 1, a p b v1, a p b v2, a p b v3", start: "a p b v1..*")
     == "a p b v1..*, a p b 1"
+}
+
+fn dotted(numbers: [Int]) -> Text { numbers.map(number => "{number}").join(".") }
+
+fn ranges(ends: [List<Int>]) -> List<Text> {
+  ends.chunks(2).map(pair => "a p b {dotted(pair[0])}..{dotted(pair[1])}")
+}
+
+// Less is nearer.
+fn distance(end: [Int], report: [Int]) -> (Int, Int) {
+  var shared = 0
+  while end.get(shared) is some(number) and report.get(shared) == number { shared += 1 }
+  (-shared, ((end.get(shared) else 0) - (report.get(shared) else 0)).abs())
+}
+
+test "of a laptop's ranges, only the nearest to a report grows, whatever their order" (seed: u32) {
+  var rng = random.new(seed)
+  for _ in 0..20 {
+    numbers = [0, 1, 2, 3, 9, 10, 11, 30]
+    drawn = List.filled_by(2 + rng.below(9), _ => {
+      List.filled_by(1 + rng.below(3), place => numbers[rng.below(if place == 0 { 3 } else { 8 })])
+    })
+
+    // The report falls before, between or after the ranges.
+    var ends = Set.of(drawn).keys().sorted()
+    if ends.size % 2 == 0 { _ = ends.pop() }
+    if ends.size == 1 { continue }
+    gap = 2 * rng.below(ends.size / 2 + 1)
+    report = ends.remove(gap)
+
+    var start = ranges(ends)
+    rng.shuffle(edit start)
+    proposed = covering("a p b {dotted(report)}", start: start.join(", "))
+
+    is_lower = gap == ends.size
+      or (gap > 0 and distance(ends[gap - 1], report) <= distance(ends[gap], report))
+    ends[if is_lower { gap - 1 } else { gap }] = report
+    expect Set.of(rules_of(proposed)) == Set.of(rules_of(ranges(ends).join(", ")))
+  }
 }
