@@ -1,7 +1,9 @@
 # Notes
 
 ## Open questions
-None.
+- **Should letters count in how near two revisions are?** Only their numbers do, so for help on `b5` a rule
+  that ends at `a5` beats one that starts at `b7`. A revision that has run out of numbers goes on with 0,
+  so `1.2` is 1 away from `1.2.1`.
 
 ## Rules that must always hold
 1. No proposed rule matches a configuration with a standing report of harm.
@@ -43,6 +45,7 @@ None.
   reason to narrow a rule.
 - "No effect" stops a rule from widening onto a configuration, unless a shipped rule matches it already.
 - A new rule always names some hardware. One that names only a panel has one revision or all of them.
+- Of two rules that could be stretched from the same revision, one whose other end is `*` comes last.
 - A harmful rule is cut so that its confirmed configurations need the fewest rules, and then so
   that the fewest fields close and the fewest known configurations lose the workaround, and last into the
   fewest parts. Its firmware is cut only where it names a model or a board, so it may come to name the

@@ -111,7 +111,10 @@ A configuration is *confirmed* if it was helped, and no standing report says oth
 2. One that matches harm is cut into parts that don't, by naming more hardware or splitting its
    firmware. If it has exceptions already, it gains more instead.
 3. A confirmed configuration that's left over stretches the firmware of a rule that has its hardware,
-   or else gets a new rule.
+   or else gets a new rule. Of the rules that could be stretched, those with the fewest `*` in their hardware
+   are taken, and of these the closest below and the closest above compete. The one whose nearer end shares
+   more leading numbers with the report wins, then the one that differs less in the next number, and
+   otherwise the lower. **Nearness is judged only by spelling,** and not by how much the firmware changed.
 4. A new or stretched rule may have a `*` only where it has been confirmed on three different values,
    and needs three confirmed configurations for each `*`. A new rule that names a model or a board
    never goes past the firmware that was confirmed.

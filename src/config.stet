@@ -1,4 +1,5 @@
 // What identifies a laptop: its model, panel, board and firmware revision.
+import big
 import json { Json }
 import unicode
 
@@ -81,6 +82,34 @@ pub fn Revision.series(self) -> Series {
 
 pub proof fn numbered_come_first(low: Revision, high: Revision) {
   claim if low <= high and high.series() == :numbered { low.series() == :numbered }
+}
+
+// How far apart two revisions are, judged only by their numbers. Sharing more leading numbers is
+// nearer, and then differing less in the next.
+pub type Distance { negated_shared_count: Int, digit_count: Int, digits: Text }
+
+pub Distance is Ordered
+
+pub fn Revision.distance_to(self, other: Revision) -> Distance {
+  ours = @numbers()
+  theirs = other.numbers()
+  var shared = 0
+  while ours.get(shared) is some(number) and theirs.get(shared) == number { shared += 1 }
+
+  difference = "{number_at(ours, shared).sub(number_at(theirs, shared)).abs()}"
+  Distance { negated_shared_count: -shared, digit_count: difference.size, digits: difference }
+}
+
+fn Revision.numbers(self) -> List<big.Integer> {
+  runs = @name.spelling.bytes.chunks_by(byte => byte.is_digit())
+  runs.filter_map(
+    run => (try big.Nat.parse_decimal(try run.utf8(), max_digits: run.size)).to_integer()
+  )
+}
+
+// A revision that has run out of numbers goes on with 0, so 1.2 is next to 1.2.1.
+fn number_at(numbers: [big.Integer], at: Int) -> big.Integer {
+  numbers.get(at) else big.Integer.from_int(0)
 }
 
 const digit = ascii_set("0123456789")

@@ -38,3 +38,16 @@ test "a revision's series is told by its first character" (rest: Text) {
     expect (read.series() == :numbered) == (first is "0" | "7")
   }
 }
+
+test "nearness goes by the numbers alone, however long they are" {
+  (from, near, far) = each(
+    ("1.9", "1.30", "2.9"),
+    ("30", "31", "2"),
+    ("1.2.1", "1.2", "1.2.3"),
+    ("1.04.5", "1.4.9", "1.5.5"),
+    ("n2het55w", "n2het56w", "n2het50w"),
+    ("b5", "a5", "b7"),
+    ("100000000000000000000", "100000000000000000009", "99999999999999999990"),
+  )
+  expect revision(near).distance_to(revision(from)) < revision(far).distance_to(revision(from))
+}

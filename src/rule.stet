@@ -263,9 +263,12 @@ fn Span.lasts_through(self, other: Span) -> Bool {
   @last is not some(last) or (other.last is some(inner) and inner <= last)
 }
 
+pub fn Pattern.open_field_count(self) -> Int {
+  Int(@model is none) + Int(@panel is none) + Int(@board is none)
+}
+
 pub fn Rule.open_field_count(self) -> Int {
-  Pattern { model, panel, board } = @hardware
-  Int(model is none) + Int(panel is none) + Int(board is none) + Int(@firmware.is_open())
+  @hardware.open_field_count() + Int(@firmware.is_open())
 }
 
 // From the lowest firmware of these configurations to the highest.

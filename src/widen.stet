@@ -1,6 +1,6 @@
 // Adds to a list of rules until it covers every confirmed configuration.
 import ./caution { has_both_series, has_known_ends, is_backed, is_cautious, keeps_to_series }
-import ./config { Config }
+import ./config { Config, Revision }
 import ./limits { Limits, forbids, is_within }
 import ./rule { Pattern, Rule, applies, covers, is_writable, treats }
 import ./support { all_stand_alone, stands_alone }
@@ -62,22 +62,52 @@ fn stretched_rule(config: Config, rules: [Rule], confirmed: [Config], limits: Li
     is_backed(rule, confirmed) and any earlier in rules { is_stretch(rule, earlier, config) }
   }
 
-  rules
+  stretches = rules
     .filter_map(rule => stretched(rule, config))
     .filter(
-      rule => limits.allow(rule)
-        and support.is_supported(rule, confirmed)
-        and rule.has_room_in(rules)
+      stretch => limits.allow(stretch.wider)
+        and support.is_supported(stretch.wider, confirmed)
+        and stretch.wider.has_room_in(rules)
     )
-    .min_by(rule => rule.open_field_count())
+
+  nearest(stretches, config.firmware)?.wider
 }
 
-// Returns none if more firmware of the same series wouldn't make the rule match.
-fn stretched(rule: Rule, config: Config) -> Rule? {
-  claim if result is some(wider) { is_stretch(wider, rule, config) }
+// A rule with more firmware, and where the end that moved used to be.
+type Stretch { wider: Rule, old_end: Revision }
+
+// Returns none if the rule has no end that could move to the configuration and then match it.
+fn stretched(rule: Rule, config: Config) -> Stretch? {
+  claim if result is some(stretch) { is_stretch(stretch.wider, rule, config) }
 
   if not rule.hardware.matches(config) or rule.excepts(config) { return none }
-  Rule { ..rule, firmware: try rule.firmware.stretched_to(config.firmware) }
+  firmware = try rule.firmware.stretched_to(config.firmware)
+  old_end = try if firmware.last != rule.firmware.last {
+    rule.firmware.last
+  } else {
+    rule.firmware.first
+  }
+
+  Stretch { wider: Rule { ..rule, firmware }, old_end }
+}
+
+// Of those with the fewest * in their hardware, the closest below and the closest above compete,
+// and a tie goes to the lower.
+fn nearest(stretches: [Stretch], revision: Revision) -> Stretch? {
+  claim if result is some(stretch) { stretches.has(stretch) }
+
+  fewest = try stretches.map(stretch => stretch.wider.hardware.open_field_count()).min()
+
+  // Of two with the same end, one whose other end is open comes last.
+  rivals = stretches
+    .filter(stretch => stretch.wider.hardware.open_field_count() == fewest)
+    .sorted_by(stretch => stretch.wider.open_field_count())
+  var closest = List<Stretch>()
+  below = rivals.filter(stretch => stretch.old_end < revision)
+  above = rivals.filter(stretch => stretch.old_end > revision)
+  if below.max_by(stretch => stretch.old_end) is some(lower) { closest.push(lower) }
+  if above.min_by(stretch => stretch.old_end) is some(higher) { closest.push(higher) }
+  closest.min_by(stretch => stretch.old_end.distance_to(revision))
 }
 
 spec fn is_stretch(rule: Rule, earlier: Rule, config: Config) -> Bool {

@@ -60,6 +60,19 @@ test "of two rules that could be stretched, the narrower one is" {
   expect covering("a p b 2, c p b 1, d p b 1", start: start) == "* p b 1, a p b 1..2"
 }
 
+test "fewer * in the hardware comes before nearness, and a * in the firmware after it" {
+  expect covering("a p b 9, c p b 8, d p b 8", start: "* p b 8, a p b 1") == "* p b 8, a p b 1..9"
+  expect covering("a p b 5, a p b 6, a p b 7", start: "a p b 1, a p b 6..*")
+    == "a p b 1, a p b 5..*"
+  expect covering("a p b 5, a p b 6, a p b 7", start: "a p b 6..*, a p b 6..7")
+    == "a p b 6..*, a p b 5..7"
+}
+
+test "a nearer rule that can't be stretched doesn't compete" {
+  expect covering("a p b 3.0", blocked: "a p b 3.0.1", start: "a p b 1.0, a p b 3.1")
+    == "a p b 3.1, a p b 1.0..3.0"
+}
+
 test "a rule isn't stretched over a blocked revision" {
   expect covering("a p b 7", blocked: "a p b 5", start: "a p b 3..4") == "a p b 3..4, a p b 7"
 }
