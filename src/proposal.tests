@@ -1,4 +1,4 @@
-import ./samples { evidence_of, laptop, name, report, rule_of, rules_text }
+import ./samples { evidence_of, laptop, name, report, rule_of, rule_text, rules_text }
 import ./evidence { Outcome, Report }
 
 fn psr_plan(evidence: Evidence, shipped: [Str] = [], style: Style = :as_shipped) -> Plan {
@@ -167,4 +167,44 @@ test "the rule that's next to a report is stretched, and a distant one is kept" 
   shipped = ["a p b 1.0..1.2", "a p b 3.1..3.2"]
   expect after_help("a p b 3.0", shipped) == "a p b 1.0..1.2, a p b 3.0..3.2"
   expect after_help("a p b 3.3", shipped) == "a p b 1.0..1.2, a p b 3.1..3.3"
+}
+
+fn help_on(configs: Str) -> List<Report> {
+  configs.split(',').map(config => report(:helped, config))
+}
+
+// Ships what's proposed for the first reports, and returns the next proposal, for all of them.
+fn after_shipping(shipped: [Str], first: [Report], later: [Report], style: Style) -> List<Rule> {
+  release = psr_plan(evidence_of(first), shipped, style).rules.map(rule => rule_text(rule))
+  psr_plan(evidence_of(first + later), release.map(text => text[..]), :with_exceptions).rules
+}
+
+test "an exception isn't opened by stretching its rule" {
+  helped = help_on("aster lx k1 1, aster lx k2 2, aster lx k3 7, aster lx k9 6")
+  rules = after_shipping(["aster lx * 1..5 but * * k9 *"], helped, [], each(Style.all))
+  expect not treats(rules, laptop("aster lx k9 3"))
+  expect rules_text(rules) == "aster lx * 1..7 but aster lx k9 1..5"
+}
+
+test "an exception isn't opened by joining its rule" {
+  helped =
+    help_on("b p k 1, b p k 3, c p k 1, c p k 2, c p k 5, d p k 2, d p k 4, e p k 1, e p k 2")
+  later = help_on("c p k 3, d p k 3")
+  rules = after_shipping(["a p k 1..5 but * * * 3"], helped, later, :with_exceptions)
+  expect not treats(rules, laptop("a p k 3"))
+  expect rules_text(rules) == "* p k 1..5 but a p k 3"
+}
+
+test "an exception isn't lost to a wider one for another laptop's harm" {
+  harm = [report(:harmed, "birch lx k9 1")]
+  later = help_on("cedar lx k9 2, dune lx k9 2, elm lx k9 2")
+  rules = after_shipping(["* lx * * but aster * k9 *"], harm, later, each(Style.all))
+  expect not treats(rules, laptop("aster lx k9 2"))
+}
+
+test "a rule isn't stretched over another whose closed exception it would lose" {
+  shipped = ["a p * 1..8 but * * x *", "a p * 3..4 but a p x *"]
+  helped = "a p u 1, a p v 1, a p w 9"
+  opener = each("", ", a p x 1")  // The first rule's own exception may be closed or open.
+  expect after_help("{helped}{opener}", shipped) == "{shipped.join(", ")}, a p w 9{opener}"
 }
