@@ -75,6 +75,18 @@ fn expect_exceptions(facts: Facts, style: Style) {
     }
   }
 
+  // Once the proposal ships, each is still behind a closed exception that's no wider.
+  still_closed = closed_exceptions(Facts { ..facts, shipped: proposed })
+  for row in shipped {
+    if with_exceptions(row, harmed.keys(), confirmed) is none { continue }
+    for (written, closed) in closed_exceptions(Facts { ..facts, shipped: [row] }) {
+      for machine in every_machine().filter(other => fits(closed, other)) {
+        expect gets_it(shipped, machine)
+          or still_closed.any(later => fits(later.1, machine) and lies_in(later.0, written))
+      }
+    }
+  }
+
   for row in shipped.filter(other => harmed.any(machine => fits(other, machine))) {
     if style == :as_shipped and exceptions_of(row).is_empty() { continue }
     narrowed = with_exceptions(row, harmed.keys(), confirmed) else continue

@@ -27,8 +27,16 @@ pub fn with_exceptions(row: Row, unwanted: [Machine], confirmed: [Machine]) -> R
   }
 
   different = Set.of(exceptions).keys()
-  outer = different.filter(one => not different.any(other => other != one and lies_in(one, other)))
-  row[..5] + in_table_order(outer).flat_map(exception => exception)
+  staying = different.filter(one => {
+    (exceptions_of(row).has(one) and is_closed(one, row, confirmed))
+      or not different.any(other => other != one and lies_in(one, other))
+  })
+
+  row[..5] + in_table_order(staying).flat_map(exception => exception)
+}
+
+fn is_closed(exception: Row, row: Row, confirmed: [Machine]) -> Bool {
+  not confirmed.any(machine => fits(exception, machine) and fits(row[..5], machine))
 }
 
 fn five_kinds(machine: Machine, to_keep_out: [Machine], confirmed: [Machine]) -> List<Row> {
@@ -53,10 +61,7 @@ fn five_kinds(machine: Machine, to_keep_out: [Machine], confirmed: [Machine]) ->
 // Each closed exception, and its overlap with its rule's cells.
 pub fn closed_exceptions(facts: Facts) -> List<(Row, Row)> {
   facts.shipped.flat_map(row => exceptions_of(row).filter_map(exception => {
-    if facts.confirmed.any(machine => fits(exception, machine) and fits(row[..5], machine)) {
-      return none
-    }
-
+    if not is_closed(exception, row, facts.confirmed) { return none }
     (exception, try overlap(row[..5], exception))
   }))
 }
@@ -98,7 +103,10 @@ fn joined_rules(facts: Facts) -> List<Row> {
       if has_both_series(cells) { continue }
     }
 
-    start = closed.filter(entry => reaches(cells, entry.1)).flat_map(entry => entry.0)
+    start = closed.filter(entry => reaches(cells, entry.1)).flat_map(entry => {
+      if is_closed(entry.0, cells, facts.confirmed) { entry.0 } else { entry.1 }
+    })
+
     row = with_exceptions(cells + start, unwanted, facts.confirmed) else continue
     evidence = facts.confirmed.filter(machine => fits(row, machine))
     if evidence.size >= max(1, 3 * stars(row).size + 3 * exceptions_of(row).size)

@@ -8,7 +8,9 @@ import ./join
 import ./limits { Limits, closed_in, keeps_out }
 import ./logbook { Logbook, is_mentioned }
 import ./narrow
-import ./rule { Rule, Table, applies, covers, is_inside, is_writable, rules_in, treats }
+import ./rule {
+  Region, Rule, Table, applies, covers, is_inside, is_no_wider, is_writable, rules_in, treats,
+}
 import ./widen
 
 // The proposal for one workaround.
@@ -32,6 +34,7 @@ pub fn propose(book: Logbook, style: Style = :as_shipped) -> Map<Name, Plan> {
       and plan.shipped == rules_in(book.shipped(), workaround)
       and keeps_harmless_rules(book.evidence, workaround, plan)
       and keeps_exceptions_closed(book.evidence, workaround, plan)
+      and hands_on_exceptions(book.evidence, workaround, plan)
       and (not is_writable(plan.shipped) or is_writable(plan.rules))
       and widens_cautiously(book.evidence, workaround, plan)
       and (style == :with_exceptions or changes_only_if_needed(book.evidence, workaround, plan))
@@ -211,17 +214,55 @@ spec fn keeps_harmless_rules(evidence: Evidence, workaround: Name, plan: Plan) -
 spec fn keeps_exceptions_closed(evidence: Evidence, workaround: Name, plan: Plan) -> Bool {
   every rule in plan.shipped {
     every exception in rule.exceptions {
-      is_open = any config: Config {
-        keeps_out(rule, exception, config) and is_confirmed(evidence, workaround, config)
-      }
-
-      is_open or every config: Config {
+      is_open(evidence, workaround, rule, exception) or every config: Config {
         not keeps_out(rule, exception, config)
           or covers(plan.shipped, config)
           or not covers(plan.rules, config)
       }
     }
   }
+}
+
+spec fn is_open(evidence: Evidence, workaround: Name, rule: Rule, exception: Region) -> Bool {
+  any config: Config {
+    keeps_out(rule, exception, config) and is_confirmed(evidence, workaround, config)
+  }
+}
+
+// A laptop that a closed exception keeps from the workaround is still behind a closed one once the
+// proposal ships, and that one is no wider, unless harm drops the whole rule.
+spec fn hands_on_exceptions(evidence: Evidence, workaround: Name, plan: Plan) -> Bool {
+  every rule in plan.shipped {
+    (not is_harmless(evidence, workaround, rule) and is_dropped(rule, plan.findings))
+      or every exception in rule.exceptions {
+        is_open(evidence, workaround, rule, exception) or every config: Config {
+          not keeps_out(rule, exception, config)
+            or covers(plan.shipped, config)
+            or any later in plan.rules { is_behind(evidence, workaround, later, exception, config) }
+        }
+      }
+  }
+}
+
+spec fn is_behind(
+  evidence: Evidence,
+  workaround: Name,
+  rule: Rule,
+  written: Region,
+  config: Config,
+) -> Bool {
+  any exception in rule.exceptions {
+    keeps_out(rule, exception, config)
+      and is_no_wider(exception, written)
+      and not is_open(evidence, workaround, rule, exception)
+  }
+}
+
+// Whether choosing exceptions finds no way to keep the rule.
+spec fn is_dropped(rule: Rule, findings: Findings) -> Bool {
+  harmed = findings.harmed.keys()
+  exclude.keep_out(rule, harmed, findings.confirmed()) is not some(narrower)
+    or not narrower.avoids(harmed)
 }
 
 // No rule reaches past what has shipped without enough evidence.
@@ -261,6 +302,7 @@ fn plan_for(
   claim result.shipped == shipped
   claim keeps_harmless_rules(evidence, workaround, result)
   claim keeps_exceptions_closed(evidence, workaround, result)
+  claim hands_on_exceptions(evidence, workaround, result)
   claim if is_writable(shipped) { is_writable(result.rules) }
   claim widens_cautiously(evidence, workaround, result)
   claim style == :with_exceptions or changes_only_if_needed(evidence, workaround, result)
