@@ -4,6 +4,8 @@
 - **Should letters count in how near two revisions are?** Only their numbers do, so for help on `b5` a rule
   that ends at `a5` beats one that starts at `b7`. A revision that has run out of numbers goes on with 0,
   so `1.2` is 1 away from `1.2.1`.
+- **Is a closed exception lost if a stretched rule would replace its rule, and keep the same laptops out by a
+  wider closed one?** It's taken to be, since the wider one is easier to open. So that stretch is passed over.
 
 ## Rules that must always hold
 1. No proposed rule matches a configuration with a standing report of harm.
@@ -27,6 +29,8 @@
 16. Correcting a report never changes its workaround or its outcome, or any other report.
 17. `--out` never destroys a report or a note.
 18. No range grows from one series of firmware into the other.
+19. A laptop that a closed exception keeps from the workaround is still behind a closed one once the proposal
+    ships, unless harm drops that whole rule.
 
 ## Other rules
 - One bad row, or an id that's already used for a different report, keeps all of that run's files out.
@@ -55,8 +59,10 @@
   all three; and all three with its run of revisions to keep out. Any confirmed revision of that hardware
   breaks a run. An offer is skipped if it would take a confirmed configuration from the rule. The one that
   keeps out the most that remain is taken, then the earlier kind, then the first in table order, and so on.
-- When a rule gains exceptions, any that lies inside another is left out, even one that has shipped.
-  Otherwise they stay as they were written, also when the rule is stretched.
+- When a rule gains exceptions, a new or an open one that lies inside another is left out.
+- A stretched rule keeps an exception as it was written if that's open already, was gained in this proposal, or
+  had no overlap with the old cells. It takes on none of another rule's, unless that's written as one of its own.
+- A rule isn't stretched to a configuration that one of its exceptions matches.
 - A rule that gains exceptions stays even if it's inside another, unless a joined or wider rule replaces it.
 - One rule is wholly inside another if its cells are, and if what each of the other's exceptions takes
   from those cells lies inside a single exception of its own.
@@ -67,8 +73,6 @@
   forgotten once no rule in the shipped table has it.
 - A wider rule that would reach into a closed exception is passed over, and isn't trimmed to fit. A shipped
   rule that reaches into another's closed exception stays, but isn't stretched.
-- A joined rule takes a closed exception as it was written, and not just its overlap. What that keeps out
-  counts toward the ends of its firmware, but not as its evidence.
 - Of joined rules, the one that saves the most is taken first, then the one with the fewest `*`, and then
   the first in table order.
 - `harms` names a rule only if it matched, exceptions included. Rules that differ only in their exceptions

@@ -148,11 +148,19 @@ matches both it and its rule's cells. With or without the option, no new or stre
 that overlap, and a joined rule that would starts with that exception. A confirmed configuration inside
 an exception is covered as any other that's left over.
 
-**A known limit: a wider rule can open an exception.** A joined or stretched rule carries an exception
-into wider cells. If those take in a confirmed configuration that the exception matches, it's open once
-that table ships, though nothing was confirmed among the laptops that it first kept out. Later proposals
-may then give them the workaround, unless they have a standing report of harm or no effect. This goes for
-exceptions that were written by hand too, so read the list of changes before you ship.
+A closed exception stays, even inside another. If it would be open as written in a stretched or joined rule,
+that rule carries just its overlap with the cells that shipped. Say that `aster / lx / * / 1..5` except
+`* / * / k9 / *` is stretched to 7, and k9 was helped on 6. Then the exception becomes
+`aster / lx / k9 / 1..5`. A wider rule that would still open or lose a closed exception is passed over.
+
+**An exception can still end in two ways,** even if it was written by hand:
+
+- Harm can drop a whole rule with its exceptions.
+- Later help anywhere inside an exception and its rule's cells opens all of it, even help for a laptop that it
+  didn't keep out until its rule grew.
+
+Later proposals may then give the workaround to the laptops that it kept out, unless they have a standing
+report of harm or no effect. So read the list of changes before you ship.
 
 Once a table with exceptions has shipped, earlier versions of this command refuse the logbook.
 
@@ -170,9 +178,10 @@ These hold for every proposal, with or without `--exceptions`. "Shipped" means i
 - If a workaround's shipped rules match no harm and cover all that's confirmed, they're proposed again
   unchanged, unless you pass `--exceptions`.
 - Cutting a rule, or giving it exceptions, never makes it match more.
-- No laptop that a closed exception keeps out gains the workaround. **The exception may not stay closed
-  once that proposal ships.** A wider rule can open it (see [Exceptions](#exceptions)). Harm to another
-  laptop can also replace it with a wider exception, which is easier to open, or drop it with its rule.
+- No laptop that a closed exception keeps out gains the workaround.
+- A laptop that a closed exception keeps from the workaround is still behind a closed one, which is no wider,
+  once the proposal ships. This leaves out a rule that matches harm and is dropped whole. Which harmful rules
+  are dropped is only tested.
 - Joining takes the workaround from no laptop.
 - A laptop gains a workaround only if it has helped the same model, panel and board together, or has helped
   three configurations that each share at least one of those with the laptop.
@@ -213,7 +222,8 @@ Where the proofs stop:
 - Cutting, choosing exceptions, widening and joining only suggest rules. Each is tried against the
   reports of harm before it's used. A wider or joined one is also tried against those of no effect that
   no shipped rule matches, against the closed exceptions, and for a rule with the same cells that it
-  can't replace. The proofs above rely on that.
+  can't replace. A stretched one is tried for a closed exception that it would lose. The proofs above rely
+  on that.
 - Each model, panel, board and firmware in a CSV file is tried for a `*` as it's read. It's proved that
   none gets past that check into a report, an inventory or a table. Which spellings the check refuses,
   and its message, are only tested. So is that `correct` makes the same check of its options.
@@ -227,7 +237,8 @@ Where the proofs stop:
 - That each command does its job with what it read: that `add` records every report in its files, for
   example, that `correct` takes each option for the right field, and that `--out` saves the table that was
   proposed.
-- That rules do widen when the evidence allows it, and which rules are chosen among the safe ones.
+- That rules do widen when the evidence allows it, and which rules are chosen among the safe ones, such as
+  the nearest one to stretch.
 - Which exceptions are chosen, which rules are joined, that this shortens the table, and that a joined
   rule has three more confirmed configurations for each exception. Generated histories compare these
   with a slow model, and read each table back.

@@ -1,6 +1,6 @@
 // Chooses the exceptions that keep some configurations out of a rule.
 import ./config { Config }
-import ./rule { Pattern, Region, Rule, Span, cells_of, is_inside, is_no_wider }
+import ./rule { Pattern, Region, Rule, Span, cells_of, is_closed, is_inside, is_no_wider }
 
 // Returns the rule with exceptions for what it matches of `unwanted`, or none if one of them would
 // take all of it. No configuration may be both unwanted and confirmed.
@@ -9,11 +9,25 @@ pub fn keep_out(rule: Rule, unwanted: [Config], confirmed: [Config]) -> Rule? {
     is_inside(narrower, rule) and cells_of(narrower) == cells_of(rule)
   }
 
+  claim if result is some(narrower) {
+    every exception in rule.exceptions {
+      not is_closed(rule, exception, confirmed) or narrower.exceptions.has(exception)
+    }
+  }
+
   matched = unwanted.filter(config => rule.matches(config))
   nearby = confirmed.filter(config => rule.hardware.matches(config))
   chosen = choose(offers(rule, matched, nearby), Set.of(matched))
   if chosen.any(exception => exception.includes(rule.region())) { return none }
-  Rule { ..rule, exceptions: outermost(rule.exceptions + chosen) }
+
+  // A closed exception stays even inside another, since help elsewhere could open the outer one.
+  closed = rule.exceptions.filter(exception => not rule.opens(exception, nearby))
+  narrower = rule.with_exceptions(closed + outermost(rule.exceptions + chosen))
+  prove every exception in rule.exceptions {
+    any outer in narrower.exceptions { is_no_wider(exception, outer) }
+  }
+
+  narrower
 }
 
 // Of two exceptions that keep out as many, the earlier kind is chosen.
@@ -85,7 +99,7 @@ fn Offer.count_of(self, remaining: Set<Config>) -> Int {
   @kept_out.count(config => remaining.has(config))
 }
 
-// Leaves out each exception that lies inside another, and puts the rest in table order.
+// Leaves out each exception that lies inside another.
 fn outermost(exceptions: [Region]) -> List<Region> {
   claim every exception in exceptions {
     any outer in result { is_no_wider(exception, outer) }
@@ -102,5 +116,5 @@ fn outermost(exceptions: [Region]) -> List<Region> {
     kept.push(exception)
   }
 
-  kept.sorted_by(exception => exception.sort_key())
+  kept
 }

@@ -42,7 +42,11 @@ test "a rule is dropped if an exception would take all of it" {
   expect without("* p * *", "a p x 1") == "* p * * but * * x *"
 }
 
-test "an exception that lies inside another is left out" {
-  expect without("* p * * but a p x 1 but c * * * but c p b 1", "d p x 1", "d p b 1")
-    == "* p * * but * * x * but c * * *"
+test "an exception that lies inside another is left out, unless it's closed" {
+  rule = "* p * * but a p x 1 but c * * * but c p b 1"
+  expect without(rule, "d p x 1", "d p b 1, a p x 1, c p b 1") == "* p * * but * * x * but c * * *"
+  expect without(rule, "d p x 1", "d p b 1, c p b 1")
+    == "* p * * but * * x * but a p x 1 but c * * *"
+  expect without(rule, "d p x 1", "d p b 1")
+    == "* p * * but * * x * but a p x 1 but c * * * but c p b 1"
 }

@@ -1,12 +1,14 @@
 // Shortens a list of rules, by replacing several with one that's wider and may have exceptions.
 import ./config { Config, Name }
 import ./exclude
-import ./limits { Closed, Limits, forbids, is_within }
+import ./limits { Closed, Limits, carries_all, forbids, hands_on, is_within, loses_none, shuts_out }
 import ./rule { Pattern, Rule, Span, covers, is_writable }
 import ./support { by_pattern, is_supported, stands_alone }
 import ./widen
 
 pub fn shorten(start: [Rule], confirmed: [Config], limits: Limits) -> List<Rule> {
+  proved require every config in confirmed { not shuts_out(limits.closed, config) }
+  claim hands_on(start, result, limits, confirmed)
   claim every config: Config { not covers(start, config) or covers(result, config) }
   claim every config: Config {
     not forbids(limits, config) or covers(start, config) or not covers(result, config)
@@ -19,6 +21,10 @@ pub fn shorten(start: [Rule], confirmed: [Config], limits: Limits) -> List<Rule>
   var savings = savings_of(offers, start)
   var rules = copy start
   while best(offers, savings, rules) is some(joined) {
+    invariant hands_on(start, rules, limits, confirmed)
+
+    prove carries_all(joined, limits.closed, confirmed)
+    prove loses_none(joined, rules, limits, confirmed)
     for rule in rules {
       if joined.includes(rule) { adjust(edit savings, offers, rule, -length(rule)) }
     }
@@ -35,7 +41,9 @@ fn length(rule: Rule) -> Int { 1 + rule.exceptions.size }
 
 // Returns the joined rules that the evidence supports, which is at most one for each pattern.
 fn candidates(confirmed: [Config], limits: Limits) -> List<Rule> {
+  proved require every config in confirmed { not shuts_out(limits.closed, config) }
   claim every rule in result { stands_alone(rule, confirmed) }
+  claim every rule in result { carries_all(rule, limits.closed, confirmed) }
 
   blocked_by_pattern = by_pattern(limits.blocked)
   var found = List<Rule>()
@@ -55,7 +63,11 @@ fn joined_rule(
   closed: [Closed],
 ) -> Rule? {
   proved require not members.is_empty() and every config in members { hardware.matches(config) }
+  proved require every config in members { not shuts_out(closed, config) }
   claim if result is some(rule) { stands_alone(rule, members) }
+  claim if result is some(rule) {
+    rule.hardware == hardware and carries_all(rule, closed, members)
+  }
 
   firmware = if hardware.has_own_firmware() {
     Span.around(members)
@@ -69,8 +81,9 @@ fn joined_rule(
   bare = Rule { hardware, firmware }
   if not is_supported(bare, members) { return none }
 
-  exceptions =
-    closed.filter(entry => bare.reaches_into(entry.overlap)).map(entry => entry.exception)
+  exceptions = closed
+    .filter(entry => bare.reaches_into(entry.overlap))
+    .map(entry => entry.form_in(bare, members))
   rule = try exclude.keep_out(Rule { ..bare, exceptions }, barriers, members)
   if is_supported(rule, members, exception_count: rule.exceptions.size) { rule } else { none }
 }

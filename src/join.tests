@@ -66,10 +66,16 @@ test "a joined rule starts with each closed exception that it would reach into" 
   expect joined(unrelated(12), shipped: "* p b0 * but m0 * * *") == "* p * *"
 }
 
-test "what a closed exception takes from a joined rule keeps its own rule, and isn't evidence" {
+test "a joined rule carries just the overlap of a closed exception that it would open" {
   shipped = "* p z * but m0 * * *"
-  expect joined(unrelated(13), shipped: shipped) == "m0 p b0 0, * p * * but m0 * * *"
-  expect joined(unrelated(12), shipped: shipped) == "{shipped}, {unrelated(12)}"
+  expect joined(unrelated(12), shipped: shipped) == "* p * * but m0 p z *"
+  expect joined(unrelated(11), shipped: shipped) == "{shipped}, {unrelated(11)}"
+}
+
+test "a closed exception stays in a joined rule, even inside one for harm" {
+  shipped = "* p z 5 but w * z *"
+  expect joined(unrelated(15), blocked: "y p z 1", shipped: shipped)
+    == "{shipped}, * p * * but * * z * but w * z *"
 }
 
 test "rules aren't joined into the cells of one that they can't replace" {

@@ -1,6 +1,8 @@
-// Where no rule may go that's new, stretched or joined.
+// Where no rule may go that's new, stretched or joined, and the exceptions that it has to hand on.
 import ./config { Config }
-import ./rule { Region, Rule, applies, cells_of, is_in }
+import ./rule {
+  Region, Rule, Span, applies, cells_of, is_closed, is_in, is_inside, is_no_wider, keeps_out,
+}
 
 pub data Limits {
   blocked: List<Config>,  // those with harm, or with no effect and no shipped rule
@@ -8,7 +10,8 @@ pub data Limits {
 }
 
 // A shipped exception as it was written, and the part of it that's in its rule's cells.
-pub data Closed { exception: Region, overlap: Region }
+pub type Closed { pub readonly exception: Region, pub readonly overlap: Region }
+  claim is_no_wider(@overlap, @exception)
 
 pub spec fn forbids(limits: Limits, config: Config) -> Bool {
   limits.blocked.has(config) or shuts_out(limits.closed, config)
@@ -22,6 +25,99 @@ pub fn Limits.allow(self, rule: Rule) -> Bool {
   claim if result { is_within(rule, self) }
 
   rule.avoids(@blocked) and not @closed.any(entry => rule.reaches_into(entry.overlap))
+}
+
+// Whether the rule has all of the overlap, and keeps it out by this very exception, still closed.
+pub spec fn carries(rule: Rule, entry: Closed, confirmed: [Config]) -> Bool {
+  is_no_wider(entry.overlap, cells_of(rule))
+    and (rule.exceptions.has(entry.overlap)
+      or (rule.exceptions.has(entry.exception) and is_closed(rule, entry.exception, confirmed)))
+}
+
+fn Closed.is_carried_by(self, rule: Rule, confirmed: [Config]) -> Bool {
+  claim result == carries(rule, self, confirmed)
+
+  rule.region().includes(@overlap)
+    and (rule.exceptions.has(@overlap)
+      or (rule.exceptions.has(@exception) and not rule.opens(@exception, confirmed)))
+}
+
+// Whether each closed exception that keeps a laptop out of the earlier rules is in the later ones.
+pub spec fn hands_on(earlier: [Rule], later: [Rule], limits: Limits, confirmed: [Config]) -> Bool {
+  every entry in limits.closed {
+    every config: Config {
+      not (is_in(entry.overlap, config) and any rule in earlier { carries(rule, entry, confirmed) })
+        or any rule in later { carries(rule, entry, confirmed) }
+    }
+  }
+}
+
+// Whether the wider rule carries each closed exception of the rules that it would replace.
+pub spec fn loses_none(wider: Rule, rules: [Rule], limits: Limits, confirmed: [Config]) -> Bool {
+  every rule in rules {
+    not wider.includes(rule) or hands_on([rule], [wider], limits, confirmed)
+  }
+}
+
+// A rule that carries every closed exception that's in its cells can replace any other.
+pub spec fn carries_all(rule: Rule, closed: [Closed], confirmed: [Config]) -> Bool {
+  every entry in closed {
+    every config: Config {
+      not (is_in(entry.overlap, config) and is_no_wider(entry.overlap, cells_of(rule)))
+        or carries(rule, entry, confirmed)
+    }
+  }
+}
+
+pub fn Limits.let_replace(self, wider: Rule, rules: [Rule], confirmed: [Config]) -> Bool {
+  claim if result { loses_none(wider, rules, self, confirmed) }
+
+  replaced = rules.filter(rule => rule.has_exceptions() and wider.includes(rule))
+  if replaced.is_empty() { return true }
+
+  nearby = confirmed.filter(config => wider.hardware.matches(config))
+  @closed.all(entry => {
+    not replaced.any(rule => entry.is_carried_by(rule, nearby))
+      or entry.is_carried_by(wider, nearby)
+  })
+}
+
+// The form in which a wider rule carries it: as it was written, unless that would be open there.
+pub fn Closed.form_in(self, wider: Rule, confirmed: [Config]) -> Region {
+  if wider.opens(@exception, confirmed) { @overlap } else { @exception }
+}
+
+// Gives a rule more firmware. Each of its closed exceptions takes the form that stays closed.
+pub fn Limits.stretch(self, rule: Rule, firmware: Span, confirmed: [Config]) -> Rule {
+  claim cells_of(result) == Region { hardware: rule.hardware, firmware }
+  claim every exception in result.exceptions {
+    any earlier in rule.exceptions { is_no_wider(exception, earlier) }
+  }
+
+  wider = Rule { ..rule, firmware }
+  if not rule.has_exceptions() { return wider }
+
+  nearby = confirmed.filter(config => rule.hardware.matches(config))
+  wider.with_exceptions(
+    rule.exceptions.flat_map(exception => @forms_of(exception, rule, wider, nearby))
+  )
+}
+
+// Several shipped rules may have the same exception, each with an overlap of its own.
+fn Limits.forms_of(
+  self,
+  exception: Region,
+  rule: Rule,
+  wider: Rule,
+  confirmed: [Config],
+) -> List<Region> {
+  claim every form in result { is_no_wider(form, exception) }
+
+  entries = @closed.filter(
+    entry => entry.exception == exception and wider.overlap(entry.overlap) is not none
+  )
+  if entries.is_empty() or rule.opens(exception, confirmed) { return [exception] }
+  entries.map(entry => entry.form_in(wider, confirmed))
 }
 
 // The shipped exceptions that keep nothing confirmed out of their rules.
@@ -44,22 +140,22 @@ pub fn closed_in(shipped: [Rule], confirmed: [Config]) -> List<Closed> {
   found
 }
 
-spec fn shuts_out(closed: [Closed], config: Config) -> Bool {
+pub spec fn shuts_out(closed: [Closed], config: Config) -> Bool {
   any entry in closed { is_in(entry.overlap, config) }
 }
 
-pub spec fn keeps_out(rule: Rule, exception: Region, config: Config) -> Bool {
-  is_in(cells_of(rule), config) and is_in(exception, config)
-}
-
 // Either the exception is open, or all that it keeps out is shut out.
-spec fn is_accounted_for(
+pub spec fn is_accounted_for(
   rule: Rule,
   exception: Region,
   confirmed: [Config],
   closed: [Closed],
 ) -> Bool {
   (any config in confirmed { keeps_out(rule, exception, config) }) or every config: Config {
-    not keeps_out(rule, exception, config) or shuts_out(closed, config)
+    not keeps_out(rule, exception, config) or any entry in closed {
+      entry.exception == exception
+        and is_in(entry.overlap, config)
+        and is_no_wider(entry.overlap, cells_of(rule))
+    }
   }
 }

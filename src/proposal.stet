@@ -5,11 +5,12 @@ import ./evidence { Correction, Evidence, Report, is_corrected }
 import ./exclude
 import ./findings { Findings, stands }
 import ./join
-import ./limits { Limits, closed_in, keeps_out }
+import ./limits { Limits, carries, closed_in, hands_on, is_accounted_for, shuts_out }
 import ./logbook { Logbook, is_mentioned }
 import ./narrow
 import ./rule {
-  Region, Rule, Table, applies, covers, is_inside, is_no_wider, is_writable, rules_in, treats,
+  Region, Rule, Table, applies, cells_of, covers, is_closed, is_in, is_inside, is_no_wider,
+  is_writable, keeps_out, rules_in, treats,
 }
 import ./widen
 
@@ -233,7 +234,8 @@ spec fn is_open(evidence: Evidence, workaround: Name, rule: Rule, exception: Reg
 // proposal ships, and that one is no wider, unless harm drops the whole rule.
 spec fn hands_on_exceptions(evidence: Evidence, workaround: Name, plan: Plan) -> Bool {
   every rule in plan.shipped {
-    (not is_harmless(evidence, workaround, rule) and is_dropped(rule, plan.findings))
+    (not is_harmless(evidence, workaround, rule)
+        and is_dropped(rule, plan.findings.harmed.keys(), plan.findings.confirmed()))
       or every exception in rule.exceptions {
         is_open(evidence, workaround, rule, exception) or every config: Config {
           not keeps_out(rule, exception, config)
@@ -259,10 +261,8 @@ spec fn is_behind(
 }
 
 // Whether choosing exceptions finds no way to keep the rule.
-spec fn is_dropped(rule: Rule, findings: Findings) -> Bool {
-  harmed = findings.harmed.keys()
-  exclude.keep_out(rule, harmed, findings.confirmed()) is not some(narrower)
-    or not narrower.avoids(harmed)
+spec fn is_dropped(rule: Rule, harmed: [Config], confirmed: [Config]) -> Bool {
+  exclude.keep_out(rule, harmed, confirmed) is not some(narrower) or not narrower.avoids(harmed)
 }
 
 // No rule reaches past what has shipped without enough evidence.
@@ -329,7 +329,48 @@ fn plan_for(
   prove every config in findings.no_effect { covers(shipped, config) or limits.blocked.has(config) }
   prove every config: Config { covers(shipped, config) or not covers(safe, config) }
   prove every config in findings.no_effect { covers(shipped, config) or not covers(rules, config) }
-  Plan { findings, shipped, rules, conflicts: findings.conflicts() }
+
+  plan = Plan { findings, shipped, rules, conflicts: findings.conflicts() }
+  proof exceptions_are_handed_on(evidence, workaround, plan, safe, limits)
+  plan
+}
+
+// A closed exception lives on in the safe rules, and from there it's handed on to the proposed
+// ones.
+proof fn exceptions_are_handed_on(
+  evidence: Evidence,
+  workaround: Name,
+  plan: Plan,
+  safe: [Rule],
+  limits: Limits,
+) {
+  spec confirmed = plan.findings.confirmed()
+  spec harmed = plan.findings.harmed.keys()
+
+  require every config: Config {
+    confirmed.has(config) == is_confirmed(evidence, workaround, config)
+  }
+
+  require every config in harmed { stands(evidence, workaround, config, :harmed) }
+  require every config in confirmed { not shuts_out(limits.closed, config) }
+  require every config: Config { covers(plan.shipped, config) or not covers(safe, config) }
+  require hands_on(safe, plan.rules, limits, confirmed)
+  require every rule in plan.shipped {
+    lives_on(rule, safe, harmed, confirmed) and every exception in rule.exceptions {
+      is_accounted_for(rule, exception, confirmed, limits.closed)
+    }
+  }
+
+  claim hands_on_exceptions(evidence, workaround, plan)
+
+  prove every entry in limits.closed {
+    every later in plan.rules {
+      every config: Config {
+        not (carries(later, entry, confirmed) and is_in(entry.overlap, config))
+          or is_behind(evidence, workaround, later, entry.exception, config)
+      }
+    }
+  }
 }
 
 fn in_order(rules: [Rule]) -> List<Rule> {
@@ -348,6 +389,10 @@ fn without_harm(shipped: [Rule], known: [Config], findings: Findings, style: Sty
   }
 
   claim every rule in shipped { not spares(rule, findings.harmed) or stays(rule, result) }
+  claim every rule in shipped {
+    lives_on(rule, result, findings.harmed.keys(), findings.confirmed())
+  }
+
   claim if every rule in shipped { spares(rule, findings.harmed) } { result == shipped }
   claim if is_writable(shipped) { is_writable(result) }
 
@@ -376,6 +421,7 @@ fn uncut_rules(shipped: [Rule], harmed: [Config], confirmed: [Config], style: St
   }
 
   claim every rule in shipped { not rule.avoids(harmed) or result.has(rule) }
+  claim every rule in shipped { lives_on(rule, result, harmed, confirmed) }
   claim if every rule in shipped { rule.avoids(harmed) } { result == shipped }
   claim if is_writable(shipped) { is_writable(result) }
 
@@ -401,12 +447,32 @@ fn with_parts(rules: [Rule], parts: [Rule]) -> List<Rule> {
   proved require every part in parts { not part.has_exceptions() }
   claim every rule in result { rules.has(rule) or parts.has(rule) }
   claim every rule in rules { stays(rule, result) }
+  claim every rule in rules {
+    result.has(rule) or any part in result {
+      cells_of(part) == cells_of(rule) and not part.has_exceptions()
+    }
+  }
+
   claim if parts.is_empty() { result == rules }
   claim if is_writable(rules) { is_writable(result) }
 
   needed = parts.filter(part => not rules.any(rule => rule.includes(part)))
   rules.filter(rule => not (rule.has_exceptions() and needed.any(part => part.clashes_with(rule))))
     + needed
+}
+
+spec fn lives_on(rule: Rule, rules: [Rule], harmed: [Config], confirmed: [Config]) -> Bool {
+  not rule.has_exceptions()
+    or (not rule.avoids(harmed) and is_dropped(rule, harmed, confirmed))
+    or any later in rules { succeeds_to(later, rule, confirmed) }
+}
+
+// The later rule has the same cells, and either all of the closed exceptions or none at all.
+spec fn succeeds_to(later: Rule, rule: Rule, confirmed: [Config]) -> Bool {
+  cells_of(later) == cells_of(rule)
+    and (later.exceptions.is_empty() or every exception in rule.exceptions {
+      not is_closed(rule, exception, confirmed) or later.exceptions.has(exception)
+    })
 }
 
 spec fn stays(rule: Rule, rules: [Rule]) -> Bool {

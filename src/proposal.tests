@@ -186,6 +186,25 @@ test "an exception isn't opened by stretching its rule" {
   expect rules_text(rules) == "aster lx * 1..7 but aster lx k9 1..5"
 }
 
+test "a stretched rule carries the overlap with the cells that shipped, however often it grows" {
+  helped = "a p u 1, a p v 2, a p w 6, a p y 8, a p z 7"
+  expect after_help(helped, ["a p * 1..5 but * * x * but * * z *"])
+    == "a p * 1..8 but * * x * but a p z 1..5"
+}
+
+test "a stretched rule keeps an exception as it is, if that's open or kept nothing out" {
+  helped = "a p u 1, a p v 2, a p w 9"
+  expect after_help("{helped}, a p z 3", ["a p * 1..5 but * * z *", "* p * 7 but * * z *"])
+    == "* p * 7 but * * z *, a p * 1..9 but * * z *, a p z 3"
+  expect after_help("{helped}, a p z 8", ["a p * 1..5 but * * x * but * * z 7..8"])
+    == "a p * 1..9 but * * x * but * * z 7..8, a p z 8"
+}
+
+test "help that only an exception as written keeps out doesn't stretch its rule" {
+  expect after_help("a p u 1, a p v 2, a p w 3, a p z 6", ["a p * 1..5 but * * z *"])
+    == "a p * 1..5 but * * z *, a p z 6"
+}
+
 test "an exception isn't opened by joining its rule" {
   helped =
     help_on("b p k 1, b p k 3, c p k 1, c p k 2, c p k 5, d p k 2, d p k 4, e p k 1, e p k 2")

@@ -62,6 +62,14 @@ pub spec fn covers(rules: [Rule], config: Config) -> Bool {
   any rule in rules { applies(rule, config) }
 }
 
+pub spec fn keeps_out(rule: Rule, exception: Region, config: Config) -> Bool {
+  is_in(cells_of(rule), config) and is_in(exception, config)
+}
+
+pub spec fn is_closed(rule: Rule, exception: Region, confirmed: [Config]) -> Bool {
+  not any config in confirmed { keeps_out(rule, exception, config) }
+}
+
 // Whether rules that have the same cells are the same, as they are in any table that's been read.
 pub spec fn is_writable(rules: [Rule]) -> Bool {
   every a in rules {
@@ -141,6 +149,24 @@ pub fn Region.has(self, config: Config) -> Bool {
   @hardware.matches(config) and @firmware.has(config.firmware)
 }
 
+// Whether the exception keeps something confirmed out of this rule's cells.
+pub fn Rule.opens(self, exception: Region, confirmed: [Config]) -> Bool {
+  claim result == not is_closed(self, exception, confirmed)
+
+  @overlap(exception) is some(shared) and confirmed.any(config => shared.has(config))
+}
+
+// Has each of these exceptions once, in table order.
+pub fn Rule.with_exceptions(self, exceptions: [Region]) -> Rule {
+  claim cells_of(result) == cells_of(self)
+  claim every exception: Region {
+    result.exceptions.has(exception) == exceptions.has(exception)
+  }
+
+  in_order = Set.of(exceptions).keys().sorted_by(exception => exception.sort_key())
+  Rule { hardware: @hardware, firmware: @firmware, exceptions: in_order }
+}
+
 pub fn Rule.has_exceptions(self) -> Bool { not @exceptions.is_empty() }
 
 // A saved table can't hold both, since rows with the same cells are read back as one rule.
@@ -206,6 +232,10 @@ pub fn Rule.overlap(self, region: Region) -> Region? {
   claim every config: Config {
     (result is some(shared) and is_in(shared, config))
       == (is_in(cells_of(self), config) and is_in(region, config))
+  }
+
+  claim if result is some(shared) {
+    is_no_wider(shared, cells_of(self)) and is_no_wider(shared, region)
   }
 
   Region {
@@ -308,7 +338,9 @@ pub fn Pattern.has_own_firmware(self) -> Bool { @model is not none or @board is 
 
 // Every pattern that matches the configuration and names some of its hardware, narrowest first.
 pub fn Pattern.all_for(config: Config) -> List<Pattern> {
-  claim every pattern in result { pattern.matches(config) }
+  claim every pattern: Pattern {
+    result.has(pattern) == (pattern.matches(config) and pattern.open_field_count() < 3)
+  }
 
   Config { model, panel, board, .. } = config
   [

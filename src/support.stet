@@ -101,24 +101,45 @@ pub fn candidates(confirmed: [Config], blocked: [Config]) -> Map<Pattern, List<R
 // Lists each configuration under every pattern that matches it, in order of firmware.
 pub fn by_pattern(configs: [Config]) -> Map<Pattern, List<Config>> {
   claim are_groups_of(result, configs)
+  claim every pattern, members in result {
+    every config in configs { not pattern.matches(config) or members.has(config) }
+  }
 
   var groups = Map<Pattern, List<Config>>()
-  for config in configs.sorted_by(each_config => each_config.firmware) {
+  in_order = configs.sorted_by(config => config.firmware)
+  for at, config in in_order {
     invariant are_groups_of(groups, configs)
+    invariant every done in in_order[..at] { is_filed(groups, done) }
 
-    for pattern in Pattern.all_for(config) {
+    patterns = Pattern.all_for(config)
+    for count, pattern in patterns {
       invariant are_groups_of(groups, configs)
+      invariant every done in in_order[..at] { is_filed(groups, done) }
+      invariant every done in patterns[..count] { is_under(groups, done, config) }
 
       groups.get_or_insert(pattern, []).push(config)
     }
   }
 
+  prove every config in configs { in_order.has(config) and is_filed(groups, config) }
   groups
+}
+
+spec fn is_filed(groups: Map<Pattern, List<Config>>, config: Config) -> Bool {
+  every pattern: Pattern {
+    not (pattern.matches(config) and pattern.open_field_count() < 3)
+      or is_under(groups, pattern, config)
+  }
+}
+
+spec fn is_under(groups: Map<Pattern, List<Config>>, pattern: Pattern, config: Config) -> Bool {
+  groups.get(pattern) is some(members) and members.has(config)
 }
 
 spec fn are_groups_of(groups: Map<Pattern, List<Config>>, configs: [Config]) -> Bool {
   every pattern, members in groups {
     not members.is_empty()
+      and pattern.open_field_count() < 3
       and every config in members { configs.has(config) and pattern.matches(config) }
   }
 }

@@ -1,7 +1,7 @@
 // Adds to a list of rules until it covers every confirmed configuration.
 import ./caution { has_both_series, has_known_ends, is_backed, is_cautious, keeps_to_series }
 import ./config { Config, Revision }
-import ./limits { Limits, forbids, is_within }
+import ./limits { Limits, forbids, hands_on, is_within, loses_none }
 import ./rule { Pattern, Rule, applies, covers, is_writable, treats }
 import ./support { all_stand_alone, stands_alone }
 
@@ -14,6 +14,7 @@ pub fn cover(start: [Rule], confirmed: [Config], limits: Limits) -> List<Rule> {
     not forbids(limits, config) or covers(start, config) or not covers(result, config)
   }
 
+  claim hands_on(start, result, limits, confirmed)
   claim if is_writable(start) { is_writable(result) }
   claim every rule in result { is_cautious(rule, confirmed, start) }
   claim if every config in confirmed { covers(start, config) } { result == start }
@@ -26,12 +27,14 @@ pub fn cover(start: [Rule], confirmed: [Config], limits: Limits) -> List<Rule> {
     invariant every other in confirmed { waiting.has(other) or covers(rules, other) }
     invariant every rule in rules { is_cautious(rule, confirmed, start) }
     invariant if is_writable(start) { is_writable(rules) }
+    invariant hands_on(start, rules, limits, confirmed)
 
     proof exact_rule_stands_alone(config, confirmed)
     chosen = stretched_rule(config, rules, confirmed, limits)
       else best_new_rule(config, candidates, rules, waiting, limits)
     prove is_cautious(chosen, confirmed, start)
     prove chosen.has_room_in(rules)
+    prove loses_none(chosen, rules, limits, confirmed)
     waiting.retain(other => not chosen.matches(other))
     absorb(edit rules, chosen)
   }
@@ -46,6 +49,7 @@ pub fn absorb(edit rules: List<Rule>, wider: Rule) {
   }
 
   claim every rule in rules { rule == wider or (old rules).has(rule) }
+  claim rules.has(wider) and every rule in old rules { rules.has(rule) or wider.includes(rule) }
   claim if is_writable(old rules) and wider.has_room_in(old rules) { is_writable(rules) }
 
   rules.retain(rule => not wider.includes(rule))
@@ -58,16 +62,18 @@ fn stretched_rule(config: Config, rules: [Rule], confirmed: [Config], limits: Li
     applies(rule, config) and is_within(rule, limits) and rule.has_room_in(rules)
   }
 
+  claim if result is some(rule) { loses_none(rule, rules, limits, confirmed) }
   claim if result is some(rule) {
     is_backed(rule, confirmed) and any earlier in rules { is_stretch(rule, earlier, config) }
   }
 
   stretches = rules
-    .filter_map(rule => stretched(rule, config))
+    .filter_map(rule => stretched(rule, config, confirmed, limits))
     .filter(
       stretch => limits.allow(stretch.wider)
         and support.is_supported(stretch.wider, confirmed)
         and stretch.wider.has_room_in(rules)
+        and limits.let_replace(stretch.wider, rules, confirmed)
     )
 
   nearest(stretches, config.firmware)?.wider
@@ -77,7 +83,7 @@ fn stretched_rule(config: Config, rules: [Rule], confirmed: [Config], limits: Li
 type Stretch { wider: Rule, old_end: Revision }
 
 // Returns none if the rule has no end that could move to the configuration and then match it.
-fn stretched(rule: Rule, config: Config) -> Stretch? {
+fn stretched(rule: Rule, config: Config, confirmed: [Config], limits: Limits) -> Stretch? {
   claim if result is some(stretch) { is_stretch(stretch.wider, rule, config) }
 
   if not rule.hardware.matches(config) or rule.excepts(config) { return none }
@@ -88,7 +94,7 @@ fn stretched(rule: Rule, config: Config) -> Stretch? {
     rule.firmware.first
   }
 
-  Stretch { wider: Rule { ..rule, firmware }, old_end }
+  Stretch { wider: limits.stretch(rule, firmware, confirmed), old_end }
 }
 
 // Of those with the fewest * in their hardware, the closest below and the closest above compete,
