@@ -116,7 +116,8 @@ fn Limits.forms_of(
   entries = @closed.filter(
     entry => entry.exception == exception and wider.overlap(entry.overlap) is not none
   )
-  if entries.is_empty() or rule.opens(exception, confirmed) { return [exception] }
+  has_shipped = entries.any(entry => rule.region().includes(entry.overlap))
+  if not has_shipped or rule.opens(exception, confirmed) { return [exception] }
   entries.map(entry => entry.form_in(wider, confirmed))
 }
 

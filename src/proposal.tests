@@ -200,6 +200,14 @@ test "a stretched rule keeps an exception as it is, if that's open or kept nothi
     == "a p * 1..9 but * * x * but * * z 7..8, a p z 8"
 }
 
+test "an exception that was just gained isn't taken for another rule's that's written alike" {
+  helped = help_on("a p u 1, a p v 1, a q w 1, a r u 2, a r v 2, a r u 7, a p z 6")
+  evidence = evidence_of(helped + [report(:harmed, "a p z 3")])
+  shipped = ["* q * * but * * z *", "a * * 1..5 but * * x *"]
+  expect rules_text(psr_plan(evidence, shipped).rules)
+    == "* q * * but * * z *, a * * 1..7 but * * x * but * * z *, a p z 6"
+}
+
 test "help that only an exception as written keeps out doesn't stretch its rule" {
   expect after_help("a p u 1, a p v 2, a p w 3, a p z 6", ["a p * 1..5 but * * z *"])
     == "a p * 1..5 but * * z *, a p z 6"
