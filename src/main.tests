@@ -1157,3 +1157,218 @@ test "a table that fits is joined too, and keeps an exception that was written b
     expect has_row(output_of("propose"), "Proposed rules: 6")
   })
 }
+
+test "closed exceptions outlast stretching, joining and harm to another laptop" with scenarios {
+  with_tool(() => {
+    write_file("t.csv", table_with_exceptions([
+      "psr,aster,lx,*,1,5,*,*,k9,*,*",
+      "dim,*,lx,*,*,*,aster,*,k9,*,*",
+      "aspm,aster,lx,k7,1,5,*,*,*,3,3",
+    ]))
+    expect output_of("shipped t.csv") == "Recorded release 1.\n"
+    write_file("r.csv", reports([
+      "1,psr,aster,lx,k1,1,helped",
+      "2,psr,aster,lx,k2,2,helped",
+      "3,psr,aster,lx,k3,7,helped",
+      "4,psr,aster,lx,k9,6,helped",
+      "5,dim,birch,lx,k9,1,harmed",
+      "6,aspm,birch,lx,k7,1,helped",
+      "7,aspm,birch,lx,k7,3,helped",
+      "8,aspm,cedar,lx,k7,1,helped",
+      "9,aspm,cedar,lx,k7,2,helped",
+      "10,aspm,cedar,lx,k7,5,helped",
+      "11,aspm,dune,lx,k7,2,helped",
+      "12,aspm,dune,lx,k7,4,helped",
+    ]))
+    usual = output_of("add r.csv")
+    expect usual == """
+      Added 12 reports (0 already known).
+
+      == aspm ==
+
+      Proposed rules: 4
+        MODEL  PANEL  BOARD  FIRMWARE  CONFIRMED  CHANGE  EXCEPT
+        aster  lx     k7     1..5      0          kept    * / * / * / 3
+        birch  lx     k7     1..3      2          new     none
+        cedar  lx     k7     1..5      3          new     none
+        dune   lx     k7     2..4      2          new     none
+
+      Shipped rules to remove: none
+
+      Configurations whose treatment would change: 7
+        MODEL  PANEL  BOARD  FIRMWARE  WORKAROUND  EVIDENCE
+        birch  lx     k7     1         turns on    helped
+        birch  lx     k7     3         turns on    helped
+        cedar  lx     k7     1         turns on    helped
+        cedar  lx     k7     2         turns on    helped
+        cedar  lx     k7     5         turns on    helped
+        dune   lx     k7     2         turns on    helped
+        dune   lx     k7     4         turns on    helped
+
+      Conflicts for a person to decide: none
+
+      Untested configurations most worth borrowing: 1
+        MODEL  PANEL  BOARD  FIRMWARE  WHY
+        birch  lx     k9     1         could widen a rule
+
+      == dim ==
+
+      Proposed rules: 1
+        MODEL  PANEL  BOARD  FIRMWARE  CONFIRMED  CHANGE    EXCEPT
+        *      lx     *      *         0          narrowed  * / * / k9 / *; aster / * / k9 / *
+
+      Shipped rules to remove: 1
+        MODEL  PANEL  BOARD  FIRMWARE  WHY                        EXCEPT
+        *      lx     *      *         harms birch / lx / k9 / 1  aster / * / k9 / *
+
+      Configurations whose treatment would change: 1
+        MODEL  PANEL  BOARD  FIRMWARE  WORKAROUND  EVIDENCE
+        birch  lx     k9     1         turns off   harmed
+
+      Conflicts for a person to decide: none
+
+      Untested configurations most worth borrowing: 5
+        MODEL  PANEL  BOARD  FIRMWARE  WHY
+        birch  lx     k7     1         gets it, but a neighbor was harmed
+        aster  lx     k1     1         gets it, and was never tested
+        aster  lx     k2     2         gets it, and was never tested
+        aster  lx     k3     7         gets it, and was never tested
+        cedar  lx     k7     1         gets it, and was never tested
+
+      == psr ==
+
+      Proposed rules: 1
+        MODEL  PANEL  BOARD  FIRMWARE  CONFIRMED  CHANGE   EXCEPT
+        aster  lx     *      1..7      4          widened  aster / lx / k9 / 1..5
+
+      Shipped rules to remove: 1
+        MODEL  PANEL  BOARD  FIRMWARE  WHY                   EXCEPT
+        aster  lx     *      1..5      part of a wider rule  * / * / k9 / *
+
+      Configurations whose treatment would change: 2
+        MODEL  PANEL  BOARD  FIRMWARE  WORKAROUND  EVIDENCE
+        aster  lx     k3     7         turns on    helped
+        aster  lx     k9     6         turns on    helped
+
+      Conflicts for a person to decide: none
+
+      Untested configurations most worth borrowing: none
+
+      """
+
+    // Joining changes only the rules for aspm.
+    joined = """
+      == aspm ==
+
+      Proposed rules: 1
+        MODEL  PANEL  BOARD  FIRMWARE  CONFIRMED  CHANGE   EXCEPT
+        *      lx     k7     1..5      7          widened  aster / lx / k7 / 3
+
+      Shipped rules to remove: 1
+        MODEL  PANEL  BOARD  FIRMWARE  WHY                   EXCEPT
+        aster  lx     k7     1..5      part of a wider rule  * / * / * / 3
+
+
+      """
+    rest = usual.cut_text("Shipped rules to remove: none\n\n").1 else panic("it's printed above")
+    expect output_of("propose --exceptions") == joined + rest
+  })
+}
+
+test "the nearest rule is stretched, and only within a series" with scenarios {
+  with_tool(() => {
+    write_file("t.csv", rule_table([
+      "psr,aster,lx,k7,1.0,1.2",
+      "psr,aster,lx,k7,3.1,3.2",
+      "psr,birch,lx,k8,1.0,1.2",
+      "psr,birch,lx,k8,3.1,3.2",
+      "psr,cedar,zq,k9,1,2",
+      "psr,cedar,zq,k9,31,32",
+      "psr,dune,yv,k1,1.0,1.2",
+      "psr,dune,yv,k1,1.6,1.8",
+      "dim,elm,wx,k2,1.0,1.2",
+    ]))
+    expect output_of("shipped t.csv") == "Recorded release 1.\n"
+    write_file("r.csv", reports([
+      "1,psr,aster,lx,k7,3.0,helped",
+      "2,psr,birch,lx,k8,3.3,helped",
+      "3,psr,cedar,zq,k9,30,helped",
+      "4,psr,dune,yv,k1,1.4,helped",
+      "5,dim,elm,wx,k2,unknown,helped",
+      "6,aspm,fir,wx,k3,1.2,helped",
+      "7,aspm,fir,wx,k3,1.3,helped",
+      "8,aspm,fir,wx,k3,v1.4,helped",
+    ]))
+    expect output_of("add r.csv --exceptions") == """
+      Added 8 reports (0 already known).
+
+      == aspm ==
+
+      Proposed rules: 2
+        MODEL  PANEL  BOARD  FIRMWARE  CONFIRMED  CHANGE
+        fir    wx     k3     1.2..1.3  2          new
+        fir    wx     k3     v1.4      1          new
+
+      Shipped rules to remove: none
+
+      Configurations whose treatment would change: 3
+        MODEL  PANEL  BOARD  FIRMWARE  WORKAROUND  EVIDENCE
+        fir    wx     k3     1.2       turns on    helped
+        fir    wx     k3     1.3       turns on    helped
+        fir    wx     k3     v1.4      turns on    helped
+
+      Conflicts for a person to decide: none
+
+      Untested configurations most worth borrowing: none
+
+      == dim ==
+
+      Proposed rules: 2
+        MODEL  PANEL  BOARD  FIRMWARE  CONFIRMED  CHANGE
+        elm    wx     k2     1.0..1.2  0          kept
+        elm    wx     k2     unknown   1          new
+
+      Shipped rules to remove: none
+
+      Configurations whose treatment would change: 1
+        MODEL  PANEL  BOARD  FIRMWARE  WORKAROUND  EVIDENCE
+        elm    wx     k2     unknown   turns on    helped
+
+      Conflicts for a person to decide: none
+
+      Untested configurations most worth borrowing: none
+
+      == psr ==
+
+      Proposed rules: 8
+        MODEL  PANEL  BOARD  FIRMWARE  CONFIRMED  CHANGE
+        aster  lx     k7     1.0..1.2  0          kept
+        aster  lx     k7     3.0..3.2  1          widened
+        birch  lx     k8     1.0..1.2  0          kept
+        birch  lx     k8     3.1..3.3  1          widened
+        cedar  zq     k9     1..2      0          kept
+        cedar  zq     k9     30..32    1          widened
+        dune   yv     k1     1.0..1.4  1          widened
+        dune   yv     k1     1.6..1.8  0          kept
+
+      Shipped rules to remove: 4
+        MODEL  PANEL  BOARD  FIRMWARE  WHY
+        aster  lx     k7     3.1..3.2  part of a wider rule
+        birch  lx     k8     3.1..3.2  part of a wider rule
+        cedar  zq     k9     31..32    part of a wider rule
+        dune   yv     k1     1.0..1.2  part of a wider rule
+
+      Configurations whose treatment would change: 4
+        MODEL  PANEL  BOARD  FIRMWARE  WORKAROUND  EVIDENCE
+        aster  lx     k7     3.0       turns on    helped
+        birch  lx     k8     3.3       turns on    helped
+        cedar  zq     k9     30        turns on    helped
+        dune   yv     k1     1.4       turns on    helped
+
+      Conflicts for a person to decide: none
+
+      Untested configurations most worth borrowing: none
+
+      """
+  })
+}
