@@ -1,8 +1,6 @@
 // Where no rule may go that's new, stretched or joined, and the exceptions that it has to hand on.
 import ./config { Config }
-import ./rule {
-  Region, Rule, Span, applies, cells_of, is_closed, is_in, is_inside, is_no_wider, keeps_out,
-}
+import ./rule { Region, Rule, Span, applies, cells_of, is_closed, is_in, is_no_wider, keeps_out }
 
 pub data Limits {
   blocked: List<Config>,  // those with harm, or with no effect and no shipped rule
@@ -87,20 +85,27 @@ pub fn Closed.form_in(self, wider: Rule, confirmed: [Config]) -> Region {
   if wider.opens(@exception, confirmed) { @overlap } else { @exception }
 }
 
-// Gives a rule more firmware. Each of its closed exceptions takes the form that stays closed.
-pub fn Limits.stretch(self, rule: Rule, firmware: Span, confirmed: [Config]) -> Rule {
-  claim cells_of(result) == Region { hardware: rule.hardware, firmware }
-  claim every exception in result.exceptions {
-    any earlier in rule.exceptions { is_no_wider(exception, earlier) }
+// Gives a rule more firmware, with each of its closed exceptions in the form that stays closed.
+// Returns none if that isn't allowed.
+pub fn Limits.stretch(self, rule: Rule, firmware: Span, confirmed: [Config]) -> Rule? {
+  claim if result is some(wider) {
+    is_within(wider, self)
+      and cells_of(wider) == Region { hardware: rule.hardware, firmware }
+      and every exception in wider.exceptions {
+        any earlier in rule.exceptions { is_no_wider(exception, earlier) }
+      }
   }
 
-  wider = Rule { ..rule, firmware }
-  if not rule.has_exceptions() { return wider }
+  // Many end here, before the search of what's confirmed. An overlap could only let more in.
+  as_written = Rule { ..rule, firmware }
+  if not @allow(as_written) { return none }
+  if not rule.has_exceptions() { return as_written }
 
-  nearby = confirmed.filter(config => rule.hardware.matches(config))
-  wider.with_exceptions(
-    rule.exceptions.flat_map(exception => @forms_of(exception, rule, wider, nearby))
+  kept_out = confirmed.filter(config => rule.hardware.matches(config) and rule.excepts(config))
+  wider = as_written.with_exceptions(
+    rule.exceptions.flat_map(exception => @forms_of(exception, rule, as_written, kept_out))
   )
+  if wider == as_written or @allow(wider) { wider } else { none }
 }
 
 // Several shipped rules may have the same exception, each with an overlap of its own.

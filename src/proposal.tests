@@ -208,6 +208,13 @@ test "an exception that was just gained isn't taken for another rule's that's wr
     == "* q * * but * * z *, a * * 1..7 but * * x * but * * z *, a p z 6"
 }
 
+test "a rule isn't stretched if carrying just the overlap would let harm in" {
+  helped = help_on("a p u 1, a p v 2, a p w 8, a p z 6")
+  evidence = evidence_of(helped + [report(:harmed, "a p z 7")])
+  expect rules_text(psr_plan(evidence, ["a p * 1..5 but * * z *"]).rules)
+    == "a p * 1..5 but * * z *, a p w 8, a p z 6"
+}
+
 test "help that only an exception as written keeps out doesn't stretch its rule" {
   expect after_help("a p u 1, a p v 2, a p w 3, a p z 6", ["a p * 1..5 but * * z *"])
     == "a p * 1..5 but * * z *, a p z 6"

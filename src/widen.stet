@@ -70,8 +70,7 @@ fn stretched_rule(config: Config, rules: [Rule], confirmed: [Config], limits: Li
   stretches = rules
     .filter_map(rule => stretched(rule, config, confirmed, limits))
     .filter(
-      stretch => limits.allow(stretch.wider)
-        and support.is_supported(stretch.wider, confirmed)
+      stretch => support.is_supported(stretch.wider, confirmed)
         and stretch.wider.has_room_in(rules)
         and limits.let_replace(stretch.wider, rules, confirmed)
     )
@@ -82,9 +81,11 @@ fn stretched_rule(config: Config, rules: [Rule], confirmed: [Config], limits: Li
 // A rule with more firmware, and where the end that moved used to be.
 type Stretch { wider: Rule, old_end: Revision }
 
-// Returns none if the rule has no end that could move to the configuration and then match it.
+// Returns none if no end of the rule may move to the configuration, or it still wouldn't match.
 fn stretched(rule: Rule, config: Config, confirmed: [Config], limits: Limits) -> Stretch? {
-  claim if result is some(stretch) { is_stretch(stretch.wider, rule, config) }
+  claim if result is some(stretch) {
+    is_stretch(stretch.wider, rule, config) and is_within(stretch.wider, limits)
+  }
 
   if not rule.hardware.matches(config) or rule.excepts(config) { return none }
   firmware = try rule.firmware.stretched_to(config.firmware)
@@ -94,7 +95,7 @@ fn stretched(rule: Rule, config: Config, confirmed: [Config], limits: Limits) ->
     rule.firmware.first
   }
 
-  Stretch { wider: limits.stretch(rule, firmware, confirmed), old_end }
+  Stretch { wider: try limits.stretch(rule, firmware, confirmed), old_end }
 }
 
 // Of those with the fewest * in their hardware, the closest below and the closest above compete,
