@@ -123,22 +123,11 @@ proof fn both_series_hold_for_wider(hardware: Pattern, part: Rule, whole: Rule) 
   claim if has_both_series_for(part, hardware) and is_inside(part, whole) {
     has_both_series_for(whole, hardware)
   }
-
-  if whole.firmware.first is some(outer) and part.firmware.first is some(inner) {
-    config.numbered_come_first(outer, inner)
-  }
-
-  if whole.firmware.last is some(outer) and part.firmware.last is some(inner) {
-    config.numbered_come_first(inner, outer)
-  }
 }
 
 pub proof fn matches_both_series(rule: Rule, one: Config, other: Config) {
   require one.firmware.series() == :numbered and other.firmware.series() == :other
   claim if applies(rule, one) and applies(rule, other) { has_both_series(rule.firmware) }
-
-  if rule.firmware.first is some(first) { config.numbered_come_first(first, one.firmware) }
-  if rule.firmware.last is some(last) { config.numbered_come_first(other.firmware, last) }
 }
 
 pub proof fn witnesses_back(witnesses: [Config], rule: Rule, confirmed: [Config]) {

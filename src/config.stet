@@ -73,15 +73,12 @@ pub fn Revision.named(name: Name) -> Revision {
 
 pub fn Revision.has_star(self) -> Bool { @name.has_star() }
 
-// Revisions that begin with a digit are one series, and all others are a second.
+// Revisions that begin with a digit are one series, and all others are a second that sorts after
+// it.
 pub type Series = numbered | other
 
 pub fn Revision.series(self) -> Series {
   if @parts.first() is some(part) and not part.prefix.is_empty() { :other } else { :numbered }
-}
-
-pub proof fn numbered_come_first(low: Revision, high: Revision) {
-  claim if low <= high and high.series() == :numbered { low.series() == :numbered }
 }
 
 // How far apart two revisions are, judged only by their numbers. Sharing more leading numbers is

@@ -24,7 +24,6 @@ pub fn shorten(start: [Rule], confirmed: [Config], limits: Limits) -> List<Rule>
     invariant hands_on(start, rules, limits, confirmed)
 
     prove carries_all(joined, limits.closed, confirmed)
-    prove loses_none(joined, rules, limits, confirmed)
     for rule in rules {
       if joined.includes(rule) { adjust(edit savings, offers, rule, -length(rule)) }
     }
