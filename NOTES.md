@@ -38,6 +38,7 @@
 - An id or a workaround's name may have a `*` among other characters. `--out` may replace an earlier
   table whose hardware or firmware has one.
 - Any other column keeps `--out` from replacing a table, even one that has no name or no values.
+- Firmware with `..` in it is one revision, though it prints as a range does.
 - Every report needs an id. Ids are shared by all workarounds, and are compared as names are.
 - Harm stands until a person withdraws it, or corrects it to another configuration. Age, newer firmware and
   reports of help don't end it.

@@ -250,5 +250,6 @@ Where the proofs stop:
 - Which commands start a missing logbook, and that they say so.
 - That the logbook survives a kill, a power loss, a failing disk and several runs at once.
 
-A proposal from 10,000 reports takes under a second, and one from 100,000 about 5 to 20 seconds,
-with or without exceptions.
+A proposal from 10,000 reports takes about a second, and one from 100,000 about 5 to 20 seconds, with or
+without exceptions. If all of those are on one workaround, a fifth are against it and a table with thousands of
+rules has shipped, it can take two minutes.

@@ -1,5 +1,8 @@
 # Reviews
 
+Both bugs below are fixed, and so is what questions 1, 2, 3, 5 and 8 describe, apart from the limits that
+README.md gives. The owner has settled the other questions as built.
+
 ## 2027-01-09, at 330e47d
 
 One bug, which needs an unusual file. All that follows was seen in the built program.
