@@ -1,7 +1,7 @@
 // Shortens a list of rules, by replacing several with one that's wider and may have exceptions.
 import ./config { Config, Name }
 import ./exclude
-import ./limits { Closed, Limits, carries_all, forbids, hands_on, is_within, loses_none, shuts_out }
+import ./limits { Closed, Limits, carries_all, forbids, hands_on, is_within, shuts_out }
 import ./rule { Pattern, Rule, Span, covers, is_writable }
 import ./support { by_pattern, is_supported, stands_alone }
 import ./widen
