@@ -2,15 +2,14 @@
 import ./caution { has_both_series_for, is_cautious, takes_all_firmware }
 import ./config { Config, Name }
 import ./evidence { Correction, Evidence, Report, is_corrected }
-import ./exclude
 import ./findings { Findings, stands }
+import ./harm { is_dropped, lives_on, without_harm }
 import ./join
 import ./limits { Limits, carries, closed_in, hands_on, is_accounted_for, shuts_out }
 import ./logbook { Logbook, is_mentioned }
-import ./narrow
 import ./rule {
-  Region, Rule, Table, applies, cells_of, covers, is_closed, is_in, is_inside, is_no_wider,
-  is_writable, keeps_out, rules_in, treats,
+  Region, Rule, Table, applies, covers, is_in, is_no_wider, is_writable, keeps_out, rules_in,
+  treats,
 }
 import ./widen
 
@@ -260,11 +259,6 @@ spec fn is_behind(
   }
 }
 
-// Whether choosing exceptions finds no way to keep the rule.
-spec fn is_dropped(rule: Rule, harmed: [Config], confirmed: [Config]) -> Bool {
-  exclude.keep_out(rule, harmed, confirmed) is not some(narrower) or not narrower.avoids(harmed)
-}
-
 // No rule reaches past what has shipped without enough evidence.
 spec fn widens_cautiously(evidence: Evidence, workaround: Name, plan: Plan) -> Bool {
   any confirmed: List<Config> {
@@ -379,115 +373,4 @@ fn in_order(rules: [Rule]) -> List<Rule> {
   claim if is_writable(rules) { is_writable(result) }
 
   rules.sorted_by(rule => rule.region().sort_key())
-}
-
-// Keeps the rules that harm nobody, and narrows the others.
-fn without_harm(shipped: [Rule], known: [Config], findings: Findings, style: Style) -> List<Rule> {
-  claim every config in findings.harmed { not covers(result, config) }
-  claim every part in result {
-    any rule in shipped { is_inside(part, rule) }
-  }
-
-  claim every rule in shipped { not spares(rule, findings.harmed) or stays(rule, result) }
-  claim every rule in shipped {
-    lives_on(rule, result, findings.harmed.keys(), findings.confirmed())
-  }
-
-  claim if every rule in shipped { spares(rule, findings.harmed) } { result == shipped }
-  claim if is_writable(shipped) { is_writable(result) }
-
-  harmed = findings.harmed.keys()
-  uncut = uncut_rules(shipped, harmed, findings.confirmed(), style)
-  parts = shipped
-    .filter(rule => is_cut(rule, style) and not rule.avoids(harmed))
-    .flat_map(rule => narrow.around_harm(rule, known, findings))
-
-  prove every part in parts {
-    not part.has_exceptions() and any rule in shipped { is_inside(part, rule) }
-  }
-
-  // Narrowing only suggests. A part has to pass the same test as a rule that's kept.
-  with_parts(uncut, widest(parts).filter(part => part.avoids(harmed)))
-}
-
-// Whether a rule that harms is cut into parts. Otherwise it gains exceptions.
-fn is_cut(rule: Rule, style: Style) -> Bool { style == :as_shipped and not rule.has_exceptions() }
-
-// The rules that harm nobody, and those that gain exceptions so as not to.
-fn uncut_rules(shipped: [Rule], harmed: [Config], confirmed: [Config], style: Style) -> List<Rule> {
-  claim every rule in result { rule.avoids(harmed) }
-  claim every rule in result {
-    any earlier in shipped { is_inside(rule, earlier) }
-  }
-
-  claim every rule in shipped { not rule.avoids(harmed) or result.has(rule) }
-  claim every rule in shipped { lives_on(rule, result, harmed, confirmed) }
-  claim if every rule in shipped { rule.avoids(harmed) } { result == shipped }
-  claim if is_writable(shipped) { is_writable(result) }
-
-  kept = shipped.filter(rule => rule.avoids(harmed))
-  excepted = shipped
-    .filter(rule => not is_cut(rule, style) and not rule.avoids(harmed))
-    .filter_map(rule => exclude.keep_out(rule, harmed, confirmed))
-
-  prove every rule in kept { shipped.has(rule) and is_inside(rule, rule) }
-  prove every rule in excepted {
-    any earlier in shipped {
-      not earlier.avoids(harmed) and exclude.keep_out(earlier, harmed, confirmed) == rule
-    }
-  }
-
-  // Choosing exceptions only suggests, too.
-  kept + excepted.filter(rule => rule.avoids(harmed))
-}
-
-// Adds the parts that no rule includes already. A part has no exceptions, so it takes the place of
-// a rule that it would clash with.
-fn with_parts(rules: [Rule], parts: [Rule]) -> List<Rule> {
-  proved require every part in parts { not part.has_exceptions() }
-  claim every rule in result { rules.has(rule) or parts.has(rule) }
-  claim every rule in rules { stays(rule, result) }
-  claim every rule in rules {
-    result.has(rule) or any part in result {
-      cells_of(part) == cells_of(rule) and not part.has_exceptions()
-    }
-  }
-
-  claim if parts.is_empty() { result == rules }
-  claim if is_writable(rules) { is_writable(result) }
-
-  needed = parts.filter(part => not rules.any(rule => rule.includes(part)))
-  rules.filter(rule => not (rule.has_exceptions() and needed.any(part => part.clashes_with(rule))))
-    + needed
-}
-
-spec fn lives_on(rule: Rule, rules: [Rule], harmed: [Config], confirmed: [Config]) -> Bool {
-  not rule.has_exceptions()
-    or (not rule.avoids(harmed) and is_dropped(rule, harmed, confirmed))
-    or any later in rules { succeeds_to(later, rule, confirmed) }
-}
-
-// The later rule has the same cells, and either all of the closed exceptions or none at all.
-spec fn succeeds_to(later: Rule, rule: Rule, confirmed: [Config]) -> Bool {
-  cells_of(later) == cells_of(rule)
-    and (later.exceptions.is_empty() or every exception in rule.exceptions {
-      not is_closed(rule, exception, confirmed) or later.exceptions.has(exception)
-    })
-}
-
-spec fn stays(rule: Rule, rules: [Rule]) -> Bool {
-  rules.has(rule)
-    or (not rule.exceptions.is_empty() and any wider in rules { is_inside(rule, wider) })
-}
-
-spec fn spares(rule: Rule, harmed: Set<Config>) -> Bool {
-  every config in harmed { not applies(rule, config) }
-}
-
-// Shipped rules may overlap, and then so do their parts.
-fn widest(rules: [Rule]) -> List<Rule> {
-  claim every rule in result { rules.has(rule) }
-
-  different = Set.of(rules).keys()
-  different.filter(rule => not different.any(other => other != rule and other.includes(rule)))
 }

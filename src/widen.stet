@@ -3,7 +3,7 @@ import ./caution { has_both_series, has_known_ends, is_backed, is_cautious, keep
 import ./config { Config, Revision }
 import ./limits { Limits, forbids, hands_on, is_within, loses_none }
 import ./rule { Pattern, Rule, applies, covers, is_writable, treats }
-import ./support { all_stand_alone, stands_alone }
+import ./support { stands_alone }
 
 // The rules that are added keep within the limits.
 pub fn cover(start: [Rule], confirmed: [Config], limits: Limits) -> List<Rule> {
