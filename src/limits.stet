@@ -108,22 +108,29 @@ pub fn Limits.stretch(self, rule: Rule, firmware: Span, confirmed: [Config]) -> 
   if wider == as_written or @allow(wider) { wider } else { none }
 }
 
-// Several shipped rules may have the same exception, each with an overlap of its own.
+// The forms in which the wider rule carries one of the rule's exceptions. Several shipped rules may
+// have the same exception, each with an overlap of its own. `kept_out` has the confirmed
+// configurations that the rule's exceptions match, since only those can open one.
 fn Limits.forms_of(
   self,
   exception: Region,
   rule: Rule,
   wider: Rule,
-  confirmed: [Config],
+  kept_out: [Config],
 ) -> List<Region> {
   claim every form in result { is_no_wider(form, exception) }
 
   entries = @closed.filter(
     entry => entry.exception == exception and wider.overlap(entry.overlap) is not none
   )
+
+  // An exception that's open, was just gained or had no overlap with these cells has nothing closed
+  // to protect here. Any entries are then another rule's, and trimming the exception to their
+  // overlaps would let in what it keeps out of this one.
   has_shipped = entries.any(entry => rule.region().includes(entry.overlap))
-  if not has_shipped or rule.opens(exception, confirmed) { return [exception] }
-  entries.map(entry => entry.form_in(wider, confirmed))
+  if not has_shipped or rule.opens(exception, kept_out) { return [exception] }
+
+  entries.map(entry => entry.form_in(wider, kept_out))
 }
 
 // The shipped exceptions that keep nothing confirmed out of their rules.
@@ -137,9 +144,7 @@ pub fn closed_in(shipped: [Rule], confirmed: [Config]) -> List<Closed> {
   for rule in shipped {
     for exception in rule.exceptions {
       overlap = rule.overlap(exception) else continue
-      if not confirmed.any(config => overlap.has(config)) {
-        found.push(Closed { exception, overlap })
-      }
+      if not rule.opens(exception, confirmed) { found.push(Closed { exception, overlap }) }
     }
   }
 
