@@ -3,9 +3,10 @@
 import ./config { Config }
 import ./exclude
 import ./findings { Findings }
+import ./handover { outlasts_harm }
 import ./narrow
 import ./proposal { Style }
-import ./rule { Rule, applies, cells_of, covers, is_closed, is_inside, is_writable }
+import ./rule { Rule, applies, cells_of, covers, is_inside, is_writable }
 
 // Keeps the rules that harm nobody, and narrows the others.
 pub fn without_harm(
@@ -21,7 +22,7 @@ pub fn without_harm(
 
   claim every rule in shipped { not spares(rule, findings.harmed) or stays(rule, result) }
   claim every rule in shipped {
-    lives_on(rule, result, findings.harmed.keys(), findings.confirmed())
+    outlasts_harm(rule, result, findings.harmed.keys(), findings.confirmed())
   }
 
   claim if every rule in shipped { spares(rule, findings.harmed) } { result == shipped }
@@ -52,7 +53,7 @@ fn uncut_rules(shipped: [Rule], harmed: [Config], confirmed: [Config], style: St
   }
 
   claim every rule in shipped { not rule.avoids(harmed) or result.has(rule) }
-  claim every rule in shipped { lives_on(rule, result, harmed, confirmed) }
+  claim every rule in shipped { outlasts_harm(rule, result, harmed, confirmed) }
   claim if every rule in shipped { rule.avoids(harmed) } { result == shipped }
   claim if is_writable(shipped) { is_writable(result) }
 
@@ -107,23 +108,4 @@ spec fn spares(rule: Rule, harmed: Set<Config>) -> Bool {
 spec fn stays(rule: Rule, rules: [Rule]) -> Bool {
   rules.has(rule)
     or (not rule.exceptions.is_empty() and any wider in rules { is_inside(rule, wider) })
-}
-
-// Whether choosing exceptions finds no way to keep the rule.
-pub spec fn is_dropped(rule: Rule, harmed: [Config], confirmed: [Config]) -> Bool {
-  exclude.keep_out(rule, harmed, confirmed) is not some(narrower) or not narrower.avoids(harmed)
-}
-
-pub spec fn lives_on(rule: Rule, rules: [Rule], harmed: [Config], confirmed: [Config]) -> Bool {
-  not rule.has_exceptions()
-    or (not rule.avoids(harmed) and is_dropped(rule, harmed, confirmed))
-    or any later in rules { succeeds_to(later, rule, confirmed) }
-}
-
-// The later rule has the same cells, and either all of the closed exceptions or none at all.
-spec fn succeeds_to(later: Rule, rule: Rule, confirmed: [Config]) -> Bool {
-  cells_of(later) == cells_of(rule)
-    and (later.exceptions.is_empty() or every exception in rule.exceptions {
-      not is_closed(rule, exception, confirmed) or later.exceptions.has(exception)
-    })
 }

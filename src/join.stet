@@ -1,14 +1,15 @@
 // Shortens a list of rules, by replacing several with one that's wider and may have exceptions.
 import ./config { Config, Name }
 import ./exclude
-import ./limits { Closed, Limits, carries_all, forbids, hands_on, is_within, shuts_out }
+import ./handover { are_still_carried, carries_all_in_its_cells }
+import ./limits { Closed, Limits, forbids, is_within, shuts_out }
 import ./rule { Pattern, Rule, Span, covers, is_writable }
 import ./support { by_pattern, is_supported, stands_alone }
 import ./widen
 
 pub fn shorten(start: [Rule], confirmed: [Config], limits: Limits) -> List<Rule> {
   proved require every config in confirmed { not shuts_out(limits.closed, config) }
-  claim hands_on(start, result, limits, confirmed)
+  claim are_still_carried(start, result, limits, confirmed)
   claim every config: Config { not covers(start, config) or covers(result, config) }
   claim every config: Config {
     not forbids(limits, config) or covers(start, config) or not covers(result, config)
@@ -21,9 +22,9 @@ pub fn shorten(start: [Rule], confirmed: [Config], limits: Limits) -> List<Rule>
   var savings = savings_of(offers, start)
   var rules = copy start
   while best(offers, savings, rules) is some(joined) {
-    invariant hands_on(start, rules, limits, confirmed)
+    invariant are_still_carried(start, rules, limits, confirmed)
 
-    prove carries_all(joined, limits.closed, confirmed)
+    prove carries_all_in_its_cells(joined, limits.closed, confirmed)
     for rule in rules {
       if joined.includes(rule) { adjust(edit savings, offers, rule, -length(rule)) }
     }
@@ -42,7 +43,7 @@ fn length(rule: Rule) -> Int { 1 + rule.exceptions.size }
 fn candidates(confirmed: [Config], limits: Limits) -> List<Rule> {
   proved require every config in confirmed { not shuts_out(limits.closed, config) }
   claim every rule in result { stands_alone(rule, confirmed) }
-  claim every rule in result { carries_all(rule, limits.closed, confirmed) }
+  claim every rule in result { carries_all_in_its_cells(rule, limits.closed, confirmed) }
 
   blocked_by_pattern = by_pattern(limits.blocked)
   var found = List<Rule>()
@@ -65,7 +66,7 @@ fn joined_rule(
   proved require every config in members { not shuts_out(closed, config) }
   claim if result is some(rule) { stands_alone(rule, members) }
   claim if result is some(rule) {
-    rule.hardware == hardware and carries_all(rule, closed, members)
+    rule.hardware == hardware and carries_all_in_its_cells(rule, closed, members)
   }
 
   firmware = if hardware.has_own_firmware() {

@@ -1,6 +1,8 @@
-// Where no rule may go that's new, stretched or joined, and the exceptions that it has to hand on.
+// Where no rule may go that's new, stretched or joined, and the closed exceptions that it has to
+// carry. handover.stet says why that keeps them closed.
 import ./config { Config }
-import ./rule { Region, Rule, Span, applies, cells_of, is_closed, is_in, is_no_wider, keeps_out }
+import ./handover { carries, carries_what_it_replaces, is_open_or_listed }
+import ./rule { Region, Rule, Span, applies, cells_of, is_in, is_no_wider }
 
 pub data Limits {
   blocked: List<Config>,  // those with harm, or with no effect and no shipped rule
@@ -10,6 +12,28 @@ pub data Limits {
 // A shipped exception as it was written, and the part of it that's in its rule's cells.
 pub type Closed { pub readonly exception: Region, pub readonly overlap: Region }
   claim is_no_wider(@overlap, @exception)
+
+// The shipped exceptions that keep nothing confirmed out of their rules.
+pub fn closed_in(shipped: [Rule], confirmed: [Config]) -> List<Closed> {
+  claim every config in confirmed { not shuts_out(result, config) }
+  claim every rule in shipped {
+    every exception in rule.exceptions { is_open_or_listed(rule, exception, confirmed, result) }
+  }
+
+  var found = List<Closed>()
+  for rule in shipped {
+    for exception in rule.exceptions {
+      overlap = rule.overlap(exception) else continue
+      if not rule.opens(exception, confirmed) { found.push(Closed { exception, overlap }) }
+    }
+  }
+
+  found
+}
+
+pub spec fn shuts_out(closed: [Closed], config: Config) -> Bool {
+  any entry in closed { is_in(entry.overlap, config) }
+}
 
 pub spec fn forbids(limits: Limits, config: Config) -> Bool {
   limits.blocked.has(config) or shuts_out(limits.closed, config)
@@ -25,50 +49,9 @@ pub fn Limits.allow(self, rule: Rule) -> Bool {
   rule.avoids(@blocked) and not @closed.any(entry => rule.reaches_into(entry.overlap))
 }
 
-// Whether the rule has all of the overlap, and keeps it out by this very exception, still closed.
-pub spec fn carries(rule: Rule, entry: Closed, confirmed: [Config]) -> Bool {
-  is_no_wider(entry.overlap, cells_of(rule))
-    and (rule.exceptions.has(entry.overlap)
-      or (rule.exceptions.has(entry.exception) and is_closed(rule, entry.exception, confirmed)))
-}
-
-fn Closed.is_carried_by(self, rule: Rule, confirmed: [Config]) -> Bool {
-  claim result == carries(rule, self, confirmed)
-
-  rule.region().includes(@overlap)
-    and (rule.exceptions.has(@overlap)
-      or (rule.exceptions.has(@exception) and not rule.opens(@exception, confirmed)))
-}
-
-// Whether each closed exception that keeps a laptop out of the earlier rules is in the later ones.
-pub spec fn hands_on(earlier: [Rule], later: [Rule], limits: Limits, confirmed: [Config]) -> Bool {
-  every entry in limits.closed {
-    every config: Config {
-      not (is_in(entry.overlap, config) and any rule in earlier { carries(rule, entry, confirmed) })
-        or any rule in later { carries(rule, entry, confirmed) }
-    }
-  }
-}
-
 // Whether the wider rule carries each closed exception of the rules that it would replace.
-pub spec fn loses_none(wider: Rule, rules: [Rule], limits: Limits, confirmed: [Config]) -> Bool {
-  every rule in rules {
-    not wider.includes(rule) or hands_on([rule], [wider], limits, confirmed)
-  }
-}
-
-// A rule that carries every closed exception that's in its cells can replace any other.
-pub spec fn carries_all(rule: Rule, closed: [Closed], confirmed: [Config]) -> Bool {
-  every entry in closed {
-    every config: Config {
-      not (is_in(entry.overlap, config) and is_no_wider(entry.overlap, cells_of(rule)))
-        or carries(rule, entry, confirmed)
-    }
-  }
-}
-
 pub fn Limits.let_replace(self, wider: Rule, rules: [Rule], confirmed: [Config]) -> Bool {
-  claim if result { loses_none(wider, rules, self, confirmed) }
+  claim if result { carries_what_it_replaces(wider, rules, self, confirmed) }
 
   replaced = rules.filter(rule => rule.has_exceptions() and wider.includes(rule))
   if replaced.is_empty() { return true }
@@ -78,6 +61,14 @@ pub fn Limits.let_replace(self, wider: Rule, rules: [Rule], confirmed: [Config])
     not replaced.any(rule => entry.is_carried_by(rule, nearby))
       or entry.is_carried_by(wider, nearby)
   })
+}
+
+fn Closed.is_carried_by(self, rule: Rule, confirmed: [Config]) -> Bool {
+  claim result == carries(rule, self, confirmed)
+
+  rule.region().includes(@overlap)
+    and (rule.exceptions.has(@overlap)
+      or (rule.exceptions.has(@exception) and not rule.opens(@exception, confirmed)))
 }
 
 // The form in which a wider rule carries it: as it was written, unless that would be open there.
@@ -131,42 +122,4 @@ fn Limits.forms_of(
   if not has_shipped or rule.opens(exception, kept_out) { return [exception] }
 
   entries.map(entry => entry.form_in(wider, kept_out))
-}
-
-// The shipped exceptions that keep nothing confirmed out of their rules.
-pub fn closed_in(shipped: [Rule], confirmed: [Config]) -> List<Closed> {
-  claim every config in confirmed { not shuts_out(result, config) }
-  claim every rule in shipped {
-    every exception in rule.exceptions { is_accounted_for(rule, exception, confirmed, result) }
-  }
-
-  var found = List<Closed>()
-  for rule in shipped {
-    for exception in rule.exceptions {
-      overlap = rule.overlap(exception) else continue
-      if not rule.opens(exception, confirmed) { found.push(Closed { exception, overlap }) }
-    }
-  }
-
-  found
-}
-
-pub spec fn shuts_out(closed: [Closed], config: Config) -> Bool {
-  any entry in closed { is_in(entry.overlap, config) }
-}
-
-// Either the exception is open, or all that it keeps out is shut out.
-pub spec fn is_accounted_for(
-  rule: Rule,
-  exception: Region,
-  confirmed: [Config],
-  closed: [Closed],
-) -> Bool {
-  (any config in confirmed { keeps_out(rule, exception, config) }) or every config: Config {
-    not keeps_out(rule, exception, config) or any entry in closed {
-      entry.exception == exception
-        and is_in(entry.overlap, config)
-        and is_no_wider(entry.overlap, cells_of(rule))
-    }
-  }
 }

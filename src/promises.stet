@@ -6,7 +6,7 @@ import ./caution { has_both_series_for, is_cautious, takes_all_firmware }
 import ./config { Config, Name }
 import ./evidence { Correction, Evidence, Report, is_corrected }
 import ./findings { stands }
-import ./harm { is_dropped }
+import ./handover { is_dropped }
 import ./logbook { Logbook, is_mentioned }
 import ./proposal { Plan, Style, propose, table_of }
 import ./rule { Region, Rule, applies, covers, is_no_wider, keeps_out, rules_in }
@@ -57,7 +57,7 @@ pub spec fn widens_cautiously(evidence: Evidence, workaround: Name, plan: Plan) 
 }
 
 // No laptop that a closed exception keeps out gains the workaround.
-pub spec fn keeps_exceptions_closed(evidence: Evidence, workaround: Name, plan: Plan) -> Bool {
+pub spec fn heeds_closed_exceptions(evidence: Evidence, workaround: Name, plan: Plan) -> Bool {
   every rule in plan.shipped {
     every exception in rule.exceptions {
       is_open(evidence, workaround, rule, exception) or every config: Config {
@@ -70,8 +70,9 @@ pub spec fn keeps_exceptions_closed(evidence: Evidence, workaround: Name, plan: 
 }
 
 // A laptop that a closed exception keeps from the workaround is still behind a closed one once the
-// proposal ships, and that one is no wider, unless harm drops the whole rule.
-pub spec fn hands_on_exceptions(evidence: Evidence, workaround: Name, plan: Plan) -> Bool {
+// proposal ships, and that one is no wider, unless harm drops the whole rule. handover.stet has
+// the argument.
+pub spec fn stays_closed_once_shipped(evidence: Evidence, workaround: Name, plan: Plan) -> Bool {
   every rule in plan.shipped {
     (not is_harmless(evidence, workaround, rule)
         and is_dropped(rule, plan.findings.harmed.keys(), plan.findings.confirmed()))

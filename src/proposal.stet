@@ -3,16 +3,17 @@
 import ./caution { is_cautious }
 import ./config { Config, Name }
 import ./evidence { Evidence }
-import ./findings { Findings, stands }
-import ./harm { lives_on, without_harm }
+import ./findings { Findings }
+import ./handover
+import ./harm { without_harm }
 import ./join
-import ./limits { Limits, carries, closed_in, hands_on, is_accounted_for, shuts_out }
+import ./limits { Limits, closed_in }
 import ./logbook { Logbook }
 import ./promises {
-  changes_only_if_needed, hands_on_exceptions, is_behind, is_confirmed, keeps_exceptions_closed,
-  keeps_harmless_rules, respects, widens_cautiously,
+  changes_only_if_needed, heeds_closed_exceptions, is_confirmed, keeps_harmless_rules, respects,
+  stays_closed_once_shipped, widens_cautiously,
 }
-import ./rule { Rule, Table, covers, is_in, is_writable, rules_in, treats }
+import ./rule { Rule, Table, covers, is_writable, rules_in, treats }
 import ./widen
 
 // The proposal for one workaround.
@@ -35,8 +36,8 @@ pub fn propose(book: Logbook, style: Style = :as_shipped) -> Map<Name, Plan> {
     respects(book.evidence, workaround, plan)
       and plan.shipped == rules_in(book.shipped(), workaround)
       and keeps_harmless_rules(book.evidence, workaround, plan)
-      and keeps_exceptions_closed(book.evidence, workaround, plan)
-      and hands_on_exceptions(book.evidence, workaround, plan)
+      and heeds_closed_exceptions(book.evidence, workaround, plan)
+      and stays_closed_once_shipped(book.evidence, workaround, plan)
       and (not is_writable(plan.shipped) or is_writable(plan.rules))
       and widens_cautiously(book.evidence, workaround, plan)
       and (style == :with_exceptions or changes_only_if_needed(book.evidence, workaround, plan))
@@ -65,8 +66,8 @@ fn plan_for(
   claim respects(evidence, workaround, result)
   claim result.shipped == shipped
   claim keeps_harmless_rules(evidence, workaround, result)
-  claim keeps_exceptions_closed(evidence, workaround, result)
-  claim hands_on_exceptions(evidence, workaround, result)
+  claim heeds_closed_exceptions(evidence, workaround, result)
+  claim stays_closed_once_shipped(evidence, workaround, result)
   claim if is_writable(shipped) { is_writable(result.rules) }
   claim widens_cautiously(evidence, workaround, result)
   claim style == :with_exceptions or changes_only_if_needed(evidence, workaround, result)
@@ -95,7 +96,7 @@ fn plan_for(
   prove every config in findings.no_effect { covers(shipped, config) or not covers(rules, config) }
 
   plan = Plan { findings, shipped, rules, conflicts: findings.conflicts() }
-  proof exceptions_are_handed_on(evidence, workaround, plan, safe, limits)
+  proof handover.links_keep_the_promise(evidence, workaround, plan, safe, limits)
   plan
 }
 
@@ -131,42 +132,4 @@ pub fn table_of(plans: Map<Name, Plan>) -> Table {
   var rule_table = Table()
   for workaround, plan in plans { rule_table[workaround] = plan.rules }
   rule_table
-}
-
-// A closed exception lives on in the safe rules, and from there it's handed on to the proposed
-// ones.
-proof fn exceptions_are_handed_on(
-  evidence: Evidence,
-  workaround: Name,
-  plan: Plan,
-  safe: [Rule],
-  limits: Limits,
-) {
-  spec confirmed = plan.findings.confirmed()
-  spec harmed = plan.findings.harmed.keys()
-
-  require every config: Config {
-    confirmed.has(config) == is_confirmed(evidence, workaround, config)
-  }
-
-  require every config in harmed { stands(evidence, workaround, config, :harmed) }
-  require every config in confirmed { not shuts_out(limits.closed, config) }
-  require every config: Config { covers(plan.shipped, config) or not covers(safe, config) }
-  require hands_on(safe, plan.rules, limits, confirmed)
-  require every rule in plan.shipped {
-    lives_on(rule, safe, harmed, confirmed) and every exception in rule.exceptions {
-      is_accounted_for(rule, exception, confirmed, limits.closed)
-    }
-  }
-
-  claim hands_on_exceptions(evidence, workaround, plan)
-
-  prove every entry in limits.closed {
-    every later in plan.rules {
-      every config: Config {
-        not (carries(later, entry, confirmed) and is_in(entry.overlap, config))
-          or is_behind(evidence, workaround, later, entry.exception, config)
-      }
-    }
-  }
 }

@@ -1,7 +1,8 @@
 // Adds to a list of rules until it covers every confirmed configuration.
 import ./caution { has_both_series, has_known_ends, is_backed, is_cautious, keeps_to_series }
 import ./config { Config, Revision }
-import ./limits { Limits, forbids, hands_on, is_within, loses_none }
+import ./handover { are_still_carried, carries_what_it_replaces }
+import ./limits { Limits, forbids, is_within }
 import ./rule { Pattern, Rule, applies, covers, is_writable, treats }
 import ./support { stands_alone }
 
@@ -14,7 +15,7 @@ pub fn cover(start: [Rule], confirmed: [Config], limits: Limits) -> List<Rule> {
     not forbids(limits, config) or covers(start, config) or not covers(result, config)
   }
 
-  claim hands_on(start, result, limits, confirmed)
+  claim are_still_carried(start, result, limits, confirmed)
   claim if is_writable(start) { is_writable(result) }
   claim every rule in result { is_cautious(rule, confirmed, start) }
   claim if every config in confirmed { covers(start, config) } { result == start }
@@ -27,14 +28,14 @@ pub fn cover(start: [Rule], confirmed: [Config], limits: Limits) -> List<Rule> {
     invariant every other in confirmed { waiting.has(other) or covers(rules, other) }
     invariant every rule in rules { is_cautious(rule, confirmed, start) }
     invariant if is_writable(start) { is_writable(rules) }
-    invariant hands_on(start, rules, limits, confirmed)
+    invariant are_still_carried(start, rules, limits, confirmed)
 
     proof exact_rule_stands_alone(config, confirmed)
     chosen = stretched_rule(config, rules, confirmed, limits)
       else best_new_rule(config, candidates, rules, waiting, limits)
     prove is_cautious(chosen, confirmed, start)
     prove chosen.has_room_in(rules)
-    prove loses_none(chosen, rules, limits, confirmed)
+    prove carries_what_it_replaces(chosen, rules, limits, confirmed)
     waiting.retain(other => not chosen.matches(other))
     absorb(edit rules, chosen)
   }
@@ -62,7 +63,7 @@ fn stretched_rule(config: Config, rules: [Rule], confirmed: [Config], limits: Li
     applies(rule, config) and is_within(rule, limits) and rule.has_room_in(rules)
   }
 
-  claim if result is some(rule) { loses_none(rule, rules, limits, confirmed) }
+  claim if result is some(rule) { carries_what_it_replaces(rule, rules, limits, confirmed) }
   claim if result is some(rule) {
     is_backed(rule, confirmed) and any earlier in rules { is_stretch(rule, earlier, config) }
   }
