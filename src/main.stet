@@ -128,17 +128,12 @@ fn save_table(file: cli.File, rule_table: Table) {
   }
 
   io.update(file.path(), contents => {
-    if contents is some(earlier) and reason_to_keep(earlier) is some(reason) {
+    if contents is some(earlier) and sheets.reason_to_keep(earlier) is some(reason) {
       fail BadFile { file: file.text(), why: "{reason}, so --out won't replace it" }
     }
 
     copy text.bytes
   })
-}
-
-fn reason_to_keep(contents: [u8]) -> Text? {
-  if not sheets.is_table(contents) { return "it isn't a rule table" }
-  "its column \"{try sheets.other_column(contents.utf8_lossy())}\" would be lost"
 }
 
 fn record_shipped(location: Location, file: cli.File) -> Text {

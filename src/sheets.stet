@@ -1,6 +1,7 @@
-// The CSV files that the command reads and writes. Columns are found by their names.
+// The CSV files that the command reads and writes.
 import csv
 import ./config { Config, Name, PlainName, PlainRevision, Revision, wildcard }
+import ./csv_file { Columns, CsvFile }
 import ./evidence { Outcome, Report }
 import ./rule { Pattern, Region, Rule, Span, Table, cell, cells_of, is_writable }
 
@@ -92,7 +93,12 @@ data ExceptionRow<Cell> {
 RuleRow<Cell: csv.Csv + Owned> is csv.Csv
 ExceptionRow<Cell: csv.Csv + Owned> is csv.Csv
 
-fn exception_columns() -> List<Text> { csv.column_names<ExceptionRow<RuleCell>>() }
+fn table_columns() -> Columns {
+  Columns {
+    needed: csv.column_names<RuleRow<RuleCell>>(),
+    exceptions: csv.column_names<ExceptionRow<RuleCell>>(),
+  }
+}
 
 // A blank cell is refused, so that a field is never open by accident.
 type RuleCell { name: Name? }
@@ -140,10 +146,10 @@ pub fn read_table(text: Str) -> Table {
     every _, rules in result { is_writable(rules) }
   }
 
-  read_rules<PlainCell>(text, each_cell => each_cell.name)
+  read_rules<PlainCell>(CsvFile.of(text), each_cell => each_cell.name)
 }
 
-fn read_rules<Cell: csv.Csv + Owned + Copy>(text: Str, name_in: fn(Cell) -> Name?) -> Table {
+fn read_rules<Cell: csv.Csv + Owned + Copy>(file: CsvFile, name_in: fn(Cell) -> Name?) -> Table {
   claim if succeeds and every value: Cell { name_in(value)?.has_star() != true } {
     is_plain_table(result)
   }
@@ -153,7 +159,7 @@ fn read_rules<Cell: csv.Csv + Owned + Copy>(text: Str, name_in: fn(Cell) -> Name
   }
 
   var found = Map<Name, Map<Region, Set<Region>>>()
-  for (row, more) in read_rule_rows<Cell>(text) {
+  for (row, more) in read_rule_rows<Cell>(file) {
     invariant if every value: Cell { name_in(value)?.has_star() != true } {
       every _, rules in found { are_plain(rules) }
     }
@@ -172,25 +178,13 @@ fn read_rules<Cell: csv.Csv + Owned + Copy>(text: Str, name_in: fn(Cell) -> Name
   Map.of_pairs(found.map((workaround, rules) => (workaround, in_order(rules))))
 }
 
-pub data WrongHeading { heading: Text }
-
-WrongHeading is Shown {
-  fn text(self) -> Text {
-    "the column \"{@heading}\" would be ignored, since exceptions are read only from "
-      + exception_columns().join(", ")
-  }
-}
-
-fn read_rule_rows<Cell: csv.Csv + Owned>(text: Str) -> List<(RuleRow<Cell>, ExceptionRow<Cell>?)> {
-  optional = exception_columns()
-  suspects = headings_of(text).filter(heading => as_heading(heading).starts_with("except"))
-  if suspects.first() is some(heading)
-      and not suspects.any(other => optional.has(as_heading(other))) {
-    fail WrongHeading { heading }
-  }
-
-  decode_rows(text, csv.column_names<RuleRow<Cell>>(), optional, reader => {
-    has_exception = optional.any(name => reader.get(name) is some(value) and not value.is_blank())
+fn read_rule_rows<Cell: csv.Csv + Owned>(
+  file: CsvFile,
+) -> List<(RuleRow<Cell>, ExceptionRow<Cell>?)> {
+  columns = table_columns()
+  file.rows(columns, reader => {
+    has_exception =
+      columns.exceptions.any(name => reader.get(name) is some(value) and not value.is_blank())
     row = reader.decode<RuleRow<Cell>>()
     (row, if has_exception { some(reader.decode<ExceptionRow<Cell>>()) } else { none })
   })
@@ -238,26 +232,24 @@ fn in_order(exceptions_by_cells: Map<Region, Set<Region>>) -> List<Rule> {
   rules.sorted_by(rule => rule.region().sort_key())
 }
 
-// Whether this file is a rule table. An earlier one may have names that look like patterns.
-pub fn is_table(contents: [u8]) -> Bool {
-  text = contents.utf8() else return false
-  _ = read_rules<RuleCell>(text, each_cell => each_cell.name) catch _ { return false }
-  true
-}
-
-// Returns the first heading in a rule table that isn't one of a table's own, as it's written.
-pub fn other_column(text: Str) -> Text? {
-  own = csv.column_names<RuleRow<RuleCell>>() + exception_columns()
-  headings_of(text).first_where(heading => not own.has(as_heading(heading)))
+// Says why a file with these contents mustn't be replaced by a rule table, or returns none if it
+// holds nothing but rules. An earlier table may have names that look like patterns.
+pub fn reason_to_keep(contents: [u8]) -> Text? {
+  not_a_table = "it isn't a rule table"
+  text = contents.utf8() else return not_a_table
+  file = CsvFile.of(text) catch _ { return not_a_table }
+  _ = read_rules<RuleCell>(file, each_cell => each_cell.name) catch _ { return not_a_table }
+  "its column \"{try file.other_heading(table_columns())}\" would be lost"
 }
 
 // Has a row for each exception, and their columns only if there is one.
 pub fn write_table(rule_table: Table) -> Text {
   has_exceptions = rule_table.any((_, rules) => rules.any(rule => rule.has_exceptions()))
-  more_columns: List<Text> = if has_exceptions { exception_columns() } else { [] }
+  columns = table_columns()
+  more_columns: List<Text> = if has_exceptions { columns.exceptions } else { [] }
 
   var writer = csv.Writer.for_programs(',', line_ending: :lf)
-  writer.write_row(csv.column_names<RuleRow<RuleCell>>() + more_columns)
+  writer.write_row(columns.needed + more_columns)
   for workaround, rules in rule_table {
     for rule in rules {
       endings = if rule.has_exceptions() {
@@ -280,75 +272,6 @@ fn row_cells(region: Region) -> List<Text> {
   [cell(model), cell(panel), cell(board), cell(region.firmware.first), cell(region.firmware.last)]
 }
 
-pub data MissingColumn { name: Text }
-
-MissingColumn is Shown {
-  fn text(self) -> Text { "the first line has no column named {@name}" }
-}
-
-pub data SecondHeader { line: Int }
-
-SecondHeader is Shown {
-  fn text(self) -> Text {
-    "line {@line} is a second header, as if two files had been joined"
-  }
-}
-
 fn read_rows<Row: csv.Csv + Owned>(text: Str) -> List<Row> {
-  decode_rows(text, csv.column_names<Row>(), [], reader => reader.decode<Row>())
+  CsvFile.of(text).rows(Columns { needed: csv.column_names<Row>() }, reader => reader.decode<Row>())
 }
-
-// The file has to have the `needed` columns, and all of the `optional` ones if it has any.
-fn decode_rows<Row: Owned>(
-  text: Str,
-  needed: [Text],
-  optional: [Text],
-  decode: fn(csv.Reader) -> Row fails csv.RecordError,
-) -> List<Row> {
-  tidied = with_only_headings(needed, optional, text)
-  var reader = csv.named_reader(tidied, ',')
-  reader.rename_columns(name => as_heading(name))
-
-  var rows = List<Row>()
-  while reader.next() {
-    // It can't just be skipped, since the rows below it may have their columns in another order.
-    if needed.all(name => reader.row.any(cell => as_heading(cell) == name)) {
-      fail SecondHeader { line: reader.line }
-    }
-
-    // Spreadsheets leave rows of empty cells behind.
-    if not reader.row.all(cell => cell.is_blank()) { rows.push(decode(reader)) }
-  }
-
-  rows
-}
-
-// Blanks the names of the other columns, since the reader refuses any name that's repeated.
-fn with_only_headings(needed: [Text], optional: [Text], text: Str) -> Text {
-  var header = csv.reader(text, ',')
-  headings = if header.next() { header.row.map(cell => as_heading(cell)) } else { [] }
-  columns = if optional.any(name => headings.has(name)) { needed + optional } else { copy needed }
-
-  // This is checked first, so that an empty file or the wrong one isn't taken to have no rows.
-  for name in columns {
-    if not headings.has(name) { fail MissingColumn { name } }
-  }
-
-  var changes = List<csv.Change>()
-  for index, heading in headings {
-    if not columns.has(heading) { changes.push(:set(header.row_number, index, "")) }
-  }
-
-  csv.with_changes(text, csv.Writer.for_programs(','), changes) catch csv.MissingRow(_) {
-    panic("the header was just read")
-  }
-}
-
-// The first row's cells, in the case that they were written in.
-fn headings_of(text: Str) -> List<Text> {
-  var header = csv.reader(text, ',')
-  if header.next() { header.row.map(cell => copy cell.trim()) } else { [] }
-}
-
-// A file that was joined onto another still begins with its byte-order mark.
-fn as_heading(cell: Str) -> Text { cell.trim_prefix("\u{feff}").trim().lower_ascii() }

@@ -77,8 +77,8 @@ test "any rule reads back as it was written, unless it looks like a pattern" (
   var written = Table()
   written[name("psr, \"new\"")] = [Rule { hardware, firmware, exceptions: copy regions[1..] }]
   text = write_table(written)
-  expect is_table(text)
-  expect read_rules<RuleCell>(text, each_cell => each_cell.name) == written
+  expect reason_to_keep(text) is none
+  expect read_rules<RuleCell>(CsvFile.of(text), each_cell => each_cell.name) == written
   if names.any(found => cell(found).contains("*") and found is not none) {
     expect read_table(text) fails csv.RecordError { line: 2, .. }
   } else {
@@ -172,7 +172,7 @@ test "a table has a row for each exception, and blanks for a rule with none" {
   var expected = Table()
   expected[name("aspm")] = [rule_of("a p b 1..2")]
   expected[name("psr")] = [rule_of("* p * * but * * x * but a p b 1.9..1.10")]
-  expect read_table(text) == expected and is_table(text)
+  expect read_table(text) == expected and reason_to_keep(text) is none
   expect write_table(expected) == text
 }
 
@@ -190,7 +190,7 @@ fn table_refusal(text: Str) -> Text {
 }
 
 test "a table with only some of the columns for exceptions is refused" (is_there: [Bool; 5]) {
-  columns = exception_columns()
+  columns = table_columns().exceptions
   present = [0, 1, 2, 3, 4].filter(at => is_there[at]).map(at => ",{columns[at]}")
   expected: Text = if not present.is_empty() and is_there.find(false) is some(missing) {
     "the first line has no column named {columns[missing]}"
@@ -226,7 +226,7 @@ test "an exception is checked as a rule is" {
   var cells = ["a", "p", "b", "1", "2"]
   cells[at] = each("", " ", "a\u{7}")
   expect table_refusal("{wide_header}psr,*,p,*,*,*,{cells.join(",")}\n")
-    == "{exception_columns()[at]}: must be a name or *, on line 2"
+    == "{table_columns().exceptions[at]}: must be a name or *, on line 2"
 }
 
 test "an exception with backward firmware, or with no rule, is refused" {
