@@ -13,7 +13,7 @@ import ./promises {
   changes_only_if_needed, heeds_closed_exceptions, is_confirmed, keeps_harmless_rules, respects,
   stays_closed_once_shipped, widens_cautiously,
 }
-import ./rule { Rule, Table, covers, is_writable, rules_in, treats }
+import ./rule { Rule, Table, covers, in_table_order, is_writable, rules_in, treats }
 import ./widen
 
 // The proposal for one workaround.
@@ -82,8 +82,9 @@ fn plan_for(
   confirmed = findings.confirmed()
   limits = Limits { blocked, closed: closed_in(shipped, confirmed) }
   usual = widen.cover(safe, confirmed, limits)
-  rules =
-    in_order(if style == :with_exceptions { join.shorten(usual, confirmed, limits) } else { usual })
+  rules = in_table_order(
+    if style == :with_exceptions { join.shorten(usual, confirmed, limits) } else { usual }
+  )
   prove every config in confirmed { is_confirmed(evidence, workaround, config) }
   prove every rule in rules { is_cautious(rule, confirmed, safe) }
   prove every rule in rules { is_cautious(rule, confirmed, shipped) } by {
@@ -106,14 +107,6 @@ fn workarounds(evidence: Evidence, shipped: Table) -> List<Name> {
 
   reported = evidence.reports.values().map(report => report.workaround)
   Set.of(reported + shipped.keys()).keys().sorted()
-}
-
-fn in_order(rules: [Rule]) -> List<Rule> {
-  claim is_permutation(result, rules)
-  claim every config: Config { covers(result, config) == covers(rules, config) }
-  claim if is_writable(rules) { is_writable(result) }
-
-  rules.sorted_by(rule => rule.region().sort_key())
 }
 
 // The configurations that would gain or lose the workaround.

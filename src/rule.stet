@@ -354,6 +354,14 @@ pub fn Pattern.all_for(config: Config) -> List<Pattern> {
   ]
 }
 
+pub fn in_table_order(rules: [Rule]) -> List<Rule> {
+  claim is_permutation(result, rules)
+  claim every config: Config { covers(result, config) == covers(rules, config) }
+  claim if is_writable(rules) { is_writable(result) }
+
+  rules.sorted_by(rule => rule.region().sort_key())
+}
+
 // Table order is by hardware, and then by firmware. What's open comes first.
 pub fn Region.sort_key(self) -> (List<Text>, List<Revision>, List<Revision>) {
   hardware = [@hardware.model, @hardware.panel, @hardware.board].map(name => cell(name))

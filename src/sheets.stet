@@ -3,10 +3,11 @@ import csv
 import ./config { Config, Name, PlainName, PlainRevision, Revision, wildcard }
 import ./csv_file { Columns, CsvFile }
 import ./evidence { Outcome, Report }
-import ./rule { Pattern, Region, Rule, Span, Table, cell, cells_of, is_writable }
+import ./rule { Pattern, Region, Rule, Span, Table, cell, cells_of, in_table_order, is_writable }
 
-type PlainCell = RuleCell
-  where it.name is not some(name) or not name.has_star(), "must not have a * among other characters"
+fn read_rows<Row: csv.Csv + Owned>(text: Str) -> List<Row> {
+  CsvFile.of(text).rows(Columns { needed: csv.column_names<Row>() }, reader => reader.decode<Row>())
+}
 
 data ReportRow is csv.Csv {
   id: Name,
@@ -31,13 +32,6 @@ OutcomeCell is FromText {
     words = text.trim().lower_ascii().replace("_", " ").replace("-", " ")
     OutcomeCell { outcome: try Outcome.all.first_where(outcome => outcome.words == words) }
   }
-}
-
-spec fn is_plain(config: Config) -> Bool {
-  not (config.model.has_star()
-    or config.panel.has_star()
-    or config.board.has_star()
-    or config.firmware.has_star())
 }
 
 // Returns each report with its id.
@@ -72,6 +66,27 @@ pub fn read_inventory(text: Str) -> List<Config> {
   Set.of(configs).keys().sorted()
 }
 
+// A name in a rule table, or none for a *. A blank cell is refused, so that a field is never open
+// by accident.
+type RuleCell { name: Name? }
+
+RuleCell is Shown {
+  fn text(self) -> Text { cell(@name) }
+}
+
+RuleCell is FromText {
+  misfit = "must be a name or *"
+
+  fn read(text: Str) -> RuleCell? {
+    RuleCell { name: if text.trim() == wildcard { none } else { try Name.read(text) } }
+  }
+}
+
+// A table is read with one of two kinds of cell. One that's recorded needs PlainCells. But `--out`
+// only has to recognize a table, and one that was saved from an older logbook may have `aster*`.
+type PlainCell = RuleCell
+  where it.name is not some(name) or not name.has_star(), "must not have a * among other characters"
+
 data RuleRow<Cell> {
   workaround: Name,
   model: Cell,
@@ -100,19 +115,42 @@ fn table_columns() -> Columns {
   }
 }
 
-// A blank cell is refused, so that a field is never open by accident.
-type RuleCell { name: Name? }
+// What a row of a table says, whichever kind of cell it was read with.
+type TableRow { workaround: Name, cells: Region, exception: Region? }
 
-RuleCell is Shown {
-  fn text(self) -> Text { cell(@name) }
-}
-
-RuleCell is FromText {
-  misfit = "must be a name or *"
-
-  fn read(text: Str) -> RuleCell? {
-    RuleCell { name: if text.trim() == wildcard { none } else { try Name.read(text) } }
+// `name_in` takes the name out of that kind of cell.
+fn table_rows<Cell: csv.Csv + Owned>(file: CsvFile, name_in: fn(Cell) -> Name?) -> List<TableRow> {
+  claim if succeeds and every value: Cell { name_in(value)?.has_star() != true } {
+    every row in result { is_plain_row(row) }
   }
+
+  columns = table_columns()
+  decoded = file.rows(columns, reader => {
+    has_exception =
+      columns.exceptions.any(name => reader.get(name) is some(value) and not value.is_blank())
+    row = reader.decode<RuleRow<Cell>>()
+    (row, if has_exception { some(reader.decode<ExceptionRow<Cell>>()) } else { none })
+  })
+
+  decoded.map(((row, more)) => TableRow {
+    workaround: row.workaround,
+    cells: region_from(
+      name_in(row.model),
+      name_in(row.panel),
+      name_in(row.board),
+      name_in(row.firmware_from),
+      name_in(row.firmware_to),
+    ),
+    exception: more.map(
+      ending => region_from(
+        name_in(ending.except_model),
+        name_in(ending.except_panel),
+        name_in(ending.except_board),
+        name_in(ending.except_from),
+        name_in(ending.except_to),
+      )
+    ),
+  })
 }
 
 pub data BackwardSpan { region: Region }
@@ -121,89 +159,18 @@ BackwardSpan is Shown {
   fn text(self) -> Text { "the firmware runs backward in {@region}" }
 }
 
-spec fn is_plain_region(region: Region) -> Bool {
-  Region { hardware, firmware } = region
-  (every name in [hardware.model, hardware.panel, hardware.board] { name?.has_star() != true })
-    and every end in [firmware.first, firmware.last] { end?.has_star() != true }
-}
-
-spec fn is_plain_rule(rule: Rule) -> Bool {
-  is_plain_region(cells_of(rule))
-    and every exception in rule.exceptions { is_plain_region(exception) }
-}
-
-spec fn is_plain_table(rule_table: Table) -> Bool {
-  every _, rules in rule_table {
-    every rule in rules { is_plain_rule(rule) }
-  }
-}
-
-// Rows with the same workaround and cells are one rule, with all of their exceptions. Neither the
-// order of the rows nor a repeated row makes a difference.
-pub fn read_table(text: Str) -> Table {
-  claim if succeeds { is_plain_table(result) }
-  claim if succeeds {
-    every _, rules in result { is_writable(rules) }
-  }
-
-  read_rules<PlainCell>(CsvFile.of(text), each_cell => each_cell.name)
-}
-
-fn read_rules<Cell: csv.Csv + Owned + Copy>(file: CsvFile, name_in: fn(Cell) -> Name?) -> Table {
-  claim if succeeds and every value: Cell { name_in(value)?.has_star() != true } {
-    is_plain_table(result)
-  }
-
-  claim if succeeds {
-    every _, rules in result { is_writable(rules) }
-  }
-
-  var found = Map<Name, Map<Region, Set<Region>>>()
-  for (row, more) in read_rule_rows<Cell>(file) {
-    invariant if every value: Cell { name_in(value)?.has_star() != true } {
-      every _, rules in found { are_plain(rules) }
-    }
-
-    region =
-      region_in([row.model, row.panel, row.board, row.firmware_from, row.firmware_to], name_in)
-    edit exceptions = found.get_or_insert(row.workaround, Map()).get_or_insert(region, Set())
-    if more
-        is some(ExceptionRow { except_model, except_panel, except_board, except_from, except_to }) {
-      exceptions.add(
-        region_in([except_model, except_panel, except_board, except_from, except_to], name_in)
-      )
-    }
-  }
-
-  Map.of_pairs(found.map((workaround, rules) => (workaround, in_order(rules))))
-}
-
-fn read_rule_rows<Cell: csv.Csv + Owned>(
-  file: CsvFile,
-) -> List<(RuleRow<Cell>, ExceptionRow<Cell>?)> {
-  columns = table_columns()
-  file.rows(columns, reader => {
-    has_exception =
-      columns.exceptions.any(name => reader.get(name) is some(value) and not value.is_blank())
-    row = reader.decode<RuleRow<Cell>>()
-    (row, if has_exception { some(reader.decode<ExceptionRow<Cell>>()) } else { none })
-  })
-}
-
-fn region_in<Cell>(cells: [Cell; 5], name_in: fn(Cell) -> Name?) -> Region {
-  claim if succeeds and every value: Cell { name_in(value)?.has_star() != true } {
-    is_plain_region(result)
-  }
-
+fn region_from(
+  take model: Name?,
+  take panel: Name?,
+  take board: Name?,
+  first: Name?,
+  last: Name?,
+) -> Region {
   region = Region {
-    hardware: Pattern {
-      model: name_in(cells[0]),
-      panel: name_in(cells[1]),
-      board: name_in(cells[2]),
-    },
+    hardware: Pattern { model, panel, board },
     firmware: Span {
-      first: name_in(cells[3]).map(name => Revision.named(name)),
-      last: name_in(cells[4]).map(name => Revision.named(name)),
+      first: first.map(name => Revision.named(name)),
+      last: last.map(name => Revision.named(name)),
     },
   }
 
@@ -211,25 +178,43 @@ fn region_in<Cell>(cells: [Cell; 5], name_in: fn(Cell) -> Name?) -> Region {
   region
 }
 
-spec fn are_plain(exceptions_by_cells: Map<Region, Set<Region>>) -> Bool {
-  every region, exceptions in exceptions_by_cells {
-    is_plain_region(region) and every exception in exceptions { is_plain_region(exception) }
+pub fn read_table(text: Str) -> Table {
+  claim if succeeds { is_plain_table(result) }
+  claim if succeeds {
+    every _, rules in result { is_writable(rules) }
   }
+
+  table_from(table_rows<PlainCell>(CsvFile.of(text), each_cell => each_cell.name))
 }
 
-fn in_order(exceptions_by_cells: Map<Region, Set<Region>>) -> List<Rule> {
+// Rows with the same workaround and cells are one rule, with all of their exceptions. Neither the
+// order of the rows nor a repeated row makes a difference.
+fn table_from(rows: [TableRow]) -> Table {
+  claim if every row in rows { is_plain_row(row) } { is_plain_table(result) }
+  claim every _, rules in result { is_writable(rules) }
+
+  var found = Map<Name, Map<Region, List<Region>>>()
+  for row in rows {
+    invariant if every other in rows { is_plain_row(other) } {
+      every _, rules in found { are_plain(rules) }
+    }
+
+    edit exceptions = found.get_or_insert(row.workaround, Map()).get_or_insert(row.cells, [])
+    if row.exception is some(exception) { exceptions.push(exception) }
+  }
+
+  Map.of_pairs(found.map((workaround, rules) => (workaround, rules_from(rules))))
+}
+
+fn rules_from(exceptions_by_cells: Map<Region, List<Region>>) -> List<Rule> {
   claim is_writable(result)
   claim if are_plain(exceptions_by_cells) {
     every rule in result { is_plain_rule(rule) }
   }
 
-  rules = exceptions_by_cells.map((region, exceptions) => Rule {
-    hardware: region.hardware,
-    firmware: region.firmware,
-    exceptions: exceptions.keys().sorted_by(exception => exception.sort_key()),
-  })
-
-  rules.sorted_by(rule => rule.region().sort_key())
+  in_table_order(exceptions_by_cells.map((cells, exceptions) => {
+    Rule { hardware: cells.hardware, firmware: cells.firmware }.with_exceptions(exceptions)
+  }))
 }
 
 // Says why a file with these contents mustn't be replaced by a rule table, or returns none if it
@@ -238,7 +223,7 @@ pub fn reason_to_keep(contents: [u8]) -> Text? {
   not_a_table = "it isn't a rule table"
   text = contents.utf8() else return not_a_table
   file = CsvFile.of(text) catch _ { return not_a_table }
-  _ = read_rules<RuleCell>(file, each_cell => each_cell.name) catch _ { return not_a_table }
+  _ = table_rows<RuleCell>(file, each_cell => each_cell.name) catch _ { return not_a_table }
   "its column \"{try file.other_heading(table_columns())}\" would be lost"
 }
 
@@ -272,6 +257,38 @@ fn row_cells(region: Region) -> List<Text> {
   [cell(model), cell(panel), cell(board), cell(region.firmware.first), cell(region.firmware.last)]
 }
 
-fn read_rows<Row: csv.Csv + Owned>(text: Str) -> List<Row> {
-  CsvFile.of(text).rows(Columns { needed: csv.column_names<Row>() }, reader => reader.decode<Row>())
+// The rest says what it means that nothing which was read looks like a pattern.
+spec fn is_plain(config: Config) -> Bool {
+  not (config.model.has_star()
+    or config.panel.has_star()
+    or config.board.has_star()
+    or config.firmware.has_star())
+}
+
+spec fn is_plain_region(region: Region) -> Bool {
+  Region { hardware, firmware } = region
+  (every name in [hardware.model, hardware.panel, hardware.board] { name?.has_star() != true })
+    and every end in [firmware.first, firmware.last] { end?.has_star() != true }
+}
+
+spec fn is_plain_row(row: TableRow) -> Bool {
+  is_plain_region(row.cells)
+    and (row.exception is not some(exception) or is_plain_region(exception))
+}
+
+spec fn are_plain(exceptions_by_cells: Map<Region, List<Region>>) -> Bool {
+  every region, exceptions in exceptions_by_cells {
+    is_plain_region(region) and every exception in exceptions { is_plain_region(exception) }
+  }
+}
+
+spec fn is_plain_rule(rule: Rule) -> Bool {
+  is_plain_region(cells_of(rule))
+    and every exception in rule.exceptions { is_plain_region(exception) }
+}
+
+spec fn is_plain_table(rule_table: Table) -> Bool {
+  every _, rules in rule_table {
+    every rule in rules { is_plain_rule(rule) }
+  }
 }

@@ -78,7 +78,7 @@ test "any rule reads back as it was written, unless it looks like a pattern" (
   written[name("psr, \"new\"")] = [Rule { hardware, firmware, exceptions: copy regions[1..] }]
   text = write_table(written)
   expect reason_to_keep(text) is none
-  expect read_rules<RuleCell>(CsvFile.of(text), each_cell => each_cell.name) == written
+  expect table_from(table_rows<RuleCell>(CsvFile.of(text), each_cell => each_cell.name)) == written
   if names.any(found => cell(found).contains("*") and found is not none) {
     expect read_table(text) fails csv.RecordError { line: 2, .. }
   } else {
