@@ -38,7 +38,11 @@ pub Name is FromText {
 
 // Whatever applies the table could read `aster*` as a pattern. It's still a Name, since an id may
 // be spelled so, and an older logbook may have one anywhere.
-pub fn Name.has_star(self) -> Bool { @spelling.contains(wildcard) }
+pub trait MayHaveStar: FromText { has_star(self) -> Bool uses nothing }
+
+pub Name is MayHaveStar {
+  fn has_star(self) -> Bool { @spelling.contains(wildcard) }
+}
 
 // These come along when a name is copied from a web page or a chat.
 fn is_invisible(char: Char) -> Bool {
@@ -60,7 +64,7 @@ Revision is Shown {
 }
 
 pub Revision is FromText {
-  misfit = "must not be blank, be * or have control characters"
+  misfit = Name.misfit
 
   fn read(text: Str) -> Revision? { Revision.named(try Name.read(text)) }
 }
@@ -71,7 +75,9 @@ pub fn Revision.named(name: Name) -> Revision {
   Revision { parts: split_parts(name.spelling), name }
 }
 
-pub fn Revision.has_star(self) -> Bool { @name.has_star() }
+pub Revision is MayHaveStar {
+  fn has_star(self) -> Bool { @name.has_star() }
+}
 
 // Revisions that begin with a digit are one series, and all others are a second that sorts after
 // it.
@@ -124,11 +130,19 @@ fn split_parts(text: Str) -> List<Part> {
   parts
 }
 
-// Hardware and firmware as a person may give them, with nothing that looks like a pattern.
-pub type PlainName = Name where not it.has_star(), "must not have a * among other characters"
+// Hardware or firmware as a person may give it, with nothing that looks like a pattern.
+pub type Starless<T: MayHaveStar> = Given<T>
+  where not it.value.has_star(), "must not have a * among other characters"
 
-pub type PlainRevision = Revision
-  where not it.has_star(), "must not have a * among other characters"
+// Reads and prints as its value does. It's here because a `where` can't go on T itself.
+pub data Given<T> { value: T }
+
+pub Given<T: MayHaveStar> is Shown, FromText {
+  misfit = T.misfit
+
+  fn text(self) -> Text { "{@value}" }
+  fn read(text: Str) -> Given<T>? { Given { value: try T.read(text) } }
+}
 
 pub data Config { model: Name, panel: Name, board: Name, firmware: Revision }
 

@@ -2,7 +2,7 @@
 import cli
 import io
 import system
-import ./config { Name, PlainName, PlainRevision }
+import ./config { Name, Revision, Starless }
 import ./evidence { Correction, Evidence, keeps_readings }
 import ./logbook { Location, Logbook }
 import ./proposal { Style }
@@ -62,10 +62,10 @@ data Withdraw {
 Withdraw is cli.Cli { reason as "--reason TEXT" }
 
 data Correct {
-  model: PlainName?,         // the right model
-  panel: PlainName?,         // the right panel
-  board: PlainName?,         // the right board
-  firmware: PlainRevision?,  // the right firmware revision
+  model: Starless<Name>?,         // the right model
+  panel: Starless<Name>?,         // the right panel
+  board: Starless<Name>?,         // the right board
+  firmware: Starless<Revision>?,  // the right firmware revision
 }
   where model is not none or panel is not none or board is not none or firmware is not none,
     "give at least one of --model, --panel, --board and --firmware"
@@ -170,10 +170,16 @@ fn correct(location: Location, id: Name, flags: Correct) -> Text {
       }
   }
 
-  Correct { model, panel, board, firmware } = flags
+  correction = Correction {
+    model: flags.model?.value,
+    panel: flags.panel?.value,
+    board: flags.board?.value,
+    firmware: flags.firmware?.value,
+  }
+
   var is_new = false
   saved = logbook.update(location, :refuse, (edit book) => {
-    is_new = book.evidence.correct(id, Correction { model, panel, board, firmware })
+    is_new = book.evidence.correct(id, correction)
   })
 
   report = saved.evidence.reports.get(id) else panic("a corrected report is kept")

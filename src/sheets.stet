@@ -1,6 +1,6 @@
 // The CSV files that the command reads and writes.
 import csv
-import ./config { Config, Name, PlainName, PlainRevision, Revision, wildcard }
+import ./config { Config, MayHaveStar, Name, Revision, Starless, wildcard }
 import ./csv_file { Columns, CsvFile }
 import ./evidence { Outcome, Report }
 import ./rule { Pattern, Region, Rule, Span, Table, cell, cells_of, in_table_order, is_writable }
@@ -12,10 +12,10 @@ fn read_rows<Row: csv.Csv + Owned>(text: Str) -> List<Row> {
 data ReportRow is csv.Csv {
   id: Name,
   workaround: Name,
-  model: PlainName,
-  panel: PlainName,
-  board: PlainName,
-  firmware: PlainRevision,
+  model: Starless<Name>,
+  panel: Starless<Name>,
+  board: Starless<Name>,
+  firmware: Starless<Revision>,
   outcome: OutcomeCell,
 }
 
@@ -41,16 +41,22 @@ pub fn read_reports(text: Str) -> List<(Name, Report)> {
   }
 
   read_rows<ReportRow>(text).map(row => {
-    config = Config { model: row.model, panel: row.panel, board: row.board, firmware: row.firmware }
+    config = Config {
+      model: row.model.value,
+      panel: row.panel.value,
+      board: row.board.value,
+      firmware: row.firmware.value,
+    }
+
     (row.id, Report { workaround: row.workaround, config, outcome: row.outcome.outcome })
   })
 }
 
 data InventoryRow is csv.Csv {
-  model: PlainName,
-  panel: PlainName,
-  board: PlainName,
-  firmware: PlainRevision,
+  model: Starless<Name>,
+  panel: Starless<Name>,
+  board: Starless<Name>,
+  firmware: Starless<Revision>,
 }
 
 // Returns each configuration once, in order.
@@ -60,7 +66,12 @@ pub fn read_inventory(text: Str) -> List<Config> {
   }
 
   configs = read_rows<InventoryRow>(text).map(row => {
-    Config { model: row.model, panel: row.panel, board: row.board, firmware: row.firmware }
+    Config {
+      model: row.model.value,
+      panel: row.panel.value,
+      board: row.board.value,
+      firmware: row.firmware.value,
+    }
   })
 
   Set.of(configs).keys().sorted()
@@ -84,8 +95,11 @@ RuleCell is FromText {
 
 // A table is read with one of two kinds of cell. One that's recorded needs PlainCells. But `--out`
 // only has to recognize a table, and one that was saved from an older logbook may have `aster*`.
-type PlainCell = RuleCell
-  where it.name is not some(name) or not name.has_star(), "must not have a * among other characters"
+type PlainCell = Starless<RuleCell>
+
+RuleCell is MayHaveStar {
+  fn has_star(self) -> Bool { @name is some(name) and name.has_star() }
+}
 
 data RuleRow<Cell> {
   workaround: Name,
@@ -184,7 +198,7 @@ pub fn read_table(text: Str) -> Table {
     every _, rules in result { is_writable(rules) }
   }
 
-  table_from(table_rows<PlainCell>(CsvFile.of(text), each_cell => each_cell.name))
+  table_from(table_rows<PlainCell>(CsvFile.of(text), each_cell => each_cell.value.name))
 }
 
 // Rows with the same workaround and cells are one rule, with all of their exceptions. Neither the
