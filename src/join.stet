@@ -1,10 +1,11 @@
 // Shortens a list of rules, by replacing several with one that's wider and may have exceptions.
 import ./config { Config, Name }
 import ./exclude
+import ./groups { Group, groups_of }
 import ./handover { are_still_carried, carries_all_in_its_cells }
 import ./limits { Closed, Limits, forbids, is_within, shuts_out }
 import ./rule { Pattern, Rule, Span, covers, is_writable }
-import ./support { by_pattern, is_supported, stands_alone }
+import ./support { is_supported, stands_alone }
 import ./widen
 
 pub fn shorten(start: [Rule], confirmed: [Config], limits: Limits) -> List<Rule> {
@@ -45,30 +46,21 @@ fn candidates(confirmed: [Config], limits: Limits) -> List<Rule> {
   claim every rule in result { stands_alone(rule, confirmed) }
   claim every rule in result { carries_all_in_its_cells(rule, limits.closed, confirmed) }
 
-  blocked_by_pattern = by_pattern(limits.blocked)
-  var found = List<Rule>()
-  for hardware, members in by_pattern(confirmed) {
-    barriers = if blocked_by_pattern.get(hardware) is some(configs) { configs[..] } else { [] }
-    found.push(joined_rule(hardware, members, barriers, limits.closed) else continue)
-  }
-
-  found
+  groups_of(confirmed, limits.blocked).filter_map(group => joined_rule(group, limits.closed))
 }
 
-// The members and the barriers are the confirmed and the blocked configurations with this hardware.
-fn joined_rule(
-  hardware: Pattern,
-  members: [Config],
-  barriers: [Config],
-  closed: [Closed],
-) -> Rule? {
-  proved require not members.is_empty() and every config in members { hardware.matches(config) }
-  proved require every config in members { not shuts_out(closed, config) }
-  claim if result is some(rule) { stands_alone(rule, members) }
-  claim if result is some(rule) {
-    rule.hardware == hardware and carries_all_in_its_cells(rule, closed, members)
+fn joined_rule(group: Group, closed: [Closed]) -> Rule? {
+  proved require not group.members.is_empty()
+  proved require every config in group.members {
+    group.hardware.matches(config) and not shuts_out(closed, config)
   }
 
+  claim if result is some(rule) { stands_alone(rule, group.members) }
+  claim if result is some(rule) {
+    rule.hardware == group.hardware and carries_all_in_its_cells(rule, closed, group.members)
+  }
+
+  Group { hardware, members, barriers } = group
   firmware = if hardware.has_own_firmware() {
     Span.around(members)
   } else {

@@ -3,6 +3,7 @@ import ./caution { has_both_series, has_known_ends, is_backed, is_cautious, keep
 import ./config { Config, Revision }
 import ./handover { are_still_carried, carries_what_it_replaces }
 import ./limits { Limits, forbids, is_within }
+import ./new_rules
 import ./rule { Pattern, Rule, applies, covers, is_writable, treats }
 import ./support { stands_alone }
 
@@ -20,7 +21,7 @@ pub fn cover(start: [Rule], confirmed: [Config], limits: Limits) -> List<Rule> {
   claim every rule in result { is_cautious(rule, confirmed, start) }
   claim if every config in confirmed { covers(start, config) } { result == start }
 
-  candidates = support.candidates(confirmed, limits.blocked)
+  candidates = new_rules.candidates(confirmed, limits.blocked)
   var rules = copy start
   var waiting = confirmed.filter(config => not treats(start, config))
   while waiting.first() is some(config) {
