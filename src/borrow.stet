@@ -91,7 +91,7 @@ fn neighborhoods(configs: [Config]) -> List<Rule> {
       Rule { hardware: Pattern { ..hardware, model: none }, firmware },
       Rule { hardware: Pattern { ..hardware, panel: none }, firmware },
       Rule { hardware: Pattern { ..hardware, board: none }, firmware },
-      Rule { hardware, firmware: Span { first: none, last: none } },
+      Rule { hardware, firmware: Span.all() },
     ]
   })
 }

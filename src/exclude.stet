@@ -59,7 +59,7 @@ fn names(kind: Kind, unwanted: [Config], needed: [Config]) -> List<Offer> {
   var groups = unwanted.group_by(config => kind.pattern_for(config))
   for config in needed { _ = groups.swap_remove(kind.pattern_for(config)) }
   groups.map((hardware, kept_out) => Offer {
-    exception: Region { hardware, firmware: Span { first: none, last: none } },
+    exception: Region { hardware, firmware: Span.all() },
     kept_out,
   })
 }

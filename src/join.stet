@@ -1,5 +1,5 @@
 // Shortens a list of rules, by replacing several with one that's wider and may have exceptions.
-import ./config { Config, Name }
+import ./config { Config }
 import ./exclude
 import ./groups { Group, groups_of }
 import ./handover { are_still_carried, carries_all_in_its_cells }
@@ -61,12 +61,7 @@ fn joined_rule(group: Group, closed: [Closed]) -> Rule? {
   }
 
   Group { hardware, members, barriers } = group
-  firmware = if hardware.has_own_firmware() {
-    Span.around(members)
-  } else {
-    Span { first: none, last: none }
-  }
-
+  firmware = if hardware.has_own_firmware() { Span.around(members) } else { Span.all() }
   if firmware.first?.series() != firmware.last?.series() { return none }
 
   // Most patterns end here, before the slower work of choosing exceptions.
@@ -127,16 +122,8 @@ fn savings_of(offers: Offers, rules: [Rule]) -> Savings {
 
 // Adds to the saving of each offer that would replace the rule.
 fn adjust(edit savings: Savings, offers: Offers, rule: Rule, change: Int) {
-  for model in itself_or_open(rule.hardware.model) {
-    for panel in itself_or_open(rule.hardware.panel) {
-      for board in itself_or_open(rule.hardware.board) {
-        offer = offers.get(Pattern { model, panel, board }) else continue
-        if offer.includes(rule) { savings.get_or_insert(offer.hardware, 0) += change }
-      }
-    }
+  for hardware in rule.hardware.and_wider() {
+    offer = offers.get(hardware) else continue
+    if offer.includes(rule) { savings.get_or_insert(hardware, 0) += change }
   }
-}
-
-fn itself_or_open(field: Name?) -> List<Name?> {
-  if field is none { [none] } else { [field, none] }
 }

@@ -62,7 +62,7 @@ fn spans(group: Group) -> List<(Span, List<Config>)> {
       runs.push((Span { first: run[0].firmware, last: run[0].firmware }, copy run))
     }
 
-    if barriers.is_empty() { runs.push((Span { first: none, last: none }, clear)) }
+    if barriers.is_empty() { runs.push((Span.all(), clear)) }
   }
 
   runs

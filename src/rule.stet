@@ -301,6 +301,9 @@ pub fn Rule.open_field_count(self) -> Int {
   @hardware.open_field_count() + Int(@firmware.is_open())
 }
 
+// All firmware, which a table writes as *.
+pub fn Span.all() -> Span { Span { first: none, last: none } }
+
 // From the lowest firmware of these configurations to the highest.
 pub fn Span.around(configs: [Config]) -> Span {
   require not configs.is_empty()
@@ -342,16 +345,30 @@ pub fn Pattern.all_for(config: Config) -> List<Pattern> {
     result.has(pattern) == (pattern.matches(config) and pattern.open_field_count() < 3)
   }
 
-  Config { model, panel, board, .. } = config
-  [
-    Pattern { model, panel, board },
-    Pattern { model, panel: none, board },
-    Pattern { model, panel, board: none },
-    Pattern { model: none, panel, board },
-    Pattern { model, panel: none, board: none },
-    Pattern { model: none, panel: none, board },
-    Pattern { model: none, panel, board: none },
-  ]
+  Pattern.only(config).and_wider()
+}
+
+// This and each way to open more of its fields that still names one, narrowest first.
+pub fn Pattern.and_wider(self) -> List<Pattern> {
+  claim every wider: Pattern {
+    result.has(wider) == (wider.includes(self) and wider.open_field_count() < 3)
+  }
+
+  Pattern { model, panel, board } = self
+  has_model = model is not none
+  has_panel = panel is not none
+  has_board = board is not none
+
+  var found = List<Pattern>()
+  found.reserve(7)
+  if has_model and has_panel and has_board { found.push(self) }
+  if has_model and has_board { found.push(Pattern { model, panel: none, board }) }
+  if has_model and has_panel { found.push(Pattern { model, panel, board: none }) }
+  if has_panel and has_board { found.push(Pattern { model: none, panel, board }) }
+  if has_model { found.push(Pattern { model, panel: none, board: none }) }
+  if has_board { found.push(Pattern { model: none, panel: none, board }) }
+  if has_panel { found.push(Pattern { model: none, panel, board: none }) }
+  found
 }
 
 pub fn in_table_order(rules: [Rule]) -> List<Rule> {

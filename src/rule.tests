@@ -1,4 +1,4 @@
-import ./samples { laptop, region_of, rule_of }
+import ./samples { laptop, region_of, rule_of, rules_of }
 
 test "a rule matches when all four of its fields do" {
   rule = rule_of("a * b 1.9..1.11")
@@ -24,6 +24,16 @@ test "a rule includes those that are no wider in any field" {
   expect not rule.includes(
     rule_of(each("* p b 3", "z p b 3", "a p * 3", "a p b 1..3", "a p b 3..*"))
   )
+}
+
+test "hardware and what's wider are each listed once, narrowest first, and never with only *" {
+  (narrow, expected) = each(
+    ("a p b *", "a p b *, a * b *, a p * *, * p b *, a * * *, * * b *, * p * *"),
+    ("a * b *", "a * b *, a * * *, * * b *"),
+    ("* p * *", "* p * *"),
+    ("* * * *", ""),
+  )
+  expect rule_of(narrow).hardware.and_wider() == rules_of(expected).map(rule => rule.hardware)
 }
 
 test "a rule matches only if none of its exceptions does, and another rule still may" {
