@@ -2,7 +2,7 @@
 import ./catalog { Catalog }
 import ./config { Config }
 import ./proposal { Plan }
-import ./rule { Pattern, Rule, Span }
+import ./rule { Hardware, Rule, Span }
 
 // From the most urgent to the least. A neighbor differs in exactly one of the four fields.
 pub table Reason | words: Str {
@@ -44,11 +44,11 @@ pub fn suggest(plan: Plan, stock: Stock, limit: Int) -> List<Suggestion> {
 
   ranked.sort_by(((at, reason)) => (Int(reason), at >= stock.known_count, -helped[at] - harmed[at]))
 
-  var chosen = List<Suggestion>(), borrowed = Set<Pattern>()
+  var chosen = List<Suggestion>(), borrowed = Set<Hardware>()
   for (at, reason) in ranked {
     if chosen.size == limit { break }
     config = catalog.configs[at]
-    if not plan.findings.is_tested(config) and borrowed.add(Pattern.only(config)) {
+    if not plan.findings.is_tested(config) and borrowed.add(Hardware.only(config)) {
       chosen.push(Suggestion { config, reason, needs_flashing: at >= stock.known_count })
     }
   }
@@ -88,9 +88,9 @@ fn neighborhoods(configs: [Config]) -> List<Rule> {
   configs.flat_map(config => {
     Rule { hardware, firmware, .. } = Rule.exactly(config)
     [
-      Rule { hardware: Pattern { ..hardware, model: none }, firmware },
-      Rule { hardware: Pattern { ..hardware, panel: none }, firmware },
-      Rule { hardware: Pattern { ..hardware, board: none }, firmware },
+      Rule { hardware: Hardware { ..hardware, model: none }, firmware },
+      Rule { hardware: Hardware { ..hardware, panel: none }, firmware },
+      Rule { hardware: Hardware { ..hardware, board: none }, firmware },
       Rule { hardware, firmware: Span.all() },
     ]
   })

@@ -1,20 +1,22 @@
 // Finds the configurations that a rule matches, without trying all of them.
 import ./config { Config }
-import ./rule { Pattern, Rule }
+import ./rule { Hardware, Rule }
 
 pub type Catalog {
   pub readonly configs: List<Config>,
-  by_hardware: Map<Pattern, List<Int>>,  // positions in `configs`, in order of firmware
+  by_hardware: Map<Hardware, List<Int>>,  // positions in `configs`, in order of firmware
 }
 
 pub fn Catalog.of(take configs: List<Config>) -> Catalog {
   everything = List.filled_by(configs.size, at => at).sorted_by(at => configs[at].firmware)
-  var by_hardware = Map<Pattern, List<Int>>()
+  var by_hardware = Map<Hardware, List<Int>>()
   for at in everything {
-    for pattern in Pattern.all_for(configs[at]) { by_hardware.get_or_insert(pattern, []).push(at) }
+    for hardware in Hardware.all_for(configs[at]) {
+      by_hardware.get_or_insert(hardware, []).push(at)
+    }
   }
 
-  by_hardware[Pattern { model: none, panel: none, board: none }] = everything
+  by_hardware[Hardware { model: none, panel: none, board: none }] = everything
   Catalog { configs, by_hardware }
 }
 

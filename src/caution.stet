@@ -1,7 +1,7 @@
 // What it means for a rule to have enough evidence, as step 4 in README.md says. Only claims use
 // this. It shares no code or numbers with the widening, so that one slip can't change both.
 import ./config { Config, Revision }
-import ./rule { Pattern, Region, Rule, Span, applies, cells_of, is_in, is_inside, is_no_wider }
+import ./rule { Hardware, Region, Rule, Span, applies, cells_of, is_in, is_inside, is_no_wider }
 
 // A rule either stays inside one that has shipped, or goes no further than the evidence.
 pub spec fn is_cautious(rule: Rule, confirmed: [Config], shipped: [Rule]) -> Bool {
@@ -19,7 +19,7 @@ pub spec fn is_backed(rule: Rule, confirmed: [Config]) -> Bool {
 
 // Whether these configurations, if they're confirmed, are enough for the rule's shape.
 pub spec fn bear_out(witnesses: [Config], rule: Rule) -> Bool {
-  Pattern { model, panel, board } = rule.hardware
+  Hardware { model, panel, board } = rule.hardware
   Span { first, last } = rule.firmware
   is_firmware_open = first is none or last is none
   stars = Int(model is none) + Int(panel is none) + Int(board is none) + Int(is_firmware_open)
@@ -67,7 +67,7 @@ spec fn ends_within(rule: Rule, earlier: Rule) -> Bool {
   is_no_wider(cells_of(rule), Region { hardware: earlier.hardware, firmware })
 }
 
-pub spec fn was_confirmed(hardware: Pattern, end: Revision?, confirmed: [Config]) -> Bool {
+pub spec fn was_confirmed(hardware: Hardware, end: Revision?, confirmed: [Config]) -> Bool {
   any config in confirmed {
     end == config.firmware
       and is_in(Region { hardware, firmware: Span { first: end, last: end } }, config)
@@ -93,7 +93,7 @@ pub spec fn has_both_series(span: Span) -> Bool {
     and (span.last is not some(last) or last.series() == :other)
 }
 
-pub spec fn has_both_series_for(earlier: Rule, hardware: Pattern) -> Bool {
+pub spec fn has_both_series_for(earlier: Rule, hardware: Hardware) -> Bool {
   has_both_series(earlier.firmware)
     and is_no_wider(Region { hardware, firmware: earlier.firmware }, cells_of(earlier))
 }
@@ -118,7 +118,7 @@ proof fn end_holds_for_wider(rule: Rule, part: Rule, whole: Rule) {
   claim if ends_within(rule, part) and is_inside(part, whole) { ends_within(rule, whole) }
 }
 
-proof fn both_series_hold_for_wider(hardware: Pattern, part: Rule, whole: Rule) {
+proof fn both_series_hold_for_wider(hardware: Hardware, part: Rule, whole: Rule) {
   about has_both_series_for(part, hardware), is_inside(part, whole)
   claim if has_both_series_for(part, hardware) and is_inside(part, whole) {
     has_both_series_for(whole, hardware)

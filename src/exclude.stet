@@ -1,6 +1,6 @@
 // Chooses the exceptions that keep some configurations out of a rule.
 import ./config { Config }
-import ./rule { Pattern, Region, Rule, Span, cells_of, is_closed, is_inside, is_no_wider }
+import ./rule { Hardware, Region, Rule, Span, cells_of, is_closed, is_inside, is_no_wider }
 
 // Returns the rule with exceptions for what it matches of `unwanted`, or none if one of them would
 // take all of it. No configuration may be both unwanted and confirmed.
@@ -45,19 +45,19 @@ fn offers(rule: Rule, unwanted: [Config], confirmed: [Config]) -> List<Offer> {
   })
 }
 
-fn Kind.pattern_for(self, config: Config) -> Pattern {
+fn Kind.hardware_for(self, config: Config) -> Hardware {
   match self {
-    :board => Pattern { model: none, panel: none, board: config.board }
-    :model => Pattern { model: config.model, panel: none, board: none }
-    :panel => Pattern { model: none, panel: config.panel, board: none }
-    :hardware | :run => Pattern.only(config)
+    :board => Hardware { model: none, panel: none, board: config.board }
+    :model => Hardware { model: config.model, panel: none, board: none }
+    :panel => Hardware { model: none, panel: config.panel, board: none }
+    :hardware | :run => Hardware.only(config)
   }
 }
 
 // The offers of a kind that only names hardware.
 fn names(kind: Kind, unwanted: [Config], needed: [Config]) -> List<Offer> {
-  var groups = unwanted.group_by(config => kind.pattern_for(config))
-  for config in needed { _ = groups.swap_remove(kind.pattern_for(config)) }
+  var groups = unwanted.group_by(config => kind.hardware_for(config))
+  for config in needed { _ = groups.swap_remove(kind.hardware_for(config)) }
   groups.map((hardware, kept_out) => Offer {
     exception: Region { hardware, firmware: Span.all() },
     kept_out,
@@ -66,9 +66,9 @@ fn names(kind: Kind, unwanted: [Config], needed: [Config]) -> List<Offer> {
 
 // For each combination of hardware, the runs of unwanted revisions between its confirmed ones.
 fn runs(unwanted: [Config], confirmed: [Config]) -> List<Offer> {
-  confirmed_by_hardware = confirmed.group_by(config => Pattern.only(config))
+  confirmed_by_hardware = confirmed.group_by(config => Hardware.only(config))
   var found = List<Offer>()
-  for hardware, members in unwanted.group_by(config => Pattern.only(config)) {
+  for hardware, members in unwanted.group_by(config => Hardware.only(config)) {
     breaks = (confirmed_by_hardware.get(hardware) else []).map(config => config.firmware).sorted()
     in_order = members.sorted_by(config => config.firmware)
     for run in in_order.chunks_by(config => breaks.partition_point(end => end < config.firmware)) {

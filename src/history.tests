@@ -186,7 +186,7 @@ fn random_cells(edit rng: random.Rng, revision_count: Int) -> Text {
   cells.join(",")
 }
 
-// For each workaround one value of one field is harmful, so that there's a pattern to find. A few
+// For each workaround one value of one field is harmful, so that there's a cause to find. A few
 // reports are wrong.
 fn random_entry(edit rng: random.Rng, bad_fields: [Field; 2], revision_count: Int) -> Entry {
   which = rng.below(workarounds.size)

@@ -4,7 +4,7 @@ import ./exclude
 import ./groups { Group, groups_of }
 import ./handover { are_still_carried, carries_all_in_its_cells }
 import ./limits { Closed, Limits, forbids, is_within, shuts_out }
-import ./rule { Pattern, Rule, Span, covers, is_writable }
+import ./rule { Hardware, Rule, Span, covers, is_writable }
 import ./support { is_supported, stands_alone }
 import ./widen
 
@@ -40,7 +40,7 @@ pub fn shorten(start: [Rule], confirmed: [Config], limits: Limits) -> List<Rule>
 // What a rule adds to the count of rules plus exceptions.
 fn length(rule: Rule) -> Int { 1 + rule.exceptions.size }
 
-// Returns the joined rules that the evidence supports, which is at most one for each pattern.
+// Returns the joined rules that the evidence supports, which is at most one for each group.
 fn candidates(confirmed: [Config], limits: Limits) -> List<Rule> {
   proved require every config in confirmed { not shuts_out(limits.closed, config) }
   claim every rule in result { stands_alone(rule, confirmed) }
@@ -64,7 +64,7 @@ fn joined_rule(group: Group, closed: [Closed]) -> Rule? {
   firmware = if hardware.has_own_firmware() { Span.around(members) } else { Span.all() }
   if firmware.first?.series() != firmware.last?.series() { return none }
 
-  // Most patterns end here, before the slower work of choosing exceptions.
+  // Most groups end here, before the slower work of choosing exceptions.
   bare = Rule { hardware, firmware }
   if not is_supported(bare, members) { return none }
 
@@ -76,10 +76,10 @@ fn joined_rule(group: Group, closed: [Closed]) -> Rule? {
 }
 
 // Joined rules by their hardware, with the fewest * first and then in table order.
-type Offers = Map<Pattern, Rule>
+type Offers = Map<Hardware, Rule>
 
 // How much each offer would shorten the table, in the same order.
-type Savings = Map<Pattern, Int>
+type Savings = Map<Hardware, Int>
 
 // Returns those that would save something. The others never will, since joining only lowers what's
 // left to save.

@@ -1,7 +1,7 @@
 // Cuts a shipped rule that harms into the parts of it that can stay.
 import ./config { Config, Name }
 import ./findings { Findings }
-import ./rule { Pattern, Region, Rule, Span, applies, cells_of, is_inside, is_no_wider }
+import ./rule { Hardware, Region, Rule, Span, applies, cells_of, is_inside, is_no_wider }
 
 // A rule, and the known configurations that it matches.
 type Part { rule: Rule, members: List<Config> }
@@ -92,11 +92,11 @@ fn Field.value_in(self, config: Config) -> Name {
   }
 }
 
-fn Field.pinned(self, hardware: Pattern, name: Name) -> Pattern {
+fn Field.pinned(self, hardware: Hardware, name: Name) -> Hardware {
   match self {
-    :panel => Pattern { ..hardware, panel: name }
-    :board => Pattern { ..hardware, board: name }
-    :model => Pattern { ..hardware, model: name }
+    :panel => Hardware { ..hardware, panel: name }
+    :board => Hardware { ..hardware, board: name }
+    :model => Hardware { ..hardware, model: name }
   }
 }
 

@@ -2,14 +2,15 @@
 import ./caution { has_both_series, takes_all_firmware }
 import ./config { Config }
 import ./groups { Group, groups_of }
-import ./rule { Pattern, Rule, Span }
+import ./rule { Hardware, Rule, Span }
 import ./support { has_confirmed_ends, is_supported, stands_alone }
 
-// Returns the widest rules that the evidence supports for each pattern. They may overlap.
-pub fn candidates(confirmed: [Config], blocked: [Config]) -> Map<Pattern, List<Rule>> {
+// Returns the widest rules that the evidence supports for each group, by its hardware. They may
+// overlap.
+pub fn candidates(confirmed: [Config], blocked: [Config]) -> Map<Hardware, List<Rule>> {
   claim all_stand_alone(result, confirmed)
 
-  var found = Map<Pattern, List<Rule>>()
+  var found = Map<Hardware, List<Rule>>()
   for group in groups_of(confirmed, blocked) {
     invariant all_stand_alone(found, confirmed)
 
@@ -32,7 +33,7 @@ pub fn candidates(confirmed: [Config], blocked: [Config]) -> Map<Pattern, List<R
   found
 }
 
-spec fn all_stand_alone(found: Map<Pattern, List<Rule>>, confirmed: [Config]) -> Bool {
+spec fn all_stand_alone(found: Map<Hardware, List<Rule>>, confirmed: [Config]) -> Bool {
   every _, rules in found {
     every rule in rules { stands_alone(rule, confirmed) and not rule.has_exceptions() }
   }

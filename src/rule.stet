@@ -3,17 +3,17 @@ import json { Json }
 import ./config { Config, Name, Revision, wildcard }
 
 // The hardware that a rule applies to. A field that's none is open, and matches anything.
-pub data Pattern { model: Name?, panel: Name?, board: Name? }
+pub data Hardware { model: Name?, panel: Name?, board: Name? }
 
 // The firmware from `first` to `last`, including both. An end that's none has no limit.
 pub data Span { first: Revision?, last: Revision? }
 
 // All the configurations that have this hardware and firmware.
-pub data Region { hardware: Pattern, firmware: Span }
+pub data Region { hardware: Hardware, firmware: Span }
 
 // The hardware and the firmware are the rule's cells. It matches what they do, apart from what's in
 // any of its exceptions. Those are in table order.
-pub data Rule { hardware: Pattern, firmware: Span, exceptions: List<Region> = [] }
+pub data Rule { hardware: Hardware, firmware: Span, exceptions: List<Region> = [] }
 
 pub Span is Json
 pub Region is Json
@@ -34,7 +34,7 @@ pub fn Rule.exactly(config: Config) -> Rule {
   claim every other: Config { applies(result, other) == (other == config) }
 
   Rule {
-    hardware: Pattern.only(config),
+    hardware: Hardware.only(config),
     firmware: Span { first: config.firmware, last: config.firmware },
   }
 }
@@ -184,11 +184,11 @@ pub fn Rule.has_room_in(self, rules: [Rule]) -> Bool {
 // The rule's cells, without its exceptions.
 pub fn Rule.region(self) -> Region { Region { hardware: @hardware, firmware: @firmware } }
 
-pub fn Pattern.only(config: Config) -> Pattern {
-  Pattern { model: config.model, panel: config.panel, board: config.board }
+pub fn Hardware.only(config: Config) -> Hardware {
+  Hardware { model: config.model, panel: config.panel, board: config.board }
 }
 
-pub fn Pattern.matches(self, config: Config) -> Bool {
+pub fn Hardware.matches(self, config: Config) -> Bool {
   admits(@model, config.model) and admits(@panel, config.panel) and admits(@board, config.board)
 }
 
@@ -244,12 +244,12 @@ pub fn Rule.overlap(self, region: Region) -> Region? {
   }
 }
 
-fn Pattern.overlap(self, other: Pattern) -> Pattern? {
+fn Hardware.overlap(self, other: Hardware) -> Hardware? {
   if differ(@model, other.model) or differ(@panel, other.panel) or differ(@board, other.board) {
     return none
   }
 
-  Pattern {
+  Hardware {
     model: @model else other.model,
     panel: @panel else other.panel,
     board: @board else other.board,
@@ -277,7 +277,7 @@ pub fn Region.includes(self, other: Region) -> Bool {
   @hardware.includes(other.hardware) and @firmware.includes(other.firmware)
 }
 
-fn Pattern.includes(self, other: Pattern) -> Bool {
+fn Hardware.includes(self, other: Hardware) -> Bool {
   (@model is none or @model == other.model)
     and (@panel is none or @panel == other.panel)
     and (@board is none or @board == other.board)
@@ -293,7 +293,7 @@ fn Span.lasts_through(self, other: Span) -> Bool {
   @last is not some(last) or (other.last is some(inner) and inner <= last)
 }
 
-pub fn Pattern.open_field_count(self) -> Int {
+pub fn Hardware.open_field_count(self) -> Int {
   Int(@model is none) + Int(@panel is none) + Int(@board is none)
 }
 
@@ -337,37 +337,37 @@ pub fn Span.is_open(self) -> Bool { @first is none or @last is none }
 
 // Revisions are numbered for one model or one board. Those of unrelated laptops have no useful
 // order, so a rule that names neither gets one revision or all of them.
-pub fn Pattern.has_own_firmware(self) -> Bool { @model is not none or @board is not none }
+pub fn Hardware.has_own_firmware(self) -> Bool { @model is not none or @board is not none }
 
-// Every pattern that matches the configuration and names some of its hardware, narrowest first.
-pub fn Pattern.all_for(config: Config) -> List<Pattern> {
-  claim every pattern: Pattern {
-    result.has(pattern) == (pattern.matches(config) and pattern.open_field_count() < 3)
+// All the hardware that matches the configuration and names some of it, narrowest first.
+pub fn Hardware.all_for(config: Config) -> List<Hardware> {
+  claim every hardware: Hardware {
+    result.has(hardware) == (hardware.matches(config) and hardware.open_field_count() < 3)
   }
 
-  Pattern.only(config).and_wider()
+  Hardware.only(config).and_wider()
 }
 
 // This and each way to open more of its fields that still names one, narrowest first.
-pub fn Pattern.and_wider(self) -> List<Pattern> {
-  claim every wider: Pattern {
+pub fn Hardware.and_wider(self) -> List<Hardware> {
+  claim every wider: Hardware {
     result.has(wider) == (wider.includes(self) and wider.open_field_count() < 3)
   }
 
-  Pattern { model, panel, board } = self
+  Hardware { model, panel, board } = self
   has_model = model is not none
   has_panel = panel is not none
   has_board = board is not none
 
-  var found = List<Pattern>()
+  var found = List<Hardware>()
   found.reserve(7)
   if has_model and has_panel and has_board { found.push(self) }
-  if has_model and has_board { found.push(Pattern { model, panel: none, board }) }
-  if has_model and has_panel { found.push(Pattern { model, panel, board: none }) }
-  if has_panel and has_board { found.push(Pattern { model: none, panel, board }) }
-  if has_model { found.push(Pattern { model, panel: none, board: none }) }
-  if has_board { found.push(Pattern { model: none, panel: none, board }) }
-  if has_panel { found.push(Pattern { model: none, panel, board: none }) }
+  if has_model and has_board { found.push(Hardware { model, panel: none, board }) }
+  if has_model and has_panel { found.push(Hardware { model, panel, board: none }) }
+  if has_panel and has_board { found.push(Hardware { model: none, panel, board }) }
+  if has_model { found.push(Hardware { model, panel: none, board: none }) }
+  if has_board { found.push(Hardware { model: none, panel: none, board }) }
+  if has_panel { found.push(Hardware { model: none, panel, board: none }) }
   found
 }
 

@@ -1,7 +1,7 @@
 // Short ways to write values in tests.
 import ./config { Config, Name, Revision }
 import ./evidence { Correction, Evidence, Outcome, Report }
-import ./rule { Pattern, Region, Rule, Span }
+import ./rule { Hardware, Region, Rule, Span }
 
 pub fn name(text: Str) -> Name { Name.read(text) else panic("that's not a name") }
 
@@ -39,7 +39,11 @@ pub fn region_of(text: Str) -> Region {
   [model, panel, board, firmware] = text.words().list() else panic("that's not four words")
   (first, last) = firmware.cut_text("..")
   Region {
-    hardware: Pattern { model: Name.read(model), panel: Name.read(panel), board: Name.read(board) },
+    hardware: Hardware {
+      model: Name.read(model),
+      panel: Name.read(panel),
+      board: Name.read(board),
+    },
     firmware: Span { first: Revision.read(first), last: Revision.read(last else first) },
   }
 }

@@ -3,7 +3,7 @@ import csv
 import ./config { Config, MayHaveStar, Name, Revision, Starless, wildcard }
 import ./csv_file { Columns, CsvFile }
 import ./evidence { Outcome, Report }
-import ./rule { Pattern, Region, Rule, Span, Table, cell, cells_of, in_table_order, is_writable }
+import ./rule { Hardware, Region, Rule, Span, Table, cell, cells_of, in_table_order, is_writable }
 
 fn read_rows<Row: csv.Csv + Owned>(text: Str) -> List<Row> {
   CsvFile.of(text).rows(Columns { needed: csv.column_names<Row>() }, reader => reader.decode<Row>())
@@ -181,7 +181,7 @@ fn region_from(
   last: Name?,
 ) -> Region {
   region = Region {
-    hardware: Pattern { model, panel, board },
+    hardware: Hardware { model, panel, board },
     firmware: Span {
       first: first.map(name => Revision.named(name)),
       last: last.map(name => Revision.named(name)),
@@ -267,7 +267,7 @@ pub fn write_table(rule_table: Table) -> Text {
 }
 
 fn row_cells(region: Region) -> List<Text> {
-  Pattern { model, panel, board } = region.hardware
+  Hardware { model, panel, board } = region.hardware
   [cell(model), cell(panel), cell(board), cell(region.firmware.first), cell(region.firmware.last)]
 }
 

@@ -69,7 +69,7 @@ test "any rule reads back as it was written, unless it looks like a pattern" (
     var first = five[3].map(end => Revision.named(end))
     var last = five[4].map(end => Revision.named(end))
     if first is some(low) and last is some(high) and low > high { swap(edit first, edit last) }
-    hardware = Pattern { model: five[0], panel: five[1], board: five[2] }
+    hardware = Hardware { model: five[0], panel: five[1], board: five[2] }
     Region { hardware, firmware: Span { first, last } }
   })
 

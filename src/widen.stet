@@ -4,7 +4,7 @@ import ./config { Config, Revision }
 import ./handover { are_still_carried, carries_what_it_replaces }
 import ./limits { Limits, forbids, is_within }
 import ./new_rules
-import ./rule { Pattern, Rule, applies, covers, is_writable, treats }
+import ./rule { Hardware, Rule, applies, covers, is_writable, treats }
 import ./support { stands_alone }
 
 // The rules that are added keep within the limits.
@@ -154,7 +154,7 @@ proof fn exact_rule_stands_alone(config: Config, confirmed: [Config]) {
 // Prefers the rule that does the most to keep the table short, and then the narrower one.
 fn best_new_rule(
   config: Config,
-  candidates: Map<Pattern, List<Rule>>,
+  candidates: Map<Hardware, List<Rule>>,
   rules: [Rule],
   waiting: [Config],
   limits: Limits,
@@ -165,8 +165,8 @@ fn best_new_rule(
   claim result == Rule.exactly(config) or any _, offered in candidates { offered.has(result) }
 
   var best = Rule.exactly(config), best_gain = 1
-  for pattern in Pattern.all_for(config) {
-    for candidate in candidates.get(pattern) else continue {
+  for hardware in Hardware.all_for(config) {
+    for candidate in candidates.get(hardware) else continue {
       if candidate == best or not candidate.matches(config) { continue }
       gain = waiting.count(other => candidate.matches(other))
         + rules.count(rule => candidate.includes(rule))

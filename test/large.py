@@ -56,10 +56,10 @@ def check(table, output):
     treated = set()
     for config, seen in outcomes.items():
         (workaround, *hardware), firmware = config
-        patterns = set(product(*[(name, "*") for name in hardware]))
-        for pattern in patterns:
-            for (low, high), exceptions in rules.get((workaround, pattern), {}).items():
-                kept_out = any(names in patterns and a <= firmware <= b for names, a, b in exceptions)
+        matching = set(product(*[(name, "*") for name in hardware]))
+        for fields in matching:
+            for (low, high), exceptions in rules.get((workaround, fields), {}).items():
+                kept_out = any(names in matching and a <= firmware <= b for names, a, b in exceptions)
                 if low <= firmware <= high and not kept_out:
                     treated.add(config)
 
