@@ -17,8 +17,8 @@ pub fn keep_out(rule: Rule, unwanted: [Config], confirmed: [Config]) -> Rule? {
 
   matched = unwanted.filter(config => rule.matches(config))
   nearby = confirmed.filter(config => rule.hardware.matches(config))
-  chosen = choose(offers(rule, matched, nearby), Set.of(matched))
-  if chosen.any(exception => exception.includes(rule.region())) { return none }
+  chosen = choose(safe_exclusions(rule, matched, nearby), Set.of(matched))
+  if chosen.any(exception => exception.includes(rule.cells())) { return none }
 
   // A closed exception stays even inside another, since help elsewhere could open the outer one.
   closed = rule.exceptions.filter(exception => not rule.opens(exception, nearby))
@@ -34,14 +34,14 @@ pub fn keep_out(rule: Rule, unwanted: [Config], confirmed: [Config]) -> Rule? {
 type Kind = board | model | panel | hardware | run
 
 // An exception, and the unwanted configurations that it would keep out.
-type Offer { exception: Region, kept_out: List<Config> }
+type Exclusion { exception: Region, kept_out: List<Config> }
 
 // Returns those that take nothing confirmed from the rule, by kind and then in table order.
-fn offers(rule: Rule, unwanted: [Config], confirmed: [Config]) -> List<Offer> {
+fn safe_exclusions(rule: Rule, unwanted: [Config], confirmed: [Config]) -> List<Exclusion> {
   needed = confirmed.filter(config => rule.matches(config))
   Kind.all.flat_map(kind => {
     found = if kind == :run { runs(unwanted, confirmed) } else { names(kind, unwanted, needed) }
-    found.sorted_by(offer => offer.exception.sort_key())
+    found.sorted_by(exclusion => exclusion.exception.sort_key())
   })
 }
 
@@ -54,48 +54,49 @@ fn Kind.hardware_for(self, config: Config) -> Hardware {
   }
 }
 
-// The offers of a kind that only names hardware.
-fn names(kind: Kind, unwanted: [Config], needed: [Config]) -> List<Offer> {
+// The exclusions of a kind that only names hardware.
+fn names(kind: Kind, unwanted: [Config], needed: [Config]) -> List<Exclusion> {
   var groups = unwanted.group_by(config => kind.hardware_for(config))
   for config in needed { _ = groups.swap_remove(kind.hardware_for(config)) }
-  groups.map((hardware, kept_out) => Offer {
+  groups.map((hardware, kept_out) => Exclusion {
     exception: Region { hardware, firmware: Span.all() },
     kept_out,
   })
 }
 
 // For each combination of hardware, the runs of unwanted revisions between its confirmed ones.
-fn runs(unwanted: [Config], confirmed: [Config]) -> List<Offer> {
+fn runs(unwanted: [Config], confirmed: [Config]) -> List<Exclusion> {
   confirmed_by_hardware = confirmed.group_by(config => Hardware.only(config))
-  var found = List<Offer>()
+  var found = List<Exclusion>()
   for hardware, members in unwanted.group_by(config => Hardware.only(config)) {
     breaks = (confirmed_by_hardware.get(hardware) else []).map(config => config.firmware).sorted()
     in_order = members.sorted_by(config => config.firmware)
     for run in in_order.chunks_by(config => breaks.partition_point(end => end < config.firmware)) {
       firmware = Span.around(run)
-      found.push(Offer { exception: Region { hardware, firmware }, kept_out: run })
+      found.push(Exclusion { exception: Region { hardware, firmware }, kept_out: run })
     }
   }
 
   found
 }
 
-// Again and again, takes the first of the offers that keep out the most that remain. An offer's
+// Again and again, takes the first of those that keep out the most that remain. An exclusion's
 // count never rises, so one pass can take all that have the highest.
-fn choose(offers: [Offer], take remaining: Set<Config>) -> List<Region> {
+fn choose(exclusions: [Exclusion], take remaining: Set<Config>) -> List<Region> {
   var chosen = List<Region>()
-  while offers.map(offer => offer.count_of(remaining)).max() is some(most) and most > 0 {
-    for offer in offers {
-      if offer.count_of(remaining) < most { continue }
-      chosen.push(offer.exception)
-      for config in offer.kept_out { _ = remaining.swap_remove(config) }
+  while exclusions.map(exclusion => exclusion.count_of(remaining)).max() is some(most)
+      and most > 0 {
+    for exclusion in exclusions {
+      if exclusion.count_of(remaining) < most { continue }
+      chosen.push(exclusion.exception)
+      for config in exclusion.kept_out { _ = remaining.swap_remove(config) }
     }
   }
 
   chosen
 }
 
-fn Offer.count_of(self, remaining: Set<Config>) -> Int {
+fn Exclusion.count_of(self, remaining: Set<Config>) -> Int {
   @kept_out.count(config => remaining.has(config))
 }
 

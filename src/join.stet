@@ -86,7 +86,7 @@ type Savings = Map<Hardware, Int>
 fn useful(candidates: [Rule], rules: [Rule], limits: Limits) -> Offers {
   claim every _, rule in result { candidates.has(rule) and is_within(rule, limits) }
 
-  in_order = candidates.sorted_by(rule => (rule.open_field_count(), rule.region().sort_key()))
+  in_order = candidates.sorted_by(rule => (rule.open_field_count(), rule.cells().sort_key()))
   var offers = Map.of(in_order, rule => (rule.hardware, rule))
   savings = savings_of(offers, rules)
 

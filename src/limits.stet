@@ -66,7 +66,7 @@ pub fn Limits.let_replace(self, wider: Rule, rules: [Rule], confirmed: [Config])
 fn Closed.is_carried_by(self, rule: Rule, confirmed: [Config]) -> Bool {
   claim result == carries(rule, self, confirmed)
 
-  rule.region().includes(@overlap)
+  rule.cells().includes(@overlap)
     and (rule.exceptions.has(@overlap)
       or (rule.exceptions.has(@exception) and not rule.opens(@exception, confirmed)))
 }
@@ -118,7 +118,7 @@ fn Limits.forms_of(
   // An exception that's open, was just gained or had no overlap with these cells has nothing closed
   // to protect here. Any entries are then another rule's, and trimming the exception to their
   // overlaps would let in what it keeps out of this one.
-  has_shipped = entries.any(entry => rule.region().includes(entry.overlap))
+  has_shipped = entries.any(entry => rule.cells().includes(entry.overlap))
   if not has_shipped or rule.opens(exception, kept_out) { return [exception] }
 
   entries.map(entry => entry.form_in(wider, kept_out))

@@ -182,7 +182,7 @@ pub fn Rule.has_room_in(self, rules: [Rule]) -> Bool {
 }
 
 // The rule's cells, without its exceptions.
-pub fn Rule.region(self) -> Region { Region { hardware: @hardware, firmware: @firmware } }
+pub fn Rule.cells(self) -> Region { Region { hardware: @hardware, firmware: @firmware } }
 
 pub fn Hardware.only(config: Config) -> Hardware {
   Hardware { model: config.model, panel: config.panel, board: config.board }
@@ -376,12 +376,12 @@ pub fn in_table_order(rules: [Rule]) -> List<Rule> {
   claim every config: Config { covers(result, config) == covers(rules, config) }
   claim if is_writable(rules) { is_writable(result) }
 
-  rules.sorted_by(rule => rule.region().sort_key())
+  rules.sorted_by(rule => rule.cells().sort_key())
 }
 
 // Table order is by hardware, and then by firmware. What's open comes first.
 pub fn Region.sort_key(self) -> (List<Text>, List<Revision>, List<Revision>) {
-  hardware = [@hardware.model, @hardware.panel, @hardware.board].map(name => cell(name))
+  hardware = [@hardware.model, @hardware.panel, @hardware.board].map(name => field_text(name))
   (hardware, listed(@firmware.first), listed(@firmware.last))
 }
 
@@ -390,20 +390,26 @@ fn listed(end: Revision?) -> List<Revision> {
 }
 
 // Returns the model, the panel, the board and the firmware, for a person to read.
-pub fn Region.cells(self) -> List<Text> {
-  [cell(@hardware.model), cell(@hardware.panel), cell(@hardware.board), "{@firmware}"]
+pub fn Region.texts(self) -> List<Text> {
+  [
+    field_text(@hardware.model),
+    field_text(@hardware.panel),
+    field_text(@hardware.board),
+    "{@firmware}",
+  ]
 }
 
-pub fn cell<T: Shown>(value: T?) -> Text {
+// How a field of a rule is written, with a * if it's open.
+pub fn field_text<T: Shown>(value: T?) -> Text {
   if value is some(named) { "{named}" } else { wildcard }
 }
 
 Region is Shown {
-  fn text(self) -> Text { @cells().join(" / ") }
+  fn text(self) -> Text { @texts().join(" / ") }
 }
 
 Span is Shown {
   fn text(self) -> Text {
-    if @first == @last { cell(@first) } else { "{cell(@first)}..{cell(@last)}" }
+    if @first == @last { field_text(@first) } else { "{field_text(@first)}..{field_text(@last)}" }
   }
 }

@@ -16,7 +16,7 @@ test "a span of firmware may be open at either end" {
 
 expect "{region_of("a * b 1..2")}" == "a / * / b / 1..2"
 expect "{region_of("* p * *")}" == "* / p / * / *"
-expect "{Rule.exactly(laptop("a p b 1")).region()}" == "a / p / b / 1"
+expect "{Rule.exactly(laptop("a p b 1")).cells()}" == "a / p / b / 1"
 
 test "a rule includes those that are no wider in any field" {
   rule = rule_of("a * b 2..5")

@@ -59,7 +59,7 @@ pub fn rule_of(text: Str) -> Rule {
 }
 
 pub fn rule_text(rule: Rule) -> Text {
-  ([rule.region()] + rule.exceptions).map(region => region.cells().join(" ")).join(" but ")
+  ([rule.cells()] + rule.exceptions).map(region => region.texts().join(" ")).join(" but ")
 }
 
 // Gives the reports the ids r1, r2 and so on.

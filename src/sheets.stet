@@ -3,7 +3,9 @@ import csv
 import ./config { Config, MayHaveStar, Name, Revision, Starless, wildcard }
 import ./csv_file { Columns, CsvFile }
 import ./evidence { Outcome, Report }
-import ./rule { Hardware, Region, Rule, Span, Table, cell, cells_of, in_table_order, is_writable }
+import ./rule {
+  Hardware, Region, Rule, Span, Table, cells_of, field_text, in_table_order, is_writable,
+}
 
 fn read_rows<Row: csv.Csv + Owned>(text: Str) -> List<Row> {
   CsvFile.of(text).rows(Columns { needed: csv.column_names<Row>() }, reader => reader.decode<Row>())
@@ -82,7 +84,7 @@ pub fn read_inventory(text: Str) -> List<Config> {
 type RuleCell { name: Name? }
 
 RuleCell is Shown {
-  fn text(self) -> Text { cell(@name) }
+  fn text(self) -> Text { field_text(@name) }
 }
 
 RuleCell is FromText {
@@ -252,13 +254,13 @@ pub fn write_table(rule_table: Table) -> Text {
   for workaround, rules in rule_table {
     for rule in rules {
       endings = if rule.has_exceptions() {
-        rule.exceptions.map(exception => row_cells(exception))
+        rule.exceptions.map(exception => row_texts(exception))
       } else {
         [List.filled(more_columns.size, Text())]
       }
 
       for ending in take endings {
-        writer.write_row(["{workaround}"] + row_cells(rule.region()) + ending)
+        writer.write_row(["{workaround}"] + row_texts(rule.cells()) + ending)
       }
     }
   }
@@ -266,9 +268,15 @@ pub fn write_table(rule_table: Table) -> Text {
   writer.take_text()
 }
 
-fn row_cells(region: Region) -> List<Text> {
+fn row_texts(region: Region) -> List<Text> {
   Hardware { model, panel, board } = region.hardware
-  [cell(model), cell(panel), cell(board), cell(region.firmware.first), cell(region.firmware.last)]
+  [
+    field_text(model),
+    field_text(panel),
+    field_text(board),
+    field_text(region.firmware.first),
+    field_text(region.firmware.last),
+  ]
 }
 
 // The rest says what it means that nothing which was read looks like a pattern.

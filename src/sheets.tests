@@ -79,7 +79,7 @@ test "any rule reads back as it was written, unless it looks like a pattern" (
   text = write_table(written)
   expect reason_to_keep(text) is none
   expect table_from(table_rows<RuleCell>(CsvFile.of(text), each_cell => each_cell.name)) == written
-  if names.any(found => cell(found).contains("*") and found is not none) {
+  if names.any(found => field_text(found).contains("*") and found is not none) {
     expect read_table(text) fails csv.RecordError { line: 2, .. }
   } else {
     expect read_table(text) == written

@@ -61,7 +61,7 @@ pub fn harms_text(book: Logbook) -> Text {
     }
 
     rows.push(
-      config_cells(report.config)
+      config_texts(report.config)
         + ["{report.workaround}", "{id}", shipped_to(book, report), status]
     )
   }
@@ -75,13 +75,13 @@ fn shipped_to(book: Logbook, report: Report) -> Text {
   for index, release in book.releases {
     for rule in rules_in(release, report.workaround) {
       if rule.matches(report.config) {
-        releases.get_or_insert(rule.region(), []).push("{index + 1}")
+        releases.get_or_insert(rule.cells(), []).push("{index + 1}")
       }
     }
   }
 
   if releases.is_empty() { return "none" }
-  releases.map((region, numbers) => "{region} in release {numbers.join(", ")}").join("; ")
+  releases.map((cells, numbers) => "{cells} in release {numbers.join(", ")}").join("; ")
 }
 
 // A table whose rows each begin with a model, a panel, a board and firmware.
@@ -94,17 +94,17 @@ fn section(title: Str, more_columns: [Text], rows: [List<Text>]) -> Text {
   text
 }
 
-// A list of rules, each with its cells for the other columns.
+// A list of rules, each with its texts for the other columns.
 fn rules_table(
   title: Str,
   more_columns: [Text],
   rules: [Rule],
-  more_cells: fn(Rule) -> List<Text>,
+  more_texts: fn(Rule) -> List<Text>,
 ) -> Text {
   has_exceptions = rules.any(rule => rule.has_exceptions())
   rows = rules.map(rule => {
-    cells = rule.region().cells() + more_cells(rule)
-    if has_exceptions { cells + [exceptions_text(rule)] } else { cells }
+    texts = rule.cells().texts() + more_texts(rule)
+    if has_exceptions { texts + [exceptions_text(rule)] } else { texts }
   })
 
   section(title, if has_exceptions { more_columns + ["EXCEPT"] } else { copy more_columns }, rows)
@@ -115,7 +115,7 @@ fn exceptions_text(rule: Rule) -> Text {
   rule.exceptions.map(exception => "{exception}").join("; ")
 }
 
-fn config_cells(config: Config) -> List<Text> {
+fn config_texts(config: Config) -> List<Text> {
   ["{config.model}", "{config.panel}", "{config.board}", "{config.firmware}"]
 }
 
@@ -154,9 +154,9 @@ fn changes_section(evidence: Evidence, workaround: Name, plan: Plan, configs: [C
     verdict = plan.findings.verdict(config)
       else if withdrawn.has(config) { "withdrawn" } else { "untested" }
     if treats(plan.rules, config) {
-      gains.push(config_cells(config) + ["turns on", verdict])
+      gains.push(config_texts(config) + ["turns on", verdict])
     } else {
-      losses.push(config_cells(config) + ["turns off", verdict])
+      losses.push(config_texts(config) + ["turns off", verdict])
     }
   }
 
@@ -176,7 +176,7 @@ fn conflicts_section(evidence: Evidence, workaround: Name, plan: Plan) -> Text {
       "{outcome.words}: {(try ids.get((config, outcome))).sorted().join(", ")}"
     })
 
-    config_cells(config) + [sides.join("; ")]
+    config_texts(config) + [sides.join("; ")]
   })
 
   section("Conflicts for a person to decide", ["REPORTS"], rows)
@@ -185,7 +185,7 @@ fn conflicts_section(evidence: Evidence, workaround: Name, plan: Plan) -> Text {
 fn borrow_section(plan: Plan, stock: Stock, limit: Int) -> Text {
   rows = borrow.suggest(plan, stock, limit).map(suggestion => {
     note = if suggestion.needs_flashing { " (flash this firmware)" } else { "" }
-    config_cells(suggestion.config) + ["{suggestion.reason.words}{note}"]
+    config_texts(suggestion.config) + ["{suggestion.reason.words}{note}"]
   })
 
   section("Untested configurations most worth borrowing", ["WHY"], rows)
