@@ -8,7 +8,7 @@ import ./logbook { Logbook }
 import ./printout { expect_harms, expect_printout, expect_warnings }
 import ./proposal { Style }
 import ./rule { rules_in }
-import ./samples { correction_of, laptop, name }
+import ./samples { correction_of, laptop, name, rule_table, table_with_exceptions }
 import ./sheets
 import ./view
 import ./world {
@@ -17,9 +17,6 @@ import ./world {
 }
 
 type Field = Int where 0 <= it <= 3
-
-const header = "workaround,model,panel,board,firmware_from,firmware_to"
-const more_columns = ",except_model,except_panel,except_board,except_from,except_to"
 
 // Checks the proposal, and returns its table.
 fn checked_table(book: Logbook, world: World, style: Style, borrow_limit: Int) -> Text {
@@ -148,7 +145,7 @@ fn expect_cautious(row: Row, facts: Facts) {
 }
 
 fn random_table(edit rng: random.Rng, has_exceptions: Bool, revision_count: Int) -> Text {
-  var text = "{header}{if has_exceptions { more_columns } else { "" }}\n"
+  var text = if has_exceptions { table_with_exceptions([]) } else { rule_table([]) }
   for workaround in workarounds {
     for _ in 0..rng.below(4) {
       row = "{workaround},{random_cells(edit rng, revision_count)}"

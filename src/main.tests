@@ -4,18 +4,9 @@ import server/scenarios {
   CommandResult, check_all_or_nothing, check_concurrent, main_host, read_file, read_file_bytes,
   run_command, write_file,
 }
-
-fn reports(rows: [Str]) -> Text {
-  "id,workaround,model,panel,board,firmware,outcome\n{rows.join("\n")}\n"
-}
-
-fn rule_table(rows: [Str]) -> Text {
-  "workaround,model,panel,board,firmware_from,firmware_to\n{rows.join("\n")}\n"
-}
-
-fn table_with_exceptions(rows: [Str]) -> Text {
-  "workaround,model,panel,board,firmware_from,firmware_to,"
-    + "except_model,except_panel,except_board,except_from,except_to\n{rows.join("\n")}\n"
+import ./samples {
+  inventory, inventory_header, report_header, reports, rule_table, table_header,
+  table_with_exceptions,
 }
 
 fn with_tool(scene: fn()) {
@@ -23,7 +14,7 @@ fn with_tool(scene: fn()) {
     write_file("first.csv", reports(["r1,psr,a,p,b,1,helped", "r2,psr,a,p,b,3,helped"]))
     write_file("second.csv", reports(["r3,psr,a,p,b,2,harmed"]))
     write_file("wide.csv", rule_table(["psr,a,p,b,1,3"]))
-    write_file("lab.csv", "model,panel,board,firmware\na,p,b,1.5\na,p,b,2\na,q,b,2\nA,Q,B,2\n")
+    write_file("lab.csv", inventory(["a,p,b,1.5", "a,p,b,2", "a,q,b,2", "A,Q,B,2"]))
     scene()
   })
 }
@@ -106,7 +97,10 @@ test "the proposed table is saved, but never over the logbook" with scenarios {
 test "the proposed table replaces an earlier one, or an empty file" with scenarios {
   with_tool(() => {
     _ = output_of("add first.csv")
-    write_file("table.csv", each("", rule_table([]), rule_table(["aspm,*,q,*,*,*"])))
+    write_file(
+      "table.csv",
+      each("", rule_table([]), rule_table([""]), rule_table(["aspm,*,q,*,*,*"])),
+    )
     _ = output_of("propose --out table.csv")
     expect read_file("table.csv") == rule_table(["psr,a,p,b,1,3"])
   })
@@ -134,16 +128,8 @@ test "the proposed table isn't saved over reports or notes that have a table's c
   with_tool(() => {
     _ = output_of("add first.csv")
     (contents, column) = each(
-      (
-        "id,workaround,model,panel,board,firmware,outcome,firmware_from,firmware_to\n"
-          + "9,psr,aster,lx,k7,1.4,harmed,1.2,1.4\n",
-        "id",
-      ),
-      (
-        "workaround,model,panel,board,firmware_from,firmware_to,notes\n"
-          + "psr,aster,lx,k7,1.0,1.2,ask the vendor first\n",
-        "notes",
-      ),
+      ("{report_header},firmware_from,firmware_to\n9,psr,aster,lx,k7,1.4,harmed,1.2,1.4\n", "id"),
+      ("{table_header},notes\npsr,aster,lx,k7,1.0,1.2,ask the vendor first\n", "notes"),
     )
 
     write_file("new.csv", contents)
@@ -285,7 +271,7 @@ test "changes of treatment are listed for tested and untested laptops" with scen
 
 test "--borrow limits the suggestions" with scenarios {
   with_tool(() => {
-    write_file("lab.csv", "model,panel,board,firmware\na,q,b,2\nc,p,b,1\n")
+    write_file("lab.csv", inventory(["a,q,b,2", "c,p,b,1"]))
     _ = output_of("inventory lab.csv")
     expect has_row(output_of("add first.csv"), "c p b 1 could widen a rule")
 
@@ -297,10 +283,7 @@ test "--borrow limits the suggestions" with scenarios {
 
 test "five laptops are suggested unless --borrow says otherwise" with scenarios {
   with_tool(() => {
-    write_file(
-      "lab.csv",
-      "model,panel,board,firmware\n{List.filled_by(9, n => "m{n},p,b,1\n").join("")}",
-    )
+    write_file("lab.csv", "{inventory_header}\n{List.filled_by(9, n => "m{n},p,b,1\n").join("")}")
     _ = output_of("inventory lab.csv")
     title = "Untested configurations most worth borrowing"
     expect has_row(output_of("add first.csv"), "{title}: 5")
@@ -313,7 +296,7 @@ test "a new inventory replaces the old one" with scenarios {
     _ = output_of("inventory lab.csv")
     expect has_row(output_of("add first.csv"), "a p b 2 turns on untested")
 
-    write_file("lab.csv", "model,panel,board,firmware\na,p,b,2.5\n")
+    write_file("lab.csv", inventory(["a,p,b,2.5"]))
     _ = output_of("inventory lab.csv")
     output = output_of("propose")
     expect has_row(output, "Configurations whose treatment would change: 3")
@@ -616,10 +599,7 @@ test "a name that looks like a pattern keeps all of that run out" with scenarios
       "5,psr,aster 14,lx140,k7,1.*,harmed",
     ]))
     expect_refusal("add second.csv more.csv", "more.csv: firmware: {why}")
-    write_file(
-      "i.csv",
-      "model,panel,board,firmware\naster 14,lx140,k7,1.3\naster 14,lx140,k*7,1.3\n",
-    )
+    write_file("i.csv", inventory(["aster 14,lx140,k7,1.3", "aster 14,lx140,k*7,1.3"]))
     expect_refusal("inventory i.csv", "i.csv: board: {why}")
 
     write_file("t.csv", rule_table(["psr,aster 14, * ,*,1.2,*"]))
@@ -903,7 +883,7 @@ test "a table whose exceptions are under a wrong heading is refused" with scenar
       ("EXCEPT", "aster / * / k9 / *", "EXCEPT"),
     )
 
-    write_file("t.csv", "{rule_table([]).trim()},{headings}\npsr,*,lx,*,*,*,{cells}\n")
+    write_file("t.csv", "{table_header},{headings}\npsr,*,lx,*,*,*,{cells}\n")
     expect_refusal(
       "shipped t.csv",
       "t.csv: the column \"{first}\" would be ignored, since exceptions are read only from "

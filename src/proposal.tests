@@ -8,6 +8,21 @@ fn psr_plan(evidence: Evidence, shipped: [Str] = [], style: Style = :as_shipped)
     else panic("there's no plan")
 }
 
+fn help_on(configs: Str) -> List<Report> {
+  configs.split(',').map(config => report(:helped, config))
+}
+
+// The rules that are proposed when all of these laptops were helped.
+fn after_help(helped: Str, shipped: [Str]) -> Text {
+  rules_text(psr_plan(evidence_of(help_on(helped)), shipped).rules)
+}
+
+// Ships what's proposed for the first reports, and returns the next proposal, for all of them.
+fn after_shipping(shipped: [Str], first: [Report], later: [Report], style: Style) -> List<Rule> {
+  release = psr_plan(evidence_of(first), shipped, style).rules.map(rule => rule_text(rule))
+  psr_plan(evidence_of(first + later), release.map(text => text[..]), :with_exceptions).rules
+}
+
 test "a configuration that was helped gets a rule, and others don't" {
   plan = psr_plan(evidence_of([
     report(:helped, "a p b 1"),
@@ -100,12 +115,6 @@ test "a part of a cut rule takes the place of a rule with its cells" {
   expect rules_text(psr_plan(evidence, ["a * * *", "a p * * but * * x *"]).rules) == "a p * *"
 }
 
-// The rules that are proposed when all of these laptops were helped.
-fn after_help(helped: Str, shipped: [Str]) -> Text {
-  evidence = evidence_of(helped.split(',').map(config => report(:helped, config)))
-  rules_text(psr_plan(evidence, shipped).rules)
-}
-
 test "no new rule reaches into a closed exception" {
   helped = "a p x 1, a q x 1, a r x 1"
   expect after_help(helped, ["* s * * but * * x *"]) == "* s * * but * * x *, {helped}"
@@ -167,16 +176,6 @@ test "the rule that's next to a report is stretched, and a distant one is kept" 
   shipped = ["a p b 1.0..1.2", "a p b 3.1..3.2"]
   expect after_help("a p b 3.0", shipped) == "a p b 1.0..1.2, a p b 3.0..3.2"
   expect after_help("a p b 3.3", shipped) == "a p b 1.0..1.2, a p b 3.1..3.3"
-}
-
-fn help_on(configs: Str) -> List<Report> {
-  configs.split(',').map(config => report(:helped, config))
-}
-
-// Ships what's proposed for the first reports, and returns the next proposal, for all of them.
-fn after_shipping(shipped: [Str], first: [Report], later: [Report], style: Style) -> List<Rule> {
-  release = psr_plan(evidence_of(first), shipped, style).rules.map(rule => rule_text(rule))
-  psr_plan(evidence_of(first + later), release.map(text => text[..]), :with_exceptions).rules
 }
 
 test "an exception isn't opened by stretching its rule" {

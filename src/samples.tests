@@ -75,3 +75,19 @@ pub fn rules_of(list: Str) -> List<Rule> { items(list).map(text => rule_of(text)
 pub fn rules_text(rules: [Rule]) -> Text { rules.map(rule => rule_text(rule)).join(", ") }
 
 fn items(list: Str) -> List<Str> { list.split(',').filter(item => not item.is_blank()) }
+
+// The headers of the CSV files, as README.md gives them.
+pub const report_header = "id,workaround,model,panel,board,firmware,outcome"
+pub const inventory_header = "model,panel,board,firmware"
+pub const table_header = "workaround,model,panel,board,firmware_from,firmware_to"
+
+pub const wide_table_header =
+  table_header + ",except_model,except_panel,except_board,except_from,except_to"
+
+// Whole files, with these rows under the header.
+pub fn reports(rows: [Str]) -> Text { csv_of(report_header, rows) }
+pub fn inventory(rows: [Str]) -> Text { csv_of(inventory_header, rows) }
+pub fn rule_table(rows: [Str]) -> Text { csv_of(table_header, rows) }
+pub fn table_with_exceptions(rows: [Str]) -> Text { csv_of(wide_table_header, rows) }
+
+fn csv_of(header: Str, rows: [Str]) -> Text { "{([header] + rows).join("\n")}\n" }

@@ -1,11 +1,45 @@
 import random
-import ./samples { name, report, rule_of }
+import ./samples {
+  inventory_header, name, report, report_header, reports, rule_of, table_header, wide_table_header,
+}
 
-const header = "id,workaround,model,panel,board,firmware,outcome\n"
+table Sheet | columns: Str      | row: Str {
+  reports   | report_header     | "r1,psr,a,p,b,1,helped"
+  inventory | inventory_header  | "a,p,b,1"
+  rules     | table_header      | "psr,a,p,b,1,2"
+  excepting | wide_table_header | "psr,a,*,b,1,2,*,p,*,1,1"
+}
 
-fn refusal(text: Str) -> Text {
-  _ = read_reports(text) catch e { return "{e}" }
+// Returns all that was read, as text.
+fn Sheet.read(self, text: Str) -> Text {
+  match self {
+    :reports => "{read_reports(text)}"
+    :inventory => "{read_inventory(text)}"
+    :rules | :excepting => "{read_table(text)}"
+  }
+}
+
+// The same, or none if the file was refused.
+fn Sheet.contents(self, text: Str) -> Text? {
+  some(@read(text) catch _ { return none })
+}
+
+fn Sheet.refusal(self, text: Str) -> Text {
+  _ = @read(text) catch e { return "{e}" }
   "it was accepted"
+}
+
+// The sheet's one row as some other program might save it, with `extras` as more columns.
+fn Sheet.exported(self, edit rng: random.Rng, extras: [Str]) -> Text {
+  names = @columns.split(',').list() + extras
+  cells = @row.split(',').list() + extras
+  var order = List.filled_by(names.size, i => i)
+  rng.shuffle(edit order)
+  headings =
+    order.map(i => if rng.below(3) == 0 { " {names[i].upper_ascii()}" } else { "{names[i]}" })
+  mark = if rng.below(2) == 0 { "\u{feff}" } else { "" }
+  end = if rng.below(2) == 0 { "\r\n" } else { "\n" }
+  "{mark}{headings.join(",")}{end}{order.map(i => cells[i]).join(",")}{end}"
 }
 
 test "reports are read as a spreadsheet saves them" {
@@ -15,7 +49,7 @@ test "reports are read as a spreadsheet saves them" {
     + "no-effect,R2,,PSR,a,p,b,1.1\r\n"
   expect read_reports(text)
     == [(name("r1"), report(:helped, "a p b 1.0")), (name("r2"), report(:no_effect, "a p b 1.1"))]
-  expect read_reports(header) == []
+  expect read_reports(reports([])) == []
 }
 
 test "reports are read from a tracker's export, which repeats a column for each label" {
@@ -25,37 +59,37 @@ test "reports are read from a tracker's export, which repeats a column for each 
 }
 
 test "a mistake in a report is named, with its line" {
-  expect refusal("") == "the first line has no column named id"
-  expect refusal("id,workaround,model\n") == "the first line has no column named panel"
-  expect refusal("{header}r1,psr,a,p,b,1,maybe\n")
+  expect Sheet.reports.refusal("") == "the first line has no column named id"
+  expect Sheet.reports.refusal("id,workaround,model\n")
+    == "the first line has no column named panel"
+  expect Sheet.reports.refusal("{report_header}\nr1,psr,a,p,b,1,maybe\n")
     == "outcome: must be helped, harmed or no effect, on line 2"
-  expect refusal("{header}r1,psr,a,p,b,1,helped\nr2,psr,a,*,b,1,harmed\n")
+  expect Sheet.reports.refusal("{report_header}\nr1,psr,a,p,b,1,helped\nr2,psr,a,*,b,1,harmed\n")
     == "panel: must not be blank, be * or have control characters, on line 3"
-  expect refusal("{header}r1,psr,a,p,b,,harmed\n")
+  expect Sheet.reports.refusal("{report_header}\nr1,psr,a,p,b,,harmed\n")
     == "firmware: must not be blank, be * or have control characters, on line 2"
-  expect refusal("\n\nnotes,{header}\"two\nlines\",r1,psr,a,p,b,1,helped\n,r2,psr,a,p,b,1,maybe\n")
-    == "outcome: must be helped, harmed or no effect, on line 6"
-  expect refusal("{header}r1,psr,a,p\n")
+  expect Sheet.reports.refusal(
+    "\n\nnotes,{report_header}\n\"two\nlines\",r1,psr,a,p,b,1,helped\n,r2,psr,a,p,b,1,maybe\n"
+  ) == "outcome: must be helped, harmed or no effect, on line 6"
+  expect Sheet.reports.refusal("{report_header}\nr1,psr,a,p\n")
     == "a row has a different number of cells than the header, on line 2"
-  expect refusal("{header}r1,psr,a,p,b,1,helped\n{header}")
+  expect Sheet.reports.refusal("{report_header}\nr1,psr,a,p,b,1,helped\n{report_header}\n")
     == "line 3 is a second header, as if two files had been joined"
 }
 
-const table_header = "workaround,model,panel,board,firmware_from,firmware_to\n"
-
 test "a table is read and written" {
-  text = "{table_header}psr,*,p,*,*,*\npsr,a,*,b,1.9,1.10\n"
+  text = "{table_header}\npsr,*,p,*,*,*\npsr,a,*,b,1.9,1.10\n"
   var expected = Table()
   expected[name("psr")] = [rule_of("* p * *"), rule_of("a * b 1.9..1.10")]
   expect read_table(text) == expected
   expect write_table(expected) == text
-  expect read_table("{table_header}PSR,a,*,b,1.9,1.10\npsr,*,p,*,*,*\npsr, * ,P,*,*,*\n")
+  expect read_table("{table_header}\nPSR,a,*,b,1.9,1.10\npsr,*,p,*,*,*\npsr, * ,P,*,*,*\n")
     == expected
 }
 
 test "a rule with a blank cell or backward firmware is refused" {
-  expect read_table("{table_header}psr,a,,b,1,2\n") fails csv.RecordError { column: "panel", .. }
-  expect read_table("{table_header}psr,a,p,b,1.10,1.9\n") fails BackwardSpan { .. }
+  expect read_table("{table_header}\npsr,a,,b,1,2\n") fails csv.RecordError { column: "panel", .. }
+  expect read_table("{table_header}\npsr,a,p,b,1.10,1.9\n") fails BackwardSpan { .. }
 }
 
 test "any rule reads back as it was written, unless it looks like a pattern" (
@@ -84,43 +118,6 @@ test "any rule reads back as it was written, unless it looks like a pattern" (
   } else {
     expect read_table(text) == written
   }
-}
-
-const wide_columns = "workaround,model,panel,board,firmware_from,firmware_to,"
-  + "except_model,except_panel,except_board,except_from,except_to"
-
-table Sheet | columns: Str                                       | row: Str {
-  reports   | "id,workaround,model,panel,board,firmware,outcome" | "r1,psr,a,p,b,1,helped"
-  inventory | "model,panel,board,firmware"                       | "a,p,b,1"
-  rules     | "workaround,model,panel,board,firmware_from,firmware_to" | "psr,a,p,b,1,2"
-  excepting | wide_columns                                       | "psr,a,*,b,1,2,*,p,*,1,1"
-}
-
-// Returns all that was read, as text.
-fn Sheet.read(self, text: Str) -> Text {
-  match self {
-    :reports => "{read_reports(text)}"
-    :inventory => "{read_inventory(text)}"
-    :rules | :excepting => "{read_table(text)}"
-  }
-}
-
-// The same, or none if the file was refused.
-fn Sheet.contents(self, text: Str) -> Text? {
-  some(@read(text) catch _ { return none })
-}
-
-// The sheet's one row as some other program might save it, with `extras` as more columns.
-fn Sheet.exported(self, edit rng: random.Rng, extras: [Str]) -> Text {
-  names = @columns.split(',').list() + extras
-  cells = @row.split(',').list() + extras
-  var order = List.filled_by(names.size, i => i)
-  rng.shuffle(edit order)
-  headings =
-    order.map(i => if rng.below(3) == 0 { " {names[i].upper_ascii()}" } else { "{names[i]}" })
-  mark = if rng.below(2) == 0 { "\u{feff}" } else { "" }
-  end = if rng.below(2) == 0 { "\r\n" } else { "\n" }
-  "{mark}{headings.join(",")}{end}{order.map(i => cells[i]).join(",")}{end}"
 }
 
 test "two files that are joined are refused, however each was saved" (sheet: Sheet, seed: u32) {
@@ -161,14 +158,11 @@ test "a * among other characters is refused in hardware and firmware, and nowher
     return
   }
 
-  message = sheet.read(text) catch e { "{e}" }
-  expect message == "{columns[at]}: must not have a * among other characters, on line 3"
+  expect sheet.refusal(text) == "{columns[at]}: must not have a * among other characters, on line 3"
 }
 
-const wide_header = "{wide_columns}\n"
-
 test "a table has a row for each exception, and blanks for a rule with none" {
-  text = "{wide_header}aspm,a,p,b,1,2,,,,,\npsr,*,p,*,*,*,*,*,x,*,*\npsr,*,p,*,*,*,a,p,b,1.9,1.10\n"
+  text = "{wide_table_header}\naspm,a,p,b,1,2,,,,,\npsr,*,p,*,*,*,*,*,x,*,*\npsr,*,p,*,*,*,a,p,b,1.9,1.10\n"
   var expected = Table()
   expected[name("aspm")] = [rule_of("a p b 1..2")]
   expected[name("psr")] = [rule_of("* p * * but * * x * but a p b 1.9..1.10")]
@@ -176,17 +170,12 @@ test "a table has a row for each exception, and blanks for a rule with none" {
   expect write_table(expected) == text
 }
 
-test "rows that are alike in the six old columns are one rule" {
+test "rows that are alike but for their exceptions are one rule" {
   rows = "psr,*,p,*,*,*,c,*,*,*,*\npsr,*,P,*,*,*, ,,,,\npsr,*,p,*,*,*,a,*,*,*,*\nPSR,*,p,*,*,*,C,*,*,*,*\n"
-  expect read_table("{wide_header}{rows}").values()
+  expect read_table("{wide_table_header}\n{rows}").values()
     == [[rule_of("* p * * but a * * * but c * * *")]]
-  expect write_table(read_table("{wide_header}psr,a,p,b,1,2,,,,,\n"))
-    == "{table_header}psr,a,p,b,1,2\n"
-}
-
-fn table_refusal(text: Str) -> Text {
-  _ = read_table(text) catch e { return "{e}" }
-  "it was accepted"
+  expect write_table(read_table("{wide_table_header}\npsr,a,p,b,1,2,,,,,\n"))
+    == "{table_header}\npsr,a,p,b,1,2\n"
 }
 
 test "a table with only some of the columns for exceptions is refused" (is_there: [Bool; 5]) {
@@ -198,7 +187,7 @@ test "a table with only some of the columns for exceptions is refused" (is_there
     "it was accepted"
   }
 
-  expect table_refusal("{table_header.trim()}{present.join("")}\n") == expected
+  expect Sheet.rules.refusal("{table_header}{present.join("")}\n") == expected
 }
 
 test "a column that looks meant for exceptions is never ignored in place of the five" (
@@ -215,7 +204,7 @@ test "a column that looks meant for exceptions is never ignored in place of the 
     .map(heading => heading.trim_prefix("\u{feff}").trim())
     .first_where(heading => lookalikes.any(other => other.equals_no_case_ascii(heading)))
   if sheet == :rules and suspect is some(heading) {
-    expect table_refusal(text).starts_with("the column \"{heading}\" ")
+    expect Sheet.rules.refusal(text).starts_with("the column \"{heading}\" ")
   } else {
     expect sheet.read(text) == sheet.read("{sheet.columns}\n{sheet.row}\n")
   }
@@ -225,18 +214,18 @@ test "an exception is checked as a rule is" {
   at = each(0..5)
   var cells = ["a", "p", "b", "1", "2"]
   cells[at] = each("", " ", "a\u{7}")
-  expect table_refusal("{wide_header}psr,*,p,*,*,*,{cells.join(",")}\n")
+  expect Sheet.rules.refusal("{wide_table_header}\npsr,*,p,*,*,*,{cells.join(",")}\n")
     == "{table_columns().exceptions[at]}: must be a name or *, on line 2"
 }
 
 test "an exception with backward firmware, or with no rule, is refused" {
-  expect table_refusal("{wide_header}psr,*,p,*,*,*,a,*,*,1.10,1.9\n")
+  expect Sheet.rules.refusal("{wide_table_header}\npsr,*,p,*,*,*,a,*,*,1.10,1.9\n")
     == "the firmware runs backward in a / * / * / 1.10..1.9"
-  expect read_table("{wide_header},,,,,,a,*,*,*,*\n") fails csv.RecordError { line: 2, .. }
+  expect read_table("{wide_table_header}\n,,,,,,a,*,*,*,*\n") fails csv.RecordError { line: 2, .. }
 }
 
 test "a second header is refused even if only one of the two has exceptions" {
-  other = "{table_header.trim()},notes,owner,date,bug,team\n"
-  expect table_refusal(each("{wide_header}{other}", "{other}{wide_header}"))
+  other = "{table_header},notes,owner,date,bug,team\n"
+  expect Sheet.rules.refusal(each("{wide_table_header}\n{other}", "{other}{wide_table_header}\n"))
     == "line 2 is a second header, as if two files had been joined"
 }
