@@ -552,18 +552,6 @@ test "corrections and a withdrawal of one report at once act as if they took tur
   })
 }
 
-test "a missing logbook isn't taken for an empty one" with scenarios {
-  with_tool(
-    () => expect_refusal(each("propose", "harms"), "\"quirks.json\": no such file or folder")
-  )
-}
-
-test "withdrawing in the wrong folder names the logbook, and doesn't blame the id" with scenarios {
-  with_tool(() => {
-    expect_refusal("withdraw 1 --reason x", "\"quirks.json\": no such file or folder")
-  })
-}
-
 test "one bad report keeps all the files out" with scenarios {
   with_tool(() => {
     _ = output_of("add first.csv")
@@ -693,6 +681,8 @@ test "a command that can't start a logbook names a missing one, and creates noth
     _ = output_of("--book real.json add first.csv")
     before = main_host().edit_disk(disk => copy disk.files)
     command = each(Sample.all.filter(sample => not sample.may_start))
+    expect_refusal(command.arguments, "\"quirks.json\": no such file or folder")
+
     book = each("quirks.json", "./rael.json", "my book.json", "elsewhere/real.json")
     expect_refusal("--book '{book}' {command.arguments}", "\"{book}\": no such file or folder")
     expect main_host().edit_disk(disk => copy disk.files) == before
@@ -769,75 +759,82 @@ fn ship_and_harm() -> Text {
   output_of("add r.csv")
 }
 
+// What's proposed for the other two workarounds, which is the same with or without --exceptions.
+const dim_and_psr = """
+  == dim ==
+
+  Proposed rules: none
+
+  Shipped rules to remove: 1
+    MODEL     PANEL  BOARD  FIRMWARE  WHY
+    birch 13  *      k8     *         harms birch 13 / lx140 / k8 / 1.2
+
+  Configurations whose treatment would change: 1
+    MODEL     PANEL  BOARD  FIRMWARE  WORKAROUND  EVIDENCE
+    birch 13  lx140  k8     1.2       turns off   harmed
+
+  Conflicts for a person to decide: none
+
+  Untested configurations most worth borrowing: none
+
+  == psr ==
+
+  Proposed rules: 4
+    MODEL   PANEL  BOARD  FIRMWARE  CONFIRMED  CHANGE    EXCEPT
+    *       lx140  *      *         1          narrowed  * / * / k8 / *; * / * / k9 / *
+    elm 12  zq1    k9     2.0       1          new       none
+    elm 12  zq2    k9     2.0       1          new       none
+    elm 12  zq3    k9     2.0       1          new       none
+
+  Shipped rules to remove: 1
+    MODEL  PANEL  BOARD  FIRMWARE  WHY                                EXCEPT
+    *      lx140  *      *         harms birch 13 / lx140 / k8 / 1.2  * / * / k9 / *
+
+  Configurations whose treatment would change: 4
+    MODEL     PANEL  BOARD  FIRMWARE  WORKAROUND  EVIDENCE
+    birch 13  lx140  k8     1.2       turns off   harmed
+    elm 12    zq1    k9     2.0       turns on    helped
+    elm 12    zq2    k9     2.0       turns on    helped
+    elm 12    zq3    k9     2.0       turns on    helped
+
+  Conflicts for a person to decide: none
+
+  Untested configurations most worth borrowing: 1
+    MODEL     PANEL  BOARD  FIRMWARE  WHY
+    aster 14  lx140  k7     1.3       gets it, and was never tested
+
+  """
+
 test "a rule with an exception gains another, while the rest are cut" with scenarios {
   with_tool(() => {
-    expect ship_and_harm() == """
-      Added 10 reports (0 already known).
+    expect ship_and_harm()
+      == """
+        Added 10 reports (0 already known).
 
-      == aspm ==
+        == aspm ==
 
-      Proposed rules: 1
-        MODEL     PANEL  BOARD  FIRMWARE  CONFIRMED  CHANGE
-        aster 14  lx140  k7     1.1..1.3  1          narrowed
+        Proposed rules: 1
+          MODEL     PANEL  BOARD  FIRMWARE  CONFIRMED  CHANGE
+          aster 14  lx140  k7     1.1..1.3  1          narrowed
 
-      Shipped rules to remove: 1
-        MODEL     PANEL  BOARD  FIRMWARE  WHY
-        aster 14  lx140  k7     1.1..1.9  harms aster 14 / lx140 / k7 / 1.5 and 1 more
+        Shipped rules to remove: 1
+          MODEL     PANEL  BOARD  FIRMWARE  WHY
+          aster 14  lx140  k7     1.1..1.9  harms aster 14 / lx140 / k7 / 1.5 and 1 more
 
-      Configurations whose treatment would change: 2
-        MODEL     PANEL  BOARD  FIRMWARE  WORKAROUND  EVIDENCE
-        aster 14  lx140  k7     1.5       turns off   harmed
-        aster 14  lx140  k7     1.6       turns off   harmed
+        Configurations whose treatment would change: 2
+          MODEL     PANEL  BOARD  FIRMWARE  WORKAROUND  EVIDENCE
+          aster 14  lx140  k7     1.5       turns off   harmed
+          aster 14  lx140  k7     1.6       turns off   harmed
 
-      Conflicts for a person to decide: none
+        Conflicts for a person to decide: none
 
-      Untested configurations most worth borrowing: 1
-        MODEL     PANEL  BOARD  FIRMWARE  WHY
-        aster 14  lx140  k7     1.2       gets it, but a neighbor was harmed
+        Untested configurations most worth borrowing: 1
+          MODEL     PANEL  BOARD  FIRMWARE  WHY
+          aster 14  lx140  k7     1.2       gets it, but a neighbor was harmed
 
-      == dim ==
 
-      Proposed rules: none
-
-      Shipped rules to remove: 1
-        MODEL     PANEL  BOARD  FIRMWARE  WHY
-        birch 13  *      k8     *         harms birch 13 / lx140 / k8 / 1.2
-
-      Configurations whose treatment would change: 1
-        MODEL     PANEL  BOARD  FIRMWARE  WORKAROUND  EVIDENCE
-        birch 13  lx140  k8     1.2       turns off   harmed
-
-      Conflicts for a person to decide: none
-
-      Untested configurations most worth borrowing: none
-
-      == psr ==
-
-      Proposed rules: 4
-        MODEL   PANEL  BOARD  FIRMWARE  CONFIRMED  CHANGE    EXCEPT
-        *       lx140  *      *         1          narrowed  * / * / k8 / *; * / * / k9 / *
-        elm 12  zq1    k9     2.0       1          new       none
-        elm 12  zq2    k9     2.0       1          new       none
-        elm 12  zq3    k9     2.0       1          new       none
-
-      Shipped rules to remove: 1
-        MODEL  PANEL  BOARD  FIRMWARE  WHY                                EXCEPT
-        *      lx140  *      *         harms birch 13 / lx140 / k8 / 1.2  * / * / k9 / *
-
-      Configurations whose treatment would change: 4
-        MODEL     PANEL  BOARD  FIRMWARE  WORKAROUND  EVIDENCE
-        birch 13  lx140  k8     1.2       turns off   harmed
-        elm 12    zq1    k9     2.0       turns on    helped
-        elm 12    zq2    k9     2.0       turns on    helped
-        elm 12    zq3    k9     2.0       turns on    helped
-
-      Conflicts for a person to decide: none
-
-      Untested configurations most worth borrowing: 1
-        MODEL     PANEL  BOARD  FIRMWARE  WHY
-        aster 14  lx140  k7     1.3       gets it, and was never tested
-
-      """
+        """
+        + dim_and_psr
   })
 }
 
@@ -896,71 +893,32 @@ test "with --exceptions, any rule that harms gains them in place of being cut" w
   with_tool(() => {
     _ = ship_and_harm()
     output = output_of("propose --exceptions")
-    expect output == """
-      == aspm ==
+    expect output
+      == """
+        == aspm ==
 
-      Proposed rules: 1
-        MODEL     PANEL  BOARD  FIRMWARE  CONFIRMED  CHANGE    EXCEPT
-        aster 14  lx140  k7     1.1..1.9  1          narrowed  aster 14 / lx140 / k7 / 1.5..1.6
+        Proposed rules: 1
+          MODEL     PANEL  BOARD  FIRMWARE  CONFIRMED  CHANGE    EXCEPT
+          aster 14  lx140  k7     1.1..1.9  1          narrowed  aster 14 / lx140 / k7 / 1.5..1.6
 
-      Shipped rules to remove: 1
-        MODEL     PANEL  BOARD  FIRMWARE  WHY
-        aster 14  lx140  k7     1.1..1.9  harms aster 14 / lx140 / k7 / 1.5 and 1 more
+        Shipped rules to remove: 1
+          MODEL     PANEL  BOARD  FIRMWARE  WHY
+          aster 14  lx140  k7     1.1..1.9  harms aster 14 / lx140 / k7 / 1.5 and 1 more
 
-      Configurations whose treatment would change: 2
-        MODEL     PANEL  BOARD  FIRMWARE  WORKAROUND  EVIDENCE
-        aster 14  lx140  k7     1.5       turns off   harmed
-        aster 14  lx140  k7     1.6       turns off   harmed
+        Configurations whose treatment would change: 2
+          MODEL     PANEL  BOARD  FIRMWARE  WORKAROUND  EVIDENCE
+          aster 14  lx140  k7     1.5       turns off   harmed
+          aster 14  lx140  k7     1.6       turns off   harmed
 
-      Conflicts for a person to decide: none
+        Conflicts for a person to decide: none
 
-      Untested configurations most worth borrowing: 1
-        MODEL     PANEL  BOARD  FIRMWARE  WHY
-        aster 14  lx140  k7     1.2       gets it, but a neighbor was harmed
+        Untested configurations most worth borrowing: 1
+          MODEL     PANEL  BOARD  FIRMWARE  WHY
+          aster 14  lx140  k7     1.2       gets it, but a neighbor was harmed
 
-      == dim ==
 
-      Proposed rules: none
-
-      Shipped rules to remove: 1
-        MODEL     PANEL  BOARD  FIRMWARE  WHY
-        birch 13  *      k8     *         harms birch 13 / lx140 / k8 / 1.2
-
-      Configurations whose treatment would change: 1
-        MODEL     PANEL  BOARD  FIRMWARE  WORKAROUND  EVIDENCE
-        birch 13  lx140  k8     1.2       turns off   harmed
-
-      Conflicts for a person to decide: none
-
-      Untested configurations most worth borrowing: none
-
-      == psr ==
-
-      Proposed rules: 4
-        MODEL   PANEL  BOARD  FIRMWARE  CONFIRMED  CHANGE    EXCEPT
-        *       lx140  *      *         1          narrowed  * / * / k8 / *; * / * / k9 / *
-        elm 12  zq1    k9     2.0       1          new       none
-        elm 12  zq2    k9     2.0       1          new       none
-        elm 12  zq3    k9     2.0       1          new       none
-
-      Shipped rules to remove: 1
-        MODEL  PANEL  BOARD  FIRMWARE  WHY                                EXCEPT
-        *      lx140  *      *         harms birch 13 / lx140 / k8 / 1.2  * / * / k9 / *
-
-      Configurations whose treatment would change: 4
-        MODEL     PANEL  BOARD  FIRMWARE  WORKAROUND  EVIDENCE
-        birch 13  lx140  k8     1.2       turns off   harmed
-        elm 12    zq1    k9     2.0       turns on    helped
-        elm 12    zq2    k9     2.0       turns on    helped
-        elm 12    zq3    k9     2.0       turns on    helped
-
-      Conflicts for a person to decide: none
-
-      Untested configurations most worth borrowing: 1
-        MODEL     PANEL  BOARD  FIRMWARE  WHY
-        aster 14  lx140  k7     1.3       gets it, and was never tested
-
-      """
+        """
+        + dim_and_psr
     expect output_of("add r.csv --exceptions") == "Added 0 reports (10 already known).\n\n{output}"
   })
 }
