@@ -1,44 +1,8 @@
 // These tests run the real main on a simulated machine.
-import random
-import server/scenarios {
-  CommandResult, check_all_or_nothing, check_concurrent, main_host, read_file, read_file_bytes,
-  run_command, write_file,
-}
+import server/scenarios { CommandResult, read_file, run_command, write_file }
+import ./commands/tool { expect_refusal, has_row, output_of, with_tool }
 import ./samples {
-  inventory, inventory_header, report_header, reports, rule_table, table_header,
-  table_with_exceptions,
-}
-
-fn with_tool(scene: fn()) {
-  scenarios.run(main, autostart: false, () => {
-    write_file("first.csv", reports(["r1,psr,a,p,b,1,helped", "r2,psr,a,p,b,3,helped"]))
-    write_file("second.csv", reports(["r3,psr,a,p,b,2,harmed"]))
-    write_file("wide.csv", rule_table(["psr,a,p,b,1,3"]))
-    write_file("lab.csv", inventory(["a,p,b,1.5", "a,p,b,2", "a,q,b,2", "A,Q,B,2"]))
-    scene()
-  })
-}
-
-fn start_notice(book: Str) -> Text {
-  "quirks: Started a new logbook, {book}. It has no earlier reports.\n"
-}
-
-// Returns what a command prints. Expects it to succeed, and to say nothing on standard error unless
-// it starts the logbook.
-fn output_of(arguments: Str) -> Text {
-  book = if arguments.words().list() is ["--book", named, ..] { named } else { "quirks.json" }
-  was_missing = read_file(book) is none
-  outcome = run_command(arguments)
-  notice: Text = if was_missing and read_file(book) is not none { start_notice(book) } else { "" }
-  expect (outcome.exit_code, outcome.stderr) == (0, notice)
-  outcome.stdout
-}
-
-// Expects a command to fail with this message, and to leave the logbook as it was.
-fn expect_refusal(arguments: Str, message: Str) {
-  before = read_file("quirks.json")
-  expect run_command(arguments) == CommandResult { exit_code: 1, stderr: "quirks: {message}\n" }
-  expect read_file("quirks.json") == before
+  inventory, inventory_header, reports, rule_table, table_header, table_with_exceptions,
 }
 
 test "reports are remembered, and count once" with scenarios {
@@ -80,146 +44,6 @@ test "the proposal has the rules, and both sides of each conflict" with scenario
 
       """
   })
-}
-
-test "the proposed table is saved, but never over the logbook" with scenarios {
-  with_tool(() => {
-    _ = output_of("add first.csv")
-    expect output_of("propose --out table.csv") == output_of("propose")
-    expect read_file("table.csv") == rule_table(["psr,a,p,b,1,3"])
-    expect_refusal(
-      "propose --out ./quirks.json",
-      "./quirks.json: it isn't a rule table, so --out won't replace it",
-    )
-  })
-}
-
-test "the proposed table replaces an earlier one, or an empty file" with scenarios {
-  with_tool(() => {
-    _ = output_of("add first.csv")
-    write_file(
-      "table.csv",
-      each("", rule_table([]), rule_table([""]), rule_table(["aspm,*,q,*,*,*"])),
-    )
-    _ = output_of("propose --out table.csv")
-    expect read_file("table.csv") == rule_table(["psr,a,p,b,1,3"])
-  })
-}
-
-test "a logbook that another run is starting isn't lost to --out" with scenarios {
-  with_tool(() => {
-    _ = output_of("add first.csv")
-    check_concurrent("propose --out new.json", "--book new.json add second.csv")
-  })
-}
-
-test "the proposed table isn't saved over another logbook" with scenarios {
-  with_tool(() => {
-    _ = output_of("add first.csv second.csv")
-    _ = output_of("--book trial.json add first.csv")
-    exit_code = run_command("--book trial.json propose --out quirks.json").exit_code
-    expect output_of("harms").starts_with("Reports of harm: 1")
-    expect exit_code == 1
-  })
-}
-
-test "the proposed table isn't saved over reports or notes that have a table's columns"
-    with scenarios {
-  with_tool(() => {
-    _ = output_of("add first.csv")
-    (contents, column) = each(
-      ("{report_header},firmware_from,firmware_to\n9,psr,aster,lx,k7,1.4,harmed,1.2,1.4\n", "id"),
-      ("{table_header},notes\npsr,aster,lx,k7,1.0,1.2,ask the vendor first\n", "notes"),
-    )
-
-    write_file("new.csv", contents)
-    expect_refusal(
-      "propose --out new.csv",
-      "new.csv: its column \"{column}\" would be lost, so --out won't replace it",
-    )
-    expect read_file("new.csv") == contents
-  })
-}
-
-test "--out replaces a table just when it has no other column, whatever that's called" (seed: u32)
-    with scenarios {
-  var rng = random.new(seed)
-  plain = if rng.below(2) == 0 {
-    rule_table(["psr,c,q,k,1,2"])
-  } else {
-    table_with_exceptions(["psr,c,q,k,1,2,*,*,*,2,2"])
-  }
-
-  var headings = plain.lines()[0].split(',').list(), cells = plain.lines()[1].split(',').list()
-  others = ["id", "firmware", "outcome", "Notes", "", " ", "model", "EXCEPT", "except_why"]
-  count = rng.below(4)
-  for _ in 0..count {
-    at = rng.below(headings.size + 1)
-    headings.insert(at, others[rng.below(others.size)])
-    cells.insert(at, "worth keeping")
-  }
-
-  // A note may also be at the end of a row, under no heading at all.
-  has_loose_note = rng.below(5) == 0
-  if has_loose_note { cells.push("worth keeping") }
-
-  heading_line = headings.join(",")
-  contents = "{if rng.below(2) == 0 { heading_line.upper_ascii() } else { heading_line }}\n{cells.join(",")}\n"
-  with_tool(() => {
-    _ = output_of("add first.csv")
-    write_file("old.csv", contents)
-    outcome = run_command("propose --out old.csv")
-    if count == 0 and not has_loose_note {
-      expect outcome.exit_code == 0 and read_file("old.csv") == rule_table(["psr,a,p,b,1,3"])
-    } else {
-      expect read_file("old.csv") == contents
-      expect outcome.exit_code == 1 and outcome.stderr.starts_with("quirks: old.csv: ")
-    }
-  })
-}
-
-// What a team's folder may hold.
-table Kept     | path: Str {
-  book         | "quirks.json"
-  other_book   | "other.json"
-  damaged_book | "damaged.json"
-  reports      | "second.csv"
-  inventory    | "lab.csv"
-  notes        | "notes.txt"
-  picture      | "panel.png"
-  rules        | "wide.csv"
-}
-
-fn fill_folder() {
-  write_file("damaged.json", "\{\n  \"evidence\": \{\n")
-  write_file("notes.txt", "Ask about the loose cable.\n")
-  write_file("panel.png", [0x89, 'P', 'N', 'G'])
-  for book in ["quirks.json", "other.json"] { _ = output_of("--book {book} add first.csv") }
-}
-
-test "only the logbook in use, or a rule table that --out names, is ever changed" with scenarios {
-  with_tool(() => {
-    fill_folder()
-    before = Kept.all.map(file => read_file_bytes(file.path))
-    book = each(Kept.all)
-    named = each(Kept.all)
-    command = each("propose --out", "add", "shipped", "inventory")
-    _ = run_command("--book {book.path} {command} {named.path}")
-    for file in Kept.all {
-      may_change = if command == "propose --out" {
-        file == named and file == :rules
-      } else {
-        file == book and file is :book | :other_book
-      }
-
-      expect may_change or read_file_bytes(file.path) == before[Int(file)]
-    }
-  })
-}
-
-// Whether a line of the output has these words, however they're spaced.
-fn has_row(output: Str, row: Str) -> Bool {
-  output.lines().any(line => line.words().list() == row.words().list())
 }
 
 test "a shipped table is kept until a report shows that it harms" with scenarios {
@@ -537,21 +361,6 @@ test "a correction can't give what a file couldn't" with scenarios {
   })
 }
 
-test "corrections and a withdrawal of one report at once act as if they took turns" with scenarios {
-  with_tool(() => {
-    _ = output_of("add first.csv")
-    check_concurrent(
-      "correct r1 --model c",
-      each(
-        "correct r1 --model c",
-        "correct r1 --board k",
-        "withdraw r1 --reason typo",
-        "add first.csv",
-      ),
-    )
-  })
-}
-
 test "one bad report keeps all the files out" with scenarios {
   with_tool(() => {
     _ = output_of("add first.csv")
@@ -595,57 +404,6 @@ test "a name that looks like a pattern keeps all of that run out" with scenarios
   })
 }
 
-// As it was saved before such names were refused.
-const logbook_with_stars = `
-  {
-    "evidence": {
-      "reports": {
-        "r1": {
-          "workaround": "psr",
-          "config": {"model": "a", "panel": "p", "board": "k*7", "firmware": "1.*"},
-          "outcome": "helped"
-        }
-      },
-      "withdrawals": {}
-    },
-    "releases": [{"psr": [{"hardware": {"model": "aster*"}, "firmware": {}}]}],
-    "inventory": [{"model": "c", "panel": "p*", "board": "b", "firmware": "1"}]
-  }
-  `
-
-test "an older logbook's names with a * stay plain names, and --out replaces their table"
-    with scenarios {
-  with_tool(() => {
-    write_file("quirks.json", logbook_with_stars)
-    write_file("more.csv", reports(["r2,psr,aster 14,p,k7,1.4,harmed"]))
-    output = output_of("add more.csv")
-    expect has_row(output, "aster* * * * 0 kept") and has_row(output, "a p k*7 1.* turns on helped")
-
-    write_file("table.csv", rule_table(["psr,birch*,*,*,1.*,2.*"]))
-    _ = output_of("propose --out table.csv")
-    expect read_file("table.csv") == rule_table(["psr,a,p,k*7,1.*,1.*", "psr,aster*,*,*,*,*"])
-  })
-}
-
-test "an older logbook's names with a * can be corrected, one at a time" with scenarios {
-  with_tool(() => {
-    write_file("quirks.json", logbook_with_stars)
-    expect output_of("correct r1 --board k7") == "Corrected r1 (psr on a / p / k7 / 1.*: helped).\n"
-    _ = output_of("correct r1 --firmware 1.4")
-    expect has_row(output_of("propose"), "a p k7 1.4 1 new")
-  })
-}
-
-test "a damaged logbook is never replaced" with scenarios {
-  with_tool(() => {
-    contents = each("", "\{}", "\{\"evidence\": \{", "\{\"evidence\": \{\"newer\": 1}}")
-    write_file("quirks.json", contents)
-    outcome = run_command("add first.csv")
-    expect outcome.exit_code == 1 and outcome.stderr.contains("the logbook can't be read")
-    expect read_file("quirks.json") == contents
-  })
-}
-
 test "a wrong command line exits with 2" with scenarios {
   with_tool(() => {
     expect run_command(
@@ -660,79 +418,6 @@ test "a wrong command line exits with 2" with scenarios {
       )
     ).exit_code == 2
     expect output_of("--help").contains("usage")
-  })
-}
-
-table Sample | arguments: Str              | may_start: Bool {
-  add_first  | "add first.csv"             | true
-  add_second | "add second.csv"            | true
-  propose    | "propose"                   | false
-  save       | "propose --out table.csv"   | false
-  shipped    | "shipped wide.csv"          | true
-  inventory  | "inventory lab.csv"         | true
-  withdraw   | "withdraw r1 --reason typo" | false
-  correct    | "correct r1 --model c"      | false
-  harms      | "harms"                     | false
-}
-
-test "a command that can't start a logbook names a missing one, and creates nothing"
-    with scenarios {
-  with_tool(() => {
-    _ = output_of("--book real.json add first.csv")
-    before = main_host().edit_disk(disk => copy disk.files)
-    command = each(Sample.all.filter(sample => not sample.may_start))
-    expect_refusal(command.arguments, "\"quirks.json\": no such file or folder")
-
-    book = each("quirks.json", "./rael.json", "my book.json", "elsewhere/real.json")
-    expect_refusal("--book '{book}' {command.arguments}", "\"{book}\": no such file or folder")
-    expect main_host().edit_disk(disk => copy disk.files) == before
-  })
-}
-
-test "the run that starts a logbook says so, with its name as it was given" with scenarios {
-  with_tool(() => {
-    write_file("books/notes.txt", "")
-    command = each(Sample.all.filter(sample => sample.may_start))
-    book =
-      each("quirks.json", "./Other.json", "Zoë book.json", "books/./a.json", "/here/books/../b")
-    first = run_command("--book '{book}' {command.arguments}")
-    expect (first.exit_code, first.stderr) == (0, start_notice(book))
-
-    again = run_command("--book '{book}' {command.arguments}")
-    expect (again.exit_code, again.stderr) == (0, "")
-  })
-}
-
-test "a run that's refused doesn't say that it started a logbook" with scenarios {
-  with_tool(() => {
-    write_file("clash.csv", reports(["r1,psr,a,p,b,1,harmed"]))
-    expect_refusal(
-      "add first.csv clash.csv",
-      "report r1 already says something else (psr on a / p / b / 1: helped), "
-        + "so this one needs its own id",
-    )
-    main_host().edit_disk(disk => { disk.free_bytes = 0 })
-    expect_refusal("add first.csv", "\"quirks.json\": the disk is full")
-  })
-}
-
-test "two commands at once act as if one ran after the other" (first: Sample, second: Sample)
-    with scenarios {
-  with_tool(() => check_concurrent(first.arguments, second.arguments))
-}
-
-test "whatever fails, the logbook is the old one or the new one" with scenarios {
-  with_tool(() => {
-    _ = output_of("add first.csv")
-    check_all_or_nothing(
-      each(
-        "add second.csv",
-        "shipped wide.csv",
-        "inventory lab.csv",
-        "withdraw r1 --reason typo",
-        "correct r1 --model c",
-      )
-    )
   })
 }
 
@@ -920,22 +605,6 @@ test "with --exceptions, any rule that harms gains them in place of being cut" w
         """
         + dim_and_psr
     expect output_of("add r.csv --exceptions") == "Added 0 reports (10 already known).\n\n{output}"
-  })
-}
-
-test "a table that's saved with exceptions is shipped as it was proposed" with scenarios {
-  with_tool(() => {
-    _ = output_of("shipped wide.csv")
-    _ = output_of("add first.csv second.csv")
-    _ = output_of("propose --exceptions --out table.csv")
-    expect read_file("table.csv") == table_with_exceptions(["psr,a,p,b,1,3,a,p,b,2,2"])
-
-    _ = output_of("propose --out table.csv")
-    expect read_file("table.csv") == rule_table(["psr,a,p,b,1,1", "psr,a,p,b,3,3"])
-
-    _ = output_of("propose --exceptions --out table.csv")
-    expect output_of("shipped table.csv") == "Recorded release 2.\n"
-    expect has_row(output_of("propose"), "a p b 1..3 2 kept a / p / b / 2")
   })
 }
 
