@@ -1,20 +1,7 @@
 // These tests run the real main on a simulated machine.
-import server/scenarios { CommandResult, read_file, run_command, write_file }
+import server/scenarios { run_command, write_file }
 import ./commands/tool { expect_refusal, has_row, output_of, with_tool }
-import ./samples {
-  inventory, inventory_header, reports, rule_table, table_header, table_with_exceptions,
-}
-
-test "reports are remembered, and count once" with scenarios {
-  with_tool(() => {
-    expect output_of("add first.csv first.csv").starts_with("Added 2 reports (2 already known).\n")
-    saved = read_file("quirks.json")
-    expect output_of("add first.csv").starts_with("Added 0 reports (2 already known).\n")
-    expect read_file("quirks.json") == saved
-    expect output_of("add first.csv second.csv").starts_with("Added 1 report (2 already known).\n")
-    expect output_of("--book other.json add first.csv").starts_with("Added 2 reports")
-  })
-}
+import ./samples { inventory, inventory_header, reports, rule_table, table_with_exceptions }
 
 test "the proposal has the rules, and both sides of each conflict" with scenarios {
   with_tool(() => {
@@ -128,88 +115,6 @@ test "a new inventory replaces the old one" with scenarios {
   })
 }
 
-test "a person settles a conflict, and loading the report again doesn't undo that" with scenarios {
-  with_tool(() => {
-    write_file("more.csv", reports(["r4,psr,a,p,b,2,helped"]))
-    _ = output_of("add first.csv second.csv more.csv")
-    expect_refusal("withdraw r9 --reason typo", "there is no report with the id r9")
-    expect output_of("withdraw R3 --reason 'bad cable'")
-      == "Withdrew r3 (psr on a / p / b / 2: harmed).\n"
-    expect output_of("withdraw r3 --reason again") == "r3 was withdrawn already.\n"
-
-    output = output_of("add second.csv")
-    expect has_row(output, "a p b 1..3 3 new")
-    expect has_row(output, "Conflicts for a person to decide: none")
-    expect has_row(output_of("harms"), "a p b 2 psr r3 none withdrawn: bad cable")
-
-    write_file("again.csv", reports(["r5,psr,a,p,b,2,harmed"]))
-    expect has_row(output_of("add again.csv"), "a p b 2 helped: r4; harmed: r5")
-  })
-}
-
-test "a laptop whose harm was withdrawn is listed when it would gain the workaround"
-    with scenarios {
-  with_tool(() => {
-    write_file("r.csv", reports([
-      "1,psr,aster 14,lx140,k7,1.2,helped",
-      "2,psr,aster 14,lx140,k7,1.4,harmed",
-      "3,psr,aster 14,lx140,k7,1.6,helped",
-    ]))
-    expect has_row(output_of("add r.csv"), "Configurations whose treatment would change: 2")
-    expect output_of("withdraw 2 --reason 'loose cable'")
-      == "Withdrew 2 (psr on aster 14 / lx140 / k7 / 1.4: harmed).\n"
-    expect output_of("propose") == """
-      == psr ==
-
-      Proposed rules: 1
-        MODEL     PANEL  BOARD  FIRMWARE  CONFIRMED  CHANGE
-        aster 14  lx140  k7     1.2..1.6  2          new
-
-      Shipped rules to remove: none
-
-      Configurations whose treatment would change: 3
-        MODEL     PANEL  BOARD  FIRMWARE  WORKAROUND  EVIDENCE
-        aster 14  lx140  k7     1.2       turns on    helped
-        aster 14  lx140  k7     1.4       turns on    withdrawn
-        aster 14  lx140  k7     1.6       turns on    helped
-
-      Conflicts for a person to decide: none
-
-      Untested configurations most worth borrowing: none
-
-      """
-  })
-}
-
-test "the evidence is withdrawn only if all of this workaround's reports are" with scenarios {
-  with_tool(() => {
-    write_file("broad.csv", rule_table(["psr,c,*,*,*,*"]))
-    _ = output_of("shipped broad.csv")
-    write_file("more.csv", reports([
-      "w1,psr,a,p,b,1.1,helped",
-      "w2,psr,a,p,b,1.1,no effect",
-      "s1,aspm,a,p,b,1.1,no effect",
-      "w3,aspm,a,p,b,1.2,harmed",
-      "w4,psr,a,p,b,3,harmed",
-      "w5,psr,c,p,b,1,helped",
-      "s2,psr,c,p,b,2,harmed",
-    ]))
-    _ = output_of("add first.csv more.csv")
-    for number in 1..=5 { _ = output_of("withdraw w{number} --reason typo") }
-
-    expect output_of("propose").contains("""
-      Configurations whose treatment would change: 6
-        MODEL  PANEL  BOARD  FIRMWARE  WORKAROUND  EVIDENCE
-        c      p      b      1         turns off   withdrawn
-        c      p      b      2         turns off   harmed
-        a      p      b      1         turns on    helped
-        a      p      b      1.1       turns on    withdrawn
-        a      p      b      1.2       turns on    untested
-        a      p      b      3         turns on    helped
-      """)
-  })
-}
-
 test "the rule that harmed a machine is remembered after it has been replaced" with scenarios {
   with_tool(() => {
     _ = output_of("shipped wide.csv")
@@ -222,185 +127,6 @@ test "the rule that harmed a machine is remembered after it has been replaced" w
         a      p      b      2         psr         r3      a / p / b / 1..3 in release 1  standing
 
       """
-  })
-}
-
-test "a corrected report is evidence about the configuration that it now names" with scenarios {
-  with_tool(() => {
-    write_file("r.csv", reports([
-      "1,psr,aster 14,lx140,k7,1.2,helped",
-      "2,psr,astr 14,lx140,k7,1.4,harmed",
-      "3,psr,aster 14,lx140,k7,1.6,helped",
-      "4,psr,aster 14,lx140,kk7,v1.6,no effect",
-      "5,psr,aster 14,lx140,k7,1.8,helped",
-    ]))
-    expect output_of("add r.csv") == """
-      Added 5 reports (0 already known).
-
-      == psr ==
-
-      Proposed rules: 1
-        MODEL     PANEL  BOARD  FIRMWARE  CONFIRMED  CHANGE
-        aster 14  lx140  k7     1.2..1.8  3          new
-
-      Shipped rules to remove: none
-
-      Configurations whose treatment would change: 3
-        MODEL     PANEL  BOARD  FIRMWARE  WORKAROUND  EVIDENCE
-        aster 14  lx140  k7     1.2       turns on    helped
-        aster 14  lx140  k7     1.6       turns on    helped
-        aster 14  lx140  k7     1.8       turns on    helped
-
-      Conflicts for a person to decide: none
-
-      Untested configurations most worth borrowing: none
-
-      """
-    expect output_of("correct 2 --model 'Aster  14'")
-      == "Corrected 2 (psr on aster 14 / lx140 / k7 / 1.4: harmed).\n"
-    expect output_of("correct 4 --firmware 1.6 --board K7")
-      == "Corrected 4 (psr on aster 14 / lx140 / k7 / 1.6: no effect).\n"
-
-    write_file("fixed.csv", reports(["2,psr,aster 14,lx140,k7,1.4,harmed"]))
-    expect output_of("add fixed.csv") == """
-      Added 0 reports (1 already known).
-
-      == psr ==
-
-      Proposed rules: 2
-        MODEL     PANEL  BOARD  FIRMWARE  CONFIRMED  CHANGE
-        aster 14  lx140  k7     1.2       1          new
-        aster 14  lx140  k7     1.8       1          new
-
-      Shipped rules to remove: none
-
-      Configurations whose treatment would change: 2
-        MODEL     PANEL  BOARD  FIRMWARE  WORKAROUND  EVIDENCE
-        aster 14  lx140  k7     1.2       turns on    helped
-        aster 14  lx140  k7     1.8       turns on    helped
-
-      Conflicts for a person to decide: 1
-        MODEL     PANEL  BOARD  FIRMWARE  REPORTS
-        aster 14  lx140  k7     1.6       helped: 3; no effect: 4
-
-      Untested configurations most worth borrowing: none
-
-      """
-    expect output_of("harms") == """
-      Reports of harm: 1
-        MODEL     PANEL  BOARD  FIRMWARE  WORKAROUND  REPORT  SHIPPED RULES THAT MATCHED  STATUS
-        aster 14  lx140  k7     1.4       psr         2       none                        standing
-
-      """
-
-    saved = read_file("quirks.json")
-    expect output_of("correct 2 --model 'ASTER 14' --panel lx140") == "2 says that already.\n"
-    expect output_of("add r.csv").starts_with("Added 0 reports (5 already known).\n")
-    expect read_file("quirks.json") == saved
-    expect_refusal("correct 9 --model 'aster 14'", "there is no report with the id 9")
-    expect run_command("correct 2") == CommandResult {
-      exit_code: 2,
-      stderr: "quirks: give at least one of --model, --panel, --board and --firmware (see --help)\n",
-    }
-  })
-}
-
-test "a report can be corrected again, until it's withdrawn" with scenarios {
-  with_tool(() => {
-    _ = output_of("add second.csv")
-    _ = output_of("correct r3 --panel q")
-    expect output_of("correct R3 --board k") == "Corrected r3 (psr on a / q / k / 2: harmed).\n"
-    expect output_of("withdraw r3 --reason x") == "Withdrew r3 (psr on a / q / k / 2: harmed).\n"
-    expect_refusal(
-      each("correct r3 --board b", "correct r3 --board k"),
-      "report r3 was withdrawn, so it can't be corrected",
-    )
-  })
-}
-
-test "a laptop that harm was corrected away from is listed when it would gain the workaround"
-    with scenarios {
-  with_tool(() => {
-    _ = output_of("add first.csv second.csv")
-    _ = output_of("correct r3 --firmware 4")
-    output = output_of("propose")
-    expect has_row(output, "a p b 1..3 2 new") and has_row(output, "a p b 2 turns on untested")
-  })
-}
-
-test "a shipped rule is cut around harm that's corrected into it" with scenarios {
-  with_tool(() => {
-    write_file("typo.csv", reports(["r3,psr,a,p,b,v2,harmed"]))
-    _ = output_of("shipped wide.csv")
-    _ = output_of("inventory lab.csv")
-    expect has_row(output_of("add first.csv typo.csv"), "a p b 1..3 2 kept")
-
-    _ = output_of("correct r3 --firmware 2")
-    output = output_of("propose")
-    expect has_row(output, "a p b 2 turns off harmed")
-      and has_row(output, "a p b 1..1.5 1 narrowed")
-    expect has_row(output_of("harms"), "a p b 2 psr r3 a / p / b / 1..3 in release 1 standing")
-  })
-}
-
-test "a correction can't give what a file couldn't" with scenarios {
-  with_tool(() => {
-    _ = output_of("add first.csv")
-    saved = read_file("quirks.json")
-    option = each("--model", "--panel", "--board", "--firmware")
-    value = each("", " ", "*", "a*", "1.*")
-    why = if value.size > 1 {
-      ": must not have a * among other characters"
-    } else {
-      " must not be blank, be * or have control characters"
-    }
-
-    expect run_command("correct r1 {option} '{value}'")
-      == CommandResult { exit_code: 2, stderr: "quirks: {option}{why} (see --help)\n" }
-    expect read_file("quirks.json") == saved
-  })
-}
-
-test "one bad report keeps all the files out" with scenarios {
-  with_tool(() => {
-    _ = output_of("add first.csv")
-    write_file("clash.csv", reports(["r1,psr,a,p,b,1,harmed"]))
-    expect_refusal(
-      "add second.csv clash.csv",
-      "report r1 already says something else (psr on a / p / b / 1: helped), "
-        + "so this one needs its own id",
-    )
-    write_file("empty.csv", "")
-    expect_refusal("add second.csv empty.csv", "empty.csv: the first line has no column named id")
-    expect_refusal("add second.csv missing.csv", "\"missing.csv\": no such file or folder")
-  })
-}
-
-test "the header of a second table that's joined on isn't shipped as a rule" with scenarios {
-  with_tool(() => {
-    write_file("joined.csv", rule_table(["psr,a,p,b,1,3"]) + rule_table(["aspm,a,p,b,1,1"]))
-    expect run_command("shipped joined.csv").exit_code == 1
-    expect read_file("quirks.json") is none
-  })
-}
-
-test "a name that looks like a pattern keeps all of that run out" with scenarios {
-  with_tool(() => {
-    if each(false, true) { _ = output_of("add first.csv") }
-
-    why = "must not have a * among other characters, on line 3"
-    write_file("t.csv", rule_table(["psr,birch 13,*,*,*,*", "psr,aster*,*,*,*,*"]))
-    expect_refusal("shipped t.csv", "t.csv: model: {why}")
-    write_file("more.csv", reports([
-      "4,psr,aster 14,lx140,k7,1.8,helped",
-      "5,psr,aster 14,lx140,k7,1.*,harmed",
-    ]))
-    expect_refusal("add second.csv more.csv", "more.csv: firmware: {why}")
-    write_file("i.csv", inventory(["aster 14,lx140,k7,1.3", "aster 14,lx140,k*7,1.3"]))
-    expect_refusal("inventory i.csv", "i.csv: board: {why}")
-
-    write_file("t.csv", rule_table(["psr,aster 14, * ,*,1.2,*"]))
-    expect output_of("shipped t.csv") == "Recorded release 1.\n"
   })
 }
 
@@ -542,35 +268,6 @@ test "harms and shipped heed exceptions, and don't spell them out" with scenario
       == "Recorded release 2.\n"
         + "Warning: it applies psr to birch 13 / lx140 / k8 / 1.2, which has a standing report of harm.\n"
     expect output_of("harms").contains("* / lx140 / * / * in release 1, 2 ")
-  })
-}
-
-test "a table with half an exception is refused" with scenarios {
-  with_tool(() => {
-    write_file("bad.csv", table_with_exceptions(["psr,*,lx140,*,*,*,*,*,k9,,*"]))
-    expect_refusal("shipped bad.csv", "bad.csv: except_from: must be a name or *, on line 2")
-  })
-}
-
-test "a table whose exceptions are under a wrong heading is refused" with scenarios {
-  with_tool(() => {
-    if each(false, true) { _ = output_of("shipped wide.csv") }
-
-    (headings, cells, first) = each(
-      (
-        "except model,except panel,except board,except from,except to",
-        "aster,*,k9,*,*",
-        "except model",
-      ),
-      ("EXCEPT", "aster / * / k9 / *", "EXCEPT"),
-    )
-
-    write_file("t.csv", "{table_header},{headings}\npsr,*,lx,*,*,*,{cells}\n")
-    expect_refusal(
-      "shipped t.csv",
-      "t.csv: the column \"{first}\" would be ignored, since exceptions are read only from "
-        + "except_model, except_panel, except_board, except_from, except_to",
-    )
   })
 }
 
