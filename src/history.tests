@@ -3,18 +3,18 @@
 // the program's matching.
 import random
 import ./evidence { Evidence, Outcome, Report, Withdrawn }
-import ./joining { after_joining, closed_exceptions, with_exceptions }
 import ./logbook { Logbook }
-import ./printout { expect_harms, expect_printout, expect_warnings }
 import ./proposal { Style }
 import ./rule { rules_in }
 import ./samples { correction_of, laptop, name, rule_table, table_with_exceptions }
 import ./sheets
-import ./view
-import ./world {
+import ./slow_model/printout { expect_harms, expect_printout, expect_warnings }
+import ./slow_model/short_tables { after_joining, closed_exceptions, with_exceptions }
+import ./slow_model/world {
   Entry, Facts, Row, World, every_machine, exceptions_of, fits, gets_it, has_both_series, lies_in,
   numbered_count, reaches, revisions, rows_of, spelled, values, workarounds,
 }
+import ./view
 
 type Field = Int where 0 <= it <= 3
 

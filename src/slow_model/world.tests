@@ -1,6 +1,6 @@
 // A small world of laptops, in which the rules are worked out slowly and plainly. Nothing here uses
 // the program's matching or its order of firmware.
-import ./evidence { Outcome }
+import ../evidence { Outcome }
 
 // A number each for the model, the panel, the board and the firmware.
 pub type Machine = [Int; 4]

@@ -1,5 +1,5 @@
 // Compares what's printed with what the small world says that it should be.
-import ./evidence { Outcome }
+import ../evidence { Outcome }
 import ./world {
   Facts, Machine, Row, World, every_machine, exceptions_of, fits, gets_it, in_table_order, lies_in,
   revisions, rows_of, spelled, workarounds,

@@ -1,4 +1,5 @@
-// Chooses exceptions and joins rules in the small world, slowly and in the ticket's own words.
+// Chooses exceptions and joins rules in the small world, slowly and step by step, as README.md and
+// NOTES.md describe it.
 import ./world {
   Facts, Machine, Row, exceptions_of, fits, gets_it, has_both_series, in_table_order, lies_in,
   overlap, reaches,
