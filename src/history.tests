@@ -9,14 +9,13 @@ import ./rule { rules_in }
 import ./samples { correction_of, laptop, name, rule_table, table_with_exceptions }
 import ./sheets
 import ./slow_model/printout { expect_harms, expect_printout, expect_warnings }
-import ./slow_model/short_tables { after_joining, closed_exceptions, with_exceptions }
-import ./slow_model/world {
-  Entry, Facts, Row, World, every_machine, exceptions_of, fits, gets_it, has_both_series, lies_in,
-  numbered_count, reaches, revisions, rows_of, spelled, values, workarounds,
+import ./slow_model/rows {
+  Cells, Field, Machine, Row, every_machine, fits, gets_it, lies_in, numbered_count, reaches,
+  revisions, rows_of, spelled, values,
 }
+import ./slow_model/short_tables { after_joining, closed_exceptions, with_exceptions }
+import ./slow_model/world { Entry, Facts, World, workarounds }
 import ./view
-
-type Field = Int where 0 <= it <= 3
 
 // Checks the proposal, and returns its table.
 fn checked_table(book: Logbook, world: World, style: Style, borrow_limit: Int) -> Text {
@@ -62,36 +61,38 @@ fn expect_safe(facts: Facts, style: Style) {
 
 fn expect_exceptions(facts: Facts, style: Style) {
   Facts { harmed, confirmed, shipped, proposed, .. } = facts
-  for (_, closed) in closed_exceptions(facts) {
-    for machine in every_machine().filter(other => fits(closed, other)) {
+  for closed in closed_exceptions(shipped, confirmed) {
+    for machine in every_machine().filter(other => closed.overlap.has(other)) {
       expect gets_it(shipped, machine) or not gets_it(proposed, machine)
     }
 
-    for row in proposed.filter(other => reaches(other, closed)) {
+    for row in proposed.filter(other => reaches(other, closed.overlap)) {
       expect shipped.any(earlier => lies_in(row, earlier))
     }
   }
 
   // Once the proposal ships, each is still behind a closed exception that's no wider.
-  still_closed = closed_exceptions(Facts { ..facts, shipped: proposed })
+  still_closed = closed_exceptions(proposed, confirmed)
   for row in shipped {
     if with_exceptions(row, harmed.keys(), confirmed) is none { continue }
-    for (written, closed) in closed_exceptions(Facts { ..facts, shipped: [row] }) {
-      for machine in every_machine().filter(other => fits(closed, other)) {
+    for closed in closed_exceptions([row], confirmed) {
+      for machine in every_machine().filter(other => closed.overlap.has(other)) {
         expect gets_it(shipped, machine)
-          or still_closed.any(later => fits(later.1, machine) and lies_in(later.0, written))
+          or still_closed.any(
+            later => later.overlap.has(machine) and closed.written.has_all_of(later.written)
+          )
       }
     }
   }
 
   for row in shipped.filter(other => harmed.any(machine => fits(other, machine))) {
-    if style == :as_shipped and exceptions_of(row).is_empty() { continue }
+    if style == :as_shipped and row.exceptions.is_empty() { continue }
     narrowed = with_exceptions(row, harmed.keys(), confirmed) else continue
     expect proposed.any(other => lies_in(narrowed, other))
   }
 
-  if style == :as_shipped and shipped.all(row => exceptions_of(row).is_empty()) {
-    expect proposed.all(row => exceptions_of(row).is_empty())
+  if style == :as_shipped and shipped.all(row => row.exceptions.is_empty()) {
+    expect proposed.all(row => row.exceptions.is_empty())
   }
 }
 
@@ -101,7 +102,7 @@ fn expect_joined(book: Logbook, workaround: Str, facts: Facts) {
   expect after_joining(facts.proposed, facts) == facts.proposed
 
   would_cut = facts.shipped.any(row => {
-    exceptions_of(row).is_empty() and facts.harmed.any(machine => fits(row, machine))
+    row.exceptions.is_empty() and facts.harmed.any(machine => fits(row, machine))
   })
 
   if not would_cut {
@@ -113,34 +114,34 @@ fn expect_joined(book: Logbook, workaround: Str, facts: Facts) {
 fn expect_cautious(row: Row, facts: Facts) {
   if facts.shipped.any(earlier => lies_in(row, earlier)) { return }
 
+  cells = row.cells
   evidence = facts.confirmed.filter(machine => fits(row, machine))
-  open = [0, 1, 2, 3].filter(i => row[i] is none or (i == 3 and row[4] is none))
-  expect evidence.size >= max(1, 3 * open.size)
-  for i in open { expect Set.of(evidence.map(machine => machine[i])).size >= 3 }
+  expect evidence.size >= max(1, 3 * cells.stars().size)
+  for field in cells.stars() {
+    expect Set.of(evidence.map(machine => machine.value(field))).size >= 3
+  }
 
-  if row[0] is none and row[2] is none {
-    expect row[1] is not none and row[3] == row[4]
+  if cells.model is none and cells.board is none {
+    expect cells.panel is not none and cells.first == cells.last
     return
   }
 
-  if has_both_series(row) {
-    expect facts.shipped.any(earlier => {
-      has_both_series(earlier) and lies_in(row[..3] + earlier[3..5], earlier[..5])
-    })
-  }
+  related =
+    facts.shipped.map(earlier => earlier.cells).filter(earlier => earlier.has_hardware_of(cells))
+  if cells.has_both_series() { expect related.any(earlier => earlier.has_both_series()) }
 
   // Each end of the firmware was confirmed, or comes from a shipped rule that was cut or stretched.
-  for side in [3, 4] {
-    end = row[side]
-    was_shipped = facts.shipped.any(earlier => {
-      lies_in(row[..3] + [earlier[3], earlier[4]], earlier[..5])
-        and (earlier[side] == end
-          or (end is not none and lies_in(row[..3] + [end, end], earlier[..5])))
-    })
+  for (end, shipped_ends) in [
+    (cells.first, related.map(earlier => earlier.first)),
+    (cells.last, related.map(earlier => earlier.last)),
+  ] {
+    only_end = Cells { ..cells, first: end, last: end }
+    was_shipped = shipped_ends.has(end)
+      or (end is not none and related.any(earlier => earlier.has_all_of(only_end)))
 
     // An exception may keep out the configuration that an end was confirmed on.
     expect was_shipped
-      or facts.confirmed.any(machine => fits(row[..5], machine) and end == machine[3])
+      or facts.confirmed.any(machine => cells.has(machine) and end == machine.firmware)
   }
 }
 
@@ -187,12 +188,18 @@ fn random_cells(edit rng: random.Rng, revision_count: Int) -> Text {
 // reports are wrong.
 fn random_entry(edit rng: random.Rng, bad_fields: [Field; 2], revision_count: Int) -> Entry {
   which = rng.below(workarounds.size)
-  machine = [rng.below(values), rng.below(3), rng.below(3), rng.below(revision_count)]
+  machine = Machine {
+    model: rng.below(values),
+    panel: rng.below(3),
+    board: rng.below(3),
+    firmware: rng.below(revision_count),
+  }
+
   outcome: Outcome = match rng.below(30) {
     0 => :harmed
     1 => :no_effect
     2 => :helped
-    else => if machine[bad_fields[which]] == 1 + which { :harmed } else { :helped }
+    else => if machine.value(bad_fields[which]) == 1 + which { :harmed } else { :helped }
   }
 
   Entry { workaround: workarounds[which], machine, outcome }
@@ -210,10 +217,10 @@ fn load(edit evidence: Evidence, index: Int, entry: Entry) -> Bool {
 // Gives some of a report's fields a value, which may be the one that they have.
 fn correct_at_random(edit rng: random.Rng, edit evidence: Evidence, index: Int, edit entry: Entry) {
   var machine = entry.machine, cells = List<Text>()
-  for field in 0..4 {
+  for at, field in Field.all {
     is_given = rng.below(2) == 0
-    if is_given { machine[field] = rng.below(values) }
-    cells.push(if is_given { spelled(machine).words().list()[field] } else { "*" })
+    if is_given { machine.set(field, rng.below(values)) }
+    cells.push(if is_given { spelled(machine).words().list()[at] } else { "*" })
   }
 
   correction = correction_of(cells.join(" "))
@@ -255,7 +262,8 @@ fn play_history(
 ) {
   var rng = random.new(seed)
   var world = World {
-    inventory: every_machine().filter(machine => machine[3] < revision_count and rng.below(8) == 0),
+    inventory: every_machine()
+      .filter(machine => machine.firmware < revision_count and rng.below(8) == 0),
   }
 
   inventory = world.inventory.map(machine => laptop(spelled(machine)))

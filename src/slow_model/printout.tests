@@ -1,9 +1,10 @@
 // Compares what's printed with what the small world says that it should be.
 import ../evidence { Outcome }
-import ./world {
-  Facts, Machine, Row, World, every_machine, exceptions_of, fits, gets_it, in_table_order, lies_in,
-  revisions, rows_of, spelled, workarounds,
+import ./rows {
+  Cells, Field, Machine, Row, every_machine, fits, gets_it, in_table_order, lies_in, revisions,
+  rows_of, spelled,
 }
+import ./world { Facts, World, workarounds }
 
 pub fn expect_printout(
   output: Str,
@@ -29,14 +30,15 @@ pub fn expect_harms(output: Str, world: World) {
   for index, entry in world.entries {
     if entry.outcome != :harmed { continue }
 
-    var numbers = Map<Row, List<Text>>()
+    var numbers = Map<Cells, List<Text>>()
     for at, release in world.releases {
       for row in in_table_order(rows_of(release, entry.workaround)) {
-        if fits(row, entry.machine) { numbers.get_or_insert(copy row[..5], []).push("{at + 1}") }
+        if fits(row, entry.machine) { numbers.get_or_insert(row.cells, []).push("{at + 1}") }
       }
     }
 
-    culprits = numbers.map((row, list) => "{slashed(rule_cells(row))} in release {list.join(", ")}")
+    culprits =
+      numbers.map((cells, list) => "{slashed(cells_text(cells))} in release {list.join(", ")}")
     matched: Text = if culprits.is_empty() { "none" } else { culprits.join("; ") }
     status = if entry.is_withdrawn { "withdrawn: a mistake" } else { "standing" }
     lines.push("{spelled(entry.machine)} {entry.workaround} r{index} {matched} {status}")
@@ -79,17 +81,18 @@ fn rows_in(output: Str, title: Str) -> List<Text> {
   lines[2..].map(line => line.words().list().join(" "))
 }
 
-fn rule_cells(row: Row) -> Text {
-  hardware = row[..3].map(cell => if cell is some(number) { "{number}" } else { "*" })
-  var ends = row[3..5].map(cell => if cell is some(number) { revisions[number] } else { "*" })
+fn cells_text(cells: Cells) -> Text {
+  Cells { model, panel, board, first, last } = cells
+  hardware = [model, panel, board].map(cell => if cell is some(number) { "{number}" } else { "*" })
+  var ends = [first, last].map(cell => if cell is some(number) { revisions[number] } else { "*" })
   ends.dedup()
   "{hardware.join(" ")} {ends.join("..")}"
 }
 
 // What ends a rule's line in this list.
 fn except_cell(row: Row, list: [Row]) -> Text {
-  if list.all(other => exceptions_of(other).is_empty()) { return "" }
-  spellings = exceptions_of(row).map(exception => slashed(rule_cells(exception)))
+  if list.all(other => other.exceptions.is_empty()) { return "" }
+  spellings = row.exceptions.map(exception => slashed(cells_text(exception)))
   if spellings.is_empty() { " none" } else { " {spellings.join("; ")}" }
 }
 
@@ -104,7 +107,7 @@ fn proposed_line(row: Row, facts: Facts) -> Text {
     "new"
   }
 
-  "{rule_cells(row)} {facts.confirmed.count(machine => fits(row, machine))} {change}"
+  "{cells_text(row.cells)} {facts.confirmed.count(machine => fits(row, machine))} {change}"
 }
 
 fn removals(facts: Facts) -> List<Text> {
@@ -113,11 +116,11 @@ fn removals(facts: Facts) -> List<Text> {
     victims = facts.harmed.keys().filter(machine => fits(row, machine))
     first = victims.min() else {
       expect facts.proposed.any(wider => lies_in(row, wider))
-      return "{rule_cells(row)} part of a wider rule{except_cell(row, removed)}"
+      return "{cells_text(row.cells)} part of a wider rule{except_cell(row, removed)}"
     }
 
     more: Text = if victims.size > 1 { " and {victims.size - 1} more" } else { "" }
-    "{rule_cells(row)} harms {slashed(spelled(first))}{more}{except_cell(row, removed)}"
+    "{cells_text(row.cells)} harms {slashed(spelled(first))}{more}{except_cell(row, removed)}"
   })
 }
 
@@ -214,20 +217,26 @@ fn to_borrow(world: World, facts: Facts) -> List<Text> {
 
   var lines = List<Text>(), borrowed = Set<(Int, Int, Int)>()
   for (_, machine, why) in ranked.sorted() {
-    if borrowed.add((machine[0], machine[1], machine[2])) { lines.push("{spelled(machine)} {why}") }
+    if borrowed.add(machine.hardware()) { lines.push("{spelled(machine)} {why}") }
   }
 
   lines
 }
 
-fn are_neighbors(a: Machine, b: Machine) -> Bool { [0, 1, 2, 3].count(i => a[i] != b[i]) == 1 }
+fn are_neighbors(a: Machine, b: Machine) -> Bool {
+  Field.all.count(field => a.value(field) != b.value(field)) == 1
+}
 
 // Whether its firmware has been seen on its model and board, and is the next or the previous such
 // revision for a known laptop with its hardware.
 fn can_be_flashed(machine: Machine, known: [Machine]) -> Bool {
-  family = known.filter(other => other[0] == machine[0] and other[2] == machine[2])
-  family.any(other => other[3] == machine[3]) and family.any(own => {
-    own[1] == machine[1]
-      and not family.any(other => min(own[3], machine[3]) < other[3] < max(own[3], machine[3]))
+  family = known.filter(other => other.model == machine.model and other.board == machine.board)
+  family.any(other => other.firmware == machine.firmware) and family.any(own => {
+    own.panel == machine.panel
+      and not family.any(
+        other => min(own.firmware, machine.firmware)
+          < other.firmware
+          < max(own.firmware, machine.firmware)
+      )
   })
 }

@@ -1,13 +1,8 @@
-// A small world of laptops, in which the rules are worked out slowly and plainly. Nothing here uses
-// the program's matching or its order of firmware.
+// The reports and the releases of a small world, and what they say about each workaround.
 import ../evidence { Outcome }
+import ./rows { Machine, Row, every_machine, rows_of }
 
-// A number each for the model, the panel, the board and the firmware.
-pub type Machine = [Int; 4]
-
-// The cells of a rule: model, panel, board, first and last firmware. A none is a *. Five more
-// follow for each of its exceptions.
-pub type Row = List<Int?>
+pub const workarounds: List<Text> = ["aspm", "psr"]
 
 pub data Entry {
   workaround: Text,
@@ -15,90 +10,6 @@ pub data Entry {
   outcome: Outcome,
   is_withdrawn: Bool = false,
   typos: List<Machine> = [],  // what it named before each correction
-}
-
-pub const values = 4
-pub const workarounds: List<Text> = ["aspm", "psr"]
-
-// In order, with the series that begins with a digit first. Within a series, each would sort as
-// text before the one that it follows.
-pub const revisions: List<Text> = ["9.2", "9.10", "10.9", "10.10", "v9", "v10"]
-pub const numbered_count = 4
-
-pub fn every_machine() -> List<Machine> {
-  List.filled_by(values.pow(3) * revisions.size, n => [
-    n / revisions.size / values.pow(2),
-    n / revisions.size / values % values,
-    n / revisions.size % values,
-    n % revisions.size,
-  ])
-}
-
-pub fn has_both_series(row: [Int?]) -> Bool {
-  (row[3] else 0) < numbered_count <= (row[4] else revisions.size)
-}
-
-pub fn spelled(machine: Machine) -> Text {
-  "{machine[0]} {machine[1]} {machine[2]} {revisions[machine[3]]}"
-}
-
-pub fn exceptions_of(row: [Int?]) -> List<Row> { row[5..].chunks(5).map(cells => copy cells) }
-
-pub fn fits(row: [Int?], machine: Machine) -> Bool {
-  [0, 1, 2].all(i => (row[i] else machine[i]) == machine[i])
-    and (row[3] else 0) <= machine[3] <= (row[4] else revisions.size)
-    and not row[5..].chunks(5).any(exception => fits(exception, machine))
-}
-
-pub fn gets_it(rows: [Row], machine: Machine) -> Bool { rows.any(row => fits(row, machine)) }
-
-// An open end also takes in revisions that this world doesn't have.
-pub fn lies_in(part: [Int?], whole: [Int?]) -> Bool {
-  [0, 1, 2].all(i => whole[i] is none or whole[i] == part[i])
-    and (whole[3] else -1) <= (part[3] else -1)
-    and (part[4] else revisions.size) <= (whole[4] else revisions.size)
-    and not whole[5..].chunks(5).any(exception => reaches(part, exception))
-}
-
-pub fn reaches(row: [Int?], cells: [Int?]) -> Bool {
-  overlap(row, cells) is some(both)
-    and not row[5..].chunks(5).any(exception => lies_in(both, exception))
-}
-
-// Of their first five cells.
-pub fn overlap(a: [Int?], b: [Int?]) -> Row? {
-  first = [a[3], b[3]].filter_map(end => end).max()
-  last = [a[4], b[4]].filter_map(end => end).min()
-  both: Row = [a[0] else b[0], a[1] else b[1], a[2] else b[2], first, last]
-  if (first else 0) <= (last else revisions.size) and lies_in(both, b[..5]) { both } else { none }
-}
-
-pub fn in_table_order(rows: [Row]) -> List<Row> {
-  rows.sorted_by(row => row.map(cell => cell else -1))
-}
-
-// Reads one workaround's rules from a CSV table.
-pub fn rows_of(text: Str, workaround: Str) -> List<Row> {
-  var found = Map<Row, Set<Row>>()
-  for line in text.lines() {
-    cells = line.split(',').filter(cell => not cell.is_empty())
-    if cells[0] != workaround { continue }
-    row = List.filled_by(cells.size - 1, i => number_in(cells[i + 1], is_firmware: i % 5 >= 3))
-    found.get_or_insert(copy row[..5], Set()).extend(exceptions_of(row))
-  }
-
-  found.map((cells, exceptions) => cells + in_table_order(exceptions.keys()).flat_map(more => more))
-}
-
-fn number_in(cell: Str, is_firmware: Bool) -> Int? {
-  if cell == "*" { return none }
-  number = if is_firmware {
-    revisions.find_where(revision => revision == cell)
-  } else {
-    cell.to_int()
-  }
-
-  some(number else panic("that's not in this world"))
 }
 
 pub data World {
