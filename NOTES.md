@@ -35,9 +35,8 @@ There are no open questions. README.md explains the terms that are used here.
 - A withdrawal can't be undone, so a report needs a new id to count again. `correct` refuses a withdrawn
   report even if it would change nothing.
 - A value for `correct` that a file couldn't give, such as a blank or `aster*`, is a wrong command line.
-- Firmware with `..` in it is one revision, though it prints as a range does.
-- `shipped` records a fact, so it accepts a table that matches harm, and warns. A workaround that the
-  table leaves out has no shipped rules. The same table twice in a row is one release.
+- `shipped` records a fact, so it accepts a table that matches harm, and warns. The same table twice in a
+  row is one release.
 - A damaged logbook is never replaced.
 - The line about a new logbook has its name as it was given. A run that's refused doesn't write it.
 

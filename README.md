@@ -1,23 +1,32 @@
 # quirks
 
-Works out which laptops need a workaround. It remembers field reports, and proposes short matching
-rules that stay close to the ones you have shipped. With each proposal it lists the configurations
-whose treatment would change, the conflicts that a person has to decide, and the untested laptops
-most worth borrowing.
+`quirks` is a command that works out which laptops need a workaround. It's for an operating system team
+whose workarounds help some laptops and harm others. You give it field reports, each of which says whether a
+workaround helped one *configuration*: a model, a panel, a board and a firmware revision.
+
+It remembers every report, and proposes short matching rules that stay close to the ones you have shipped. No
+proposed rule matches a configuration that was reported as harmed, unless you withdraw or correct that report.
+Each proposal also lists the configurations whose treatment would change, the conflicts that a person has to
+decide, and the untested laptops most worth borrowing.
 
 ## Try it
+
+The main job is to add reports, save the proposed rule table, and record that table once it ships. Run these
+from the project's folder:
 
     stet build -o tmp/quirks
     tmp/quirks inventory examples/inventory.csv
     tmp/quirks add examples/january.csv
     tmp/quirks propose --out table.csv
     tmp/quirks shipped table.csv
-    tmp/quirks add examples/february.csv
-    tmp/quirks withdraw 104 --reason "loose panel cable"
-    tmp/quirks harms
 
-January's reports give one rule for three models. February's show that it harms one of them, so it's
-cut around that firmware:
+January's reports give one rule for three models. February's show that it harms one of them, so it's cut
+around that firmware. The proposal begins like this:
+
+    $ tmp/quirks add examples/february.csv
+    Added 3 reports (0 already known).
+
+    == disable-psr ==
 
     Proposed rules: 3
       MODEL     PANEL  BOARD  FIRMWARE  CONFIRMED  CHANGE
@@ -29,44 +38,10 @@ cut around that firmware:
       MODEL  PANEL  BOARD  FIRMWARE   WHY
       *      lx140  k7     1.2..1.10  harms birch 13 / lx140 / k7 / 1.7
 
-| Command | What it does |
-|-|-|
-| `add FILE...` | Remembers the reports, and prints the proposal |
-| `propose [--out FILE]` | Prints the proposal, and saves its rule table if you ask |
-| `shipped FILE` | Records the whole table that's now in the field. It may be written by hand |
-| `inventory FILE` | Replaces the list of laptops that exist, tested or not. It's optional |
-| `withdraw ID --reason TEXT` | Stops counting a report. To settle a conflict, withdraw the wrong side |
-| `correct ID --model NAME` | Fixes a typo in a report. It also takes `--panel`, `--board` and `--firmware` |
-| `harms` | Lists every report of harm, with the shipped rules that matched that machine |
-
-A laptop whose reports on a workaround have all been withdrawn is still listed if its treatment would
-change, with `withdrawn` as its evidence.
-
-`correct` needs at least one of its four options, and leaves the other fields as they are. From then on
-the report is evidence about the new configuration in place of the old one, under the same id:
-
-    $ quirks correct 2 --model "Aster 14"
-    Corrected 2 (psr on aster 14 / lx140 / k7 / 1.4: harmed).
-
-A report can be corrected again, unless it has been withdrawn. The logbook keeps its earlier readings. A
-file that gives any of them finds the report already known, and doesn't undo the correction. A laptop that
-it used to name is still listed if its treatment would change, as `untested` if it has no other report on
-that workaround. Once a report has been corrected, earlier versions of this command refuse the logbook.
-
-Everything is kept in `quirks.json`, or in the file that `--book` names. If it's missing, `add`,
-`shipped` and `inventory` start it and say so on standard error, and the other commands fail. If you
-didn't expect a new logbook, check the folder, since its proposal knows of no earlier harm.
-
-`add` and `propose` take `--exceptions`, which gives shorter tables. Read [Exceptions](#exceptions)
-before you ship one.
-
-`--borrow N` sets how many laptops are suggested for each workaround (5 by default). The exit code is
-0 on success, even with conflicts, 1 if a file or an id is refused, 2 for a wrong command line and 3 if
-output was lost.
-
 ## Files
 
-All three are CSV with a header. Columns may be in any order, and other columns are ignored.
+The command reads three kinds of file, which are all CSV with a header. Columns may be in any order, and
+other columns are ignored.
 
 | File | Columns |
 |-|-|
@@ -74,38 +49,77 @@ All three are CSV with a header. Columns may be in any order, and other columns 
 | Inventory | `model`, `panel`, `board`, `firmware` |
 | Rule table | `workaround`, `model`, `panel`, `board`, `firmware_from`, `firmware_to` |
 
-A rule table may also have `except_model`, `except_panel`, `except_board`, `except_from` and
-`except_to`, all five or none. A row leaves all five blank, or fills them as it would a rule's. Rows that
-are alike in the other six are one rule, with all their exceptions. `--out` writes these columns, with a
-row for each exception, only if there is one. A table that has none of the five is refused if it has another
-column whose name begins with `except`, in any case, since its exceptions would be lost.
+An outcome is `helped`, `harmed` or `no effect`. A report's id is what makes it count once.
 
-`--out` replaces an existing file only if it's empty, or is a rule table with no columns but its own. Any
-other file, even a table with a column of notes, is refused and left as it was.
+In a rule, a `*` by itself matches anything, and the firmware includes both ends. There are no other patterns,
+so a file is refused if a model, panel, board or firmware has a `*` among other characters, as `aster*` does.
 
-An outcome is `helped`, `harmed` or `no effect`. A report's id is what makes it count once. In a rule,
-a `*` by itself matches anything, and the firmware includes both ends. Names are compared without
-regard to case or extra spaces, and are written in lower case. Numbers in firmware are ordered as
-numbers, so 1.9 is before 1.10. Whatever applies the table has to match in the same way.
-
-There are no other patterns, so a file is refused if a model, panel, board or firmware has a `*` among
-other characters, as `aster*` does. In a logbook from an earlier version such names stay plain names.
-To keep one out of the proposed rules, correct or withdraw its report, or record a corrected table or
-inventory.
-
-**Spell each revision one way.** 1.4, 1.04, 1.4.0 and v1.4 are four different revisions, so harm that's
-reported on one spelling doesn't protect another. `correct` mends a report that has the wrong one.
+Names are compared without regard to case or extra spaces, and are written in lower case. Numbers in firmware
+are ordered as numbers, so 1.9 is before 1.10. Whatever applies the table has to match in the same way.
 
 Revisions that begin with a digit are one *series*, and all others, such as `v1.4` and `unknown`, are a
 second that sorts after it. No range grows from one into the other, so help on `1.2` and `v1.4` gives two
 rules. Firmware `*`, a range that has shipped, a part that's cut from one and an exception may have both.
 
-**Other spellings may still be misordered.** Hexadecimal `0x1A` sorts before `0x02`, so help on `0x19` and
-`0x1A` gives a range that takes in `0x02`. In the second series, `unknown` and `v1.4` make a range too.
+A rule table with [exceptions](#exceptions) also has `except_model`, `except_panel`, `except_board`,
+`except_from` and `except_to`, all five or none. A row leaves all five blank, or fills them as it would a
+rule's. Rows that are alike in the other six are one rule, with all their exceptions. `--out` writes these
+columns, with a row for each exception, only if there is one. A table that has none of the five is refused if it
+has another column whose name begins with `except`, in any case, since its exceptions would be lost.
+
+## Commands
+
+| Command | What it does |
+|-|-|
+| `add FILE...` | It remembers the reports, and prints the proposal. |
+| `propose [--out FILE]` | It prints the proposal, and saves its rule table if you ask. |
+| `shipped FILE` | It records the whole table that's now in the field, which may be written by hand. |
+| `inventory FILE` | It replaces the list of laptops that exist, tested or not. The list is optional. |
+| `withdraw ID --reason TEXT` | It stops counting a report. |
+| `correct ID --model NAME` | It fixes a typo in a report, and also takes `--panel`, `--board` and `--firmware`. |
+| `harms` | It lists every report of harm, with the shipped rules that matched that machine. |
+
+Everything is kept in the *logbook*, which is `quirks.json` or the file that `--book` names. If it's missing,
+`add`, `shipped` and `inventory` start it and say so on standard error, and the other commands fail. If you
+didn't expect a new logbook, check the folder, since its proposal knows of no earlier harm.
+
+`--out` replaces an existing file only if it's empty, or is a rule table with no columns but its own. Any
+other file, even a table with a column of notes or one with no name, is refused and left as it was.
+
+`--borrow N` sets how many laptops are suggested for each workaround (5 by default). The exit code is
+0 on success, even with conflicts, 1 if a file or an id is refused, 2 for a wrong command line and 3 if
+output was lost.
+
+## Withdrawing and correcting reports
+
+A report is *standing* until it's withdrawn. In the example files, reports 104 and 107 disagree about one
+configuration. To settle that, withdraw the wrong side:
+
+    $ tmp/quirks withdraw 104 --reason "loose panel cable"
+    Withdrew 104 (disable-psr on aster 14 / ov140 / k7 / 1.2: harmed).
+
+A laptop whose reports on a workaround have all been withdrawn is still listed if its treatment would
+change, with `withdrawn` as its evidence.
+
+`correct` needs at least one of its four options, and leaves the other fields as they are. From then on
+the report is evidence about the new configuration in place of the old one, under the same id:
+
+    $ tmp/quirks correct 106 --firmware 1.11
+    Corrected 106 (disable-psr on cedar 15 / lx140 / k7 / 1.11: helped).
+
+A report can be corrected again, even back to what it said, unless it has been withdrawn. The logbook keeps its
+earlier readings. A file that gives any of them finds the report already known, and doesn't undo the correction.
+A laptop that it used to name is still listed if its treatment would change, as `untested` if it has no other
+report on that workaround.
 
 ## How rules change
 
-A configuration is *confirmed* if it was helped, and no standing report says otherwise.
+A configuration is *confirmed* if it was helped, and no standing report says otherwise. If one does, that's
+a *conflict*, which waits for a person to withdraw the wrong side. Meanwhile, one with harm gets no workaround.
+A report of no effect never narrows a rule, but it stops a rule from widening onto that configuration, unless a
+shipped rule matches it already.
+
+A proposal is made from the shipped table in four steps:
 
 1. A shipped rule that matches no harm stays, unless a wider rule takes its place.
 2. One that matches harm is cut into parts that don't, by naming more hardware or splitting its
@@ -125,14 +139,19 @@ A configuration is *confirmed* if it was helped, and no standing report says oth
 columns, or takes each row for a rule of its own, it gives the workaround to the very laptops that were
 kept out, and harms them.
 
-A rule matches a laptop only if none of its exceptions does. Another rule may still match it. A list of
-rules ends with an EXCEPT column if any of them has one:
+A rule's own hardware and firmware are its *cells*, and an exception takes some laptops out of them. A rule
+matches a laptop only if none of its exceptions does. Another rule may still match it. A list of rules ends
+with an EXCEPT column if any of them has one. After the commands above, the proposal begins like this:
 
-    Proposed rules: 1
-      MODEL  PANEL  BOARD  FIRMWARE  CONFIRMED  CHANGE  EXCEPT
-      *      lx140  *      *         18         new     * / * / k9 / *; holly 13 / * / * / *
+    $ tmp/quirks propose --exceptions
+    == disable-psr ==
 
-`--exceptions` does two things:
+    Proposed rules: 2
+      MODEL     PANEL  BOARD  FIRMWARE   CONFIRMED  CHANGE  EXCEPT
+      *         lx140  k7     1.2..1.11  4          new     birch 13 / lx140 / k7 / 1.7
+      aster 14  ov140  k7     1.2        1          new     none
+
+`add` and `propose` both take `--exceptions`, which gives shorter tables by doing two things:
 
 - In step 2, every rule that matches harm gains exceptions in place of being cut. They take no confirmed
   configuration from it. If one would take all of the rule, it's dropped.
@@ -162,7 +181,22 @@ that rule carries just its overlap with the cells that shipped. Say that `aster 
 Later proposals may then give the workaround to the laptops that it kept out, unless they have a standing
 report of harm or no effect. So read the list of changes before you ship.
 
-Once a table with exceptions has shipped, earlier versions of this command refuse the logbook.
+## Limits
+
+- **Each spelling is a different revision.** 1.4, 1.04, 1.4.0 and v1.4 are four revisions, so harm that's
+  reported on one doesn't protect another. `correct` mends a report that has the wrong one.
+- **Some spellings are misordered.** Hexadecimal `0x1A` sorts before `0x02`, so help on `0x19` and `0x1A` gives
+  a range that takes in `0x02`. In the second series, `unknown` and `v1.4` make a range too.
+- Firmware with `..` in it is one revision, though it prints as a range does. So harm on `1.3..1.5` doesn't
+  protect 1.4.
+- A few invisible characters, such as U+FE0F, make a different name.
+- A misspelled workaround isn't pointed out, and `correct` can't mend it.
+- Two lone `"` in a file, such as ditto marks in a column of notes, swallow the rows between them.
+- Recording a table that leaves out a workaround ends its rules, with no warning.
+
+A proposal from 10,000 reports takes about a second, and one from 100,000 about 5 to 20 seconds, with or
+without exceptions. If all of those are on one workaround, a fifth are against it and a table with thousands of
+rules has shipped, it can take two minutes.
 
 ## What's proved
 
@@ -197,7 +231,7 @@ These hold for every proposal, with or without `--exceptions`. "Shipped" means i
 - A proposal never has two rules that differ only in their exceptions, which a saved table would merge.
   That the saved table reads back as it was proposed is only tested.
 
-About the logbook:
+These hold for the logbook:
 
 - Loading a report again changes nothing. A known id is refused only if it comes with something that its
   report has never said, before or after a correction.
@@ -207,7 +241,7 @@ About the logbook:
   nor the inventory or a recorded table. Any report can be corrected unless it was withdrawn.
 - Recording a table makes it the shipped one, and changes nothing else.
 
-Where the proofs stop:
+The proofs have these limits:
 
 - They begin after the files have been read, and end before anything is written or printed. They don't rule
   out a crash.
@@ -232,6 +266,8 @@ Where the proofs stop:
 
 ## What's only tested
 
+Tests, and no proofs, cover these:
+
 - Reading and writing the files, matching up spellings, that firmware is ordered by its numbers, and which
   series a revision is in.
 - That each command does its job with what it read: that `add` records every report in its files, for
@@ -250,6 +286,11 @@ Where the proofs stop:
 - Which commands start a missing logbook, and that they say so.
 - That the logbook survives a kill, a power loss, a failing disk and several runs at once.
 
-A proposal from 10,000 reports takes about a second, and one from 100,000 about 5 to 20 seconds, with or
-without exceptions. If all of those are on one workaround, a fifth are against it and a table with thousands of
-rules has shipped, it can take two minutes.
+## Earlier versions
+
+Once a report has been corrected, or a table with exceptions has shipped, earlier versions of this command
+refuse the logbook.
+
+A logbook from an earlier version may have names such as `aster*`. They stay plain names, and `--out` may
+replace a table that has them. To keep one out of the proposed rules, correct or withdraw its report, or record
+a corrected table or inventory.
