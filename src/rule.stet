@@ -349,19 +349,19 @@ pub fn Hardware.all_for(config: Config) -> List<Hardware> {
 }
 
 // This and each way to open more of its fields that still names one, narrowest first.
-pub fn Hardware.and_wider(self) -> List<Hardware> {
+pub fn Hardware.and_wider(take self) -> List<Hardware> {
   claim every wider: Hardware {
     result.has(wider) == (wider.includes(self) and wider.open_field_count() < 3)
   }
 
-  Hardware { model, panel, board } = self
+  Hardware { model, panel, board } = take self
   has_model = model is not none
   has_panel = panel is not none
   has_board = board is not none
 
   var found = List<Hardware>()
   found.reserve(7)
-  if has_model and has_panel and has_board { found.push(self) }
+  if has_model and has_panel and has_board { found.push(Hardware { model, panel, board }) }
   if has_model and has_board { found.push(Hardware { model, panel: none, board }) }
   if has_model and has_panel { found.push(Hardware { model, panel, board: none }) }
   if has_panel and has_board { found.push(Hardware { model: none, panel, board }) }
@@ -371,12 +371,14 @@ pub fn Hardware.and_wider(self) -> List<Hardware> {
   found
 }
 
-pub fn in_table_order(rules: [Rule]) -> List<Rule> {
+pub fn in_table_order(take rules: List<Rule>) -> List<Rule> {
   claim is_permutation(result, rules)
   claim every config: Config { covers(result, config) == covers(rules, config) }
   claim if is_writable(rules) { is_writable(result) }
 
-  rules.sorted_by(rule => rule.cells().sort_key())
+  var sorted = rules
+  sorted.sort_by(rule => rule.cells().sort_key())
+  sorted
 }
 
 // Table order is by hardware, and then by firmware. What's open comes first.

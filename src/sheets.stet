@@ -205,18 +205,19 @@ pub fn read_table(text: Str) -> Table {
 
 // Rows with the same workaround and cells are one rule, with all of their exceptions. Neither the
 // order of the rows nor a repeated row makes a difference.
-fn table_from(rows: [TableRow]) -> Table {
+fn table_from(take rows: List<TableRow>) -> Table {
   claim if every row in rows { is_plain_row(row) } { is_plain_table(result) }
   claim every _, rules in result { is_writable(rules) }
 
   var found = Map<Name, Map<Region, List<Region>>>()
-  for row in rows {
-    invariant if every other in rows { is_plain_row(other) } {
+  for row in take rows {
+    invariant if every other in old rows { is_plain_row(other) } {
       every _, rules in found { are_plain(rules) }
     }
 
-    edit exceptions = found.get_or_insert(row.workaround, Map()).get_or_insert(row.cells, [])
-    if row.exception is some(exception) { exceptions.push(exception) }
+    TableRow { workaround, cells, exception } = take row
+    edit exceptions = found.get_or_insert(workaround, Map()).get_or_insert(cells, [])
+    if take exception is some(region) { exceptions.push(region) }
   }
 
   Map.of_pairs(found.map((workaround, rules) => (workaround, rules_from(rules))))
